@@ -1,0 +1,110 @@
+// Laws about the life of one pixel. This file is only here for its proofs.
+import ./pixel { Ink, Pixel, Shade }
+
+// Everything that a panel can do to a pixel.
+pub type Event = draw(Shade) | choose_for_cleaning | tick
+
+// Whatever happens to a new pixel, its imbalance is within the limit.
+pub fn after_events(ink: Ink, events: [Event]) -> Pixel {
+  require ink.is_usable()
+  claim result.imbalance.abs() <= ink.imbalance_limit
+  claim is_sound(result, ink)
+
+  var now = Pixel.blank(ink)
+  for event in events {
+    invariant is_sound(now, ink)
+
+    match event {
+      :draw(shade) => now.wanted = shade
+      :choose_for_cleaning => now.is_due = true
+      :tick => now = tick(now, ink)
+    }
+  }
+
+  now
+}
+
+// Once it's left alone, a pixel settles with its particles at the shade that was drawn last.
+pub fn after_settling(ink: Ink, events: [Event], last_drawn: Shade) -> Pixel {
+  require ink.is_usable()
+  claim terminates
+  claim never panics
+  claim result.phase == :idle and result.position == Int(last_drawn) * ink.ticks_per_shade
+
+  var now = Pixel { ..after_events(ink, events), wanted: last_drawn }
+  while not now.is_settled() {
+    invariant is_sound(now, ink) and now.wanted == last_drawn
+    decreases work_left(now, ink)
+
+    now = tick(now, ink)
+  }
+
+  now
+}
+
+// Nothing that's asked of a pixel during a sequence makes any difference to that sequence.
+pub proof fn requests_wait(ink: Ink, running: Pixel, wanted: Shade, is_due: Bool) {
+  require running.phase != :idle
+
+  claim without_requests(Pixel { ..running, wanted, is_due }.stepped(ink))
+    == without_requests(running.stepped(ink))
+}
+
+spec fn without_requests(now: Pixel) -> Pixel { Pixel { ..now, wanted: now.goal, is_due: false } }
+
+fn tick(now: Pixel, ink: Ink) -> Pixel {
+  proved require is_sound(now, ink)
+  claim is_sound(result, ink) and result.wanted == now.wanted
+  claim now.is_settled() or 0 <= work_left(result, ink) < work_left(now, ink)
+
+  // A sequence keeps its goal, and only ends at rest, with the particles there.
+  claim now.phase == :idle or result.goal == now.goal
+  claim if result.phase == :idle {
+    result.position == ink.position_of(result.goal) and result.imbalance == now.imbalance
+  }
+
+  // A pixel that's due for cleaning stays so until it has no ghosts and no trapped charge.
+  claim if now.is_due and not result.is_due {
+    result.ghosts == 0 and result.trapped_charge(ink) == 0
+  }
+
+  now.stepped(ink)
+}
+
+// What's true of a pixel at every tick.
+spec fn is_sound(now: Pixel, ink: Ink) -> Bool {
+  goal = ink.position_of(now.goal)
+  trapped = now.imbalance + ink.span() - now.position
+  (least, most) = (ink.span() - ink.imbalance_limit, ink.imbalance_limit)
+  fits_phase = match now.phase {
+    :idle | :pressed => now.position == goal
+    :lightening => now.position <= goal and goal > 0 and (now.goal != :white or trapped < most)
+    :darkening => goal <= now.position and goal < ink.span() and (goal > 0 or trapped > least)
+    :flashing_black => true
+    :flashing_white => trapped <= 0
+    :landing => now.position >= goal and trapped == 0 and now.ghosts == 0
+  }
+
+  ink.is_usable()
+    and fits_phase
+    and least <= trapped <= most
+    and 0 <= now.position <= ink.span()
+    and 0 <= now.ghosts <= pixel.max_ghosts
+}
+
+// A measure that falls with every tick. Each weight is more than all that can follow it.
+spec fn work_left(now: Pixel, ink: Ink) -> Int {
+  trapped = now.imbalance + ink.span() - now.position
+  distance = (now.position - ink.position_of(now.goal)).abs()
+  is_cleaning = now.phase is :flashing_black | :flashing_white | :landing
+  has_another_sequence = now.wanted != now.goal or (now.is_due and not is_cleaning)
+  in_this_sequence = match now.phase {
+    :idle => 0
+    :pressed => 1
+    :lightening | :darkening | :landing => 2 + distance
+    :flashing_white => 200 + ink.span() - now.position - trapped
+    :flashing_black => 400 + now.position + max(trapped, 0)
+  }
+
+  in_this_sequence + if has_another_sequence { 600 } else { 0 }
+}
