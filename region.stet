@@ -1,0 +1,172 @@
+// The rules of pixel.stet, for all 256 pixels of a region at once.
+import ./pixel { Ink, Phase, Pixel, Shade }
+import ./sliced { equal, holding, nudge, number_at, repeated, select }
+import ./tile { Offset, Tile }
+
+// A region's tile from each bitplane. The fields are those of a Pixel.
+pub data Region {
+  wanted: [Tile; 2],
+  goal: [Tile; 2],
+  phase: [Tile; 3],
+  position: [Tile; 4],
+  // This is kept in place of the imbalance, so that testing the limit takes no addition.
+  trapped_charge: [Tile; 8],
+  ghosts: [Tile; 4],
+  due: Tile,
+}
+
+// An Ink's numbers, spread over a region ahead of time.
+pub type SlicedInk { positions: [[Tile; 4]; 4], least_trapped: [Tile; 8], most_trapped: [Tile; 8] }
+
+pub fn SlicedInk.new(ink: Ink) -> SlicedInk {
+  var positions = [repeated<4>(0); 4]
+  for shade in Shade.all { positions[Int(shade)] = repeated<4>(ink.position_of(shade)) }
+  SlicedInk {
+    positions,
+    least_trapped: repeated<8>(ink.span() - ink.imbalance_limit),
+    most_trapped: repeated<8>(ink.imbalance_limit),
+  }
+}
+
+inline fn SlicedInk.position_of(self, shade: [Tile; 2]) -> [Tile; 4] {
+  darker_half = select(shade[0], @positions[1], repeated<4>(0))
+  lighter_half = select(shade[0], @positions[3], @positions[2])
+  select(shade[1], lighter_half, darker_half)
+}
+
+// What happened in a region in one tick.
+pub data Activity { drawing_pulses: Int, cleaning_pulses: Int, new_ghosts: Int, wiped_ghosts: Int }
+
+// The pixels in each phase that has more pulses to give. A pixel that's in none of these rests.
+data Moving {
+  lightening: Tile,
+  darkening: Tile,
+  flashing_black: Tile,
+  flashing_white: Tile,
+  landing: Tile,
+}
+
+pub inline fn Region.step(edit self, ink: SlicedInk) -> Activity {
+  var moving = Moving {
+    lightening: @in_phase(:lightening),
+    darkening: @in_phase(:darkening),
+    flashing_black: @in_phase(:flashing_black),
+    flashing_white: @in_phase(:flashing_white),
+    landing: @in_phase(:landing),
+  }
+
+  new_ghosts = @start_sequences(edit moving, ink)
+  wiped_ghosts = @end_flashes(edit moving, ink)
+  (drawing_pulses, cleaning_pulses) = @drive(moving, ink)
+  Activity { drawing_pulses, cleaning_pulses, new_ghosts, wiped_ghosts }
+}
+
+// Starts a sequence in each idle pixel that needs one, and returns how many ghosts that leaves.
+inline fn Region.start_sequences(edit self, edit moving: Moving, ink: SlicedInk) -> Int {
+  starting = @in_phase(:idle).among(@waiting().plus(@due))
+  quick = starting.minus(@due).minus(@at_limit(ink))
+  lighter = is_lighter(@wanted, @goal)
+  moving.lightening = moving.lightening.plus(quick.among(lighter))
+  moving.darkening = moving.darkening.plus(quick.minus(lighter))
+  moving.flashing_black = moving.flashing_black.plus(starting.minus(quick))
+  @goal = select(starting, @wanted, @goal)
+
+  stained = quick.minus(holding(@ghosts, pixel.max_ghosts))
+  nudge(edit @ghosts, stained, Tile.empty())
+  stained.count()
+}
+
+// A flash is over once the particles are at its wall, and it has no more charge to pay back.
+// Returns how many ghosts were wiped.
+inline fn Region.end_flashes(edit self, edit moving: Moving, ink: SlicedInk) -> Int {
+  negative = @trapped_charge[7]
+  not_positive = negative.plus(holding(@trapped_charge, 0))
+  black_done = moving.flashing_black.among(@at_black_wall()).among(not_positive)
+  white_done = moving.flashing_white.among(@at_white_wall(ink)).minus(negative)
+  moving.flashing_black = moving.flashing_black.minus(black_done)
+  moving.flashing_white = moving.flashing_white.minus(white_done).plus(black_done)
+  moving.landing = moving.landing.plus(white_done)
+
+  wiped = if white_done.is_empty() { 0 } else { sliced.sum(@ghosts, white_done) }
+  @ghosts = select(white_done, repeated<4>(0), @ghosts)
+  wiped
+}
+
+// Gives each pixel its voltage and its next phase. Returns how many pulses went to quick sequences,
+// and how many to cleaning ones.
+inline fn Region.drive(edit self, moving: Moving, ink: SlicedInk) -> (Int, Int) {
+  arrived = equal(@position, ink.position_of(@goal))
+  pressed_white = moving.lightening.among(arrived).among(holding(@goal, Int(Shade.white)))
+  pressed_black = moving.darkening.among(arrived).among(holding(@goal, Int(Shade.black)))
+  lightening = moving.lightening.minus(arrived)
+  darkening = moving.darkening.minus(arrived)
+  landing = moving.landing.minus(arrived)
+  @due = @due.minus(moving.landing.among(arrived))
+
+  @phase = repeated<3>(Int(Phase.idle))
+  @enter(:lightening, lightening)
+  @enter(:darkening, darkening)
+  @enter(:pressed, pressed_white.plus(pressed_black))
+  @enter(:flashing_black, moving.flashing_black)
+  @enter(:flashing_white, moving.flashing_white)
+  @enter(:landing, landing)
+
+  up = lightening.plus(pressed_white).plus(moving.flashing_white)
+  down = darkening.plus(pressed_black).plus(moving.flashing_black).plus(landing)
+  @apply(up, down, ink)
+
+  cleaning = moving.flashing_black.plus(moving.flashing_white).plus(landing)
+  (up.plus(down).minus(cleaning).count(), cleaning.count())
+}
+
+// A pulse moves the particles, or is trapped if a wall is in their way.
+inline fn Region.apply(edit self, up: Tile, down: Tile, ink: SlicedInk) {
+  blocked = up.among(@at_white_wall(ink)).plus(down.among(@at_black_wall()))
+  nudge(edit @position, up.minus(blocked), down.minus(blocked))
+  nudge(edit @trapped_charge, up.among(blocked), down.among(blocked))
+}
+
+// The pixels whose latest request hasn't been started.
+pub inline fn Region.waiting(self) -> Tile { Tile.full().minus(equal(@wanted, @goal)) }
+
+pub inline fn Region.is_settled(self) -> Bool {
+  Tile.full().minus(@in_phase(:idle)).plus(@waiting()).plus(@due).is_empty()
+}
+
+inline fn Region.in_phase(self, phase: Phase) -> Tile { holding(@phase, Int(phase)) }
+
+// The pixels have to be idle, which is phase 0.
+inline fn Region.enter(edit self, phase: Phase, pixels: Tile) {
+  number = repeated<3>(Int(phase))
+  for bit in 0..3 { @phase[bit] = @phase[bit].plus(number[bit].among(pixels)) }
+}
+
+// The pixels that couldn't take the press at the end of a quick sequence to their wanted shade.
+inline fn Region.at_limit(self, ink: SlicedInk) -> Tile {
+  toward_white = holding(@wanted, Int(Shade.white)).among(equal(@trapped_charge, ink.most_trapped))
+  toward_black = holding(@wanted, Int(Shade.black)).among(equal(@trapped_charge, ink.least_trapped))
+  toward_white.plus(toward_black)
+}
+
+inline fn Region.at_black_wall(self) -> Tile { holding(@position, 0) }
+
+inline fn Region.at_white_wall(self, ink: SlicedInk) -> Tile {
+  equal(@position, ink.positions[Int(Shade.white)])
+}
+
+inline fn is_lighter(a: [Tile; 2], b: [Tile; 2]) -> Tile {
+  a[1].minus(b[1]).plus(a[0].minus(b[0]).minus(a[1].xor(b[1])))
+}
+
+pub fn Region.pixel(self, x: Offset, y: Offset, ink: Ink) -> Pixel {
+  position = number_at(@position, x, y)
+  Pixel {
+    wanted: Shade.all[number_at(@wanted, x, y)],
+    goal: Shade.all[number_at(@goal, x, y)],
+    phase: Phase.all[number_at(@phase, x, y)],
+    position,
+    imbalance: Int(i8.wrap(number_at(@trapped_charge, x, y))) + position - ink.span(),
+    ghosts: number_at(@ghosts, x, y),
+    is_due: @due.has(x, y),
+  }
+}
