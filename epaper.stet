@@ -1,14 +1,119 @@
 // Simulates the electronic paper of a pocket console.
+//
+// Draw on a Panel whenever you like, and call `step` once for each tick. Drawing only records what
+// each pixel should become. The ink follows over the next ticks, a voltage sequence at a time.
 
 pub module
 
+import ./grid { Grid }
 import ./pixel
+import ./planes { Planes }
+import ./region { Region, SlicedInk }
+import ./sliced
+import ./tile { Tile }
+import ./totals
+import ./work_list { WorkList }
 
-pub type ImbalanceLimit = pixel.ImbalanceLimit
-
-pub type TicksPerShade = pixel.TicksPerShade
-
+pub type Extent = grid.Extent
+pub type Rect = grid.Rect
 pub type Shade = pixel.Shade
 pub type Ink = pixel.Ink
+pub type TicksPerShade = pixel.TicksPerShade
+pub type ImbalanceLimit = pixel.ImbalanceLimit
 pub type Phase = pixel.Phase
 pub type Pixel = pixel.Pixel
+pub type Totals = totals.Totals
+
+// A region is this many pixels wide and high, or fewer at the right and bottom edges.
+pub const region_side = tile.side
+
+pub type Panel {
+  grid: Grid,
+  ink: Ink,
+  sliced_ink: SlicedInk,
+  planes: Planes,
+  // Exactly the regions that aren't settled. A step looks at no others.
+  unsettled: WorkList,
+  is_awake: Bool = false,
+  pub readonly totals: Totals = Totals {},
+}
+
+// The ink's imbalance limit is less than it takes to turn a white pixel black.
+pub data LimitTooTight { least: Int }
+
+LimitTooTight is Shown {
+  fn text(self) -> Text { "this ink needs an imbalance_limit of at least {@least}" }
+}
+
+// A new panel is white, with no ghosts and no imbalance.
+pub fn Panel.new(width: Extent, height: Extent, ink: Ink = Ink {}) -> Panel fails LimitTooTight {
+  if not ink.is_usable() { fail LimitTooTight { least: ink.span() } }
+  layout = Grid { width, height }
+  Panel {
+    grid: layout,
+    ink,
+    sliced_ink: SlicedInk.new(ink),
+    planes: Planes.filled(layout.region_count(), Region.blank(ink)),
+    unsettled: WorkList.new(layout.region_count()),
+  }
+}
+
+pub fn Panel.bounds(self) -> Rect {
+  Rect { x: 0, y: 0, width: @grid.width, height: @grid.height }
+}
+
+// Asks for an area to become one shade. Whatever is off the panel is left out.
+pub simd fn Panel.fill(edit self, area: Rect, shade: Shade) {
+  shades = sliced.repeated<2>(Int(shade))
+  layout = @grid
+  layout.each_patch(area, patch => @request(patch.region, patch.pixels, shades))
+}
+
+inline fn Panel.request(edit self, number: u32, pixels: Tile, shades: [Tile; 2]) {
+  var asked = @planes.load(number)
+  changed = pixels.minus(sliced.equal(shades, asked.wanted))
+  if changed.is_empty() { return }
+
+  @totals.merged_requests += changed.among(asked.waiting()).count()
+  asked.wanted = sliced.select(changed, shades, asked.wanted)
+  @planes.store_wanted(number, asked.wanted)
+
+  // A request can settle a region too, by taking back one that hadn't been started.
+  if asked.is_settled() { @unsettled.remove(number) } else { @unsettled.add(number) }
+}
+
+// Lets one tick pass.
+pub fn Panel.step(edit self) {
+  was_awake = replace(edit @is_awake, @unsettled.size() > 0)
+  @totals.ticks += 1
+  if not @is_awake { return }
+
+  @totals.awake_ticks += 1
+  if not was_awake { @totals.wakeups += 1 }
+  @totals.region_steps += @unsettled.size()
+  @step_regions()
+}
+
+simd fn Panel.step_regions(edit self) {
+  @unsettled.retain(number => {
+    var stepped = @planes.load(number)
+    activity = stepped.step(@sliced_ink)
+    @planes.store_progress(number, stepped)
+
+    @totals.drawing_pulses += activity.drawing_pulses
+    @totals.cleaning_pulses += activity.cleaning_pulses
+    @totals.shade_changes += activity.shade_changes
+    @totals.ghosts_made += activity.new_ghosts
+    @totals.ghosts_wiped += activity.wiped_ghosts
+    not stepped.is_settled()
+  })
+}
+
+// Whether nothing more will happen until something is drawn.
+pub fn Panel.is_settled(self) -> Bool { @unsettled.size() == 0 }
+
+// Returns a pixel's whole state, or none if it's off the panel.
+pub fn Panel.pixel(self, x: Int, y: Int) -> Pixel? {
+  if not (0 <= x < @grid.width and 0 <= y < @grid.height) { return none }
+  @planes.load(@grid.region_at(x, y)).pixel(x % region_side, y % region_side, @ink)
+}

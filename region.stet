@@ -15,6 +15,18 @@ pub data Region {
   due: Tile,
 }
 
+pub fn Region.blank(ink: Ink) -> Region {
+  Region {
+    wanted: repeated<2>(Int(Shade.white)),
+    goal: repeated<2>(Int(Shade.white)),
+    phase: repeated<3>(Int(Phase.idle)),
+    position: repeated<4>(ink.span()),
+    trapped_charge: repeated<8>(0),
+    ghosts: repeated<4>(0),
+    due: Tile.empty(),
+  }
+}
+
 // An Ink's numbers, spread over a region ahead of time.
 pub type SlicedInk { positions: [[Tile; 4]; 4], least_trapped: [Tile; 8], most_trapped: [Tile; 8] }
 
@@ -35,7 +47,13 @@ inline fn SlicedInk.position_of(self, shade: [Tile; 2]) -> [Tile; 4] {
 }
 
 // What happened in a region in one tick.
-pub data Activity { drawing_pulses: Int, cleaning_pulses: Int, new_ghosts: Int, wiped_ghosts: Int }
+pub data Activity {
+  drawing_pulses: Int = 0,
+  cleaning_pulses: Int = 0,
+  shade_changes: Int = 0,
+  new_ghosts: Int = 0,
+  wiped_ghosts: Int = 0,
+}
 
 // The pixels in each phase that has more pulses to give. A pixel that's in none of these rests.
 data Moving {
@@ -55,15 +73,17 @@ pub inline fn Region.step(edit self, ink: SlicedInk) -> Activity {
     landing: @in_phase(:landing),
   }
 
-  new_ghosts = @start_sequences(edit moving, ink)
+  (shade_changes, new_ghosts) = @start_sequences(edit moving, ink)
   wiped_ghosts = @end_flashes(edit moving, ink)
   (drawing_pulses, cleaning_pulses) = @drive(moving, ink)
-  Activity { drawing_pulses, cleaning_pulses, new_ghosts, wiped_ghosts }
+  Activity { drawing_pulses, cleaning_pulses, shade_changes, new_ghosts, wiped_ghosts }
 }
 
-// Starts a sequence in each idle pixel that needs one, and returns how many ghosts that leaves.
-inline fn Region.start_sequences(edit self, edit moving: Moving, ink: SlicedInk) -> Int {
+// Starts a sequence in each idle pixel that needs one. Returns how many set off for a new shade,
+// and how many ghosts they leave.
+inline fn Region.start_sequences(edit self, edit moving: Moving, ink: SlicedInk) -> (Int, Int) {
   starting = @in_phase(:idle).among(@waiting().plus(@due))
+  changing = starting.among(@waiting())
   quick = starting.minus(@due).minus(@at_limit(ink))
   lighter = is_lighter(@wanted, @goal)
   moving.lightening = moving.lightening.plus(quick.among(lighter))
@@ -73,7 +93,7 @@ inline fn Region.start_sequences(edit self, edit moving: Moving, ink: SlicedInk)
 
   stained = quick.minus(holding(@ghosts, pixel.max_ghosts))
   nudge(edit @ghosts, stained, Tile.empty())
-  stained.count()
+  (changing.count(), stained.count())
 }
 
 // A flash is over once the particles are at its wall, and it has no more charge to pay back.

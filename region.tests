@@ -45,11 +45,12 @@ fn reachable(ink: Ink, most_ghosts: Int) -> List<Pixel> {
 
 fn expect_same_step(before: [Pixel], ink: Ink) {
   after = before.map(it => it.stepped(ink))
-  var expected = Activity { drawing_pulses: 0, cleaning_pulses: 0, new_ghosts: 0, wiped_ghosts: 0 }
+  var expected = Activity {}
   for at, next in after {
     pulses = (next.imbalance - before[at].imbalance).abs()
     is_cleaning = next.phase is :flashing_black | :flashing_white | :landing
     if is_cleaning { expected.cleaning_pulses += pulses } else { expected.drawing_pulses += pulses }
+    expected.shade_changes += Int(next.goal != before[at].goal)
     expected.new_ghosts += max(next.ghosts - before[at].ghosts, 0)
     expected.wiped_ghosts += max(before[at].ghosts - next.ghosts, 0)
   }

@@ -18,6 +18,11 @@ pub inline fn Tile.of_rows(row: fn(Offset) -> u16) -> Tile {
 pub inline fn Tile.empty() -> Tile { Tile { rows: [u16(0); side] } }
 pub inline fn Tile.full() -> Tile { Tile { rows: [u16(0xffff); side] } }
 
+// The pixels that are in one of the rows and one of the columns, each given as a set of bits.
+pub inline fn Tile.crossing(rows: u16, columns: u16) -> Tile {
+  Tile.of_rows(y => if rows & (u16(1) << y) != 0 { columns } else { 0 })
+}
+
 pub inline fn Tile.plus(self, other: Tile) -> Tile { Tile.of_rows(y => @rows[y] | other.rows[y]) }
 pub inline fn Tile.among(self, other: Tile) -> Tile { Tile.of_rows(y => @rows[y] & other.rows[y]) }
 pub inline fn Tile.minus(self, other: Tile) -> Tile { Tile.of_rows(y => @rows[y] & ~other.rows[y]) }
