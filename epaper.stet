@@ -5,6 +5,7 @@
 
 pub module
 
+import ./cleaner { Cleaner }
 import ./grid { Grid }
 import ./pixel
 import ./planes { Planes }
@@ -22,10 +23,16 @@ pub type TicksPerShade = pixel.TicksPerShade
 pub type ImbalanceLimit = pixel.ImbalanceLimit
 pub type Phase = pixel.Phase
 pub type Pixel = pixel.Pixel
+pub type Cleaning = cleaner.Cleaning
+pub type Tolerance = cleaner.Tolerance
+pub type RegionCount = cleaner.RegionCount
 pub type Totals = totals.Totals
 
 // A region is this many pixels wide and high, or fewer at the right and bottom edges.
 pub const region_side = tile.side
+
+// The most ghosts that a region can hold. As a tolerance, it turns that kind of cleaning off.
+pub const max_region_ghosts = cleaner.max_region_ghosts
 
 pub type Panel {
   grid: Grid,
@@ -34,6 +41,7 @@ pub type Panel {
   planes: Planes,
   // Exactly the regions that aren't settled. A step looks at no others.
   unsettled: WorkList,
+  cleaner: Cleaner,
   is_awake: Bool = false,
   pub readonly totals: Totals = Totals {},
 }
@@ -46,7 +54,12 @@ LimitTooTight is Shown {
 }
 
 // A new panel is white, with no ghosts and no imbalance.
-pub fn Panel.new(width: Extent, height: Extent, ink: Ink = Ink {}) -> Panel fails LimitTooTight {
+pub fn Panel.new(
+  width: Extent,
+  height: Extent,
+  ink: Ink = Ink {},
+  cleaning: Cleaning = Cleaning {},
+) -> Panel fails LimitTooTight {
   if not ink.is_usable() { fail LimitTooTight { least: ink.span() } }
   layout = Grid { width, height }
   Panel {
@@ -55,6 +68,7 @@ pub fn Panel.new(width: Extent, height: Extent, ink: Ink = Ink {}) -> Panel fail
     sliced_ink: SlicedInk.new(ink),
     planes: Planes.filled(layout.region_count(), Region.blank(ink)),
     unsettled: WorkList.new(layout.region_count()),
+    cleaner: Cleaner.new(cleaning, layout.region_count()),
   }
 }
 
@@ -84,14 +98,23 @@ inline fn Panel.request(edit self, number: u32, pixels: Tile, shades: [Tile; 2])
 
 // Lets one tick pass.
 pub fn Panel.step(edit self) {
+  while @cleaner.start_next() is some(number) {
+    @planes.store_due(number, @grid.pixels_of(number))
+    @unsettled.add(number)
+  }
+
   was_awake = replace(edit @is_awake, @unsettled.size() > 0)
   @totals.ticks += 1
+  @cleaner.pass_time(1)
   if not @is_awake { return }
 
   @totals.awake_ticks += 1
   if not was_awake { @totals.wakeups += 1 }
   @totals.region_steps += @unsettled.size()
+
+  earlier_changes = @totals.shade_changes
   @step_regions()
+  if @totals.shade_changes > earlier_changes { @cleaner.note_shade_change() }
 }
 
 simd fn Panel.step_regions(edit self) {
@@ -105,15 +128,29 @@ simd fn Panel.step_regions(edit self) {
     @totals.shade_changes += activity.shade_changes
     @totals.ghosts_made += activity.new_ghosts
     @totals.ghosts_wiped += activity.wiped_ghosts
+
+    @cleaner.add_ghosts(number, activity.new_ghosts - activity.wiped_ghosts)
+    if @cleaner.is_cleaning(number) and stepped.due.is_empty() {
+      @cleaner.finish(number)
+      @totals.regions_cleaned += 1
+    }
+
     not stepped.is_settled()
   })
 }
 
-// Whether nothing more will happen until something is drawn.
-pub fn Panel.is_settled(self) -> Bool { @unsettled.size() == 0 }
+// Whether nothing more will happen until something is drawn, not even a cleaning.
+pub fn Panel.is_settled(self) -> Bool {
+  @unsettled.size() == 0 and @cleaner.ticks_until_needed() is none
+}
 
 // Returns a pixel's whole state, or none if it's off the panel.
 pub fn Panel.pixel(self, x: Int, y: Int) -> Pixel? {
-  if not (0 <= x < @grid.width and 0 <= y < @grid.height) { return none }
+  if not @grid.has(x, y) { return none }
   @planes.load(@grid.region_at(x, y)).pixel(x % region_side, y % region_side, @ink)
+}
+
+// How many ghosts are in the region that holds a pixel, or none if it's off the panel.
+pub fn Panel.region_ghosts(self, x: Int, y: Int) -> Int? {
+  if @grid.has(x, y) { @cleaner.ghosts_in(@grid.region_at(x, y)) } else { none }
 }

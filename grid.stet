@@ -13,10 +13,18 @@ fn Grid.columns(self) -> Int { @width.ceil_div(side) }
 
 pub fn Grid.region_count(self) -> Size { @columns() * @height.ceil_div(side) }
 
+pub fn Grid.has(self, x: Int, y: Int) -> Bool { 0 <= x < @width and 0 <= y < @height }
+
 pub fn Grid.region_at(self, x: Int, y: Int) -> u32 {
-  require 0 <= x < @width, 0 <= y < @height
+  require @has(x, y)
 
   u32(y / side * @columns() + x / side)
+}
+
+// Those of a region's pixels that are on the panel.
+pub fn Grid.pixels_of(self, region: u32) -> Tile {
+  (left, top) = (region % @columns() * side, region / @columns() * side)
+  Tile.crossing(run_of_bits(0, @height - top), run_of_bits(0, @width - left))
 }
 
 // The part of a Rect that lies in one region. left and top are the region's corner on the panel.

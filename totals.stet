@@ -17,6 +17,7 @@ pub data Totals {
   merged_requests: Int = 0,
   ghosts_made: Int = 0,
   ghosts_wiped: Int = 0,
+  regions_cleaned: Int = 0,
 }
 
 // How many ghosts are on the panel.

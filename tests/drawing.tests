@@ -5,7 +5,7 @@ const dot = Rect { x: 0, y: 0, width: 1, height: 1 }
 test "a black square takes ten pulses a pixel, and a tick of rest" {
   var panel = Panel.new(40, 40)
   panel.fill(Rect { x: 14, y: 14, width: 4, height: 4 }, :black)
-  while not panel.is_settled() { panel.step() }
+  for _ in 0..11 { panel.step() }
   expect panel.pixel(17, 17)?.position == 0 and panel.pixel(18, 17)?.position == 9
   expect panel.totals == Totals {
     ticks: 11,

@@ -1,0 +1,74 @@
+import epaper { Cleaning, Panel, Rect, max_region_ghosts }
+
+fn step_for(edit panel: Panel, ticks: Int) {
+  for _ in 0..ticks { panel.step() }
+}
+
+// A row of regions, each with a black line that will leave so many ghosts.
+fn stained(ghosts: [Size], cleaning: Cleaning) -> Panel {
+  var panel = Panel.new(16 * ghosts.size, 16, cleaning: cleaning)
+  for at, width in ghosts {
+    panel.fill(Rect { x: 16 * at, y: 0, width, height: 1 }, :black)
+  }
+
+  panel
+}
+
+fn being_cleaned(panel: Panel) -> List<Int> {
+  List
+    .filled_by(panel.bounds().width / 16, at => at)
+    .filter(at => panel.pixel(16 * at, 15)?.is_due == true)
+}
+
+test "the most ghosted region is cleaned first, and ties go in reading order" {
+  var panel = stained([3, 9, 0, 16, 9], Cleaning { regions_at_once: 1 }), order = List<Int>()
+  while not panel.is_settled() {
+    panel.step()
+    order.extend(being_cleaned(panel))
+  }
+
+  order.dedup()
+  expect order == [3, 1, 4, 0]
+  expect panel.totals.regions_cleaned == 4 and panel.totals.ghosts_wiped == 37
+  expect panel.pixel(48, 0)?.position == 0 and panel.region_ghosts(48, 0) == 0
+}
+
+test "light ghosting waits for quiet, which drawing the same picture doesn't put off" {
+  var panel = stained([5], Cleaning { quiet_ticks: 30 })
+  for _ in 0..31 {
+    panel.fill(panel.bounds(), :white)
+    panel.fill(Rect { x: 0, y: 0, width: 5, height: 1 }, :black)
+    panel.step()
+    expect being_cleaned(panel) == []
+  }
+
+  panel.step()
+  expect being_cleaned(panel) == [0]
+}
+
+test "each tolerance is the most that a region may keep" {
+  var panel = stained([4, 5, 8, 9], Cleaning { play_tolerance: 8, quiet_tolerance: 4 })
+  step_for(edit panel, 2)
+  expect being_cleaned(panel) == [3]
+  step_for(edit panel, 200)
+  expect panel.is_settled() and panel.totals.ghosts() == 4
+}
+
+test "with cleaning off, even a fully ghosted region is left alone" {
+  off = Cleaning { play_tolerance: max_region_ghosts, quiet_tolerance: max_region_ghosts }
+  var panel = Panel.new(16, 16, cleaning: off)
+  for turn in 0..20 {
+    panel.fill(panel.bounds(), if turn % 2 == 0 { :black } else { :white })
+    step_for(edit panel, 11)
+  }
+
+  expect panel.is_settled() and panel.region_ghosts(0, 0) == 3840
+  expect panel.totals.cleaning_pulses == 0
+}
+
+test "cleaning a region at the edge only pulses the pixels that exist" {
+  var panel = Panel.new(19, 18)
+  panel.fill(Rect { x: 18, y: 17, width: 9, height: 9 }, :light)
+  step_for(edit panel, 200)
+  expect panel.totals.cleaning_pulses == 3 * 2 * 18
+}
