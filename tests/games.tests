@@ -1,0 +1,85 @@
+// Plays random games on a panel and on the model, and compares them after every move.
+import epaper { Cleaning, Ink, Panel, Rect, Shade }
+import random
+import ./model { Model }
+
+type Game { rng: random.Rng, panel: Panel, model: Model }
+
+fn Game.new(seed: Int) -> Game {
+  var rng = random.new(seed)
+  (width, height) = (1 + rng.below(50), 1 + rng.below(35))
+  ticks_per_shade = 1 + rng.below(5)
+
+  // The limit is tight, so that pixels often reach it.
+  ink = Ink { ticks_per_shade, imbalance_limit: 3 * ticks_per_shade + rng.below(3) }
+  cleaning = Cleaning {
+    play_tolerance: [0, 40, 400, epaper.max_region_ghosts][rng.below(4)],
+    quiet_tolerance: [0, 0, 10, 100][rng.below(4)],
+    quiet_ticks: rng.below(40),
+    regions_at_once: 1 + rng.below(4),
+  }
+
+  Game {
+    rng,
+    panel: Panel.new(width, height, ink, cleaning),
+    model: Model.new(width, height, ink, cleaning),
+  }
+}
+
+// It often hangs over an edge of the panel.
+fn Game.any_area(edit self) -> Rect {
+  (width, height) = (@rng.below(40), @rng.below(40))
+  x = @rng.below(@panel.bounds().width + width + 1) - width
+  y = @rng.below(@panel.bounds().height + height + 1) - height
+  Rect { x, y, width, height }
+}
+
+fn covers(area: Rect, x: Int, y: Int) -> Bool {
+  area.x <= x < area.x + area.width and area.y <= y < area.y + area.height
+}
+
+fn Game.fill(edit self) {
+  (area, shade) = (@any_area(), Shade.all[@rng.below(4)])
+  @panel.fill(area, shade)
+  @model.draw((x, y) => if covers(area, x, y) { shade } else { none })
+}
+
+fn Game.step(edit self) {
+  @panel.step()
+  @model.step()
+}
+
+fn Game.compare(self) {
+  expect @panel.totals == @model.totals
+  expect @panel.is_settled() == @model.is_settled()
+
+  ghosts = @model.ghosts_by_region()
+  for cell in @model.cells {
+    found = @panel.pixel(cell.x, cell.y) else panic("a pixel is missing")
+    expect (found.wanted, found.goal, found.is_due) == (cell.wanted, cell.goal, cell.is_due)
+    expect (found.position, found.imbalance) == (cell.position, cell.imbalance)
+    expect (found.phase == :idle) == cell.voltages.is_empty()
+    expect found.imbalance.abs() <= @model.ink.imbalance_limit
+    expect found.ghosts == cell.ghosts
+    expect @panel.region_ghosts(cell.x, cell.y) == ghosts[cell.region]
+  }
+}
+
+test "the panel agrees with the model, and ends up showing what was drawn last" (seed: Int) {
+  var game = Game.new(seed)
+  for _ in 0..200 {
+    match game.rng.below(20) {
+      0..=5 => game.fill()
+      else => game.step()
+    }
+
+    game.compare()
+  }
+
+  while not game.model.is_settled() { game.step() }
+  game.compare()
+  for cell in game.model.cells {
+    drawn = Int(cell.wanted) * game.model.ink.ticks_per_shade
+    expect game.panel.pixel(cell.x, cell.y)?.position == drawn
+  }
+}

@@ -1,0 +1,138 @@
+// A slow and obvious panel. It has no phases, bitplanes, work list or ranking, and calls none of
+// the package's code. A pixel is given its whole sequence as a list, which it plays to the end.
+import epaper { Cleaning, Ink, Shade, Totals }
+
+pub data Cell {
+  x: Int,
+  y: Int,
+  region: Int,
+  position: Int,
+  wanted: Shade = :white,
+  goal: Shade = :white,
+  imbalance: Int = 0,
+  ghosts: Int = 0,
+  voltages: List<Int> = [],
+  is_cleaning: Bool = false,
+  is_due: Bool = false,
+}
+
+pub data Model {
+  ink: Ink,
+  cleaning: Cleaning,
+  cells: List<Cell>,
+  being_cleaned: List<Int> = [],
+  quiet_from: Int = 0,
+  was_awake: Bool = false,
+  totals: Totals = Totals {},
+}
+
+pub fn Model.new(width: Int, height: Int, ink: Ink, cleaning: Cleaning) -> Model {
+  cells = List.filled_by(width * height, at => {
+    (x, y) = (at % width, at / width)
+    Cell { x, y, region: y / 16 * width.ceil_div(16) + x / 16, position: 3 * ink.ticks_per_shade }
+  })
+
+  Model { ink, cleaning, cells }
+}
+
+pub fn Model.draw(edit self, shade_at: fn(Int, Int) -> Shade?) {
+  for edit cell in @cells {
+    shade = shade_at(cell.x, cell.y) else continue
+    if shade != cell.wanted and cell.wanted != cell.goal { @totals.merged_requests += 1 }
+    cell.wanted = shade
+  }
+}
+
+pub fn Model.ghosts_by_region(self) -> List<Int> {
+  var ghosts = List.filled(@cells[@cells.size - 1].region + 1, 0)
+  for cell in @cells { ghosts[cell.region] += cell.ghosts }
+  ghosts
+}
+
+pub fn Model.is_settled(self) -> Bool {
+  tolerance = min(@cleaning.play_tolerance, @cleaning.quiet_tolerance)
+  @ghosts_by_region().all(ghosts => ghosts <= tolerance)
+    and @cells.all(cell => cell.voltages.is_empty() and not cell.has_request())
+}
+
+pub fn Model.step(edit self) {
+  @choose_regions()
+  @totals.ticks += 1
+
+  var busy = Set<Int>()
+  for edit cell in @cells {
+    if cell.voltages.is_empty() and cell.has_request() {
+      if cell.wanted != cell.goal {
+        @totals.shade_changes += 1
+        @quiet_from = @totals.ticks + @cleaning.quiet_ticks
+      }
+
+      cell.start(@ink, edit @totals)
+    }
+
+    if cell.voltages.is_empty() { continue }
+    busy.add(cell.region)
+    cell.play(@ink, edit @totals)
+  }
+
+  finished =
+    @being_cleaned.filter(region => not @cells.any(it => it.region == region and it.is_due))
+  @being_cleaned.retain(region => not finished.has(region))
+  @totals.regions_cleaned += finished.size
+  @totals.region_steps += busy.size
+  @totals.awake_ticks += Int(busy.size > 0)
+  @totals.wakeups += Int(busy.size > 0 and not @was_awake)
+  @was_awake = busy.size > 0
+}
+
+fn Model.choose_regions(edit self) {
+  ghosts = @ghosts_by_region()
+  is_quiet = @totals.ticks >= @quiet_from
+  for region in List.filled_by(ghosts.size, at => at).sorted_by(at => -ghosts[at]) {
+    if @being_cleaned.has(region) or @being_cleaned.size == @cleaning.regions_at_once { continue }
+    count = ghosts[region]
+    if count > @cleaning.play_tolerance or (is_quiet and count > @cleaning.quiet_tolerance) {
+      @being_cleaned.push(region)
+      for edit cell in @cells {
+        if cell.region == region { cell.is_due = true }
+      }
+    }
+  }
+}
+
+fn Cell.has_request(self) -> Bool { @wanted != @goal or @is_due }
+
+fn pulses(count: Int) -> List<Int> { List.filled(count.abs(), count.sign()) }
+
+fn Cell.start(edit self, ink: Ink, edit totals: Totals) {
+  (span, target) = (3 * ink.ticks_per_shade, Int(@wanted) * ink.ticks_per_shade)
+  quick = pulses(target - @position + Int(@wanted == :white) - Int(@wanted == :black))
+  @goal = @wanted
+  @is_cleaning = @is_due or (@imbalance + quick.sum()).abs() > ink.imbalance_limit
+  if @is_cleaning {
+    // The second flash ends at the white wall, with no imbalance.
+    down = max(@position, @imbalance + span)
+    @voltages = pulses(-down) + pulses(down - @imbalance) + pulses(target - span)
+  } else {
+    @voltages = quick
+    if @ghosts < 15 {
+      @ghosts += 1
+      totals.ghosts_made += 1
+    }
+  }
+
+  @voltages.push(0)
+}
+
+fn Cell.play(edit self, ink: Ink, edit totals: Totals) {
+  if @is_cleaning and not @voltages.has(1) { totals.ghosts_wiped += replace(edit @ghosts, 0) }
+  voltage = @voltages.remove(0)
+  @imbalance += voltage
+  @position = (@position + voltage).clamp(0, 3 * ink.ticks_per_shade)
+  if @is_cleaning {
+    totals.cleaning_pulses += voltage.abs()
+    if @voltages.is_empty() { @is_due = false }
+  } else {
+    totals.drawing_pulses += voltage.abs()
+  }
+}
