@@ -103,14 +103,16 @@ pub fn Panel.step(edit self) {
     @unsettled.add(number)
   }
 
-  was_awake = replace(edit @is_awake, @unsettled.size() > 0)
-  @totals.ticks += 1
-  @cleaner.pass_time(1)
-  if not @is_awake { return }
+  if @unsettled.size() > 0 { @work() } else { @sleep(1) }
+}
 
+fn Panel.work(edit self) {
+  if not @is_awake { @totals.wakeups += 1 }
+  @is_awake = true
+  @totals.ticks += 1
   @totals.awake_ticks += 1
-  if not was_awake { @totals.wakeups += 1 }
   @totals.region_steps += @unsettled.size()
+  @cleaner.pass_time(1)
 
   earlier_changes = @totals.shade_changes
   @step_regions()
@@ -139,10 +141,36 @@ simd fn Panel.step_regions(edit self) {
   })
 }
 
-// Whether nothing more will happen until something is drawn, not even a cleaning.
-pub fn Panel.is_settled(self) -> Bool {
-  @unsettled.size() == 0 and @cleaner.ticks_until_needed() is none
+// Has the same effect as so many calls of `step`, but passes over sleep in one go.
+pub fn Panel.advance(edit self, ticks: Size) {
+  var left = ticks
+  while left > 0 {
+    asleep = min(@ticks_until_work() else left, left)
+    if asleep > 0 { @sleep(asleep) } else { @step() }
+    left -= max(asleep, 1)
+  }
 }
+
+// Lets time pass until the panel is settled, and returns how many ticks that took.
+pub fn Panel.settle(edit self) -> Int {
+  start = @totals.ticks
+  while @ticks_until_work() is some(wait) { @advance(max(wait, 1)) }
+  @totals.ticks - start
+}
+
+fn Panel.sleep(edit self, ticks: Size) {
+  @is_awake = false
+  @totals.ticks += ticks
+  @cleaner.pass_time(ticks)
+}
+
+// None means that there will be no work until something is drawn.
+fn Panel.ticks_until_work(self) -> Size? {
+  if @unsettled.size() > 0 { 0 } else { @cleaner.ticks_until_needed() }
+}
+
+// Whether nothing more will happen until something is drawn, not even a cleaning.
+pub fn Panel.is_settled(self) -> Bool { @ticks_until_work() is none }
 
 // Returns a pixel's whole state, or none if it's off the panel.
 pub fn Panel.pixel(self, x: Int, y: Int) -> Pixel? {

@@ -1,9 +1,5 @@
 import epaper { Cleaning, Panel, Rect, max_region_ghosts }
 
-fn step_for(edit panel: Panel, ticks: Int) {
-  for _ in 0..ticks { panel.step() }
-}
-
 // A row of regions, each with a black line that will leave so many ghosts.
 fn stained(ghosts: [Size], cleaning: Cleaning) -> Panel {
   var panel = Panel.new(16 * ghosts.size, 16, cleaning: cleaning)
@@ -48,9 +44,9 @@ test "light ghosting waits for quiet, which drawing the same picture doesn't put
 
 test "each tolerance is the most that a region may keep" {
   var panel = stained([4, 5, 8, 9], Cleaning { play_tolerance: 8, quiet_tolerance: 4 })
-  step_for(edit panel, 2)
+  panel.advance(2)
   expect being_cleaned(panel) == [3]
-  step_for(edit panel, 200)
+  panel.advance(200)
   expect panel.is_settled() and panel.totals.ghosts() == 4
 }
 
@@ -59,7 +55,7 @@ test "with cleaning off, even a fully ghosted region is left alone" {
   var panel = Panel.new(16, 16, cleaning: off)
   for turn in 0..20 {
     panel.fill(panel.bounds(), if turn % 2 == 0 { :black } else { :white })
-    step_for(edit panel, 11)
+    panel.advance(11)
   }
 
   expect panel.is_settled() and panel.region_ghosts(0, 0) == 3840
@@ -69,6 +65,14 @@ test "with cleaning off, even a fully ghosted region is left alone" {
 test "cleaning a region at the edge only pulses the pixels that exist" {
   var panel = Panel.new(19, 18)
   panel.fill(Rect { x: 18, y: 17, width: 9, height: 9 }, :light)
-  step_for(edit panel, 200)
+  panel.advance(200)
   expect panel.totals.cleaning_pulses == 3 * 2 * 18
+}
+
+test "ages of sleep pass at once, and the cleaning still comes on time" {
+  var panel = stained([1], Cleaning { quiet_ticks: 1 << 56 })
+  expect panel.settle() == 1 + (1 << 56) + 20
+  panel.advance(1 << 56)
+  expect panel.settle() == 0
+  expect panel.totals.awake_ticks == 11 + 20 and panel.totals.wakeups == 2
 }

@@ -49,6 +49,12 @@ fn Game.step(edit self) {
   @model.step()
 }
 
+fn Game.pause(edit self) {
+  ticks = @rng.below(60)
+  @panel.advance(ticks)
+  for _ in 0..ticks { @model.step() }
+}
+
 fn Game.compare(self) {
   expect @panel.totals == @model.totals
   expect @panel.is_settled() == @model.is_settled()
@@ -70,13 +76,15 @@ test "the panel agrees with the model, and ends up showing what was drawn last" 
   for _ in 0..200 {
     match game.rng.below(20) {
       0..=5 => game.fill()
+      6 => game.pause()
       else => game.step()
     }
 
     game.compare()
   }
 
-  while not game.model.is_settled() { game.step() }
+  while not game.model.is_settled() { game.model.step() }
+  _ = game.panel.settle()
   game.compare()
   for cell in game.model.cells {
     drawn = Int(cell.wanted) * game.model.ink.ticks_per_shade
