@@ -7,6 +7,7 @@ pub module
 
 import ./cleaner { Cleaner }
 import ./grid { Grid }
+import ./picture
 import ./pixel
 import ./planes { Planes }
 import ./region { Region, SlicedInk }
@@ -18,6 +19,9 @@ import ./work_list { WorkList }
 pub type Extent = grid.Extent
 pub type Rect = grid.Rect
 pub type Shade = pixel.Shade
+pub type Picture = picture.Picture
+pub type UnknownSymbol = picture.UnknownSymbol
+pub type WrongGrayCount = picture.WrongGrayCount
 pub type Ink = pixel.Ink
 pub type TicksPerShade = pixel.TicksPerShade
 pub type ImbalanceLimit = pixel.ImbalanceLimit
@@ -81,6 +85,15 @@ pub simd fn Panel.fill(edit self, area: Rect, shade: Shade) {
   shades = sliced.repeated<2>(Int(shade))
   layout = @grid
   layout.each_patch(area, patch => @request(patch.region, patch.pixels, shades))
+}
+
+// Asks for a picture, with its top left corner at x and y. Its clear pixels ask for nothing.
+pub simd fn Panel.draw(edit self, drawing: Picture, x: Int, y: Int) {
+  layout = @grid
+  layout.each_patch(Rect { x, y, width: drawing.width, height: drawing.height }, patch => {
+    cutout = drawing.cutout(patch.left - x, patch.top - y)
+    @request(patch.region, patch.pixels.among(cutout.opaque), cutout.shades)
+  })
 }
 
 inline fn Panel.request(edit self, number: u32, pixels: Tile, shades: [Tile; 2]) {

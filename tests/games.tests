@@ -1,5 +1,5 @@
 // Plays random games on a panel and on the model, and compares them after every move.
-import epaper { Cleaning, Ink, Panel, Rect, Shade }
+import epaper { Cleaning, Ink, Panel, Picture, Rect, Shade }
 import random
 import ./model { Model }
 
@@ -44,6 +44,27 @@ fn Game.fill(edit self) {
   @model.draw((x, y) => if covers(area, x, y) { shade } else { none })
 }
 
+fn Game.draw_sprite(edit self) {
+  area = @any_area()
+  picks = List.filled_by(area.width * area.height, _ => @rng.below(5))  // 4 is clear.
+  shades = picks.map(pick => if pick < 4 { some(Shade.all[pick]) } else { none })
+  @draw(Picture.new(area.width, area.height, (x, y) => shades[y * area.width + x]), area, shades)
+}
+
+fn Game.draw_grays(edit self) {
+  area = @any_area()
+  grays = List.filled_by(area.width * area.height, _ => u8(@rng.below(256)))
+  shades = grays.map(gray => some(Shade.all[gray / 64]))
+  @draw(Picture.from_grays(area.width, area.height, grays), area, shades)
+}
+
+fn Game.draw(edit self, picture: Picture, area: Rect, shades: [Shade?]) {
+  @panel.draw(picture, area.x, area.y)
+  @model.draw((x, y) => {
+    if covers(area, x, y) { shades[(y - area.y) * area.width + x - area.x] } else { none }
+  })
+}
+
 fn Game.step(edit self) {
   @panel.step()
   @model.step()
@@ -75,7 +96,9 @@ test "the panel agrees with the model, and ends up showing what was drawn last" 
   var game = Game.new(seed)
   for _ in 0..200 {
     match game.rng.below(20) {
-      0..=5 => game.fill()
+      0..=2 => game.fill()
+      3 | 4 => game.draw_sprite()
+      5 => game.draw_grays()
       6 => game.pause()
       else => game.step()
     }
