@@ -6,6 +6,7 @@
 pub module
 
 import ./cleaner { Cleaner }
+import ./frame
 import ./grid { Grid }
 import ./picture
 import ./pixel
@@ -30,6 +31,7 @@ pub type Pixel = pixel.Pixel
 pub type Cleaning = cleaner.Cleaning
 pub type Tolerance = cleaner.Tolerance
 pub type RegionCount = cleaner.RegionCount
+pub type Frame = frame.Frame
 pub type Totals = totals.Totals
 
 // A region is this many pixels wide and high, or fewer at the right and bottom edges.
@@ -184,6 +186,10 @@ fn Panel.ticks_until_work(self) -> Size? {
 
 // Whether nothing more will happen until something is drawn, not even a cleaning.
 pub fn Panel.is_settled(self) -> Bool { @ticks_until_work() is none }
+
+// Returns what the panel shows now, with its half-finished pixels and its ghosts. Unlike a step,
+// this looks at every region.
+pub fn Panel.frame(self) -> Frame { frame.render(@planes, @grid, @ink) }
 
 // Returns a pixel's whole state, or none if it's off the panel.
 pub fn Panel.pixel(self, x: Int, y: Int) -> Pixel? {

@@ -79,6 +79,7 @@ fn Game.pause(edit self) {
 fn Game.compare(self) {
   expect @panel.totals == @model.totals
   expect @panel.is_settled() == @model.is_settled()
+  expect @panel.frame().grays == @model.grays()
 
   ghosts = @model.ghosts_by_region()
   for cell in @model.cells {

@@ -49,6 +49,13 @@ pub fn Model.ghosts_by_region(self) -> List<Int> {
   ghosts
 }
 
+pub fn Model.grays(self) -> List<u8> {
+  @cells.map(cell => {
+    clean = 255 * cell.position / (3 * @ink.ticks_per_shade)
+    u8(clean + ((128 - clean) * cell.ghosts).floor_div(32))
+  })
+}
+
 pub fn Model.is_settled(self) -> Bool {
   tolerance = min(@cleaning.play_tolerance, @cleaning.quiet_tolerance)
   @ghosts_by_region().all(ghosts => ghosts <= tolerance)

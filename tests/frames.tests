@@ -1,0 +1,23 @@
+import epaper { Ink, Panel, Picture }
+
+test "once it's clean, the panel shows four evenly spaced grays" {
+  var panel = Panel.new(2, 2, Ink { ticks_per_shade: each(1..=5) })
+  panel.draw(Picture.parse("#+\n-."), 0, 0)
+  expect panel.frame().grays == [255, 255, 255, 255]
+  _ = panel.settle()
+  expect panel.frame().grays == [0, 85, 170, 255]
+}
+
+test "an erased sprite leaves a ghost that shows until it's cleaned" {
+  var panel = Panel.new(3, 1)
+  for drawing in [".#.", "..."] {
+    panel.draw(Picture.parse(drawing), 0, 0)
+    panel.advance(11)
+  }
+
+  expect panel.frame().grays == [255, 247, 255]
+  _ = panel.settle()
+  expect panel.frame().grays == [255, 255, 255]
+}
+
+expect Panel.new(2, 1).frame().pgm() == concat(["P5\n2 1\n255\n", [255, 255]])
