@@ -6,6 +6,7 @@
 pub module
 
 import ./cleaner { Cleaner }
+import ./energy
 import ./frame
 import ./grid { Grid }
 import ./picture
@@ -33,6 +34,9 @@ pub type Tolerance = cleaner.Tolerance
 pub type RegionCount = cleaner.RegionCount
 pub type Frame = frame.Frame
 pub type Totals = totals.Totals
+pub type Energy = energy.Energy
+pub type Prices = energy.Prices
+pub type Picojoules = energy.Picojoules
 
 // A region is this many pixels wide and high, or fewer at the right and bottom edges.
 pub const region_side = tile.side
@@ -190,6 +194,9 @@ pub fn Panel.is_settled(self) -> Bool { @ticks_until_work() is none }
 // Returns what the panel shows now, with its half-finished pixels and its ghosts. Unlike a step,
 // this looks at every region.
 pub fn Panel.frame(self) -> Frame { frame.render(@planes, @grid, @ink) }
+
+// Returns the energy that the panel has used since it was made.
+pub fn Panel.energy(self, prices: Prices = Prices {}) -> Energy { Energy.of(@totals, prices) }
 
 // Returns a pixel's whole state, or none if it's off the panel.
 pub fn Panel.pixel(self, x: Int, y: Int) -> Pixel? {
