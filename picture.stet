@@ -61,9 +61,14 @@ pub simd fn Picture.from_grays(width: Size, height: Size, grays: [u8]) -> Pictur
     fails WrongGrayCount {
   if i128(width) * height != grays.size { fail WrongGrayCount { width, height, count: grays.size } }
   var picture = Picture.clear(width, height)
-  for y in 0..height {
-    row = grays[y * width..(y + 1) * width]
-    for left in 0..width by side { picture.store(left, y, packed_grays(row[left..])) }
+
+  // This goes a tile at a time. A whole row would touch every strip, and thrash the cache.
+  for top in 0..height by side {
+    for left in 0..width by side {
+      for y in top..min(top + side, height) {
+        picture.store(left, y, packed_grays(grays[y * width + left..(y + 1) * width]))
+      }
+    }
   }
 
   picture
