@@ -30,7 +30,7 @@ WrongGrayCount is Shown {
 // Makes a picture from a function of x and y. Where that returns none, the picture is clear.
 pub fn Picture.new(width: Size, height: Size, shade_at: fn(Int, Int) -> Shade?) -> Picture {
   var picture = Picture.clear(width, height)
-  for y in 0..height {
+  for y in 0..picture.height {
     for left in 0..width by side {
       words = packed(min(side, width - left), x => shade_at(left + x, y))
       picture.store(left, y, words)
@@ -63,7 +63,7 @@ pub simd fn Picture.from_grays(width: Size, height: Size, grays: [u8]) -> Pictur
   var picture = Picture.clear(width, height)
 
   // This goes a tile at a time. A whole row would touch every strip, and thrash the cache.
-  for top in 0..height by side {
+  for top in 0..picture.height by side {
     for left in 0..width by side {
       for y in top..min(top + side, height) {
         picture.store(left, y, packed_grays(grays[y * width + left..(y + 1) * width]))
@@ -98,6 +98,9 @@ inline fn packed(count: Int, shade_at: fn(Int) -> Shade?) -> [u16; 3] {
 
 // There's a spare strip and a spare tile at each end, for tiles that hang over the picture's edges.
 fn Picture.clear(width: Size, height: Size) -> Picture {
+  // A picture with no columns has no rows either, or a huge height would take memory for nothing.
+  if width == 0 { return Picture { width, height: 0, planes: [[], [], []] } }
+
   plane = List.filled((width.ceil_div(side) + 2) * height + 2 * side, u16(0))
   Picture { width, height, planes: [plane, plane, plane] }
 }

@@ -39,3 +39,5 @@ test "each shade gets a quarter of the grays, in a whole strip and in a part of 
 expect Picture.parse("##\n.é") fails UnknownSymbol { line: 2, column: 2 }
 expect Picture.from_grays(2, 2, [0, 0, 0]) fails WrongGrayCount { width: 2, height: 2, count: 3 }
 expect Picture.from_grays(1 << 56, 1 << 56, []) fails WrongGrayCount { .. }
+expect Picture.from_grays(0, 1 << 56, []).height == 0
+expect drawn(Picture.from_grays(1 << 56, 0, []), 0, 0, 1, 1) == ["-"]
