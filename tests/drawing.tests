@@ -1,4 +1,4 @@
-import epaper { Ink, LimitTooTight, Panel, Rect, Shade, Totals }
+import epaper { Cleaning, Ink, LimitTooTight, Panel, Rect, Shade, Totals, max_region_ghosts }
 
 const dot = Rect { x: 0, y: 0, width: 1, height: 1 }
 
@@ -46,9 +46,26 @@ test "areas that are empty or far off the panel draw nothing" {
   panel.fill(Rect { x: 0, y: far, width: 5, height: 1 << 56 }, :black)
   panel.fill(Rect { x: 3, y: 3, width: 0, height: 5 }, :black)
   expect panel.is_settled() and panel.pixel(far, 0) is none and panel.pixel(0, far) is none
+  expect panel.region_ghosts(far, 0) is none
 }
 
 test "an ink that could never turn black is refused" {
   expect Panel.new(1, 1, Ink { imbalance_limit: 8 }) fails LimitTooTight { least: 9 }
   expect Panel.new(1, 1, Ink { imbalance_limit: 9 }).is_settled()
+}
+
+test "a blinking gray drifts to the very limit, and is then balanced though cleaning is off" {
+  limit = each(9, 24, 127)
+  (gray, wall, sign) = each((Shade.light, Shade.white, 1), (Shade.dark, Shade.black, -1))
+  off = Cleaning { play_tolerance: max_region_ghosts, quiet_tolerance: max_region_ghosts }
+  var panel = Panel.new(1, 1, Ink { imbalance_limit: limit }, off), furthest = 0
+  for tick in 0..3000 {
+    panel.fill(dot, if tick / 5 % 2 == 0 { gray } else { wall })
+    panel.step()
+    imbalance = panel.pixel(0, 0)?.imbalance else panic("the pixel is missing")
+    expect imbalance.abs() <= limit
+    furthest = max(furthest, sign * imbalance)
+  }
+
+  expect furthest == limit and panel.totals.cleaning_pulses > 0
 }
