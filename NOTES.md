@@ -12,3 +12,15 @@
 4. The most ghosted region is cleaned first.
 5. A settled region costs nothing to step, in time or in energy.
 6. The totals count every pulse of voltage and every ghost exactly once.
+
+## Other rules
+- A pixel holds at most 15 ghosts, and further ones aren't counted. Each takes its gray a 32nd of the way to the middle gray.
+- A ghost is counted as its sequence starts.
+- Equally ghosted regions are cleaned in reading order. A cleaning that has begun isn't stopped for a region that gets worse.
+- Each pixel of a chosen region is cleaned as soon as it's idle, and lands on the shade that was wanted by then. If it's already in a cleaning sequence, that one counts.
+- A pixel at its imbalance limit cleans itself even if cleaning is off, and takes none of `regions_at_once`.
+- Only what's wanted when a tick begins matters. Clearing the screen and redrawing the same picture takes no energy and doesn't put off cleaning, though it counts as merged requests.
+- The supply is on in any tick in which a pixel is in a sequence, including its rest. One tick with none switches it off.
+- A panel is 1 to 65,535 pixels each way, and takes about 3 bytes a pixel. Drawing off its edges is clipped.
+- `ticks_per_shade` is 1 to 5, and `imbalance_limit` is at most 127, which is what the bitplanes hold. A limit under three times `ticks_per_shade` is refused, since no pixel could turn black.
+- In `Picture.parse`, spaces and the ends of short lines are clear, and an unknown symbol is refused. A picture with no columns has a height of 0.
