@@ -30,6 +30,7 @@ pub fn after_settling(ink: Ink, events: [Event], last_drawn: Shade) -> Pixel {
   claim terminates
   claim never panics
   claim result.phase == :idle and result.position == Int(last_drawn) * ink.ticks_per_shade
+  claim not result.is_due
 
   var now = Pixel { ..after_events(ink, events), wanted: last_drawn }
   while not now.is_settled() {
