@@ -1,7 +1,7 @@
 # epaper
 A Stet package that simulates the electronic paper of a pocket console, to show how a game would look on it and what energy it would take. The game draws whenever it likes, and the ink follows as fast as it can.
 
-Add it with `stet add PATH_TO_THIS_FOLDER watch/epaper`. This example saves a picture, so the limits in your package.stet also need `may edit "smear.pgm"`.
+Add it with `stet add PATH_TO_THIS_FOLDER watch/epaper`. This example saves a picture, so the limits in your package.stet also need `may edit smear.pgm`.
 
 ```stet
 import io
