@@ -49,6 +49,8 @@ pub type Panel {
   ink: Ink,
   sliced_ink: SlicedInk,
   planes: Planes,
+  // What the planes show. Each step repaints the regions that it works on.
+  shown: Frame,
   // Exactly the regions that aren't settled. A step looks at no others.
   unsettled: WorkList,
   cleaner: Cleaner,
@@ -77,6 +79,7 @@ pub fn Panel.new(
     ink,
     sliced_ink: SlicedInk.new(ink),
     planes: Planes.filled(layout.region_count(), Region.blank(ink)),
+    shown: Frame.blank(layout),
     unsettled: WorkList.new(layout.region_count()),
     cleaner: Cleaner.new(cleaning, layout.region_count()),
   }
@@ -143,6 +146,8 @@ simd fn Panel.step_regions(edit self) {
     var stepped = @planes.load(number)
     activity = stepped.step(@sliced_ink)
     @planes.store_progress(number, stepped)
+    (left, top) = @grid.corner_of(number)
+    @shown.paint(left, top, stepped, @ink)
 
     @totals.drawing_pulses += activity.drawing_pulses
     @totals.cleaning_pulses += activity.cleaning_pulses
@@ -191,9 +196,10 @@ fn Panel.ticks_until_work(self) -> Size? {
 // Whether nothing more will happen until something is drawn, not even a cleaning.
 pub fn Panel.is_settled(self) -> Bool { @ticks_until_work() is none }
 
-// Returns what the panel shows now, with its half-finished pixels and its ghosts. Unlike a step,
-// this looks at every region.
-pub fn Panel.frame(self) -> Frame { frame.render(@planes, @grid, @ink) }
+// Returns what the panel shows now, with its half-finished pixels and its ghosts. The frame is
+// the caller's own, but an optimized build only copies it if it's kept or changed. (A `read Frame`
+// would be no faster, and would stop a caller from holding one across a step.)
+pub inline fn Panel.frame(self) -> Frame { @shown }
 
 // Returns the energy that the panel has used since it was made.
 pub fn Panel.energy(self, prices: Prices = Prices {}) -> Energy { Energy.of(@totals, prices) }

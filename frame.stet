@@ -1,7 +1,6 @@
 // What a player would see on the panel.
-import ./grid { Grid, Rect }
+import ./grid { Grid }
 import ./pixel { Ink }
-import ./planes { Planes }
 import ./region { Region }
 import ./tile { Offset, Tile, side }
 
@@ -15,27 +14,26 @@ pub fn Frame.pgm(self) -> List<u8> { concat(["P5\n{@width} {@height}\n255\n", @g
 const fade_steps: u16 = 32
 const middle_gray: u16 = 128
 
-pub simd fn render(planes: Planes, grid: Grid, ink: Ink) -> Frame {
+internal fn Frame.blank(grid: Grid) -> Frame {
   (width, height) = (grid.width, grid.height)
+  Frame { width, height, grays: List.filled(width * height, u8(255)) }
+}
+
+// Brings up to date the region whose top left corner is given.
+internal inline fn Frame.paint(edit self, left: Int, top: Int, shown: Region, ink: Ink) {
   gray_per_pulse = u16((255 * 256).ceil_div(ink.span()))
-  var grays = List.filled(width * height, u8(0))
-  grid.each_patch(Rect { x: 0, y: 0, width, height }, patch => {
-    shown = planes.load(patch.region)
-    columns = min(side, width - patch.left)
-    for y in 0..min(side, height - patch.top) {
-      row = row_of_grays(shown, y, gray_per_pulse)
-      at = (patch.top + y) * width + patch.left
+  columns = min(side, @width - left)
+  for y in 0..min(side, @height - top) {
+    row = row_of_grays(shown, y, gray_per_pulse)
+    at = (top + y) * @width + left
 
-      // With a size that's known, the copy is one instruction.
-      if columns == side {
-        grays[at..at + side].copy_from(row)
-      } else {
-        grays[at..at + columns].copy_from(row[..columns])
-      }
+    // With a size that's known, the copy is one instruction.
+    if columns == side {
+      @grays[at..at + side].copy_from(row)
+    } else {
+      @grays[at..at + columns].copy_from(row[..columns])
     }
-  })
-
-  Frame { width, height, grays }
+  }
 }
 
 // gray_per_pulse is in 256ths. Nothing here passes 256 * 256, so the wrapping operators never wrap.

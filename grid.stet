@@ -21,9 +21,13 @@ pub fn Grid.region_at(self, x: Int, y: Int) -> u32 {
   u32(y / side * @columns() + x / side)
 }
 
+pub fn Grid.corner_of(self, region: u32) -> (Int, Int) {
+  (region % @columns() * side, region / @columns() * side)
+}
+
 // Those of a region's pixels that are on the panel.
 pub fn Grid.pixels_of(self, region: u32) -> Tile {
-  (left, top) = (region % @columns() * side, region / @columns() * side)
+  (left, top) = @corner_of(region)
   Tile.crossing(run_of_bits(0, @height - top), run_of_bits(0, @width - left))
 }
 

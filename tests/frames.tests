@@ -20,4 +20,15 @@ test "an erased sprite leaves a ghost that shows until it's cleaned" {
   expect panel.frame().grays == [255, 255, 255]
 }
 
+test "a frame is the caller's own, to keep or to change" {
+  var panel = Panel.new(1, 1), marked = panel.frame()
+  kept = panel.frame()
+  marked.grays[0] = 7
+  expect panel.frame().grays == [255]
+
+  panel.draw(Picture.parse("#"), 0, 0)
+  _ = panel.settle()
+  expect kept.grays == [255] and marked.grays == [7] and panel.frame().grays == [0]
+}
+
 expect Panel.new(2, 1).frame().pgm() == concat(["P5\n2 1\n255\n", [255, 255]])

@@ -77,7 +77,10 @@ fn scenery_gray(x: Int, y: Int) -> u8 {
 }
 
 fn hero_shade(x: Int, y: Int) -> Shade? {
-  if y < 8 { return if 4 <= x < 12 { :dark } else { none } }
+  if y < 8 {
+    return if 4 <= x < 12 { :dark } else { none }
+  }
+
   if y < 18 or x % 8 < 5 { :black } else { none }
 }
 
