@@ -5,9 +5,9 @@ import ./model { Model }
 
 type Game { rng: random.Rng, panel: Panel, model: Model }
 
-fn Game.new(seed: Int) -> Game {
+fn Game.new(seed: Int, most_width: Int, most_height: Int) -> Game {
   var rng = random.new(seed)
-  (width, height) = (1 + rng.below(50), 1 + rng.below(35))
+  (width, height) = (1 + rng.below(most_width), 1 + rng.below(most_height))
   ticks_per_shade = 1 + rng.below(5)
 
   // The limit is tight, so that pixels often reach it.
@@ -93,25 +93,34 @@ fn Game.compare(self) {
   }
 }
 
-test "the panel agrees with the model, and ends up showing what was drawn last" (seed: Int) {
-  var game = Game.new(seed)
-  for _ in 0..200 {
-    match game.rng.below(20) {
-      0..=2 => game.fill()
-      3 | 4 => game.draw_sprite()
-      5 => game.draw_grays()
-      6 => game.pause()
-      else => game.step()
+fn Game.play(edit self, moves: Int) {
+  for _ in 0..moves {
+    match @rng.below(20) {
+      0..=2 => @fill()
+      3 | 4 => @draw_sprite()
+      5 => @draw_grays()
+      6 => @pause()
+      else => @step()
     }
 
-    game.compare()
+    @compare()
   }
 
-  while not game.model.is_settled() { game.model.step() }
-  _ = game.panel.settle()
-  game.compare()
-  for cell in game.model.cells {
-    drawn = Int(cell.wanted) * game.model.ink.ticks_per_shade
-    expect game.panel.pixel(cell.x, cell.y)?.position == drawn
+  while not @model.is_settled() { @model.step() }
+  _ = @panel.settle()
+  @compare()
+  for cell in @model.cells {
+    drawn = Int(cell.wanted) * @model.ink.ticks_per_shade
+    expect @panel.pixel(cell.x, cell.y)?.position == drawn
   }
+}
+
+test "the panel agrees with the model, and ends up showing what was drawn last" (seed: Int) {
+  var game = Game.new(seed, 50, 35)
+  game.play(200)
+}
+
+test "so does a long, thin one, with hundreds of regions" (seed: Int, is_upright: Bool) {
+  var game = if is_upright { Game.new(seed, 2, 3000) } else { Game.new(seed, 5000, 1) }
+  game.play(30)
 }
