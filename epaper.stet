@@ -5,14 +5,15 @@
 
 pub module
 
+import cpu/simd512
+import ./block { Block, SlicedInk }
 import ./cleaner { Cleaner }
 import ./energy
-import ./frame
-import ./grid { Grid }
+import ./frame { Palette }
+import ./grid { Grid, region_in }
 import ./picture
 import ./pixel
 import ./planes { Planes }
-import ./region { Region, SlicedInk }
 import ./sliced
 import ./tile { Tile }
 import ./totals
@@ -48,10 +49,11 @@ pub type Panel {
   grid: Grid,
   ink: Ink,
   sliced_ink: SlicedInk,
+  palette: Palette,
   planes: Planes,
-  // What the planes show. Each step repaints the regions that it works on.
+  // What the planes show. Each step repaints the blocks that it works on.
   shown: Frame,
-  // Exactly the regions that aren't settled. A step looks at no others.
+  // Exactly the blocks that have a region that isn't settled. A step looks at no others.
   unsettled: WorkList,
   cleaner: Cleaner,
   is_awake: Bool = false,
@@ -78,10 +80,11 @@ pub fn Panel.new(
     grid: layout,
     ink,
     sliced_ink: SlicedInk.new(ink),
-    planes: Planes.filled(layout.region_count(), Region.blank(ink)),
+    palette: Palette.new(ink),
+    planes: Planes.filled(layout.block_count(), Block.blank(ink)),
     shown: Frame.blank(layout),
-    unsettled: WorkList.new(layout.region_count()),
-    cleaner: Cleaner.new(cleaning, layout.region_count()),
+    unsettled: WorkList.new(layout.block_count()),
+    cleaner: Cleaner.new(cleaning, 2 * layout.block_count()),
   }
 }
 
@@ -91,17 +94,19 @@ pub fn Panel.bounds(self) -> Rect {
 
 // Asks for an area to become one shade. Whatever is off the panel is left out.
 pub simd fn Panel.fill(edit self, area: Rect, shade: Shade) {
+  simd512.enable()
   shades = sliced.repeated<2>(Int(shade))
   layout = @grid
-  layout.each_patch(area, patch => @request(patch.region, patch.pixels, shades))
+  layout.each_patch(area, patch => @request(patch.block, patch.pixels, shades))
 }
 
 // Asks for a picture, with its top left corner at x and y. Its clear pixels ask for nothing.
 pub simd fn Panel.draw(edit self, drawing: Picture, x: Int, y: Int) {
+  simd512.enable()
   layout = @grid
   layout.each_patch(Rect { x, y, width: drawing.width, height: drawing.height }, patch => {
     cutout = drawing.cutout(patch.left - x, patch.top - y)
-    @request(patch.region, patch.pixels.among(cutout.opaque), cutout.shades)
+    @request(patch.block, patch.pixels.among(cutout.opaque), cutout.shades)
   })
 }
 
@@ -114,14 +119,15 @@ inline fn Panel.request(edit self, number: u32, pixels: Tile, shades: [Tile; 2])
   asked.wanted = sliced.select(changed, shades, asked.wanted)
   @planes.store_wanted(number, asked.wanted)
 
-  // A request can settle a region too, by taking back one that hadn't been started.
-  if asked.is_settled() { @unsettled.remove(number) } else { @unsettled.add(number) }
+  // A request can settle a block too, by taking back one that hadn't been started.
+  if asked.unsettled().is_empty() { @unsettled.remove(number) } else { @unsettled.add(number) }
 }
 
 // Lets one tick pass.
 pub fn Panel.step(edit self) {
-  while @cleaner.start_next() is some(number) {
-    @planes.store_due(number, @grid.pixels_of(number))
+  while @cleaner.start_next() is some(region) {
+    number = region / 2
+    @planes.store_due(number, @planes.load(number).due.plus(@grid.pixels_of(region)))
     @unsettled.add(number)
   }
 
@@ -133,35 +139,39 @@ fn Panel.work(edit self) {
   @is_awake = true
   @totals.ticks += 1
   @totals.awake_ticks += 1
-  @totals.region_steps += @unsettled.size()
   @cleaner.pass_time(1)
 
   earlier_changes = @totals.shade_changes
-  @step_regions()
+  @step_blocks()
   if @totals.shade_changes > earlier_changes { @cleaner.note_shade_change() }
 }
 
-simd fn Panel.step_regions(edit self) {
+simd fn Panel.step_blocks(edit self) {
+  simd512.enable()
   @unsettled.retain(number => {
     var stepped = @planes.load(number)
+    busy = stepped.unsettled()
     activity = stepped.step(@sliced_ink)
     @planes.store_progress(number, stepped)
     (left, top) = @grid.corner_of(number)
-    @shown.paint(left, top, stepped, @ink)
+    @shown.paint(left, top, stepped, @palette)
 
     @totals.drawing_pulses += activity.drawing_pulses
     @totals.cleaning_pulses += activity.cleaning_pulses
     @totals.shade_changes += activity.shade_changes
-    @totals.ghosts_made += activity.new_ghosts
-    @totals.ghosts_wiped += activity.wiped_ghosts
-
-    @cleaner.add_ghosts(number, activity.new_ghosts - activity.wiped_ghosts)
-    if @cleaner.is_cleaning(number) and stepped.due.is_empty() {
-      @cleaner.finish(number)
-      @totals.regions_cleaned += 1
+    for half in 0..2 {
+      region = region_in(number, half)
+      @totals.region_steps += Int(busy.touches(half))
+      @totals.ghosts_made += activity.new_ghosts[half]
+      @totals.ghosts_wiped += activity.wiped_ghosts[half]
+      @cleaner.add_ghosts(region, activity.new_ghosts[half] - activity.wiped_ghosts[half])
+      if @cleaner.is_cleaning(region) and not stepped.due.touches(half) {
+        @cleaner.finish(region)
+        @totals.regions_cleaned += 1
+      }
     }
 
-    not stepped.is_settled()
+    not stepped.unsettled().is_empty()
   })
 }
 
@@ -207,7 +217,7 @@ pub fn Panel.energy(self, prices: Prices = Prices {}) -> Energy { Energy.of(@tot
 // Returns a pixel's whole state, or none if it's off the panel.
 pub fn Panel.pixel(self, x: Int, y: Int) -> Pixel? {
   if not @grid.has(x, y) { return none }
-  @planes.load(@grid.region_at(x, y)).pixel(x % region_side, y % region_side, @ink)
+  @planes.load(@grid.block_at(x, y)).pixel(x % tile.block_width, y % region_side, @ink)
 }
 
 // How many ghosts are in the region that holds a pixel, or none if it's off the panel.

@@ -1,8 +1,8 @@
 // What a player would see on the panel.
+import ./block { Block }
 import ./grid { Grid }
 import ./pixel { Ink }
-import ./region { Region }
-import ./tile { Offset, Tile, side }
+import ./tile { Tile, band_height, block_width, interleave, side }
 
 // There's a gray for each pixel, in reading order, from 0 for black to 255 for white.
 pub data Frame { width: Size, height: Size, grays: List<u8> }
@@ -10,54 +10,85 @@ pub data Frame { width: Size, height: Size, grays: List<u8> }
 // Returns the frame as a binary PGM file, which most image viewers open.
 pub fn Frame.pgm(self) -> List<u8> { concat(["P5\n{@width} {@height}\n255\n", @grays]) }
 
-// Each ghost takes a pixel a 32nd of the way to the middle gray.
-const fade_steps: u16 = 32
-const middle_gray: u16 = 128
-
 internal fn Frame.blank(grid: Grid) -> Frame {
   (width, height) = (grid.width, grid.height)
   Frame { width, height, grays: List.filled(width * height, u8(255)) }
 }
 
-// Brings up to date the region whose top left corner is given.
-internal inline fn Frame.paint(edit self, left: Int, top: Int, shown: Region, ink: Ink) {
-  gray_per_pulse = u16((255 * 256).ceil_div(ink.span()))
-  columns = min(side, @width - left)
-  for y in 0..min(side, @height - top) {
-    row = row_of_grays(shown, y, gray_per_pulse)
-    at = (top + y) * @width + left
+// How far each position of the ink is from the middle gray, as a signed byte.
+pub type Palette { contrasts: [u8; 16] }
 
-    // With a size that's known, the copy is one instruction.
-    if columns == side {
-      @grays[at..at + side].copy_from(row)
-    } else {
-      @grays[at..at + columns].copy_from(row[..columns])
+const middle_gray = 128
+
+pub fn Palette.new(ink: Ink) -> Palette {
+  var contrasts = [u8(0); 16]
+  for position in 0..=ink.span() {
+    contrasts[position] = u8.wrap(255 * position / ink.span() - middle_gray)
+  }
+
+  Palette { contrasts }
+}
+
+// Brings up to date the block whose top left corner is given.
+internal inline fn Frame.paint(edit self, left: Size, top: Size, shown: Block, palette: Palette) {
+  (positions, ghosts) = (nibbles(shown.position), nibbles(shown.ghosts))
+  (width, columns, rows) = (@width, min(block_width, @width - left), min(side, @height - top))
+  start = top * width + left
+  edit area = @grays[start..start + (rows - 1) * width + columns]
+
+  // With a size that's known, a copy is one instruction.
+  if rows == side and columns == block_width {
+    for y in 0..band_height {
+      grays = palette.rows_of_grays(positions, ghosts, y)
+      for x in 0..block_width { area[y * width + x] = grays.bytes[x] }
+      for x in 0..block_width {
+        area[(y + band_height) * width + x] = grays.bytes[block_width + x]
+      }
+    }
+  } else if rows == side and columns == side {
+    for y in 0..band_height {
+      grays = palette.rows_of_grays(positions, ghosts, y)
+      for x in 0..side { area[y * width + x] = grays.bytes[x] }
+      for x in 0..side {
+        area[(y + band_height) * width + x] = grays.bytes[block_width + x]
+      }
+    }
+  } else {
+    var grays = [Tile.empty(); band_height]
+    for y in 0..band_height { grays[y] = palette.rows_of_grays(positions, ghosts, y) }
+    for y in 0..rows {
+      from = y / band_height * block_width
+      area[y * width..y * width + columns].copy_from(
+        grays[y % band_height].bytes[from..from + columns]
+      )
     }
   }
 }
 
-// gray_per_pulse is in 256ths. Nothing here passes 256 * 256, so the wrapping operators never wrap.
-// They're what lets the loop be vectorized without overflow checks.
-inline fn row_of_grays(shown: Region, y: Offset, gray_per_pulse: u16) -> [u8; side] {
-  (positions, ghosts) = (row_of_numbers(shown.position, y), row_of_numbers(shown.ghosts, y))
-  var row = [u8(0); side]
-  for x in 0..side {
-    clean = (positions[x] *% gray_per_pulse) / 256
-    faded = clean *% (fade_steps -% ghosts[x]) +% middle_gray *% ghosts[x]
-    row[x] = u8.wrap(faded / fade_steps)
-  }
-
-  row
+// Turns four bitplanes into numbers. Each byte of tile y has row y of its band in its low four
+// bits, and row y + 4 in its high four.
+inline fn nibbles(planes: [Tile; 4]) -> [Tile; 4] {
+  (even_low, odd_low) = interleave<1>(planes[0], planes[1])
+  (even_high, odd_high) = interleave<1>(planes[2], planes[3])
+  (first, third) = interleave<2>(even_low, even_high)
+  (second, fourth) = interleave<2>(odd_low, odd_high)
+  [first, second, third, fourth]
 }
 
-inline fn row_of_numbers(numbers: [Tile; 4], y: Offset) -> [u16; side] {
-  var row = [u16(0); side]
-  for bit in 0..4 {
-    word = numbers[bit].rows[y]
-    for x in 0..side {
-      row[x] |= if word & (u16(1) << x) != 0 { u16(1) << bit } else { 0 }
-    }
-  }
+// Returns the grays of row y of each band. Each ghost takes away a 32nd of a pixel's contrast.
+inline fn Palette.rows_of_grays(self, positions: [Tile; 4], ghosts: [Tile; 4], y: Int) -> Tile {
+  require 0 <= y < band_height
 
-  row
+  shift = y / 4 * 4
+  clean = Tile.of(k => @contrasts[Int((positions[y % 4].bytes[k] >> shift) & 15)]).pairs()
+  stains = ghosts[y % 4].pairs()
+
+  // Vectors have no multiplication of bytes, so the even and odd columns are done apart.
+  Tile.of_pairs(k => {
+    even_kept = 256 - ((if shift == 0 { stains[k] <<% 3 } else { stains[k] >> 1 }) & 0x78)
+    odd_kept = 256 - ((stains[k] >> (5 + shift)) & 0x78)
+    even = u16.wrap((i32(i16.wrap(clean[k] <<% 8)) * i32(i16.wrap(even_kept))) >> 16)
+    odd = u16.wrap(i16.wrap(clean[k]) >> 8) *% odd_kept
+    ((even & 0x00ff) | (odd & 0xff00)) ^ 0x8080
+  })
 }

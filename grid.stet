@@ -1,5 +1,6 @@
-// How a panel is divided into regions, which are numbered in reading order.
-import ./tile { Tile, side }
+// How a panel is divided into blocks, which are numbered in reading order. Block n holds regions 2n
+// and 2n + 1, so those are in reading order too. At the right edge, the second may have no pixels.
+import ./tile { Half, Tile, block_width, side }
 
 // A width or a height in pixels. At this size a region's number still fits in a u32.
 pub type Extent = Int where 1 <= it <= 65_535
@@ -9,32 +10,41 @@ pub data Rect { x: Int, y: Int, width: Size, height: Size }
 
 pub data Grid { width: Extent, height: Extent }
 
-fn Grid.columns(self) -> Int { @width.ceil_div(side) }
+inline fn Grid.columns(self) -> u32 { u32(@width.ceil_div(block_width)) }
 
-pub fn Grid.region_count(self) -> Size { @columns() * @height.ceil_div(side) }
+pub fn Grid.block_count(self) -> u32 { @columns() * u32(@height.ceil_div(side)) }
 
 pub fn Grid.has(self, x: Int, y: Int) -> Bool { 0 <= x < @width and 0 <= y < @height }
+
+pub fn Grid.block_at(self, x: Int, y: Int) -> u32 {
+  require @has(x, y)
+
+  u32(y / side * @columns() + x / block_width)
+}
 
 pub fn Grid.region_at(self, x: Int, y: Int) -> u32 {
   require @has(x, y)
 
-  u32(y / side * @columns() + x / side)
+  region_in(@block_at(x, y), x / side % 2)
 }
 
-pub fn Grid.corner_of(self, region: u32) -> (Int, Int) {
-  (region % @columns() * side, region / @columns() * side)
+pub inline fn region_in(block: u32, half: Half) -> u32 { 2 * block + u32(half) }
+
+pub inline fn Grid.corner_of(self, block: u32) -> (Size, Size) {
+  (Int(block % @columns()) * block_width, Int(block / @columns()) * side)
 }
 
-// Those of a region's pixels that are on the panel.
-pub fn Grid.pixels_of(self, region: u32) -> Tile {
-  (left, top) = @corner_of(region)
-  Tile.crossing(run_of_bits(0, @height - top), run_of_bits(0, @width - left))
+// Those of a region's pixels that are on the panel, as a part of its block.
+pub inline fn Grid.pixels_of(self, region: u32) -> Tile {
+  (left, top) = @corner_of(region / 2)
+  from = Int(region % 2) * side
+  rows_between(0, @height - top).in_columns(columns_between(from, min(from + side, @width - left)))
 }
 
-// The part of a Rect that lies in one region. left and top are the region's corner on the panel.
-pub data Patch { region: u32, left: Int, top: Int, pixels: Tile }
+// The part of a Rect that lies in one block. left and top are the block's corner on the panel.
+pub data Patch { block: u32, left: Int, top: Int, pixels: Tile }
 
-// Visits each region that an area touches, and leaves out whatever is off the panel.
+// Visits each block that an area touches, and leaves out whatever is off the panel.
 pub inline fn Grid.each_patch(self, area: Rect, visit: fn(Patch)) {
   if area.x >= @width or area.y >= @height { return }
   (from_x, to_x) = (max(area.x, 0), min(area.x + area.width, @width))
@@ -42,17 +52,24 @@ pub inline fn Grid.each_patch(self, area: Rect, visit: fn(Patch)) {
   if from_x >= to_x or from_y >= to_y { return }
 
   for top in from_y.round_down(side)..to_y by side {
-    rows = run_of_bits(from_y - top, to_y - top)
-    for left in from_x.round_down(side)..to_x by side {
-      pixels = Tile.crossing(rows, run_of_bits(from_x - left, to_x - left))
-      visit(Patch { region: @region_at(left, top), left, top, pixels })
+    rows = rows_between(from_y - top, to_y - top)
+    for left in from_x.round_down(block_width)..to_x by block_width {
+      pixels = rows.in_columns(columns_between(from_x - left, to_x - left))
+      visit(Patch { block: @block_at(left, top), left, top, pixels })
     }
   }
 }
 
-// Those of the bits from..to that a u16 has.
-inline fn run_of_bits(from: Int, to: Int) -> u16 {
+// Those of the rows from..to that a block has.
+inline fn rows_between(from: Int, to: Int) -> Tile {
   require from < side, to > 0, from < to
 
-  u16((1 << min(to, side)) - (1 << max(from, 0)))
+  Tile.rows(u16((1 << min(to, side)) - (1 << max(from, 0))))
+}
+
+// Those of the columns from..to that a block has, as a set of bits.
+inline fn columns_between(from: Int, to: Int) -> u32 {
+  require from < block_width, to > 0, from < to
+
+  u32((1 << min(to, block_width)) - (1 << max(from, 0)))
 }

@@ -1,14 +1,18 @@
-// Sprites and whole screens, packed so that they can be drawn a region at a time.
-import masks
+// Sprites and whole screens, packed so that they can be drawn a block at a time.
+import cpu/simd512
 import ./pixel { Shade }
-import ./tile { Tile, side }
+import ./tile { Tile, band_height, block_width, interleave, side }
 
 // A picture has a plane for each bit of a shade, and a third for the pixels that aren't clear.
 const opaque = 2
 
-// Each plane is cut into upright strips that are one tile wide, and a strip's rows lie together.
-// So wherever a picture is put, a tile of it comes from two runs of 16 words.
-pub type Picture { pub readonly width: Size, pub readonly height: Size, planes: [List<u16>; 3] }
+// As in a tile, each byte of a plane is a column of a band. The bands lie end to end, so wherever a
+// picture is put, a tile of it comes from three runs of bytes. If it was made from grays, none of
+// it is clear, and the third plane is empty.
+pub type Picture { pub readonly width: Size, pub readonly height: Size, planes: [List<u8>; 3] }
+
+// A plane has this many spare bytes at each end, for vectors that hang over the picture's edges.
+const margin = 64
 
 // The line and the column count from 1.
 pub data UnknownSymbol { line: Int, column: Int }
@@ -28,16 +32,26 @@ WrongGrayCount is Shown {
 }
 
 // Makes a picture from a function of x and y. Where that returns none, the picture is clear.
-pub fn Picture.new(width: Size, height: Size, shade_at: fn(Int, Int) -> Shade?) -> Picture {
-  var picture = Picture.clear(width, height)
-  for y in 0..picture.height {
-    for left in 0..width by side {
-      words = packed(min(side, width - left), x => shade_at(left + x, y))
-      picture.store(left, y, words)
+pub simd fn Picture.new(width: Size, height: Size, shade_at: fn(Int, Int) -> Shade?) -> Picture {
+  var picture = Picture.blank(width, height, 3)
+  if picture.is_empty() { return picture }
+
+  var band = List.filled(min(height, band_height) * width + margin, u8(0))
+  for top in 0..height by band_height {
+    for y in top..min(top + band_height, height) {
+      edit row = band[(y - top) * width..(y - top + 1) * width]
+      for x in 0..row.size { row[x] = gray_of(shade_at(x, y)) }
     }
+
+    picture.pack_band<3>(top, band)
   }
 
   picture
+}
+
+// A gray has its shade in its top two bits. The next one is borrowed to mark a pixel as opaque.
+inline fn gray_of(shade: Shade?) -> u8 {
+  if shade is some(it) { u8(Int(it) * 64 + 32) } else { 0 }
 }
 
 // Reads a drawing in which # is black, + is dark, - is light and a period is white. A space is
@@ -60,73 +74,107 @@ pub fn Picture.parse(drawing: Str) -> Picture fails UnknownSymbol {
 pub simd fn Picture.from_grays(width: Size, height: Size, grays: [u8]) -> Picture
     fails WrongGrayCount {
   if i128(width) * height != grays.size { fail WrongGrayCount { width, height, count: grays.size } }
-  var picture = Picture.clear(width, height)
+  var picture = Picture.blank(width, height, 2)
+  if picture.is_empty() { return picture }
 
-  // This goes a tile at a time. A whole row would touch every strip, and thrash the cache.
-  for top in 0..picture.height by side {
-    for left in 0..width by side {
-      for y in top..min(top + side, height) {
-        picture.store(left, y, packed_grays(grays[y * width + left..(y + 1) * width]))
-      }
-    }
+  for top in 0..height by band_height { picture.pack_band<2>(top, grays[top * width..]) }
+  picture
+}
+
+fn Picture.blank(width: Size, height: Size, plane_count: Int) -> Picture {
+  // A picture with no columns has no rows either.
+  var picture = Picture { width, height: if width == 0 { 0 } else { height }, planes: [[], [], []] }
+  if picture.is_empty() { return picture }
+
+  for plane in 0..plane_count {
+    picture.planes[plane] = List.filled(height.ceil_div(band_height) * width + 2 * margin, u8(0))
   }
 
   picture
 }
 
-// Packs the first 16 grays, or as many as there are.
-inline fn packed_grays(grays: [u8]) -> [u16; 3] {
-  if grays.size < side { return packed(grays.size, x => Shade.all[grays[x] / 64]) }
-  low_bits = masks.bitmask_x16(x => grays[x] & 64 != 0)
-  [low_bits, masks.bitmask_x16(x => grays[x] >= 128), 0xffff]
+fn Picture.is_empty(self) -> Bool { @height == 0 }
+
+// Fills a band of the first n planes, from grays that begin with its top row. What runs over the
+// right edge lands on the next band, so the bands have to be packed in order.
+inline fn Picture.pack_band<n>(edit self, top: Size, grays: [u8]) {
+  simd512.enable()
+  width = @width
+  for left in 0..width by 64 {
+    rows = rows_at(grays, left, width)
+    (low_bits, high_bits) = interleave<1>(top_bits(rows, 0), top_bits(rows, 1))
+    tiles = [low_bits, high_bits, opaque_bits(rows)]
+    at = margin + top / band_height * width + left
+    for plane in 0..n { @planes[plane][at..at + 64].copy_from(tiles[plane].bytes) }
+  }
 }
 
-// Returns each plane's word for one row of a strip.
-inline fn packed(count: Int, shade_at: fn(Int) -> Shade?) -> [u16; 3] {
-  require count <= side
-
-  var words = [u16(0); 3]
-  for x in 0..count {
-    shade = shade_at(x) else continue
-    words[0] |= u16(Int(shade) % 2) << x
-    words[1] |= u16(Int(shade) / 2) << x
-    words[opaque] |= u16(1) << x
+// Returns 64 grays from each row of a band. Any that lie past the last gray are 0.
+inline fn rows_at(grays: [u8], left: Size, width: Size) -> [Tile; band_height] {
+  var rows = [Tile.empty(); band_height]
+  if left + (band_height - 1) * width + 64 <= grays.size {
+    for y in 0..band_height { rows[y] = Tile.of(k => grays[left + y * width + k]) }
+  } else {
+    rows = last_rows_at(grays, left, width)
   }
 
-  words
+  rows
 }
 
-// There's a spare strip and a spare tile at each end, for tiles that hang over the picture's edges.
-fn Picture.clear(width: Size, height: Size) -> Picture {
-  // A picture with no columns has no rows either, or a huge height would take memory for nothing.
-  if width == 0 { return Picture { width, height: 0, planes: [[], [], []] } }
+fn last_rows_at(grays: [u8], left: Size, width: Size) -> [Tile; band_height] {
+  var rows = [Tile.empty(); band_height]
+  for y in 0..band_height {
+    if left + y * width >= grays.size { break }
+    found = grays[left + y * width..].first_items(64)
+    rows[y].bytes[..found.size].copy_from(found)
+  }
 
-  plane = List.filled((width.ceil_div(side) + 2) * height + 2 * side, u16(0))
-  Picture { width, height, planes: [plane, plane, plane] }
+  rows
 }
 
-inline fn Picture.index_of(self, x: Int, y: Int) -> Int { (x + side) / side * @height + side + y }
+// Gathers in each byte the top two bits of a column's gray in every other row, from row `first`.
+inline fn top_bits(rows: [Tile; band_height], first: Int) -> Tile {
+  require 0 <= first <= 1
 
-inline fn Picture.store(edit self, left: Int, y: Int, words: [u16; 3]) {
-  at = @index_of(left, y)
-  for plane in 0..3 { @planes[plane][at] = words[plane] }
+  (_, upper) = interleave<2>(rows[first], rows[first + 2])
+  (_, lower) = interleave<2>(rows[first + 4], rows[first + 6])
+  interleave<4>(upper, lower).1
+}
+
+inline fn opaque_bits(rows: [Tile; band_height]) -> Tile {
+  var bits = Tile.empty()
+  for y in 0..band_height {
+    bits = Tile.of(k => bits.bytes[k] | (if rows[y].bytes[k] & 32 != 0 { u8(1) << y } else { 0 }))
+  }
+
+  bits
 }
 
 pub data Cutout { shades: [Tile; 2], opaque: Tile }
 
-// Returns the 16 by 16 pixels whose top left corner is at x and y. They have to overlap the
-// picture, and any that are outside it have meaningless values.
+// Returns the block of pixels whose top left corner is at x and y. It has to overlap the picture,
+// and any pixels that are outside it have meaningless values.
 internal inline fn Picture.cutout(self, x: Int, y: Int) -> Cutout {
-  require -side < x < @width, -side < y < @height
+  require -block_width < x < @width, -side < y < @height
 
-  Cutout { shades: [@tile_at(0, x, y), @tile_at(1, x, y)], opaque: @tile_at(opaque, x, y) }
+  Cutout {
+    shades: [@tile_at(0, x, y), @tile_at(1, x, y)],
+    opaque: if @planes[opaque].is_empty() { Tile.full() } else { @tile_at(opaque, x, y) },
+  }
 }
 
 inline fn Picture.tile_at(self, plane: Int, x: Int, y: Int) -> Tile {
-  (at, shift) = (@index_of(x, y), x.floor_mod(side))
-  left = @planes[plane][at..at + side]
-  right = @planes[plane][at + @height..at + @height + side]
+  shift = y.floor_mod(band_height)
+  upper = Tile.of_bands(@band_at(plane, x, y), @band_at(plane, x, y + band_height))
+  if shift == 0 { return upper }
 
-  // The right strip is shifted in two goes, since a u16 can't be shifted by 16.
-  Tile.of_rows(row => (left[row] >> shift) | ((right[row] <<% 1) <<% (side - 1 - shift)))
+  lower = Tile.of_bands(@band_at(plane, x, y + band_height), @band_at(plane, x, y + side))
+  (a, b, kept) = (upper.pairs(), lower.pairs(), u16(0xff >> shift) * 0x0101)
+  Tile.of_pairs(k => ((a[k] >> shift) & kept) | ((b[k] <<% (band_height - shift)) & ~kept))
+}
+
+// A row that's above or below the picture has no band, so the nearest one stands in for it.
+inline fn Picture.band_at(self, plane: Int, x: Int, y: Int) -> [u8] {
+  at = margin + y.clamp(0, @height - 1) / band_height * @width + x
+  @planes[plane][at..at + block_width]
 }

@@ -1,9 +1,9 @@
 // The panel's memory: one packed array, a bitplane, for each of a pixel's 24 state bits. A plane
-// has a tile for each region.
-import ./region { Region }
+// has a tile for each block.
+import ./block { Block }
 import ./tile { Tile }
 
-// The first plane of each of a Region's fields.
+// The first plane of each of a Block's fields.
 const wanted = 0
 const goal = 2
 const phase = 4
@@ -16,12 +16,12 @@ const plane_count = 24
 // The planes lie end to end in one allocation, `stride` tiles apart.
 pub type Planes { tiles: List<Tile>, stride: u32 } where tiles.size == plane_count * Int(stride)
 
-pub fn Planes.filled(region_count: Size, start: Region) -> Planes {
-  // This puts the planes an odd number of cache lines apart. At a power of two, a region's tiles
+pub fn Planes.filled(block_count: u32, start: Block) -> Planes {
+  // This puts the planes an odd number of cache lines apart. At a power of two, a block's tiles
   // would all compete for the same few places in the cache.
-  stride = u32(region_count.round_up(4) + 2)
+  stride = block_count | 1
   var planes = Planes { tiles: List.filled(plane_count * Int(stride), Tile.empty()), stride }
-  for number in 0..region_count {
+  for number in 0..block_count {
     planes.store_wanted(u32(number), start.wanted)
     planes.store_progress(u32(number), start)
   }
@@ -30,10 +30,10 @@ pub fn Planes.filled(region_count: Size, start: Region) -> Planes {
 }
 
 // Once this is inlined, only the tiles that the caller uses are read.
-pub inline fn Planes.load(self, number: u32) -> Region {
+pub inline fn Planes.load(self, number: u32) -> Block {
   require number < @stride
 
-  Region {
+  Block {
     wanted: @load_field<2>(wanted, number),
     goal: @load_field<2>(goal, number),
     phase: @load_field<3>(phase, number),
@@ -49,7 +49,7 @@ pub inline fn Planes.store_wanted(edit self, number: u32, shades: [Tile; 2]) {
 }
 
 // Stores all that a step can change, which is everything but the wanted shades.
-pub inline fn Planes.store_progress(edit self, number: u32, stepped: Region) {
+pub inline fn Planes.store_progress(edit self, number: u32, stepped: Block) {
   require number < @stride
 
   @store_field(goal, number, stepped.goal)

@@ -1,6 +1,6 @@
-// Arithmetic on a small number for every pixel of a region at once. Tile i of an array holds bit i
+// Arithmetic on a small number for every pixel of a block at once. Tile i of an array holds bit i
 // of each pixel's number.
-import ./tile { Offset, Tile }
+import ./tile { Column, Half, Row, Tile }
 
 // Gives every pixel the low n bits of a value. A negative value is in two's complement.
 pub inline fn repeated<n>(value: Int) -> [Tile; n] {
@@ -13,15 +13,18 @@ pub inline fn repeated<n>(value: Int) -> [Tile; n] {
 }
 
 // Reads one pixel's number, as unsigned.
-pub inline fn number_at<n>(numbers: [Tile; n], x: Offset, y: Offset) -> Int {
+pub inline fn number_at<n>(numbers: [Tile; n], x: Column, y: Row) -> Int {
   var value = 0
   for bit in 0..n { value |= Int(numbers[bit].has(x, y)) << bit }
   value
 }
 
-pub inline fn sum<n>(numbers: [Tile; n], pixels: Tile) -> Int {
+pub inline fn sum<n>(numbers: [Tile; n], pixels: Tile, half: Half) -> Int {
   var total = 0
-  for bit in 0..n { total += numbers[bit].among(pixels).count() * (1 << bit) }
+  for bit in 0..n {
+    total += numbers[bit].among(pixels).count_in(half) * (1 << bit)
+  }
+
   total
 }
 

@@ -1,23 +1,23 @@
-import ./tile { side }
+import ./tile { block_width, side }
 
-test "every pixel gets a repeated number" (value: u8, x: Offset, y: Offset) {
+test "every pixel gets a repeated number" (value: u8, x: Column, y: Row) {
   expect number_at(repeated<8>(value), x, y) == value
 }
 
 test "each pixel is compared, selected and summed" (a: [Tile; 2], b: [Tile; 2], pixels: Tile) {
   (same, twos, chosen) = (equal(a, b), holding(a, 2), select(pixels, a, b))
-  var total = 0
+  var totals = [0, 0]
   for y in 0..side {
-    for x in 0..side {
+    for x in 0..block_width {
       (first, second) = (number_at(a, x, y), number_at(b, x, y))
       expect same.has(x, y) == (first == second)
       expect twos.has(x, y) == (first == 2)
       expect number_at(chosen, x, y) == if pixels.has(x, y) { first } else { second }
-      if pixels.has(x, y) { total += first }
+      if pixels.has(x, y) { totals[x / side] += first }
     }
   }
 
-  expect sum(a, pixels) == total
+  expect [sum(a, pixels, 0), sum(a, pixels, 1)] == totals
 }
 
 test "each pixel counts up or down by itself" (before: [Tile; 4], up: Tile, others: Tile) {
@@ -25,7 +25,7 @@ test "each pixel counts up or down by itself" (before: [Tile; 4], up: Tile, othe
   var after = copy before
   nudge(edit after, up, down)
   for y in 0..side {
-    for x in 0..side {
+    for x in 0..block_width {
       change = Int(up.has(x, y)) - Int(down.has(x, y))
       expect number_at(after, x, y) == (number_at(before, x, y) + change).floor_mod(16)
     }

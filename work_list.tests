@@ -5,17 +5,17 @@ test "it behaves like a Set" (changes: List<Change>) {
   var list = WorkList.new(6), model = Set<u32>()
   for change in changes {
     match change {
-      :add(region) => {
-        list.add(region)
-        model.add(region)
+      :add(block) => {
+        list.add(block)
+        model.add(block)
       }
-      :remove(region) => {
-        list.remove(region)
-        model.retain(other => other != region)
+      :remove(block) => {
+        list.remove(block)
+        model.retain(other => other != block)
       }
       :keep_below(bound) => {
-        list.retain(region => region < bound)
-        model.retain(region => region < bound)
+        list.retain(block => block < bound)
+        model.retain(block => block < bound)
       }
     }
 

@@ -1,20 +1,22 @@
-import ./tile { side }
+import ./tile { block_width, side }
 
-// Packs a number from each of 256 pixels, in reading order.
+const pixel_count = block_width * side
+
+// Packs a number from each of 512 pixels, in reading order.
 fn packed<n>(pixels: [Pixel], number: fn(Pixel) -> Int) -> [Tile; n] {
   var tiles = [Tile.empty(); n]
   for at, item in pixels {
-    value = number(item)
+    (x, y, value) = (at % block_width, at / block_width, number(item))
     for bit in 0..n {
-      tiles[bit].rows[at / side] |= u16((value >> bit) & 1) << (at % side)
+      tiles[bit].bytes[y / 8 * block_width + x] |= u8((value >> bit) & 1) << (y % 8)
     }
   }
 
   tiles
 }
 
-fn region_of(pixels: [Pixel], ink: Ink) -> Region {
-  Region {
+fn block_of(pixels: [Pixel], ink: Ink) -> Block {
+  Block {
     wanted: packed<2>(pixels, it => Int(it.wanted)),
     goal: packed<2>(pixels, it => Int(it.goal)),
     phase: packed<3>(pixels, it => Int(it.phase)),
@@ -51,18 +53,20 @@ fn expect_same_step(before: [Pixel], ink: Ink) {
     is_cleaning = next.phase is :flashing_black | :flashing_white | :landing
     if is_cleaning { expected.cleaning_pulses += pulses } else { expected.drawing_pulses += pulses }
     expected.shade_changes += Int(next.goal != before[at].goal)
-    expected.new_ghosts += max(next.ghosts - before[at].ghosts, 0)
-    expected.wiped_ghosts += max(before[at].ghosts - next.ghosts, 0)
+    expected.new_ghosts[at / side % 2] += max(next.ghosts - before[at].ghosts, 0)
+    expected.wiped_ghosts[at / side % 2] += max(before[at].ghosts - next.ghosts, 0)
   }
 
-  var region = region_of(before, ink)
-  expect region.step(SlicedInk.new(ink)) == expected
-  for at, next in after { expect region.pixel(at % side, at / side, ink) == next }
+  var block = block_of(before, ink)
+  expect block.step(SlicedInk.new(ink)) == expected
+  for at, next in after {
+    expect block.pixel(at % block_width, at / block_width, ink) == next
+  }
 }
 
 fn expect_same_steps(states: [Pixel], ink: Ink) {
-  for first in 0..states.size by side * side {
-    expect_same_step(List.filled_by(side * side, at => states[(first + at) % states.size]), ink)
+  for first in 0..states.size by pixel_count {
+    expect_same_step(List.filled_by(pixel_count, at => states[(first + at) % states.size]), ink)
   }
 }
 
@@ -79,8 +83,10 @@ test "so they do at each speed of ink, with the tightest limit and the widest" {
 test "one pixel with work to do keeps its region from being settled" {
   ink = Ink { ticks_per_shade: 1, imbalance_limit: 4 }
   for at, state in reachable(ink, 0) {
-    var pixels = List.filled(side * side, Pixel.blank(ink))
+    var pixels = List.filled(pixel_count, Pixel.blank(ink))
     pixels[at % pixels.size] = state
-    expect region_of(pixels, ink).is_settled() == state.is_settled()
+    unsettled = block_of(pixels, ink).unsettled()
+    expect unsettled.touches(at / side % 2) != state.is_settled()
+    expect not unsettled.touches(1 - at / side % 2)
   }
 }
