@@ -15,15 +15,23 @@ fn packed<n>(pixels: [Pixel], number: fn(Pixel) -> Int) -> [Tile; n] {
   tiles
 }
 
+fn tile_of(pixels: [Pixel], is_in: fn(Pixel) -> Bool) -> Tile {
+  packed<1>(pixels, it => Int(is_in(it)))[0]
+}
+
 fn block_of(pixels: [Pixel], ink: Ink) -> Block {
   Block {
     wanted: packed<2>(pixels, it => Int(it.wanted)),
     goal: packed<2>(pixels, it => Int(it.goal)),
-    phase: packed<3>(pixels, it => Int(it.phase)),
+    phase: Phases {
+      cleaning: tile_of(pixels, it => it.phase is :flashing_black | :flashing_white | :landing),
+      up: tile_of(pixels, it => it.phase is :lightening | :pressed | :flashing_white),
+      down: tile_of(pixels, it => it.phase is :darkening | :pressed | :flashing_black),
+    },
     position: packed<4>(pixels, it => it.position),
     trapped_charge: packed<8>(pixels, it => it.trapped_charge(ink)),
     ghosts: packed<4>(pixels, it => it.ghosts),
-    due: packed<1>(pixels, it => Int(it.is_due))[0],
+    due: tile_of(pixels, it => it.is_due),
   }
 }
 
@@ -46,22 +54,27 @@ fn reachable(ink: Ink, most_ghosts: Int) -> List<Pixel> {
 }
 
 fn expect_same_step(before: [Pixel], ink: Ink) {
-  after = before.map(it => it.stepped(ink))
-  var expected = Activity {}
-  for at, next in after {
-    pulses = (next.imbalance - before[at].imbalance).abs()
+  var block = block_of(before, ink), wiped_ghosts = [0, 0]
+  activity = block.step(SlicedInk.new(ink))
+  for at, last in before {
+    (x, y, next) = (at % block_width, at / block_width, last.stepped(ink))
     is_cleaning = next.phase is :flashing_black | :flashing_white | :landing
-    if is_cleaning { expected.cleaning_pulses += pulses } else { expected.drawing_pulses += pulses }
-    expected.shade_changes += Int(next.goal != before[at].goal)
-    expected.new_ghosts[at / side % 2] += max(next.ghosts - before[at].ghosts, 0)
-    expected.wiped_ghosts[at / side % 2] += max(before[at].ghosts - next.ghosts, 0)
+    expect block.pixel(x, y, ink) == next
+    expect activity.pulsed.has(x, y) == (next.imbalance != last.imbalance)
+    expect activity.cleaned.has(x, y) == (next.imbalance != last.imbalance and is_cleaning)
+    expect activity.changed.has(x, y) == (next.goal != last.goal)
+    expect activity.stained.has(x, y) == (next.ghosts > last.ghosts)
+    expect activity.moved.has(x, y) == (next.position != last.position)
+    if activity.wiped.has(x, y) {
+      expect next.ghosts == 0
+    } else {
+      expect next.ghosts >= last.ghosts
+    }
+
+    wiped_ghosts[x / side] += max(last.ghosts - next.ghosts, 0)
   }
 
-  var block = block_of(before, ink)
-  expect block.step(SlicedInk.new(ink)) == expected
-  for at, next in after {
-    expect block.pixel(at % block_width, at / block_width, ink) == next
-  }
+  expect activity.wiped_ghosts == wiped_ghosts
 }
 
 fn expect_same_steps(states: [Pixel], ink: Ink) {

@@ -15,7 +15,7 @@ import ./picture
 import ./pixel
 import ./planes { Planes }
 import ./sliced
-import ./tile { Tile }
+import ./tile { Tally, Tile }
 import ./totals
 import ./work_list { WorkList }
 
@@ -97,25 +97,36 @@ pub simd fn Panel.fill(edit self, area: Rect, shade: Shade) {
   simd512.enable()
   shades = sliced.repeated<2>(Int(shade))
   layout = @grid
-  layout.each_patch(area, patch => @request(patch.block, patch.pixels, shades))
+  var merged = Tally.new()
+  layout.each_patch(area, patch => @request(patch.block, patch.pixels, shades, edit merged))
+  @totals.merged_requests += merged.total()
 }
 
 // Asks for a picture, with its top left corner at x and y. Its clear pixels ask for nothing.
 pub simd fn Panel.draw(edit self, drawing: Picture, x: Int, y: Int) {
   simd512.enable()
   layout = @grid
+  var merged = Tally.new()
   layout.each_patch(Rect { x, y, width: drawing.width, height: drawing.height }, patch => {
     cutout = drawing.cutout(patch.left - x, patch.top - y)
-    @request(patch.block, patch.pixels.among(cutout.opaque), cutout.shades)
+    @request(patch.block, patch.pixels.among(cutout.opaque), cutout.shades, edit merged)
   })
+
+  @totals.merged_requests += merged.total()
 }
 
-inline fn Panel.request(edit self, number: u32, pixels: Tile, shades: [Tile; 2]) {
+inline fn Panel.request(
+  edit self,
+  number: u32,
+  pixels: Tile,
+  shades: [Tile; 2],
+  edit merged: Tally,
+) {
   var asked = @planes.load(number)
   changed = pixels.minus(sliced.equal(shades, asked.wanted))
   if changed.is_empty() { return }
 
-  @totals.merged_requests += changed.among(asked.waiting()).count()
+  merged.add(changed.among(asked.waiting()))
   asked.wanted = sliced.select(changed, shades, asked.wanted)
   @planes.store_wanted(number, asked.wanted)
 
@@ -148,31 +159,40 @@ fn Panel.work(edit self) {
 
 simd fn Panel.step_blocks(edit self) {
   simd512.enable()
+  var pulses = Tally.new(), cleaning_pulses = Tally.new(), shade_changes = Tally.new()
   @unsettled.retain(number => {
     var stepped = @planes.load(number)
     busy = stepped.unsettled()
     activity = stepped.step(@sliced_ink)
     @planes.store_progress(number, stepped)
-    (left, top) = @grid.corner_of(number)
-    @shown.paint(left, top, stepped, @palette)
+    pulses.add(activity.pulsed)
+    cleaning_pulses.add(activity.cleaned)
+    shade_changes.add(activity.changed)
 
-    @totals.drawing_pulses += activity.drawing_pulses
-    @totals.cleaning_pulses += activity.cleaning_pulses
-    @totals.shade_changes += activity.shade_changes
     for half in 0..2 {
       region = region_in(number, half)
+      new_ghosts = activity.stained.count_in(half)
       @totals.region_steps += Int(busy.touches(half))
-      @totals.ghosts_made += activity.new_ghosts[half]
+      @totals.ghosts_made += new_ghosts
       @totals.ghosts_wiped += activity.wiped_ghosts[half]
-      @cleaner.add_ghosts(region, activity.new_ghosts[half] - activity.wiped_ghosts[half])
+      @cleaner.add_ghosts(region, new_ghosts - activity.wiped_ghosts[half])
       if @cleaner.is_cleaning(region) and not stepped.due.touches(half) {
         @cleaner.finish(region)
         @totals.regions_cleaned += 1
       }
     }
 
+    if not activity.moved.plus(activity.wiped).is_empty() {
+      (left, top) = @grid.corner_of(number)
+      @shown.paint(left, top, stepped, @palette)
+    }
+
     not stepped.unsettled().is_empty()
   })
+
+  @totals.drawing_pulses += pulses.total() - cleaning_pulses.total()
+  @totals.cleaning_pulses += cleaning_pulses.total()
+  @totals.shade_changes += shade_changes.total()
 }
 
 // Has the same effect as so many calls of `step`, but passes over sleep in one go.

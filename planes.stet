@@ -1,6 +1,6 @@
 // The panel's memory: one packed array, a bitplane, for each of a pixel's 24 state bits. A plane
 // has a tile for each block.
-import ./block { Block }
+import ./block { Block, Phases }
 import ./tile { Tile }
 
 // The first plane of each of a Block's fields.
@@ -33,10 +33,11 @@ pub fn Planes.filled(block_count: u32, start: Block) -> Planes {
 pub inline fn Planes.load(self, number: u32) -> Block {
   require number < @stride
 
+  [cleaning, up, down] = @load_field<3>(phase, number)
   Block {
     wanted: @load_field<2>(wanted, number),
     goal: @load_field<2>(goal, number),
-    phase: @load_field<3>(phase, number),
+    phase: Phases { cleaning, up, down },
     position: @load_field<4>(position, number),
     trapped_charge: @load_field<8>(trapped_charge, number),
     ghosts: @load_field<4>(ghosts, number),
@@ -53,7 +54,7 @@ pub inline fn Planes.store_progress(edit self, number: u32, stepped: Block) {
   require number < @stride
 
   @store_field(goal, number, stepped.goal)
-  @store_field(phase, number, stepped.phase)
+  @store_field(phase, number, [stepped.phase.cleaning, stepped.phase.up, stepped.phase.down])
   @store_field(position, number, stepped.position)
   @store_field(trapped_charge, number, stepped.trapped_charge)
   @store_field(ghosts, number, stepped.ghosts)

@@ -42,19 +42,16 @@ pub inline fn holding<n>(numbers: [Tile; n], value: Int) -> Tile {
 // Takes the numbers of `inside` for the given pixels, and those of `outside` for the others.
 pub inline fn select<n>(pixels: Tile, inside: [Tile; n], outside: [Tile; n]) -> [Tile; n] {
   var chosen = [Tile.empty(); n]
-  for bit in 0..n {
-    chosen[bit] = inside[bit].among(pixels).plus(outside[bit].minus(pixels))
-  }
-
+  for bit in 0..n { chosen[bit] = pixels.choose(inside[bit], outside[bit]) }
   chosen
 }
 
-// Adds 1 for the pixels of `up`, and subtracts 1 for those of `down`. No pixel may be in both.
-pub inline fn nudge<n>(edit numbers: [Tile; n], up: Tile, down: Tile) {
-  var carry = up.plus(down)
+// Adds 1 for those of the pixels that are in `up`, and subtracts 1 for the rest of them.
+pub inline fn nudge<n>(edit numbers: [Tile; n], pixels: Tile, up: Tile) {
+  var carry = pixels
   for bit in 0..n {
     before = numbers[bit]
     numbers[bit] = before.xor(carry)
-    carry = carry.among(before.xor(down))  // A carry passes a 1, and a borrow passes a 0.
+    carry = carry.minus(before.xor(up))  // A carry passes a 1, and a borrow passes a 0.
   }
 }

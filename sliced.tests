@@ -20,13 +20,12 @@ test "each pixel is compared, selected and summed" (a: [Tile; 2], b: [Tile; 2], 
   expect [sum(a, pixels, 0), sum(a, pixels, 1)] == totals
 }
 
-test "each pixel counts up or down by itself" (before: [Tile; 4], up: Tile, others: Tile) {
-  down = others.minus(up)
+test "each pixel counts up or down by itself" (before: [Tile; 4], pixels: Tile, up: Tile) {
   var after = copy before
-  nudge(edit after, up, down)
+  nudge(edit after, pixels, up)
   for y in 0..side {
     for x in 0..block_width {
-      change = Int(up.has(x, y)) - Int(down.has(x, y))
+      change = Int(pixels.has(x, y)) * (if up.has(x, y) { 1 } else { -1 })
       expect number_at(after, x, y) == (number_at(before, x, y) + change).floor_mod(16)
     }
   }

@@ -55,6 +55,11 @@ pub inline fn Tile.among(self, other: Tile) -> Tile { Tile.of(k => @bytes[k] & o
 pub inline fn Tile.minus(self, other: Tile) -> Tile { Tile.of(k => @bytes[k] & ~other.bytes[k]) }
 pub inline fn Tile.xor(self, other: Tile) -> Tile { Tile.of(k => @bytes[k] ^ other.bytes[k]) }
 
+// Takes `inside` for this tile's pixels, and `outside` for the others.
+pub inline fn Tile.choose(self, inside: Tile, outside: Tile) -> Tile {
+  inside.among(self).plus(outside.minus(self))
+}
+
 pub inline fn Tile.has(self, x: Column, y: Row) -> Bool {
   (@bytes[y / band_height * block_width + x] >> (y % band_height)) & 1 == 1
 }
@@ -93,10 +98,22 @@ pub inline fn Tile.count_in(self, half: Half) -> Int {
   total
 }
 
-pub inline fn Tile.count(self) -> Int {
-  pairs = @pairs()
-  var total: u16 = 0
-  for k in 0..32 { total +%= u16(pairs[k].count_ones()) }
+// Counts pixels in vector lanes, which are only added together when the total is read. A lane gains
+// at most 32 from a tile, so it can count a tile from each block of the largest panel.
+pub type Tally { lanes: [u32; 16] }
+
+pub inline fn Tally.new() -> Tally { Tally { lanes: [u32(0); 16] } }
+
+pub inline fn Tally.add(edit self, pixels: Tile) {
+  pairs = pixels.pairs()
+  var quads = [u32(0); 16]
+  for k in 0..16 { quads[k] = u32(pairs[2 * k]) | (u32(pairs[2 * k + 1]) << 16) }
+  for k in 0..16 { @lanes[k] +%= u32(quads[k].count_ones()) }
+}
+
+pub inline fn Tally.total(self) -> Int {
+  var total = 0
+  for k in 0..16 { total += @lanes[k] }
   total
 }
 
