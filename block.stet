@@ -1,7 +1,7 @@
 // The rules of pixel.stet, for all 512 pixels of a block at once.
 import ./pixel { Ink, Phase, Pixel, Shade }
 import ./sliced { equal, holding, nudge, number_at, repeated, select }
-import ./tile { Column, Row, Tile }
+import ./tile { Column, Row, Tally, Tile }
 
 // A block's tile from each bitplane. The fields are those of a Pixel.
 pub data Block {
@@ -70,21 +70,20 @@ pub data Activity {
   changed: Tile,
   // These got another ghost.
   stained: Tile,
-  // These lost all of theirs, which came to `wiped_ghosts`.
+  // These lost all of theirs.
   wiped: Tile,
-  wiped_ghosts: [Int; 2],
-  // Their particles did.
+  // These had their particles moved.
   moved: Tile,
 }
 
-pub inline fn Block.step(edit self, ink: SlicedInk) -> Activity {
+// Lets a tick pass, and adds the ghosts that it wipes to a tally.
+pub inline fn Block.step(edit self, ink: SlicedInk, edit ghosts_wiped: Tally) -> Activity {
   (changed, stained) = @start_sequences(ink)
 
   (at_black, at_white) = (holding(@position, 0), equal(@position, ink.white))
   wiped = @end_flashes(at_black, at_white)
-  var wiped_ghosts = [0, 0]
   if not wiped.is_empty() {
-    wiped_ghosts = [sliced.sum(@ghosts, wiped, 0), sliced.sum(@ghosts, wiped, 1)]
+    ghosts_wiped.add_numbers(select(wiped, @ghosts, repeated<4>(0)))
     @ghosts = select(wiped, repeated<4>(0), @ghosts)
   }
 
@@ -100,7 +99,7 @@ pub inline fn Block.step(edit self, ink: SlicedInk) -> Activity {
   moved = pulsed.minus(at_wall)
   nudge(edit @position, moved, up)
   nudge(edit @trapped_charge, pulsed.among(at_wall), up)
-  Activity { pulsed, cleaned: @phase.cleaning, changed, stained, wiped, wiped_ghosts, moved }
+  Activity { pulsed, cleaned: @phase.cleaning, changed, stained, wiped, moved }
 }
 
 // Starts a sequence in each idle pixel that needs one. Returns those that set off for a new shade,
@@ -154,6 +153,8 @@ pub inline fn Block.waiting(self) -> Tile {
 }
 
 pub inline fn Block.unsettled(self) -> Tile { @phase.running().plus(@waiting()).plus(@due) }
+
+pub inline fn Block.ghosts_by_region(self) -> [u16; 2] { tile.sums_by_region(@ghosts) }
 
 // The pixels that couldn't take the press at the end of a quick sequence to their wanted shade.
 inline fn Block.at_limit(self, ink: SlicedInk) -> Tile {

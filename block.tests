@@ -54,8 +54,8 @@ fn reachable(ink: Ink, most_ghosts: Int) -> List<Pixel> {
 }
 
 fn expect_same_step(before: [Pixel], ink: Ink) {
-  var block = block_of(before, ink), wiped_ghosts = [0, 0]
-  activity = block.step(SlicedInk.new(ink))
+  var block = block_of(before, ink), tally = Tally.new(), wiped_ghosts = 0
+  activity = block.step(SlicedInk.new(ink), edit tally)
   for at, last in before {
     (x, y, next) = (at % block_width, at / block_width, last.stepped(ink))
     is_cleaning = next.phase is :flashing_black | :flashing_white | :landing
@@ -71,10 +71,10 @@ fn expect_same_step(before: [Pixel], ink: Ink) {
       expect next.ghosts >= last.ghosts
     }
 
-    wiped_ghosts[x / side] += max(last.ghosts - next.ghosts, 0)
+    wiped_ghosts += max(last.ghosts - next.ghosts, 0)
   }
 
-  expect activity.wiped_ghosts == wiped_ghosts
+  expect tally.total() == wiped_ghosts
 }
 
 fn expect_same_steps(states: [Pixel], ink: Ink) {

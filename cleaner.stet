@@ -1,4 +1,5 @@
 // Decides which regions are cleaned, and when.
+import ./block { Block }
 import ./pixel
 import ./ranking { Ranking }
 import ./tile { side }
@@ -20,34 +21,28 @@ pub data Cleaning {
   regions_at_once: RegionCount = 4,
 }
 
-type Status { ghosts: u16 = 0, is_being_cleaned: Bool = false }
-
 pub type Cleaner {
   policy: Cleaning,
-  regions: List<Status>,
   // A region that's being cleaned is ranked as if it had no ghosts, so that it isn't chosen again.
   ranking: Ranking,
-  being_cleaned: Size = 0,
+  being_cleaned: List<u32> = [],
   ticks_until_quiet: Size = 0,
 }
 
-pub fn Cleaner.new(policy: Cleaning, region_count: Size) -> Cleaner {
-  Cleaner {
-    policy,
-    regions: List.filled(region_count, Status {}),
-    ranking: Ranking.new(u32(region_count)),
-  }
+pub fn Cleaner.new(policy: Cleaning, block_count: u32) -> Cleaner {
+  Cleaner { policy, ranking: Ranking.new(block_count) }
 }
 
-pub fn Cleaner.ghosts_in(self, region: u32) -> Int { @regions[region].ghosts }
+// While this is false no region can be chosen, so the ranking may be left out of date.
+pub inline fn Cleaner.has_room(self) -> Bool { @being_cleaned.size < @policy.regions_at_once }
 
-pub fn Cleaner.is_cleaning(self, region: u32) -> Bool { @regions[region].is_being_cleaned }
+pub inline fn Cleaner.rank(edit self, number: u32, block: Block) {
+  var ghosts = block.ghosts_by_region()
+  for half in 0..2 {
+    if block.due.touches(half) { ghosts[half] = 0 }
+  }
 
-pub inline fn Cleaner.add_ghosts(edit self, region: u32, change: Int) {
-  if change == 0 { return }
-  edit status = @regions[region]
-  status.ghosts = u16(status.ghosts + change)
-  if not status.is_being_cleaned { @ranking.set(region, status.ghosts) }
+  @ranking.set(number, ghosts)
 }
 
 pub fn Cleaner.note_shade_change(edit self) { @ticks_until_quiet = @policy.quiet_ticks }
@@ -63,19 +58,16 @@ pub fn Cleaner.ticks_until_needed(self) -> Size? {
   if ghosts > @policy.quiet_tolerance { @ticks_until_quiet } else { none }
 }
 
-// Returns a region to start cleaning now, if one needs it and there's room.
-pub fn Cleaner.start_next(edit self) -> u32? {
-  if @being_cleaned >= @policy.regions_at_once or @ticks_until_needed() != 0 { return none }
+// Returns a region to start cleaning now, if one needs it and there's room. The caller has to make
+// its pixels due, and rank its block again.
+pub inline fn Cleaner.start_next(edit self) -> u32? {
+  if not @has_room() or @ticks_until_needed() != 0 { return none }
   region = @ranking.worst().region
-  @regions[region].is_being_cleaned = true
-  @ranking.set(region, 0)
-  @being_cleaned += 1
+  @being_cleaned.push(region)
   region
 }
 
-// The region may have new ghosts already, on pixels that finished before the others.
-pub fn Cleaner.finish(edit self, region: u32) {
-  @regions[region].is_being_cleaned = false
-  @ranking.set(region, @regions[region].ghosts)
-  @being_cleaned -= 1
+// Ends the cleaning of each region for which `is_done` returns true.
+pub inline fn Cleaner.finish(edit self, is_done: fn(u32) -> Bool) {
+  @being_cleaned.retain(region => not is_done(region))
 }

@@ -10,14 +10,14 @@ import ./block { Block, SlicedInk }
 import ./cleaner { Cleaner }
 import ./energy
 import ./frame { Palette }
-import ./grid { Grid, region_in }
+import ./grid { Grid }
 import ./picture
 import ./pixel
 import ./planes { Planes }
 import ./sliced
 import ./tile { Tally, Tile }
 import ./totals
-import ./work_list { WorkList }
+import ./work_list { WorkList, each_block }
 
 pub type Extent = grid.Extent
 pub type Rect = grid.Rect
@@ -53,9 +53,12 @@ pub type Panel {
   planes: Planes,
   // What the planes show. Each step repaints the blocks that it works on.
   shown: Frame,
+  unpainted: WorkList,
   // Exactly the blocks that have a region that isn't settled. A step looks at no others.
   unsettled: WorkList,
   cleaner: Cleaner,
+  // The blocks that the cleaner has yet to rank again. There are none whenever it has room.
+  unranked: WorkList,
   is_awake: Bool = false,
   pub readonly totals: Totals = Totals {},
 }
@@ -83,8 +86,10 @@ pub fn Panel.new(
     palette: Palette.new(ink),
     planes: Planes.filled(layout.block_count(), Block.blank(ink)),
     shown: Frame.blank(layout),
+    unpainted: WorkList.new(layout.block_count()),
     unsettled: WorkList.new(layout.block_count()),
-    cleaner: Cleaner.new(cleaning, 2 * layout.block_count()),
+    cleaner: Cleaner.new(cleaning, layout.block_count()),
+    unranked: WorkList.new(layout.block_count()),
   }
 }
 
@@ -136,13 +141,16 @@ inline fn Panel.request(
 
 // Lets one tick pass.
 pub fn Panel.step(edit self) {
-  while @cleaner.start_next() is some(region) {
-    number = region / 2
-    @planes.store_due(number, @planes.load(number).due.plus(@grid.pixels_of(region)))
-    @unsettled.add(number)
-  }
+  while @cleaner.start_next() is some(region) { @make_due(region) }
+  if @unsettled.is_empty() { @sleep(1) } else { @work() }
+}
 
-  if @unsettled.size() > 0 { @work() } else { @sleep(1) }
+simd fn Panel.make_due(edit self, region: u32) {
+  simd512.enable()
+  number = region / 2
+  @planes.store_due(number, @planes.load(number).due.plus(@grid.pixels_of(region)))
+  @unsettled.add(number)
+  @cleaner.rank(number, @planes.load(number))
 }
 
 fn Panel.work(edit self) {
@@ -155,44 +163,71 @@ fn Panel.work(edit self) {
   earlier_changes = @totals.shade_changes
   @step_blocks()
   if @totals.shade_changes > earlier_changes { @cleaner.note_shade_change() }
+  @update_cleaner()
+  @repaint()
 }
 
 simd fn Panel.step_blocks(edit self) {
   simd512.enable()
   var pulses = Tally.new(), cleaning_pulses = Tally.new(), shade_changes = Tally.new()
-  @unsettled.retain(number => {
-    var stepped = @planes.load(number)
-    busy = stepped.unsettled()
-    activity = stepped.step(@sliced_ink)
-    @planes.store_progress(number, stepped)
-    pulses.add(activity.pulsed)
-    cleaning_pulses.add(activity.cleaned)
-    shade_changes.add(activity.changed)
+  var ghosts_made = Tally.new(), ghosts_wiped = Tally.new(), region_steps = 0
+  @unsettled.retain_words((word, bits) => {
+    var still_unsettled: u64 = 0, unranked: u64 = 0, unpainted: u64 = 0
+    each_block(word, bits, (number, bit) => {
+      var stepped = @planes.load(number)
+      busy = stepped.unsettled()
+      activity = stepped.step(@sliced_ink, edit ghosts_wiped)
+      @planes.store_progress(number, stepped)
 
-    for half in 0..2 {
-      region = region_in(number, half)
-      new_ghosts = activity.stained.count_in(half)
-      @totals.region_steps += Int(busy.touches(half))
-      @totals.ghosts_made += new_ghosts
-      @totals.ghosts_wiped += activity.wiped_ghosts[half]
-      @cleaner.add_ghosts(region, new_ghosts - activity.wiped_ghosts[half])
-      if @cleaner.is_cleaning(region) and not stepped.due.touches(half) {
-        @cleaner.finish(region)
-        @totals.regions_cleaned += 1
-      }
-    }
+      region_steps += Int(busy.touches(0)) + Int(busy.touches(1))
+      pulses.add(activity.pulsed)
+      cleaning_pulses.add(activity.cleaned)
+      shade_changes.add(activity.changed)
+      ghosts_made.add(activity.stained)
+      still_unsettled |= bit_if_any(bit, stepped.unsettled())
+      unranked |= bit_if_any(bit, activity.stained.plus(activity.wiped))
+      unpainted |= bit_if_any(bit, activity.moved.plus(activity.wiped))
+    })
 
-    if not activity.moved.plus(activity.wiped).is_empty() {
-      (left, top) = @grid.corner_of(number)
-      @shown.paint(left, top, stepped, @palette)
-    }
-
-    not stepped.unsettled().is_empty()
+    @unranked.add_word(word, unranked)
+    @unpainted.add_word(word, unpainted)
+    still_unsettled
   })
 
+  @totals.region_steps += region_steps
   @totals.drawing_pulses += pulses.total() - cleaning_pulses.total()
   @totals.cleaning_pulses += cleaning_pulses.total()
   @totals.shade_changes += shade_changes.total()
+  @totals.ghosts_made += ghosts_made.total()
+  @totals.ghosts_wiped += ghosts_wiped.total()
+}
+
+inline fn bit_if_any(bit: u64, pixels: Tile) -> u64 {
+  if pixels.is_empty() { 0 } else { bit }
+}
+
+simd fn Panel.update_cleaner(edit self) {
+  simd512.enable()
+  @cleaner.finish(region => {
+    if @planes.load(region / 2).due.touches(Int(region % 2)) { return false }
+    @totals.regions_cleaned += 1
+
+    // It may have new ghosts already, on pixels that finished before the others.
+    @unranked.add(region / 2)
+    true
+  })
+
+  if @cleaner.has_room() {
+    @unranked.drain(number => @cleaner.rank(number, @planes.load(number)))
+  }
+}
+
+simd fn Panel.repaint(edit self) {
+  simd512.enable()
+  @unpainted.drain(number => {
+    (left, top) = @grid.corner_of(number)
+    @shown.paint(left, top, @planes.load(number), @palette)
+  })
 }
 
 // Has the same effect as so many calls of `step`, but passes over sleep in one go.
@@ -220,7 +255,7 @@ fn Panel.sleep(edit self, ticks: Size) {
 
 // None means that there will be no work until something is drawn.
 fn Panel.ticks_until_work(self) -> Size? {
-  if @unsettled.size() > 0 { 0 } else { @cleaner.ticks_until_needed() }
+  if @unsettled.is_empty() { @cleaner.ticks_until_needed() } else { 0 }
 }
 
 // Whether nothing more will happen until something is drawn, not even a cleaning.
@@ -242,5 +277,6 @@ pub fn Panel.pixel(self, x: Int, y: Int) -> Pixel? {
 
 // How many ghosts are in the region that holds a pixel, or none if it's off the panel.
 pub fn Panel.region_ghosts(self, x: Int, y: Int) -> Int? {
-  if @grid.has(x, y) { @cleaner.ghosts_in(@grid.region_at(x, y)) } else { none }
+  if not @grid.has(x, y) { return none }
+  Int(@planes.load(@grid.block_at(x, y)).ghosts_by_region()[x / region_side % 2])
 }

@@ -22,12 +22,6 @@ pub fn Grid.block_at(self, x: Int, y: Int) -> u32 {
   u32(y / side * @columns() + x / block_width)
 }
 
-pub fn Grid.region_at(self, x: Int, y: Int) -> u32 {
-  require @has(x, y)
-
-  region_in(@block_at(x, y), x / side % 2)
-}
-
 pub inline fn region_in(block: u32, half: Half) -> u32 { 2 * block + u32(half) }
 
 pub inline fn Grid.corner_of(self, block: u32) -> (Size, Size) {

@@ -1,6 +1,6 @@
 // Arithmetic on a small number for every pixel of a block at once. Tile i of an array holds bit i
 // of each pixel's number.
-import ./tile { Column, Half, Row, Tile }
+import ./tile { Column, Row, Tile }
 
 // Gives every pixel the low n bits of a value. A negative value is in two's complement.
 pub inline fn repeated<n>(value: Int) -> [Tile; n] {
@@ -17,15 +17,6 @@ pub inline fn number_at<n>(numbers: [Tile; n], x: Column, y: Row) -> Int {
   var value = 0
   for bit in 0..n { value |= Int(numbers[bit].has(x, y)) << bit }
   value
-}
-
-pub inline fn sum<n>(numbers: [Tile; n], pixels: Tile, half: Half) -> Int {
-  var total = 0
-  for bit in 0..n {
-    total += numbers[bit].among(pixels).count_in(half) * (1 << bit)
-  }
-
-  total
 }
 
 pub inline fn equal<n>(a: [Tile; n], b: [Tile; n]) -> Tile {

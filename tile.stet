@@ -88,33 +88,37 @@ pub inline fn Tile.of_pairs(pair: fn(Column) -> u16) -> Tile {
   Tile.of(k => u8.wrap(pairs[k / 2] >> (8 * (k % 2))))
 }
 
-pub inline fn Tile.count_in(self, half: Half) -> Int {
-  pairs = @pairs()
-  var total: u16 = 0
-  for k in 0..32 {
-    total +%= if k / 8 % 2 == half { u16(pairs[k].count_ones()) } else { 0 }
-  }
-
-  total
-}
-
-// Counts pixels in vector lanes, which are only added together when the total is read. A lane gains
-// at most 32 from a tile, so it can count a tile from each block of the largest panel.
+// Counts pixels in vector lanes, which are only added together when the total is read. A lane has
+// 32 pixels, so it can't wrap even if it counts 15 ghosts on each, in every block of the largest
+// panel.
 pub type Tally { lanes: [u32; 16] }
 
 pub inline fn Tally.new() -> Tally { Tally { lanes: [u32(0); 16] } }
 
-pub inline fn Tally.add(edit self, pixels: Tile) {
-  pairs = pixels.pairs()
-  var quads = [u32(0); 16]
-  for k in 0..16 { quads[k] = u32(pairs[2 * k]) | (u32(pairs[2 * k + 1]) << 16) }
-  for k in 0..16 { @lanes[k] +%= u32(quads[k].count_ones()) }
+pub inline fn Tally.add(edit self, pixels: Tile) { @add_numbers([pixels]) }
+
+// Adds a number for each pixel. Tile i has bit i of each.
+pub inline fn Tally.add_numbers<n>(edit self, numbers: [Tile; n]) {
+  for bit in 0..n {
+    pairs = numbers[bit].pairs()
+    var quads = [u32(0); 16]
+    for k in 0..16 { quads[k] = u32(pairs[2 * k]) | (u32(pairs[2 * k + 1]) << 16) }
+    for k in 0..16 { @lanes[k] +%= u32(quads[k].count_ones()) << bit }
+  }
 }
 
 pub inline fn Tally.total(self) -> Int {
   var total = 0
   for k in 0..16 { total += @lanes[k] }
   total
+}
+
+// Adds up the numbers of each region's pixels. The two sums share a u32 until the end.
+pub inline fn sums_by_region(numbers: [Tile; 4]) -> [u16; 2] {
+  var tally = Tally.new(), both: u32 = 0
+  tally.add_numbers(numbers)
+  for k in 0..16 { both +%= tally.lanes[k] <<% (k / 4 % 2 * 16) }
+  [u16.wrap(both), u16(both >> 16)]
 }
 
 // Treats each byte of two tiles as groups of n bits, and swaps the odd groups of the first with the

@@ -1,44 +1,77 @@
 // A set of block numbers that can be walked without looking at the blocks outside it.
+import masks
 
-// places[block] is the block's index in members, or `absent`.
-pub type WorkList { members: List<u32>, places: List<u32> }
+// There's a bit for each block, and `occupied` lists the words that have any set. places[word] is a
+// word's index in that list, as long as it's there.
+pub type WorkList { words: List<u64>, occupied: List<u32>, places: List<u32> }
 
-const absent = u32.max_value()
-
-pub fn WorkList.new(block_count: Size) -> WorkList {
-  WorkList { members: [], places: List.filled(block_count, absent) }
+pub fn WorkList.new(block_count: u32) -> WorkList {
+  word_count = block_count.ceil_div(64)
+  WorkList {
+    words: List.filled(word_count, u64(0)),
+    occupied: [],
+    places: List.filled(word_count, u32(0)),
+  }
 }
 
-pub fn WorkList.size(self) -> Size { @members.size }
+pub inline fn WorkList.is_empty(self) -> Bool { @occupied.is_empty() }
 
-pub inline fn WorkList.add(edit self, block: u32) {
-  if @places[block] != absent { return }
-  @places[block] = u32(@members.size)
-  @members.push(block)
+pub inline fn WorkList.add(edit self, block: u32) { @add_word(block / 64, u64(1) << (block % 64)) }
+
+// Adds the blocks from 64 * word on whose bits are set.
+pub inline fn WorkList.add_word(edit self, word: u32, bits: u64) {
+  if bits == 0 { return }
+  if @words[word] == 0 {
+    @places[word] = u32(@occupied.size)
+    @occupied.push(word)
+  }
+
+  @words[word] |= bits
 }
 
-pub fn WorkList.remove(edit self, block: u32) {
-  place = @places[block]
-  if place == absent { return }
-  @places[@members[@members.size - 1]] = place
-  @places[block] = absent
-  _ = @members.swap_remove(place)
+pub inline fn WorkList.remove(edit self, block: u32) {
+  (word, bit) = (block / 64, u64(1) << (block % 64))
+  if @words[word] == bit {
+    @places[@occupied[@occupied.size - 1]] = @places[word]
+    _ = @occupied.swap_remove(@places[word])
+  }
+
+  @words[word] &= ~bit
 }
 
-// Visits each block once, and drops those for which `keep` returns false. The rest stay in order,
-// so that blocks which were drawn together go on being read from neighboring memory.
-pub inline fn WorkList.retain(edit self, keep: fn(u32) -> Bool) {
+// Visits each word that has any blocks, and replaces its bits with those that `keep` returns.
+pub inline fn WorkList.retain_words(edit self, keep: fn(u32, u64) -> u64) {
   var kept = 0
-  for at in 0..@members.size {
-    block = @members[at]
-    if keep(block) {
-      @members[kept] = block
-      @places[block] = u32(kept)
+  for at in 0..@occupied.size {
+    word = @occupied[at]
+    @words[word] = keep(word, @words[word])
+    if @words[word] != 0 {
+      @occupied[kept] = word
+      @places[word] = u32(kept)
       kept += 1
-    } else {
-      @places[block] = absent
     }
   }
 
-  @members.truncate(kept)
+  @occupied.truncate(kept)
+}
+
+// Visits the blocks of a word in the order that they lie in memory, each with its bit.
+pub inline fn each_block(word: u32, bits: u64, visit: fn(u32, u64)) {
+  var left = bits
+  while left != 0 {
+    decreases left
+
+    rest = masks.clear_first_set_bit(left)
+    visit(u32(64 * word + masks.first_set_bit(left)), left ^ rest)
+    left = rest
+  }
+}
+
+// Visits each block, and leaves the list empty.
+pub inline fn WorkList.drain(edit self, visit: fn(u32)) {
+  for word in @occupied {
+    each_block(word, replace(edit @words[word], 0), (block, _) => visit(block))
+  }
+
+  @occupied.clear()
 }

@@ -1,24 +1,42 @@
+// These few numbers are spread over three words.
 type Number = u32 where it < 6
 type Change = add(Number) | remove(Number) | keep_below(Number)
 
+fn block_of(number: Number) -> u32 { 31 * number + 1 }
+
+fn members(take list: WorkList) -> List<u32> {
+  var found = List<u32>()
+  list.drain(block => found.push(block))
+  expect list.is_empty() and list.words.all(bits => bits == 0)
+  found.sorted()
+}
+
 test "it behaves like a Set" (changes: List<Change>) {
-  var list = WorkList.new(6), model = Set<u32>()
+  var list = WorkList.new(block_of(5) + 1), model = Set<u32>()
   for change in changes {
     match change {
-      :add(block) => {
-        list.add(block)
-        model.add(block)
+      :add(number) => {
+        list.add(block_of(number))
+        model.add(block_of(number))
       }
-      :remove(block) => {
-        list.remove(block)
-        model.retain(other => other != block)
+      :remove(number) => {
+        list.remove(block_of(number))
+        model.retain(block => block != block_of(number))
       }
       :keep_below(bound) => {
-        list.retain(block => block < bound)
-        model.retain(block => block < bound)
+        list.retain_words((word, bits) => {
+          var kept: u64 = 0
+          each_block(word, bits, (block, bit) => {
+            if block < block_of(bound) { kept |= bit }
+          })
+
+          kept
+        })
+
+        model.retain(block => block < block_of(bound))
       }
     }
 
-    expect list.members.sorted() == model.keys().sorted()
+    expect members(list) == model.keys().sorted() and list.is_empty() == (model.size == 0)
   }
 }
