@@ -1,22 +1,18 @@
 // The rules of pixel.stet, for all 512 pixels of a block at once.
+//
+// In most ticks a block's pixels only carry on with quick sequences. So the planes that it takes to
+// start a sequence, or to clean, are left in memory unless some pixel needs them.
+//
+// In place of a pixel's imbalance, the planes have its trapped charge, so that testing the limit
+// takes no addition. A quick sequence's press is added to that ahead of time, as the sequence
+// starts.
 import ./pixel { Ink, Phase, Pixel, Shade }
+import ./planes { ChargeBits, Planes }
 import ./sliced { equal, holding, nudge, number_at, repeated, select }
-import ./tile { Column, Row, Tally, Tile }
+import ./tile { Column, Half, Row, Tally, Tile }
 
-// A block's tile from each bitplane. The fields are those of a Pixel.
-pub data Block {
-  wanted: [Tile; 2],
-  goal: [Tile; 2],
-  phase: Phases,
-  position: [Tile; 4],
-  // This is kept in place of the imbalance, so that testing the limit takes no addition.
-  trapped_charge: [Tile; 8],
-  ghosts: [Tile; 4],
-  due: Tile,
-}
-
-// A phase's three bits, which phase_of spells out. A step can use them without decoding them.
-pub data Phases { cleaning: Tile, up: Tile, down: Tile }
+// A phase's three bits, which a step can use without decoding them.
+data Phases { cleaning: Tile, up: Tile, down: Tile }
 
 table phase_of(cleaning: Bool, up: Bool, down: Bool) -> Phase {
   false | false | false => :idle
@@ -30,16 +26,19 @@ table phase_of(cleaning: Bool, up: Bool, down: Bool) -> Phase {
 
 inline fn Phases.running(self) -> Tile { @cleaning.plus(@up).plus(@down) }
 
-pub fn Block.blank(ink: Ink) -> Block {
-  Block {
-    wanted: repeated<2>(Int(Shade.white)),
-    goal: repeated<2>(Int(Shade.white)),
-    phase: Phases { cleaning: Tile.empty(), up: Tile.empty(), down: Tile.empty() },
-    position: repeated<4>(ink.span()),
-    trapped_charge: repeated<8>(0),
-    ghosts: repeated<4>(0),
-    due: Tile.empty(),
-  }
+inline fn phases(state: Planes, block: u32) -> Phases {
+  [up, down] = state.load(planes.heading, block)
+  Phases { cleaning: state.load(planes.cleaning, block)[0], up, down }
+}
+
+// Every pixel is white, and at rest.
+pub fn blank_planes(block_count: u32, ink: Ink) -> Planes {
+  // The limit is the most charge that can be trapped either way, and one more bit has the sign.
+  var state = Planes.new(block_count, ink.imbalance_limit.bit_width() + 1)
+  state.fill(planes.wanted, Int(Shade.white))
+  state.fill(planes.goal, Int(Shade.white))
+  state.fill(planes.position, ink.span())
+  state
 }
 
 // An Ink's numbers, spread over a block ahead of time.
@@ -47,8 +46,8 @@ pub type SlicedInk {
   dark: [Tile; 4],
   light: [Tile; 4],
   white: [Tile; 4],
-  least_trapped: [Tile; 8],
-  most_trapped: [Tile; 8],
+  least_charge: [Tile; 8],
+  most_charge: [Tile; 8],
 }
 
 pub fn SlicedInk.new(ink: Ink) -> SlicedInk {
@@ -56,125 +55,198 @@ pub fn SlicedInk.new(ink: Ink) -> SlicedInk {
     dark: repeated<4>(ink.position_of(:dark)),
     light: repeated<4>(ink.position_of(:light)),
     white: repeated<4>(ink.position_of(:white)),
-    least_trapped: repeated<8>(ink.span() - ink.imbalance_limit),
-    most_trapped: repeated<8>(ink.imbalance_limit),
+    least_charge: repeated<8>(ink.span() - ink.imbalance_limit),
+    most_charge: repeated<8>(ink.imbalance_limit),
   }
 }
 
-// The pixels to which each thing happened in one tick.
-pub data Activity {
-  pulsed: Tile,
-  // These are the pulsed ones that are in a cleaning sequence.
-  cleaned: Tile,
-  // These set off for a new shade.
-  changed: Tile,
-  // These got another ghost.
-  stained: Tile,
-  // These lost all of theirs.
-  wiped: Tile,
-  // These had their particles moved.
-  moved: Tile,
+// What has happened in the blocks that were stepped.
+pub data Counts {
+  region_steps: Int = 0,
+  pulses: Tally = Tally.new(),
+  // These are among the pulses above.
+  cleaning_pulses: Tally = Tally.new(),
+  shade_changes: Tally = Tally.new(),
+  ghosts_made: Tally = Tally.new(),
+  ghosts_wiped: Tally = Tally.new(),
 }
 
-// Lets a tick pass, and adds the ghosts that it wipes to a tally.
-pub inline fn Block.step(edit self, ink: SlicedInk, edit ghosts_wiped: Tally) -> Activity {
-  (changed, stained) = @start_sequences(ink)
+pub data Outcome { is_settled: Bool, has_moved: Bool, have_ghosts_changed: Bool }
 
-  (at_black, at_white) = (holding(@position, 0), equal(@position, ink.white))
-  wiped = @end_flashes(at_black, at_white)
-  if not wiped.is_empty() {
-    ghosts_wiped.add_numbers(select(wiped, @ghosts, repeated<4>(0)))
-    @ghosts = select(wiped, repeated<4>(0), @ghosts)
+pub inline fn step(edit state: Planes, block: u32, ink: SlicedInk, edit counts: Counts) -> Outcome {
+  var phase = phases(state, block), have_ghosts_changed = false
+  running = phase.running()
+  asking = waiting(state, block).plus(due(state, block))
+  busy = running.plus(asking)
+  counts.region_steps += Int(busy.touches(0)) + Int(busy.touches(1))
+
+  // This is what will still be asked of the block after this tick, apart from cleaning.
+  queued = waiting(state, block).among(running)
+  if not asking.minus(running).is_empty() {
+    have_ghosts_changed = start_sequences(edit state, block, edit phase, ink, edit counts)
   }
 
-  // A press goes the same way as the pulses before it, and any pulse that isn't up is down.
-  up = @phase.up
-  at_darker = @goal[0].choose(equal(@position, ink.dark), at_black)
-  at_lighter = @goal[0].choose(at_white, equal(@position, ink.light))
-  @arrive(@goal[1].choose(at_lighter, at_darker))
+  var position = state.load(planes.position, block)
+  goal = state.load(planes.goal, block)
+  (at_black, at_white) = (holding(position, 0), equal(position, ink.white))
+  at_darker = goal[0].choose(equal(position, ink.dark), at_black)
+  at_lighter = goal[0].choose(at_white, equal(position, ink.light))
+  at_goal = goal[1].choose(at_lighter, at_darker)
 
-  // A pulse moves the particles, or is trapped if a wall is in their way.
-  pulsed = @phase.running()
-  at_wall = up.choose(at_white, at_black)
-  moved = pulsed.minus(at_wall)
-  nudge(edit @position, moved, up)
-  nudge(edit @trapped_charge, pulsed.among(at_wall), up)
-  Activity { pulsed, cleaned: @phase.cleaning, changed, stained, wiped, moved }
+  // A quick sequence that has arrived presses once if it's at a wall, and otherwise rests.
+  arrived = at_goal.minus(phase.cleaning)
+  pressing = phase.up.xor(phase.down).minus(goal[0].xor(goal[1]))
+  var moving = phase.up.plus(phase.down).minus(arrived)
+  phase.up = arrived.choose(pressing, phase.up)
+  phase.down = arrived.choose(pressing, phase.down)
+
+  if not phase.cleaning.is_empty() {
+    moving = moving.minus(phase.cleaning)
+    have_ghosts_changed |= end_flashes(
+      edit state,
+      block,
+      edit phase,
+      at_black,
+      at_white,
+      edit counts,
+    )
+    landed = phase.cleaning.minus(phase.up).minus(phase.down).among(at_goal)
+    phase.cleaning = phase.cleaning.minus(landed)
+    state.store(planes.cleaning, block, [phase.cleaning])
+    state.store(planes.due, block, [due(state, block).minus(landed)])
+    counts.cleaning_pulses.add(phase.cleaning)
+
+    // A pulse is trapped if a wall is in the particles' way.
+    at_wall = phase.up.choose(at_white, at_black)
+    add_charge(edit state, block, phase.cleaning.among(at_wall), phase.up)
+    moving = moving.plus(phase.cleaning.minus(at_wall))
+  }
+
+  nudge(edit position, moving, phase.up)
+  state.store(planes.position, block, position)
+  state.store(planes.heading, block, [phase.up, phase.down])
+
+  // Every pixel that's still in a sequence has just had a pulse.
+  counts.pulses.add(phase.running())
+  is_settled = phase.running().plus(queued).plus(due(state, block)).is_empty()
+  Outcome { is_settled, has_moved: not moving.is_empty(), have_ghosts_changed }
 }
 
-// Starts a sequence in each idle pixel that needs one. Returns those that set off for a new shade,
-// and those that got a ghost by it.
-inline fn Block.start_sequences(edit self, ink: SlicedInk) -> (Tile, Tile) {
-  running = @phase.running()
-  changed = @waiting().minus(running)
-  starting = changed.plus(@due.minus(running))
-  quick = changed.minus(@due).minus(@at_limit(ink))
-  lightening = quick.among(is_lighter(@wanted, @goal))
-  @phase = Phases {
-    cleaning: @phase.cleaning.plus(starting.minus(quick)),
-    up: @phase.up.plus(lightening),
-    down: @phase.down.plus(starting.minus(lightening)),
-  }
+// Starts a sequence in each idle pixel that needs one, and returns whether any got a ghost by it.
+inline fn start_sequences(
+  edit state: Planes,
+  block: u32,
+  edit phase: Phases,
+  ink: SlicedInk,
+  edit counts: Counts,
+) -> Bool {
+  (wanted, goal) = (state.load(planes.wanted, block), state.load(planes.goal, block))
+  running = phase.running()
+  changing = waiting(state, block).minus(running)
+  starting = changing.plus(due(state, block).minus(running))
+  counts.shade_changes.add(changing)
+  state.store(planes.goal, block, select(running, goal, wanted))
 
-  @goal = select(running, @goal, @wanted)
-  stained = quick.minus(holding(@ghosts, pixel.max_ghosts))
-  nudge(edit @ghosts, stained, Tile.full())
-  (changed, stained)
+  // Black and white take a press, for which there has to be room under the limit.
+  is_gray = wanted[0].xor(wanted[1])
+  no_room = at_limit(state, block, wanted[0], ink).minus(is_gray)
+  quick = changing.minus(due(state, block)).minus(no_room)
+  add_charge(edit state, block, quick.minus(is_gray), wanted[0])
+
+  // The first bit in which the two shades differ says which is lighter.
+  lightening = quick.among(wanted[1].xor(goal[1]).choose(wanted[1], wanted[0]))
+  phase.cleaning = phase.cleaning.plus(starting.minus(quick))
+  phase.up = phase.up.plus(lightening)
+  phase.down = phase.down.plus(starting.minus(lightening))
+
+  var ghosts = state.load(planes.ghosts, block)
+  stained = quick.minus(holding(ghosts, pixel.max_ghosts))
+  nudge(edit ghosts, stained, Tile.full())
+  state.store(planes.ghosts, block, ghosts)
+  counts.ghosts_made.add(stained)
+  not stained.is_empty()
 }
 
 // A flash is over once the particles are at its wall, and it has no more charge to pay back.
-// Returns the pixels whose white flash has ended.
-inline fn Block.end_flashes(edit self, at_black: Tile, at_white: Tile) -> Tile {
-  negative = @trapped_charge[7]
-  not_positive = negative.plus(holding(@trapped_charge, 0))
-  black_done = @phase.cleaning.among(@phase.down).among(at_black).among(not_positive)
-  white_done = @phase.cleaning.among(@phase.up).among(at_white).minus(negative)
-  @phase.up = @phase.up.xor(black_done).xor(white_done)
-  @phase.down = @phase.down.xor(black_done)
-  white_done
+// Returns whether any pixel had its ghosts wiped.
+inline fn end_flashes(
+  edit state: Planes,
+  block: u32,
+  edit phase: Phases,
+  at_black: Tile,
+  at_white: Tile,
+  edit counts: Counts,
+) -> Bool {
+  var charged = Tile.empty()
+  for bit in 0..state.charge_bits - 1 { charged = charged.plus(state.charge(bit, block)) }
+  negative = state.charge(state.charge_bits - 1, block)
+  black_done = phase.cleaning.among(phase.down).among(at_black).minus(charged.minus(negative))
+  white_done = phase.cleaning.among(phase.up).among(at_white).minus(negative)
+  phase.up = phase.up.xor(black_done).xor(white_done)
+  phase.down = phase.down.xor(black_done)
+  if white_done.is_empty() { return false }
+
+  ghosts = state.load(planes.ghosts, block)
+  counts.ghosts_wiped.add_numbers(select(white_done, ghosts, repeated<4>(0)))
+  state.store(planes.ghosts, block, select(white_done, repeated<4>(0), ghosts))
+  true
 }
 
-// Ends each sequence whose particles are at its goal, unless it has a press still to give.
-inline fn Block.arrive(edit self, at_goal: Tile) {
-  Phases { cleaning, up, down } = @phase
-  landed = cleaning.minus(up).minus(down).among(at_goal)
-  @phase.cleaning = cleaning.minus(landed)
-  @due = @due.minus(landed)
+// The pixels that can trap no more charge, upward for those in `up` and downward for the rest.
+inline fn at_limit(state: Planes, block: u32, up: Tile, ink: SlicedInk) -> Tile {
+  var found = Tile.full()
+  for bit in 0..state.charge_bits {
+    limit = up.choose(ink.most_charge[bit], ink.least_charge[bit])
+    found = found.minus(state.charge(bit, block).xor(limit))
+  }
 
-  arrived = at_goal.minus(cleaning)
-  pressing = up.xor(down).minus(@goal[0].xor(@goal[1]))
-  @phase.up = arrived.choose(pressing, up)
-  @phase.down = arrived.choose(pressing, down)
+  found
+}
+
+// Adds 1 to the charge of those of the pixels that are in `up`, and subtracts 1 for the rest of
+// them.
+inline fn add_charge(edit state: Planes, block: u32, pixels: Tile, up: Tile) {
+  var carry = copy pixels
+  for bit in 0..state.charge_bits { sliced.ripple(edit state.charge(bit, block), edit carry, up) }
 }
 
 // The pixels whose latest request hasn't been started.
-pub inline fn Block.waiting(self) -> Tile {
-  @wanted[0].xor(@goal[0]).plus(@wanted[1].xor(@goal[1]))
+pub inline fn waiting(state: Planes, block: u32) -> Tile {
+  (wanted, goal) = (state.load(planes.wanted, block), state.load(planes.goal, block))
+  wanted[0].xor(goal[0]).plus(wanted[1].xor(goal[1]))
 }
 
-pub inline fn Block.unsettled(self) -> Tile { @phase.running().plus(@waiting()).plus(@due) }
+pub inline fn due(state: Planes, block: u32) -> Tile { state.load(planes.due, block)[0] }
 
-pub inline fn Block.ghosts_by_region(self) -> [u16; 2] { tile.sums_by_region(@ghosts) }
-
-// The pixels that couldn't take the press at the end of a quick sequence to their wanted shade.
-inline fn Block.at_limit(self, ink: SlicedInk) -> Tile {
-  (at_most, at_least) =
-    (equal(@trapped_charge, ink.most_trapped), equal(@trapped_charge, ink.least_trapped))
-  @wanted[0].choose(at_most, at_least).minus(@wanted[0].xor(@wanted[1]))
+pub inline fn is_settled(state: Planes, block: u32) -> Bool {
+  phases(state, block).running().plus(waiting(state, block)).plus(due(state, block)).is_empty()
 }
 
-// This only holds for pixels whose two shades differ.
-inline fn is_lighter(a: [Tile; 2], b: [Tile; 2]) -> Tile { a[1].xor(b[1]).choose(a[1], a[0]) }
+pub inline fn ghosts_by_region(state: Planes, block: u32) -> [u16; 2] {
+  tile.sums_by_region(state.load(planes.ghosts, block))
+}
 
-pub fn Block.pixel(self, x: Column, y: Row, ink: Ink) -> Pixel {
-  position = number_at(@position, x, y)
+pub fn pixel_at(state: Planes, block: u32, x: Column, y: Row, ink: Ink) -> Pixel {
+  bits = phases(state, block)
+  phase = phase_of(bits.cleaning.has(x, y), bits.up.has(x, y), bits.down.has(x, y))
+  goal = Shade.all[number_at(state.load(planes.goal, block), x, y)]
+  position = number_at(state.load(planes.position, block), x, y)
+
+  sign_bit = state.charge_bits - 1
+  var charge = -Int(state.charge(sign_bit, block).has(x, y))
+  for bit in reverse 0..sign_bit {
+    charge = 2 * charge + Int(state.charge(bit, block).has(x, y))
+  }
+
+  if phase is :lightening | :darkening { charge -= pixel.press(goal) }
+
   Pixel {
-    wanted: Shade.all[number_at(@wanted, x, y)],
-    goal: Shade.all[number_at(@goal, x, y)],
-    phase: phase_of(@phase.cleaning.has(x, y), @phase.up.has(x, y), @phase.down.has(x, y)),
+    wanted: Shade.all[number_at(state.load(planes.wanted, block), x, y)],
+    goal,
+    phase,
     position,
-    imbalance: Int(i8.wrap(number_at(@trapped_charge, x, y))) + position - ink.span(),
-    ghosts: number_at(@ghosts, x, y),
-    is_due: @due.has(x, y),
+    imbalance: charge + position - ink.span(),
+    ghosts: number_at(state.load(planes.ghosts, block), x, y),
+    is_due: due(state, block).has(x, y),
   }
 }

@@ -19,21 +19,30 @@ fn tile_of(pixels: [Pixel], is_in: fn(Pixel) -> Bool) -> Tile {
   packed<1>(pixels, it => Int(is_in(it)))[0]
 }
 
-fn block_of(pixels: [Pixel], ink: Ink) -> Block {
-  Block {
-    wanted: packed<2>(pixels, it => Int(it.wanted)),
-    goal: packed<2>(pixels, it => Int(it.goal)),
-    phase: Phases {
-      cleaning: tile_of(pixels, it => it.phase is :flashing_black | :flashing_white | :landing),
-      up: tile_of(pixels, it => it.phase is :lightening | :pressed | :flashing_white),
-      down: tile_of(pixels, it => it.phase is :darkening | :pressed | :flashing_black),
-    },
-    position: packed<4>(pixels, it => it.position),
-    trapped_charge: packed<8>(pixels, it => it.trapped_charge(ink)),
-    ghosts: packed<4>(pixels, it => it.ghosts),
-    due: tile_of(pixels, it => it.is_due),
-  }
+// Makes planes that have just the one block.
+fn block_of(pixels: [Pixel], ink: Ink) -> Planes {
+  var state = blank_planes(1, ink)
+  state.store(planes.wanted, 0, packed<2>(pixels, it => Int(it.wanted)))
+  state.store(planes.goal, 0, packed<2>(pixels, it => Int(it.goal)))
+  state.store(planes.cleaning, 0, [tile_of(pixels, is_cleaning)])
+  state.store(planes.heading, 0, [
+    tile_of(pixels, it => it.phase is :lightening | :pressed | :flashing_white),
+    tile_of(pixels, it => it.phase is :darkening | :pressed | :flashing_black),
+  ])
+  state.store(planes.due, 0, [tile_of(pixels, it => it.is_due)])
+  state.store(planes.position, 0, packed<4>(pixels, it => it.position))
+  state.store(planes.ghosts, 0, packed<4>(pixels, it => it.ghosts))
+
+  charges = packed<8>(pixels, it => {
+    is_quick = it.phase is :lightening | :darkening
+    it.trapped_charge(ink) + (if is_quick { pixel.press(it.goal) } else { 0 })
+  })
+
+  for bit in 0..state.charge_bits { state.charge(bit, 0) = charges[bit] }
+  state
 }
+
+fn is_cleaning(it: Pixel) -> Bool { it.phase is :flashing_black | :flashing_white | :landing }
 
 // Every state that drawing, cleaning and time can lead a pixel to, with at most so many ghosts.
 fn reachable(ink: Ink, most_ghosts: Int) -> List<Pixel> {
@@ -54,32 +63,39 @@ fn reachable(ink: Ink, most_ghosts: Int) -> List<Pixel> {
 }
 
 fn expect_same_step(before: [Pixel], ink: Ink) {
-  var block = block_of(before, ink), tally = Tally.new(), wiped_ghosts = 0
-  activity = block.step(SlicedInk.new(ink), edit tally)
-  for at, last in before {
-    (x, y, next) = (at % block_width, at / block_width, last.stepped(ink))
-    is_cleaning = next.phase is :flashing_black | :flashing_white | :landing
-    expect block.pixel(x, y, ink) == next
-    expect activity.pulsed.has(x, y) == (next.imbalance != last.imbalance)
-    expect activity.cleaned.has(x, y) == (next.imbalance != last.imbalance and is_cleaning)
-    expect activity.changed.has(x, y) == (next.goal != last.goal)
-    expect activity.stained.has(x, y) == (next.ghosts > last.ghosts)
-    expect activity.moved.has(x, y) == (next.position != last.position)
-    if activity.wiped.has(x, y) {
-      expect next.ghosts == 0
-    } else {
-      expect next.ghosts >= last.ghosts
-    }
-
-    wiped_ghosts += max(last.ghosts - next.ghosts, 0)
+  after = before.map(it => it.stepped(ink))
+  var state = block_of(before, ink), counts = Counts {}
+  outcome = step(edit state, 0, SlicedInk.new(ink), edit counts)
+  for at, next in after {
+    expect pixel_at(state, 0, at % block_width, at / block_width, ink) == next
   }
 
-  expect tally.total() == wiped_ghosts
+  ticks = List.filled_by(pixel_count, at => (before[at], after[at]))
+  pulsed = ticks.filter(((last, next)) => next.imbalance != last.imbalance)
+  expect counts.pulses.total() == pulsed.size
+  expect counts.cleaning_pulses.total() == pulsed.count(((_, next)) => is_cleaning(next))
+  expect counts.shade_changes.total() == ticks.count(((last, next)) => next.goal != last.goal)
+  expect counts.ghosts_made.total()
+    == ticks.sum(((last, next)) => max(next.ghosts - last.ghosts, 0))
+  expect counts.ghosts_wiped.total()
+    == ticks.sum(((last, next)) => max(last.ghosts - next.ghosts, 0))
+  expect outcome.is_settled == after.all(it => it.is_settled())
+  expect outcome.has_moved == ticks.any(((last, next)) => next.position != last.position)
+  expect outcome.have_ghosts_changed or ticks.all(((last, next)) => next.ghosts == last.ghosts)
 }
 
-fn expect_same_steps(states: [Pixel], ink: Ink) {
+fn expect_same_blocks(states: [Pixel], ink: Ink) {
   for first in 0..states.size by pixel_count {
     expect_same_step(List.filled_by(pixel_count, at => states[(first + at) % states.size]), ink)
+  }
+}
+
+// A step leaves out the work that no pixel of a block needs, so the states are tried once mixed,
+// and once among others that need the same work.
+fn expect_same_steps(states: [Pixel], ink: Ink) {
+  expect_same_blocks(states, ink)
+  for _, alike in states.group_by(it => (it.phase, it.is_settled())) {
+    expect_same_blocks(alike, ink)
   }
 }
 
@@ -93,13 +109,19 @@ test "so they do at each speed of ink, with the tightest limit and the widest" {
   expect_same_steps(reachable(ink, 0), ink)
 }
 
+test "so they do with the limits on either side of each that needs another plane" {
+  ink = Ink { ticks_per_shade: 1, imbalance_limit: (1 << each(2..=6)) - each(0, 1) }
+  expect_same_steps(reachable(ink, 0), ink)
+}
+
 test "one pixel with work to do keeps its region from being settled" {
   ink = Ink { ticks_per_shade: 1, imbalance_limit: 4 }
   for at, state in reachable(ink, 0) {
     var pixels = List.filled(pixel_count, Pixel.blank(ink))
     pixels[at % pixels.size] = state
-    unsettled = block_of(pixels, ink).unsettled()
-    expect unsettled.touches(at / side % 2) != state.is_settled()
-    expect not unsettled.touches(1 - at / side % 2)
+    var block = block_of(pixels, ink), counts = Counts {}
+    expect is_settled(block, 0) == state.is_settled()
+    _ = step(edit block, 0, SlicedInk.new(ink), edit counts)
+    expect counts.region_steps == Int(not state.is_settled())
   }
 }

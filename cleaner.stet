@@ -1,6 +1,7 @@
 // Decides which regions are cleaned, and when.
-import ./block { Block }
+import ./block
 import ./pixel
+import ./planes { Planes }
 import ./ranking { Ranking }
 import ./tile { side }
 
@@ -36,10 +37,10 @@ pub fn Cleaner.new(policy: Cleaning, block_count: u32) -> Cleaner {
 // While this is false no region can be chosen, so the ranking may be left out of date.
 pub inline fn Cleaner.has_room(self) -> Bool { @being_cleaned.size < @policy.regions_at_once }
 
-pub inline fn Cleaner.rank(edit self, number: u32, block: Block) {
-  var ghosts = block.ghosts_by_region()
+pub inline fn Cleaner.rank(edit self, state: Planes, number: u32) {
+  var ghosts = block.ghosts_by_region(state, number)
   for half in 0..2 {
-    if block.due.touches(half) { ghosts[half] = 0 }
+    if block.due(state, number).touches(half) { ghosts[half] = 0 }
   }
 
   @ranking.set(number, ghosts)

@@ -6,7 +6,7 @@
 pub module
 
 import cpu/simd512
-import ./block { Block, SlicedInk }
+import ./block { Counts, SlicedInk }
 import ./cleaner { Cleaner }
 import ./energy
 import ./frame { Palette }
@@ -84,7 +84,7 @@ pub fn Panel.new(
     ink,
     sliced_ink: SlicedInk.new(ink),
     palette: Palette.new(ink),
-    planes: Planes.filled(layout.block_count(), Block.blank(ink)),
+    planes: block.blank_planes(layout.block_count(), ink),
     shown: Frame.blank(layout),
     unpainted: WorkList.new(layout.block_count()),
     unsettled: WorkList.new(layout.block_count()),
@@ -127,16 +127,19 @@ inline fn Panel.request(
   shades: [Tile; 2],
   edit merged: Tally,
 ) {
-  var asked = @planes.load(number)
-  changed = pixels.minus(sliced.equal(shades, asked.wanted))
+  wanted = @planes.load(planes.wanted, number)
+  changed = pixels.minus(sliced.equal(shades, wanted))
   if changed.is_empty() { return }
 
-  merged.add(changed.among(asked.waiting()))
-  asked.wanted = sliced.select(changed, shades, asked.wanted)
-  @planes.store_wanted(number, asked.wanted)
+  merged.add(changed.among(block.waiting(@planes, number)))
+  @planes.store(planes.wanted, number, sliced.select(changed, shades, wanted))
 
   // A request can settle a block too, by taking back one that hadn't been started.
-  if asked.unsettled().is_empty() { @unsettled.remove(number) } else { @unsettled.add(number) }
+  if block.waiting(@planes, number).is_empty() and block.is_settled(@planes, number) {
+    @unsettled.remove(number)
+  } else {
+    @unsettled.add(number)
+  }
 }
 
 // Lets one tick pass.
@@ -148,9 +151,9 @@ pub fn Panel.step(edit self) {
 simd fn Panel.make_due(edit self, region: u32) {
   simd512.enable()
   number = region / 2
-  @planes.store_due(number, @planes.load(number).due.plus(@grid.pixels_of(region)))
+  @planes.store(planes.due, number, [block.due(@planes, number).plus(@grid.pixels_of(region))])
   @unsettled.add(number)
-  @cleaner.rank(number, @planes.load(number))
+  @cleaner.rank(@planes, number)
 }
 
 fn Panel.work(edit self) {
@@ -169,47 +172,33 @@ fn Panel.work(edit self) {
 
 simd fn Panel.step_blocks(edit self) {
   simd512.enable()
-  var pulses = Tally.new(), cleaning_pulses = Tally.new(), shade_changes = Tally.new()
-  var ghosts_made = Tally.new(), ghosts_wiped = Tally.new(), region_steps = 0
+  var counts = Counts {}
   @unsettled.retain_words((word, bits) => {
     var still_unsettled: u64 = 0, unranked: u64 = 0, unpainted: u64 = 0
     each_block(word, bits, (number, bit) => {
-      var stepped = @planes.load(number)
-      busy = stepped.unsettled()
-      activity = stepped.step(@sliced_ink, edit ghosts_wiped)
-      @planes.store_progress(number, stepped)
-
-      region_steps += Int(busy.touches(0)) + Int(busy.touches(1))
-      pulses.add(activity.pulsed)
-      cleaning_pulses.add(activity.cleaned)
-      shade_changes.add(activity.changed)
-      ghosts_made.add(activity.stained)
-      still_unsettled |= bit_if_any(bit, stepped.unsettled())
-      unranked |= bit_if_any(bit, activity.stained.plus(activity.wiped))
-      unpainted |= bit_if_any(bit, activity.moved.plus(activity.wiped))
+      outcome = block.step(edit @planes, number, @sliced_ink, edit counts)
+      still_unsettled |= if outcome.is_settled { 0 } else { bit }
+      unranked |= if outcome.have_ghosts_changed { bit } else { 0 }
+      unpainted |= if outcome.has_moved { bit } else { 0 }
     })
 
     @unranked.add_word(word, unranked)
-    @unpainted.add_word(word, unpainted)
+    @unpainted.add_word(word, unpainted | unranked)
     still_unsettled
   })
 
-  @totals.region_steps += region_steps
-  @totals.drawing_pulses += pulses.total() - cleaning_pulses.total()
-  @totals.cleaning_pulses += cleaning_pulses.total()
-  @totals.shade_changes += shade_changes.total()
-  @totals.ghosts_made += ghosts_made.total()
-  @totals.ghosts_wiped += ghosts_wiped.total()
-}
-
-inline fn bit_if_any(bit: u64, pixels: Tile) -> u64 {
-  if pixels.is_empty() { 0 } else { bit }
+  @totals.region_steps += counts.region_steps
+  @totals.drawing_pulses += counts.pulses.total() - counts.cleaning_pulses.total()
+  @totals.cleaning_pulses += counts.cleaning_pulses.total()
+  @totals.shade_changes += counts.shade_changes.total()
+  @totals.ghosts_made += counts.ghosts_made.total()
+  @totals.ghosts_wiped += counts.ghosts_wiped.total()
 }
 
 simd fn Panel.update_cleaner(edit self) {
   simd512.enable()
   @cleaner.finish(region => {
-    if @planes.load(region / 2).due.touches(Int(region % 2)) { return false }
+    if block.due(@planes, region / 2).touches(Int(region % 2)) { return false }
     @totals.regions_cleaned += 1
 
     // It may have new ghosts already, on pixels that finished before the others.
@@ -217,16 +206,20 @@ simd fn Panel.update_cleaner(edit self) {
     true
   })
 
-  if @cleaner.has_room() {
-    @unranked.drain(number => @cleaner.rank(number, @planes.load(number)))
-  }
+  if @cleaner.has_room() { @unranked.drain(number => @cleaner.rank(@planes, number)) }
 }
 
 simd fn Panel.repaint(edit self) {
   simd512.enable()
   @unpainted.drain(number => {
     (left, top) = @grid.corner_of(number)
-    @shown.paint(left, top, @planes.load(number), @palette)
+    @shown.paint(
+      left,
+      top,
+      @planes.load(planes.position, number),
+      @planes.load(planes.ghosts, number),
+      @palette,
+    )
   })
 }
 
@@ -272,11 +265,11 @@ pub fn Panel.energy(self, prices: Prices = Prices {}) -> Energy { Energy.of(@tot
 // Returns a pixel's whole state, or none if it's off the panel.
 pub fn Panel.pixel(self, x: Int, y: Int) -> Pixel? {
   if not @grid.has(x, y) { return none }
-  @planes.load(@grid.block_at(x, y)).pixel(x % tile.block_width, y % region_side, @ink)
+  block.pixel_at(@planes, @grid.block_at(x, y), x % tile.block_width, y % region_side, @ink)
 }
 
 // How many ghosts are in the region that holds a pixel, or none if it's off the panel.
 pub fn Panel.region_ghosts(self, x: Int, y: Int) -> Int? {
   if not @grid.has(x, y) { return none }
-  Int(@planes.load(@grid.block_at(x, y)).ghosts_by_region()[x / region_side % 2])
+  Int(block.ghosts_by_region(@planes, @grid.block_at(x, y))[x / region_side % 2])
 }

@@ -1,5 +1,4 @@
 // What a player would see on the panel.
-import ./block { Block }
 import ./grid { Grid }
 import ./pixel { Ink }
 import ./tile { Tile, band_height, block_width, interleave, side }
@@ -30,8 +29,15 @@ pub fn Palette.new(ink: Ink) -> Palette {
 }
 
 // Brings up to date the block whose top left corner is given.
-internal inline fn Frame.paint(edit self, left: Size, top: Size, shown: Block, palette: Palette) {
-  (positions, ghosts) = (nibbles(shown.position), nibbles(shown.ghosts))
+internal inline fn Frame.paint(
+  edit self,
+  left: Size,
+  top: Size,
+  position_bits: [Tile; 4],
+  ghost_bits: [Tile; 4],
+  palette: Palette,
+) {
+  (positions, ghosts) = (nibbles(position_bits), nibbles(ghost_bits))
   (width, columns, rows) = (@width, min(block_width, @width - left), min(side, @height - top))
   start = top * width + left
   edit area = @grays[start..start + (rows - 1) * width + columns]

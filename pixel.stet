@@ -78,7 +78,7 @@ fn Pixel.can_afford_quick_sequence(self, ink: Ink) -> Bool {
 }
 
 // The extra pulse with which a quick sequence packs the particles against a wall.
-table press(goal: Shade) -> Voltage {
+pub table press(goal: Shade) -> Voltage {
   :black          => -1
   :dark or :light => 0
   :white          => 1

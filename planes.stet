@@ -1,76 +1,64 @@
-// The panel's memory: one packed array, a bitplane, for each of a pixel's 24 state bits. A plane
-// has a tile for each block.
-import ./block { Block, Phases }
+// The panel's memory: one packed array, a bitplane, for each of a pixel's state bits. A plane has a
+// tile for each block.
+import ./sliced { repeated }
 import ./tile { Tile }
 
-// The first plane of each of a Block's fields.
-const wanted = 0
-const goal = 2
-const phase = 4
-const position = 7
-const trapped_charge = 11
-const ghosts = 19
-const due = 23
-const plane_count = 24
+// A part of a pixel's state that takes n planes.
+pub type Field<n> { first_plane: u8 }
+
+pub const wanted = Field<2> { first_plane: 0 }
+pub const goal = Field<2> { first_plane: 2 }
+
+// These three are the phase, as `phase_of` in block.stet spells out.
+pub const cleaning = Field<1> { first_plane: 4 }
+pub const heading = Field<2> { first_plane: 5 }
+pub const due = Field<1> { first_plane: 7 }
+pub const position = Field<4> { first_plane: 8 }
+pub const ghosts = Field<4> { first_plane: 12 }
+
+// The charge comes last, since it only gets the planes that the ink's limit calls for.
+const first_charge_plane = 16
+
+pub type ChargeBits = Int where 3 <= it <= 8
 
 // The planes lie end to end in one allocation, `stride` tiles apart.
-pub type Planes { tiles: List<Tile>, stride: u32 } where tiles.size == plane_count * Int(stride)
+pub type Planes { tiles: List<Tile>, stride: u32, pub readonly charge_bits: ChargeBits }
+  where tiles.size == (first_charge_plane + charge_bits) * Int(stride)
 
-pub fn Planes.filled(block_count: u32, start: Block) -> Planes {
+// Every bit starts as 0.
+pub fn Planes.new(block_count: u32, charge_bits: ChargeBits) -> Planes {
   // This puts the planes an odd number of cache lines apart. At a power of two, a block's tiles
   // would all compete for the same few places in the cache.
   stride = block_count | 1
-  var planes = Planes { tiles: List.filled(plane_count * Int(stride), Tile.empty()), stride }
-  for number in 0..block_count {
-    planes.store_wanted(u32(number), start.wanted)
-    planes.store_progress(u32(number), start)
+  tiles = List.filled((first_charge_plane + charge_bits) * Int(stride), Tile.empty())
+  Planes { tiles, stride, charge_bits }
+}
+
+pub fn Planes.fill<n>(edit self, field: Field<n>, value: Int) {
+  for block in 0..@stride { @store(field, u32(block), repeated<n>(value)) }
+}
+
+pub inline fn Planes.load<n>(self, field: Field<n>, block: u32) -> [Tile; n] {
+  require block < @stride
+
+  var bits = [Tile.empty(); n]
+  for bit in 0..n {
+    bits[bit] = @tiles[(Int(field.first_plane) + bit) * @stride + block]
   }
 
-  planes
+  bits
 }
 
-// Once this is inlined, only the tiles that the caller uses are read.
-pub inline fn Planes.load(self, number: u32) -> Block {
-  require number < @stride
+pub inline fn Planes.store<n>(edit self, field: Field<n>, block: u32, bits: [Tile; n]) {
+  require block < @stride
 
-  [cleaning, up, down] = @load_field<3>(phase, number)
-  Block {
-    wanted: @load_field<2>(wanted, number),
-    goal: @load_field<2>(goal, number),
-    phase: Phases { cleaning, up, down },
-    position: @load_field<4>(position, number),
-    trapped_charge: @load_field<8>(trapped_charge, number),
-    ghosts: @load_field<4>(ghosts, number),
-    due: @load_field<1>(due, number)[0],
+  for bit in 0..n {
+    @tiles[(Int(field.first_plane) + bit) * @stride + block] = bits[bit]
   }
 }
 
-pub inline fn Planes.store_wanted(edit self, number: u32, shades: [Tile; 2]) {
-  @store_field(wanted, number, shades)
-}
+pub inline fn Planes.charge(self, bit: Int, block: u32) -> edit Tile {
+  require 0 <= bit < @charge_bits, block < @stride
 
-// Stores all that a step can change, which is everything but the wanted shades.
-pub inline fn Planes.store_progress(edit self, number: u32, stepped: Block) {
-  require number < @stride
-
-  @store_field(goal, number, stepped.goal)
-  @store_field(phase, number, [stepped.phase.cleaning, stepped.phase.up, stepped.phase.down])
-  @store_field(position, number, stepped.position)
-  @store_field(trapped_charge, number, stepped.trapped_charge)
-  @store_field(ghosts, number, stepped.ghosts)
-  @store_due(number, stepped.due)
-}
-
-pub inline fn Planes.store_due(edit self, number: u32, pixels: Tile) {
-  @store_field(due, number, [pixels])
-}
-
-inline fn Planes.load_field<n>(self, first_plane: Int, number: u32) -> [Tile; n] {
-  var field = [Tile.empty(); n]
-  for bit in 0..n { field[bit] = @tiles[(first_plane + bit) * @stride + number] }
-  field
-}
-
-inline fn Planes.store_field<n>(edit self, first_plane: Int, number: u32, field: [Tile; n]) {
-  for bit in 0..n { @tiles[(first_plane + bit) * @stride + number] = field[bit] }
+  @tiles[(first_charge_plane + bit) * @stride + block]
 }

@@ -39,10 +39,13 @@ pub inline fn select<n>(pixels: Tile, inside: [Tile; n], outside: [Tile; n]) -> 
 
 // Adds 1 for those of the pixels that are in `up`, and subtracts 1 for the rest of them.
 pub inline fn nudge<n>(edit numbers: [Tile; n], pixels: Tile, up: Tile) {
-  var carry = pixels
-  for bit in 0..n {
-    before = numbers[bit]
-    numbers[bit] = before.xor(carry)
-    carry = carry.minus(before.xor(up))  // A carry passes a 1, and a borrow passes a 0.
-  }
+  var carry = copy pixels
+  for bit in 0..n { ripple(edit numbers[bit], edit carry, up) }
+}
+
+// Does that for one bit, and leaves in `carry` the pixels whose next bit changes too.
+pub inline fn ripple(edit bit: Tile, edit carry: Tile, up: Tile) {
+  before = bit
+  bit = before.xor(carry)
+  carry = carry.minus(before.xor(up))  // A carry passes a 1, and a borrow passes a 0.
 }
