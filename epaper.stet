@@ -211,16 +211,7 @@ simd fn Panel.update_cleaner(edit self) {
 
 simd fn Panel.repaint(edit self) {
   simd512.enable()
-  @unpainted.drain(number => {
-    (left, top) = @grid.corner_of(number)
-    @shown.paint(
-      left,
-      top,
-      @planes.load(planes.position, number),
-      @planes.load(planes.ghosts, number),
-      @palette,
-    )
-  })
+  @unpainted.drain(number => @shown.paint(@grid, @planes, number, @palette))
 }
 
 // Has the same effect as so many calls of `step`, but passes over sleep in one go.

@@ -1,6 +1,7 @@
 // What a player would see on the panel.
 import ./grid { Grid }
 import ./pixel { Ink }
+import ./planes { Planes }
 import ./tile { Tile, band_height, block_width, interleave, side }
 
 // There's a gray for each pixel, in reading order, from 0 for black to 255 for white.
@@ -28,17 +29,13 @@ pub fn Palette.new(ink: Ink) -> Palette {
   Palette { contrasts }
 }
 
-// Brings up to date the block whose top left corner is given.
-internal inline fn Frame.paint(
-  edit self,
-  left: Size,
-  top: Size,
-  position_bits: [Tile; 4],
-  ghost_bits: [Tile; 4],
-  palette: Palette,
-) {
-  (positions, ghosts) = (nibbles(position_bits), nibbles(ghost_bits))
-  (width, columns, rows) = (@width, min(block_width, @width - left), min(side, @height - top))
+// Brings a block up to date.
+internal inline fn Frame.paint(edit self, grid: Grid, state: Planes, block: u32, palette: Palette) {
+  positions = nibbles(state.load(planes.position, block))
+  ghosts = nibbles(state.load(planes.ghosts, block))
+  (left, top) = grid.corner_of(block)
+  width = grid.width
+  (columns, rows) = (min(block_width, width - left), min(side, grid.height - top))
   start = top * width + left
   edit area = @grays[start..start + (rows - 1) * width + columns]
 

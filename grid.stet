@@ -24,15 +24,15 @@ pub fn Grid.block_at(self, x: Int, y: Int) -> u32 {
 
 pub inline fn region_in(block: u32, half: Half) -> u32 { 2 * block + u32(half) }
 
-pub inline fn Grid.corner_of(self, block: u32) -> (Size, Size) {
-  (Int(block % @columns()) * block_width, Int(block / @columns()) * side)
+pub inline fn Grid.corner_of(self, block: u32) -> (u16, u16) {
+  (u16(Int(block % @columns()) * block_width), u16(Int(block / @columns()) * side))
 }
 
 // Those of a region's pixels that are on the panel, as a part of its block.
 pub inline fn Grid.pixels_of(self, region: u32) -> Tile {
   (left, top) = @corner_of(region / 2)
-  from = Int(region % 2) * side
-  rows_between(0, @height - top).in_columns(columns_between(from, min(from + side, @width - left)))
+  on_panel = u32((1 << min(@width - left, block_width)) - 1)
+  rows_between(0, @height - top).in_columns(on_panel & (u32(0xffff) << (region % 2 * side)))
 }
 
 // The part of a Rect that lies in one block. left and top are the block's corner on the panel.
@@ -45,11 +45,23 @@ pub inline fn Grid.each_patch(self, area: Rect, visit: fn(Patch)) {
   (from_y, to_y) = (max(area.y, 0), min(area.y + area.height, @height))
   if from_x >= to_x or from_y >= to_y { return }
 
-  for top in from_y.round_down(side)..to_y by side {
+  (first, last) = (from_x / block_width, (to_x - 1) / block_width)
+  first_columns = u32.max_value() <<% (from_x % block_width)
+  last_columns = u32.max_value() >> (block_width - 1 - (to_x - 1) % block_width)
+  for row in from_y / side..=(to_y - 1) / side {
+    top = row * side
     rows = rows_between(from_y - top, to_y - top)
-    for left in from_x.round_down(block_width)..to_x by block_width {
-      pixels = rows.in_columns(columns_between(from_x - left, to_x - left))
-      visit(Patch { block: @block_at(left, top), left, top, pixels })
+    var columns = first_columns
+    for column in first..=last {
+      pixels = rows.in_columns(if column == last { columns & last_columns } else { columns })
+      visit(Patch {
+        block: u32(row * @columns() + column),
+        left: column * block_width,
+        top,
+        pixels,
+      })
+
+      columns = u32.max_value()
     }
   }
 }
@@ -59,11 +71,4 @@ inline fn rows_between(from: Int, to: Int) -> Tile {
   require from < side, to > 0, from < to
 
   Tile.rows(u16((1 << min(to, side)) - (1 << max(from, 0))))
-}
-
-// Those of the columns from..to that a block has, as a set of bits.
-inline fn columns_between(from: Int, to: Int) -> u32 {
-  require from < block_width, to > 0, from < to
-
-  u32((1 << min(to, block_width)) - (1 << max(from, 0)))
 }
