@@ -7,7 +7,7 @@
 // takes no addition. A quick sequence's press is added to that ahead of time, as the sequence
 // starts.
 import ./pixel { Ink, Phase, Pixel, Shade }
-import ./planes { ChargeBits, Planes }
+import ./planes { Planes, each_bit }
 import ./sliced { equal, holding, nudge, number_at, repeated, select }
 import ./tile { Column, Half, Row, Tally, Tile }
 
@@ -34,7 +34,8 @@ inline fn phases(state: Planes, block: u32) -> Phases {
 // Every pixel is white, and at rest.
 pub fn blank_planes(block_count: u32, ink: Ink) -> Planes {
   // The limit is the most charge that can be trapped either way, and one more bit has the sign.
-  var state = Planes.new(block_count, ink.imbalance_limit.bit_width() + 1)
+  charge_bits = max(ink.imbalance_limit.bit_width() + 1, planes.least_charge_bits)
+  var state = Planes.new(block_count, charge_bits)
   state.fill(planes.wanted, Int(Shade.white))
   state.fill(planes.goal, Int(Shade.white))
   state.fill(planes.position, ink.span())
@@ -149,8 +150,8 @@ inline fn start_sequences(
 
   // Black and white take a press, for which there has to be room under the limit.
   is_gray = wanted[0].xor(wanted[1])
-  no_room = at_limit(state, block, wanted[0], ink).minus(is_gray)
-  quick = changing.minus(due(state, block)).minus(no_room)
+  has_room = is_gray.plus(under_limit(state, block, wanted[0], ink))
+  quick = changing.minus(due(state, block)).among(has_room)
   add_charge(edit state, block, quick.minus(is_gray), wanted[0])
 
   // The first bit in which the two shades differ says which is lighter.
@@ -178,7 +179,7 @@ inline fn end_flashes(
   edit counts: Counts,
 ) -> Bool {
   var charged = Tile.empty()
-  for bit in 0..state.charge_bits - 1 { charged = charged.plus(state.charge(bit, block)) }
+  each_bit(state.charge_bits, bit => { charged = charged.plus(state.charge(bit, block)) })
   negative = state.charge(state.charge_bits - 1, block)
   black_done = phase.cleaning.among(phase.down).among(at_black).minus(charged.minus(negative))
   white_done = phase.cleaning.among(phase.up).among(at_white).minus(negative)
@@ -192,22 +193,22 @@ inline fn end_flashes(
   true
 }
 
-// The pixels that can trap no more charge, upward for those in `up` and downward for the rest.
-inline fn at_limit(state: Planes, block: u32, up: Tile, ink: SlicedInk) -> Tile {
-  var found = Tile.full()
-  for bit in 0..state.charge_bits {
-    limit = up.choose(ink.most_charge[bit], ink.least_charge[bit])
-    found = found.minus(state.charge(bit, block).xor(limit))
-  }
+// The pixels that can trap more charge, upward for those in `up` and downward for the rest.
+inline fn under_limit(state: Planes, block: u32, up: Tile, ink: SlicedInk) -> Tile {
+  var below_most = Tile.empty(), above_least = Tile.empty()
+  each_bit(state.charge_bits, bit => {
+    below_most = below_most.plus(state.charge(bit, block).xor(ink.most_charge[bit]))
+    above_least = above_least.plus(state.charge(bit, block).xor(ink.least_charge[bit]))
+  })
 
-  found
+  up.choose(below_most, above_least)
 }
 
 // Adds 1 to the charge of those of the pixels that are in `up`, and subtracts 1 for the rest of
 // them.
 inline fn add_charge(edit state: Planes, block: u32, pixels: Tile, up: Tile) {
   var carry = copy pixels
-  for bit in 0..state.charge_bits { sliced.ripple(edit state.charge(bit, block), edit carry, up) }
+  each_bit(state.charge_bits, bit => sliced.ripple(edit state.charge(bit, block), edit carry, up))
 }
 
 // The pixels whose latest request hasn't been started.

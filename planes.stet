@@ -16,10 +16,11 @@ pub const due = Field<1> { first_plane: 7 }
 pub const position = Field<4> { first_plane: 8 }
 pub const ghosts = Field<4> { first_plane: 12 }
 
-// The charge comes last, since it only gets the planes that the ink's limit calls for.
+// The charge comes last, since it only gets its last two planes if the ink's limit calls for them.
 const first_charge_plane = 16
 
-pub type ChargeBits = Int where 3 <= it <= 8
+pub const least_charge_bits = 6
+pub type ChargeBits = Int where least_charge_bits <= it <= 8
 
 // The planes lie end to end in one allocation, `stride` tiles apart.
 pub type Planes { tiles: List<Tile>, stride: u32, pub readonly charge_bits: ChargeBits }
@@ -55,6 +56,12 @@ pub inline fn Planes.store<n>(edit self, field: Field<n>, block: u32, bits: [Til
   for bit in 0..n {
     @tiles[(Int(field.first_plane) + bit) * @stride + block] = bits[bit]
   }
+}
+
+// The loop with a fixed count is unrolled, which a step depends on for its speed.
+pub inline fn each_bit(charge_bits: ChargeBits, visit: fn(Int)) {
+  for bit in 0..least_charge_bits { visit(bit) }
+  for bit in least_charge_bits..charge_bits { visit(bit) }
 }
 
 pub inline fn Planes.charge(self, bit: Int, block: u32) -> edit Tile {
