@@ -9,7 +9,7 @@ import cpu/simd512
 import ./block { Counts, SlicedInk }
 import ./cleaner { Cleaner }
 import ./energy
-import ./frame { Palette }
+import ./frame
 import ./grid { Grid }
 import ./picture
 import ./pixel
@@ -49,7 +49,6 @@ pub type Panel {
   grid: Grid,
   ink: Ink,
   sliced_ink: SlicedInk,
-  palette: Palette,
   planes: Planes,
   // What the planes show. Each step repaints the blocks that it works on.
   shown: Frame,
@@ -83,7 +82,6 @@ pub fn Panel.new(
     grid: layout,
     ink,
     sliced_ink: SlicedInk.new(ink),
-    palette: Palette.new(ink),
     planes: block.blank_planes(layout.block_count(), ink),
     shown: Frame.blank(layout),
     unpainted: WorkList.new(layout.block_count()),
@@ -211,7 +209,7 @@ simd fn Panel.update_cleaner(edit self) {
 
 simd fn Panel.repaint(edit self) {
   simd512.enable()
-  @unpainted.drain(number => @shown.paint(@grid, @planes, number, @palette))
+  @unpainted.drain(number => @shown.paint(@grid, @planes, number, @ink))
 }
 
 // Has the same effect as so many calls of `step`, but passes over sleep in one go.

@@ -1,5 +1,6 @@
 // What a player would see on the panel.
-import ./grid { Grid }
+import ./gray
+import ./grid { Extent, Grid }
 import ./pixel { Ink }
 import ./planes { Planes }
 import ./tile { Tile, band_height, block_width, interleave, side }
@@ -15,22 +16,8 @@ internal fn Frame.blank(grid: Grid) -> Frame {
   Frame { width, height, grays: List.filled(width * height, u8(255)) }
 }
 
-// How far each position of the ink is from the middle gray, as a signed byte.
-pub type Palette { contrasts: [u8; 16] }
-
-const middle_gray = 128
-
-pub fn Palette.new(ink: Ink) -> Palette {
-  var contrasts = [u8(0); 16]
-  for position in 0..=ink.span() {
-    contrasts[position] = u8.wrap(255 * position / ink.span() - middle_gray)
-  }
-
-  Palette { contrasts }
-}
-
 // Brings a block up to date.
-internal inline fn Frame.paint(edit self, grid: Grid, state: Planes, block: u32, palette: Palette) {
+internal inline fn Frame.paint(edit self, grid: Grid, state: Planes, block: u32, ink: Ink) {
   positions = nibbles(state.load(planes.position, block))
   ghosts = nibbles(state.load(planes.ghosts, block))
   (left, top) = grid.corner_of(block)
@@ -39,32 +26,36 @@ internal inline fn Frame.paint(edit self, grid: Grid, state: Planes, block: u32,
   start = top * width + left
   edit area = @grays[start..start + (rows - 1) * width + columns]
 
-  // With a size that's known, a copy is one instruction.
   if rows == side and columns == block_width {
-    for y in 0..band_height {
-      grays = palette.rows_of_grays(positions, ghosts, y)
-      for x in 0..block_width { area[y * width + x] = grays.bytes[x] }
-      for x in 0..block_width {
-        area[(y + band_height) * width + x] = grays.bytes[block_width + x]
-      }
-    }
+    paint_columns<block_width>(edit area, width, positions, ghosts, ink)
   } else if rows == side and columns == side {
-    for y in 0..band_height {
-      grays = palette.rows_of_grays(positions, ghosts, y)
-      for x in 0..side { area[y * width + x] = grays.bytes[x] }
-      for x in 0..side {
-        area[(y + band_height) * width + x] = grays.bytes[block_width + x]
-      }
-    }
+    paint_columns<side>(edit area, width, positions, ghosts, ink)
   } else {
-    var grays = [Tile.empty(); band_height]
-    for y in 0..band_height { grays[y] = palette.rows_of_grays(positions, ghosts, y) }
+    var whole = [u8(0); block_width * side]
+    paint_columns<block_width>(edit whole, block_width, positions, ghosts, ink)
     for y in 0..rows {
-      from = y / band_height * block_width
       area[y * width..y * width + columns].copy_from(
-        grays[y % band_height].bytes[from..from + columns]
+        whole[y * block_width..y * block_width + columns]
       )
     }
+  }
+}
+
+// Paints a block's first n columns, in rows that are `width` apart. Since n is known, the grays go
+// straight from a register to their row.
+inline fn paint_columns<n>(
+  edit area: [u8],
+  width: Extent,
+  positions: [Tile; 4],
+  ghosts: [Tile; 4],
+  ink: Ink,
+) {
+  require n <= block_width, area.size == (side - 1) * width + n
+
+  for y in 0..band_height {
+    grays = gray.of_rows(positions[y % 4], ghosts[y % 4], y / 4, ink.ticks_per_shade).bytes
+    for x in 0..n { area[y * width + x] = grays[x] }
+    for x in 0..n { area[(y + band_height) * width + x] = grays[block_width + x] }
   }
 }
 
@@ -76,22 +67,4 @@ inline fn nibbles(planes: [Tile; 4]) -> [Tile; 4] {
   (first, third) = interleave<2>(even_low, even_high)
   (second, fourth) = interleave<2>(odd_low, odd_high)
   [first, second, third, fourth]
-}
-
-// Returns the grays of row y of each band. Each ghost takes away a 32nd of a pixel's contrast.
-inline fn Palette.rows_of_grays(self, positions: [Tile; 4], ghosts: [Tile; 4], y: Int) -> Tile {
-  require 0 <= y < band_height
-
-  shift = y / 4 * 4
-  clean = Tile.of(k => @contrasts[Int((positions[y % 4].bytes[k] >> shift) & 15)]).pairs()
-  stains = ghosts[y % 4].pairs()
-
-  // Vectors have no multiplication of bytes, so the even and odd columns are done apart.
-  Tile.of_pairs(k => {
-    even_kept = 256 - ((if shift == 0 { stains[k] <<% 3 } else { stains[k] >> 1 }) & 0x78)
-    odd_kept = 256 - ((stains[k] >> (5 + shift)) & 0x78)
-    even = u16.wrap((i32(i16.wrap(clean[k] <<% 8)) * i32(i16.wrap(even_kept))) >> 16)
-    odd = u16.wrap(i16.wrap(clean[k]) >> 8) *% odd_kept
-    ((even & 0x00ff) | (odd & 0xff00)) ^ 0x8080
-  })
 }

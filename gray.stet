@@ -1,0 +1,160 @@
+// The gray that a pixel shows, for the position of its particles and its ghosts.
+import ./pixel { TicksPerShade }
+import ./tile { Tile }
+
+type Nibble = u8 where it < 16
+
+// Which four bits of a byte: 0 is the low ones, and 1 the high.
+pub type NibbleIndex = Int where 0 <= it <= 1
+
+inline fn nibble_of(byte: u8, which: NibbleIndex) -> Nibble {
+  if which == 0 { byte & 15 } else { byte >> 4 }
+}
+
+const middle_gray = 128
+
+// No position is past the white wall, but the tables below need an entry for each.
+fn clean_gray(position: Nibble, speed: TicksPerShade) -> u8 {
+  u8(255 * min(Int(position), 3 * speed) / (3 * speed))
+}
+
+// Each ghost takes a pixel a 32nd of the way to the middle gray.
+fn faded(clean: u8, ghosts: Nibble) -> u8 {
+  u8((Int(clean) * (32 - ghosts) + middle_gray * Int(ghosts)) / 32)
+}
+
+fn gray_of(position: u8, ghosts: u8, which: NibbleIndex, speed: TicksPerShade) -> u8 {
+  faded(clean_gray(nibble_of(position, which), speed), nibble_of(ghosts, which))
+}
+
+// Returns a gray for each byte, from the same nibble of its position and of its ghosts.
+pub inline fn of_rows(
+  positions: Tile,
+  ghosts: Tile,
+  which: NibbleIndex,
+  speed: TicksPerShade,
+) -> Tile {
+  claim result == Tile.of(k => gray_of(positions.bytes[k], ghosts.bytes[k], which, speed))
+  claim never panics
+  claim terminates
+
+  // Without AVX-512, a lookup in a table this large is five times slower than the arithmetic.
+  if has_avx512() {
+    looked_up(positions, ghosts, which, speed)
+  } else {
+    multiplied(positions, ghosts, which, speed)
+  }
+}
+
+// For each speed of ink, a gray by 16 * ghosts + position. Each half is as much as a lookup can
+// take.
+const few_ghosts: [[u8; 128]; 5] = grays_from(0)
+const many_ghosts: [[u8; 128]; 5] = grays_from(8)
+
+fn grays_from(ghosts: u8) -> [[u8; 128]; 5] {
+  var grays = [[u8(0); 128]; 5]
+  for speed in 1..=5 {
+    for at in 0..128 {
+      grays[speed - 1][at] = gray_of(u8(at % 16), ghosts + u8(at / 16), 0, speed)
+    }
+  }
+
+  grays
+}
+
+inline fn looked_up(
+  positions: Tile,
+  ghosts: Tile,
+  which: NibbleIndex,
+  speed: TicksPerShade,
+) -> Tile {
+  claim every k in 0..64 {
+    result.bytes[k] == gray_of(positions.bytes[k], ghosts.bytes[k], which, speed)
+  }
+
+  // A lookup is only vectorized if its table is a local array.
+  (few, many) = (copy few_ghosts[speed - 1], copy many_ghosts[speed - 1])
+  (a, b) = (copy positions.bytes, copy ghosts.bytes)
+  both = Tile.of(k => joined(a[k], b[k], which))
+  prove every k in 0..64 {
+    table_entry(both.bytes[k], speed) == gray_of(a[k], b[k], which, speed)
+  } by {
+    tables_are_right(a[k], b[k], which, speed)
+  }
+
+  Tile.of(k => {
+    at = Int(both.bytes[k] & 127)
+    if both.bytes[k] < 128 { few[at] } else { many[at] }
+  })
+}
+
+inline fn joined(position: u8, ghosts: u8, which: NibbleIndex) -> u8 {
+  if which == 0 { (position & 15) | (ghosts <<% 4) } else { (position >> 4) | (ghosts & 0xf0) }
+}
+
+spec fn table_entry(both: u8, speed: TicksPerShade) -> u8 {
+  if both < 128 {
+    few_ghosts[speed - 1][Int(both & 127)]
+  } else {
+    many_ghosts[speed - 1][Int(both & 127)]
+  }
+}
+
+proof fn tables_are_right(position: u8, ghosts: u8, which: NibbleIndex, speed: TicksPerShade) {
+  claim table_entry(joined(position, ghosts, which), speed)
+    == gray_of(position, ghosts, which, speed)
+}
+
+// For each speed of ink, how far each position is from the middle gray, as a signed byte.
+const contrasts: [[u8; 16]; 5] = all_contrasts()
+
+fn all_contrasts() -> [[u8; 16]; 5] {
+  var found = [[u8(0); 16]; 5]
+  for speed in 1..=5 {
+    for position in 0..16 {
+      found[speed - 1][position] = clean_gray(u8(position), speed) ^ 128
+    }
+  }
+
+  found
+}
+
+proof fn contrasts_are_right(position: Nibble, speed: TicksPerShade) {
+  claim contrasts[speed - 1][Int(position)] == clean_gray(position, speed) ^ 128
+}
+
+inline fn multiplied(
+  positions: Tile,
+  ghosts: Tile,
+  which: NibbleIndex,
+  speed: TicksPerShade,
+) -> Tile {
+  claim every k in 0..64 {
+    result.bytes[k] == gray_of(positions.bytes[k], ghosts.bytes[k], which, speed)
+  }
+
+  by_position = copy contrasts[speed - 1]
+  found = Tile.of(k => by_position[Int(nibble_of(positions.bytes[k], which))])
+  prove every k in 0..64 {
+    found.bytes[k] == clean_gray(nibble_of(positions.bytes[k], which), speed) ^ 128
+  } by {
+    contrasts_are_right(nibble_of(positions.bytes[k], which), speed)
+  }
+
+  (clean, stains) = (found.pairs(), ghosts.pairs())
+  Tile.of_pairs(k => fade_pair(clean[k], stains[k], which))
+}
+
+// Vectors have no multiplication of bytes, so this takes two pixels, and does each in 16 bits.
+inline fn fade_pair(contrast: u16, ghosts: u16, which: NibbleIndex) -> u16 {
+  claim u8.wrap(result) == faded(u8.wrap(contrast) ^ 128, nibble_of(u8.wrap(ghosts), which))
+  claim u8.wrap(result >> 8)
+    == faded(u8.wrap(contrast >> 8) ^ 128, nibble_of(u8.wrap(ghosts >> 8), which))
+
+  // These are in 256ths.
+  first_kept = 256 - ((if which == 0 { ghosts <<% 3 } else { ghosts >> 1 }) & 0x78)
+  second_kept = 256 - ((ghosts >> (5 + 4 * which)) & 0x78)
+  first = u16.wrap((i32(i16.wrap(contrast <<% 8)) * i32(i16.wrap(first_kept))) >> 16)
+  second = u16.wrap(i16.wrap(contrast) >> 8) *% second_kept
+  ((first & 0x00ff) | (second & 0xff00)) ^ 0x8080
+}
