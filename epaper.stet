@@ -50,7 +50,7 @@ pub type Panel {
   ink: Ink,
   sliced_ink: SlicedInk,
   planes: Planes,
-  // What the planes show. Each step repaints the blocks that it works on.
+  // What the planes show, apart from the unpainted blocks. No pub method leaves any of those.
   shown: Frame,
   unpainted: WorkList,
   // Exactly the blocks that have a region that isn't settled. A step looks at no others.
@@ -142,6 +142,11 @@ inline fn Panel.request(
 
 // Lets one tick pass.
 pub fn Panel.step(edit self) {
+  @tick()
+  @repaint()
+}
+
+fn Panel.tick(edit self) {
   while @cleaner.start_next() is some(region) { @make_due(region) }
   if @unsettled.is_empty() { @sleep(1) } else { @work() }
 }
@@ -165,7 +170,6 @@ fn Panel.work(edit self) {
   @step_blocks()
   if @totals.shade_changes > earlier_changes { @cleaner.note_shade_change() }
   @update_cleaner()
-  @repaint()
 }
 
 simd fn Panel.step_blocks(edit self) {
@@ -207,17 +211,27 @@ simd fn Panel.update_cleaner(edit self) {
   if @cleaner.has_room() { @unranked.drain(number => @cleaner.rank(@planes, number)) }
 }
 
-simd fn Panel.repaint(edit self) {
+inline fn Panel.repaint(edit self) {
+  if not @unpainted.is_empty() { @paint_blocks() }
+}
+
+simd fn Panel.paint_blocks(edit self) {
   simd512.enable()
   @unpainted.drain(number => @shown.paint(@grid, @planes, number, @ink))
 }
 
-// Has the same effect as so many calls of `step`, but passes over sleep in one go.
+// Has the same effect as so many calls of `step`, but passes over sleep in one go, and only paints
+// the last frame.
 pub fn Panel.advance(edit self, ticks: Size) {
+  @pass(ticks)
+  @repaint()
+}
+
+fn Panel.pass(edit self, ticks: Size) {
   var left = ticks
   while left > 0 {
     asleep = min(@ticks_until_work() else left, left)
-    if asleep > 0 { @sleep(asleep) } else { @step() }
+    if asleep > 0 { @sleep(asleep) } else { @tick() }
     left -= max(asleep, 1)
   }
 }
@@ -225,7 +239,8 @@ pub fn Panel.advance(edit self, ticks: Size) {
 // Lets time pass until the panel is settled, and returns how many ticks that took.
 pub fn Panel.settle(edit self) -> Int {
   start = @totals.ticks
-  while @ticks_until_work() is some(wait) { @advance(max(wait, 1)) }
+  while @ticks_until_work() is some(wait) { @pass(max(wait, 1)) }
+  @repaint()
   @totals.ticks - start
 }
 
@@ -258,7 +273,8 @@ pub fn Panel.pixel(self, x: Int, y: Int) -> Pixel? {
 }
 
 // How many ghosts are in the region that holds a pixel, or none if it's off the panel.
-pub fn Panel.region_ghosts(self, x: Int, y: Int) -> Int? {
+pub simd fn Panel.region_ghosts(self, x: Int, y: Int) -> Int? {
+  simd512.enable()
   if not @grid.has(x, y) { return none }
   Int(block.ghosts_by_region(@planes, @grid.block_at(x, y))[x / region_side % 2])
 }

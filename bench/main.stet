@@ -46,9 +46,20 @@ fn main() -> u8 {
     panel.step()
   })
 
+  time("draw it and advance 5 ticks", turn => {
+    panel.draw(noise, -(turn % 7), 0)
+    panel.advance(5)
+  })
+
   // The results are printed, so that the compiler can't drop the work.
   var brightness = 0
-  time("render a frame", turn => { brightness += panel.frame().grays[turn % grays.size] })
+  time("read a frame", turn => { brightness += panel.frame().grays[turn % grays.size] })
+  var kept = panel.frame()
+  time("keep a frame", turn => {
+    brightness += kept.grays[turn % grays.size]
+    kept = panel.frame()
+  })
+
   Console.print("({panel.totals.region_steps} region steps, brightness {brightness})")
   0
 }
