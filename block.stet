@@ -9,7 +9,7 @@
 import ./pixel { Ink, Phase, Pixel, Shade }
 import ./planes { Planes, each_bit }
 import ./sliced { equal, holding, nudge, number_at, repeated, select }
-import ./tile { Column, Half, Row, Tally, Tile }
+import ./tile { Column, Row, Tally, Tile }
 
 // A phase's three bits, which a step can use without decoding them.
 data Phases { cleaning: Tile, up: Tile, down: Tile }
@@ -81,7 +81,7 @@ pub inline fn step(edit state: Planes, block: u32, ink: SlicedInk, edit counts: 
   busy = running.plus(asking)
   counts.region_steps += Int(busy.touches(0)) + Int(busy.touches(1))
 
-  // This is what will still be asked of the block after this tick, apart from cleaning.
+  // These requests have to wait for a later tick.
   queued = waiting(state, block).among(running)
   if not asking.minus(running).is_empty() {
     have_ghosts_changed = start_sequences(edit state, block, edit phase, ink, edit counts)
@@ -103,18 +103,13 @@ pub inline fn step(edit state: Planes, block: u32, ink: SlicedInk, edit counts: 
 
   if not phase.cleaning.is_empty() {
     moving = moving.minus(phase.cleaning)
-    have_ghosts_changed |= end_flashes(
-      edit state,
-      block,
-      edit phase,
-      at_black,
-      at_white,
-      edit counts,
-    )
-    landed = phase.cleaning.minus(phase.up).minus(phase.down).among(at_goal)
-    phase.cleaning = phase.cleaning.minus(landed)
-    state.store(planes.cleaning, block, [phase.cleaning])
-    state.store(planes.due, block, [due(state, block).minus(landed)])
+    white_done = end_flashes(state, block, edit phase, at_black, at_white)
+    if not white_done.is_empty() {
+      wipe_ghosts(edit state, block, white_done, edit counts)
+      have_ghosts_changed = true
+    }
+
+    land(edit state, block, edit phase, at_goal)
     counts.cleaning_pulses.add(phase.cleaning)
 
     // A pulse is trapped if a wall is in the particles' way.
@@ -169,15 +164,14 @@ inline fn start_sequences(
 }
 
 // A flash is over once the particles are at its wall, and it has no more charge to pay back.
-// Returns whether any pixel had its ghosts wiped.
+// Returns the pixels whose white flash has ended.
 inline fn end_flashes(
-  edit state: Planes,
+  state: Planes,
   block: u32,
   edit phase: Phases,
   at_black: Tile,
   at_white: Tile,
-  edit counts: Counts,
-) -> Bool {
+) -> Tile {
   var charged = Tile.empty()
   each_bit(state.charge_bits, bit => { charged = charged.plus(state.charge(bit, block)) })
   negative = state.charge(state.charge_bits - 1, block)
@@ -185,12 +179,21 @@ inline fn end_flashes(
   white_done = phase.cleaning.among(phase.up).among(at_white).minus(negative)
   phase.up = phase.up.xor(black_done).xor(white_done)
   phase.down = phase.down.xor(black_done)
-  if white_done.is_empty() { return false }
+  white_done
+}
 
+inline fn wipe_ghosts(edit state: Planes, block: u32, pixels: Tile, edit counts: Counts) {
   ghosts = state.load(planes.ghosts, block)
-  counts.ghosts_wiped.add_numbers(select(white_done, ghosts, repeated<4>(0)))
-  state.store(planes.ghosts, block, select(white_done, repeated<4>(0), ghosts))
-  true
+  counts.ghosts_wiped.add_numbers(select(pixels, ghosts, repeated<4>(0)))
+  state.store(planes.ghosts, block, select(pixels, repeated<4>(0), ghosts))
+}
+
+// Ends each cleaning sequence that's past its flashes and at its goal.
+inline fn land(edit state: Planes, block: u32, edit phase: Phases, at_goal: Tile) {
+  landed = phase.cleaning.minus(phase.up).minus(phase.down).among(at_goal)
+  phase.cleaning = phase.cleaning.minus(landed)
+  state.store(planes.cleaning, block, [phase.cleaning])
+  state.store(planes.due, block, [due(state, block).minus(landed)])
 }
 
 // The pixels that can trap more charge, upward for those in `up` and downward for the rest.

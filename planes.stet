@@ -9,9 +9,10 @@ pub type Field<n> { first_plane: u8 }
 pub const wanted = Field<2> { first_plane: 0 }
 pub const goal = Field<2> { first_plane: 2 }
 
-// These three are the phase, as `phase_of` in block.stet spells out.
+// These two fields are the phase, as `phase_of` in block.stet spells out.
 pub const cleaning = Field<1> { first_plane: 4 }
 pub const heading = Field<2> { first_plane: 5 }
+
 pub const due = Field<1> { first_plane: 7 }
 pub const position = Field<4> { first_plane: 8 }
 pub const ghosts = Field<4> { first_plane: 12 }
