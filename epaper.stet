@@ -261,7 +261,7 @@ pub fn Panel.is_settled(self) -> Bool { @ticks_until_work() is none }
 // Returns what the panel shows now, with its half-finished pixels and its ghosts. The frame is
 // the caller's own, but an optimized build only copies it if it's kept or changed. (A `read Frame`
 // would be no faster, and would stop a caller from holding one across a step.)
-pub inline fn Panel.frame(self) -> Frame { @shown }
+pub inline fn Panel.frame(self) -> Frame { copy @shown }
 
 // Returns the energy that the panel has used since it was made.
 pub fn Panel.energy(self, prices: Prices = Prices {}) -> Energy { Energy.of(@totals, prices) }

@@ -3,6 +3,6 @@
 # build with the versions for AVX-512, and in one without.
 set -e
 for flag in "" --no-avx512; do
-  stet build test/study_answers/main.stet $flag -o tmp/study_answers
+  stet build bench/study/answers.stet $flag -o tmp/study_answers
   tmp/study_answers
 done

@@ -1,7 +1,7 @@
 // Plays the power study's games for two minutes each. The answers are those of the package as it
 // was before it was tuned, when it stepped one region at a time and rendered each frame afresh.
 import epaper { Panel }
-import /bench/study/games { Game, Player, side }
+import ./games { Game, Player, side }
 
 table answers(game: Game) -> (Int, Int, u64) {
   :ball     => (163_733_470_000, 1_553_482, 0xa001_e873_aade_350a)
