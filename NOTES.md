@@ -10,7 +10,7 @@
 2. No pixel's electrical imbalance ever passes the limit, even in the middle of a sequence.
 3. Once drawing stops, every pixel reaches the shade that was last asked of it.
 4. The most ghosted region is cleaned first.
-5. A settled region costs nothing to step, in time or in energy.
+5. A settled region costs nothing to step, in time or in energy. (Regions are stepped in pairs, so an unsettled one takes the same time whether or not its partner is settled.)
 6. The totals count every pulse of voltage and every ghost exactly once.
 
 ## Other rules
@@ -21,6 +21,6 @@
 - A pixel at its imbalance limit cleans itself even if cleaning is off, and takes none of `regions_at_once`.
 - Only what's wanted when a tick begins matters. Clearing the screen and redrawing the same picture takes no energy and doesn't put off cleaning, though it counts as merged requests.
 - The supply is on in any tick in which a pixel is in a sequence, including its rest. One tick with none switches it off.
-- A panel is 1 to 65,535 pixels each way, and takes about 3 bytes a pixel. Drawing off its edges is clipped.
+- A panel is 1 to 65,535 pixels each way, and takes about 4 bytes a pixel, including its current frame. Drawing off its edges is clipped.
 - `ticks_per_shade` is 1 to 5, and `imbalance_limit` is at most 127, which is what the bitplanes hold. A limit under three times `ticks_per_shade` is refused, since no pixel could turn black.
 - In `Picture.parse`, spaces and the ends of short lines are clear, and an unknown symbol is refused. A picture with no columns has a height of 0.

@@ -55,14 +55,21 @@ It plays four games for a minute each at 50 ticks a second, lets them settle, an
     runner      10.0   86.7 mJ       97%       59%     1,917   377,131
 
 ## Speed
-A pixel has 24 state bits, each in its own bitplane, and a region's part of a plane is one 256-bit vector. A step only visits the regions that aren't settled. These times are for one core with AVX2.
+A pixel has 22 state bits (up to 24 with an imbalance limit over 31), each in its own bitplane. Two regions side by side make a *block*, whose part of a plane is one 512-bit vector. A step only visits the blocks that aren't settled, and repaints those that changed in a frame that the panel keeps. So in an optimized build, `frame()` costs nothing unless you keep or change its result, and then it's one copy. `advance` and `settle` only paint their last frame.
+
+The power study plays four games for 20 minutes each on a 240 by 240 panel, once for their totals and once with a frame after every step. It takes 0.9 s and 0.7 MB, or 1.8 s without AVX-512. It reads one gray of each frame, and keeping each would add about 0.45 s.
+
+    stet build bench/study/main.stet -o tmp/study && tmp/study
+
+These times are for one core with AVX-512. With only AVX2, drawing and stepping take about twice as long.
 
 | Panel | 256 by 256 | 4,096 by 4,096 |
 |-|-:|-:|
-| Step, with everything settled | 5 ns | 5 ns |
-| Fill and step one region | 70 ns | 70 ns |
-| Draw a screen of noise, and step | 14 µs | 7.3 ms |
-| Render a frame | 14 µs | 4.6 ms |
+| Step, with everything settled | 3 ns | 3 ns |
+| Fill and step one region | 90 ns | 130 ns |
+| Draw a screen of noise, and step | 12 µs | 7 ms |
+| Read a frame | 2 ns | 2 ns |
+| Keep a frame | 1.8 µs | 1.5 ms |
 
     stet build bench/main.stet -o tmp/bench && tmp/bench 256
 
@@ -75,4 +82,6 @@ These are **proved of the plain, one-pixel statement of the ink** (pixel.stet an
 
 **The panel runs bitplane code instead, and it's only tested that the two agree.** They're compared from every state that a pixel can reach with the default ink, and from every ghost-free one at each speed, with the tightest limit and the widest.
 
-The rest is only tested too, mostly by random games against a slow model (tests/model.tests): merging and clipping, the order of cleaning, that a whole panel settles, frames, totals and energy. Working out the parts of the energy is proved not to overflow. A script checks that settled regions take no time. The ranges of sizes and options are checked at run time.
+There's one way to work out a pixel's gray with AVX-512 and another without, and **both are proved to give the gray that the plain formula does** for a position and a count of ghosts (gray.stet). Getting those numbers out of the planes, and the grays into the frame, is only tested.
+
+The rest is only tested too, mostly by random games against a slow model (tests/model.tests): merging and clipping, the order of cleaning, that a whole panel settles, frames, totals and energy. Working out the parts of the energy is proved not to overflow. One script checks that settled regions take no time, and another that optimized builds give the power study's known answers. The ranges of sizes and options are checked at run time.
