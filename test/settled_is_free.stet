@@ -1,27 +1,60 @@
-// Checks that a small game is about as fast on a huge panel as on a tiny one. The huge one has
-// 65,536 regions, so even a glance at each would make it hundreds of times slower.
-import epaper { Extent, Panel, Rect }
+// Checks that a small game is about as fast on a huge panel as on a tiny one, whatever the huge
+// one's other regions did before they settled. It has 65,536 regions, so even a glance at each
+// would make it hundreds of times slower.
+import epaper { Cleaning, Extent, Panel, Rect }
+
+type Past = untouched | taken_back | left_ghosted | cleaned
+
+fn settled_panel(side: Extent, past: Past) -> Panel {
+  // This lets a region keep one ghost on each pixel, but not two.
+  var panel = Panel.new(side, side, cleaning: Cleaning { quiet_tolerance: 256 })
+  if past == :untouched { return panel }
+
+  panel.fill(panel.bounds(), :black)
+  if past != :taken_back { panel.step() }
+  if past != :left_ghosted { panel.fill(panel.bounds(), :white) }
+  _ = panel.settle()
+
+  if (panel.totals.regions_cleaned > 0) != (past == :cleaned) { panic("it wasn't {past.name}") }
+  panel
+}
 
 // The best of several runs is hardly affected by whatever else the machine is doing.
-fn best_time(side: Extent) -> Duration {
-  var panel = Panel.new(side, side), best = 24h
+fn best_time(side: Extent, past: Past) -> Duration {
+  var panel = settled_panel(side, past), best = 24h
+  cleaned_earlier = panel.totals.regions_cleaned
   square = Rect { x: side - 16, y: side - 16, width: 16, height: 16 }
   for _ in 0..20 {
     start = Clock.monotonic()
     for tick in 0..1000 {
       panel.fill(square, if tick % 2 == 0 { :black } else { :white })
-      panel.step()
+      match tick % 100 {
+        0 => _ = panel.settle()
+        1..=49 => panel.advance(1)
+        else => panel.step()
+      }
+
+      // A run should take milliseconds, and a broken one could go on for hours.
+      if Clock.monotonic() - start > 10s { return min(best, 10s) }
     }
 
     best = min(best, Clock.monotonic() - start)
   }
 
-  if panel.totals.regions_cleaned == 0 { panic("the game should have needed cleaning too") }
+  if panel.totals.regions_cleaned == cleaned_earlier {
+    panic("the game should have needed cleaning too")
+  }
+
   best
 }
 
 fn main() -> u8 {
-  (tiny, huge) = (best_time(16), best_time(4096))
-  Console.print("1,000 ticks take {tiny} on a tiny panel, and {huge} on a huge one")
-  if huge < tiny * 5 { 0 } else { 1 }
+  var slow = 0
+  for past in Past.all {
+    (tiny, huge) = (best_time(16, past), best_time(4096, past))
+    Console.print("{past.name}: the game takes {tiny} on a tiny panel, and {huge} on a huge one")
+    if huge >= tiny * 5 { slow += 1 }
+  }
+
+  if slow == 0 { 0 } else { 1 }
 }
