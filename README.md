@@ -84,4 +84,4 @@ These are **proved of the plain, one-pixel statement of the ink** (pixel.stet an
 
 There's one way to work out a pixel's gray with AVX-512 and another without, and **both are proved to give the gray that the plain formula does** for a position and a count of ghosts (gray.stet). Getting those numbers out of the planes, and the grays into the frame, is only tested.
 
-The rest is only tested too, mostly by random games against a slow model (tests/model.tests): merging and clipping, the order of cleaning, that a whole panel settles, frames, totals and energy. Working out the parts of the energy is proved not to overflow. One script checks that settled regions take no time, and another that optimized builds give the power study's known answers. The ranges of sizes and options are checked at run time.
+The rest is only tested too, mostly by random games against a slow model (model/): merging and clipping, the order of cleaning, that a whole panel settles, frames, totals and energy. Working out the parts of the energy is proved not to overflow. One script checks that settled regions take no time, and another that optimized builds give the power study's known answers. The ranges of sizes and options are checked at run time.

@@ -1,126 +1,12 @@
-// Plays random games on a panel and on the model, and compares them after every move.
-import epaper { Cleaning, Ink, Panel, Picture, Rect, Shade }
-import random
-import ./model { Model }
-
-type Game { rng: random.Rng, panel: Panel, model: Model }
-
-fn Game.new(seed: Int, most_width: Int, most_height: Int) -> Game {
-  var rng = random.new(seed)
-  (width, height) = (1 + rng.below(most_width), 1 + rng.below(most_height))
-  ticks_per_shade = 1 + rng.below(5)
-
-  // The limit is tight, so that pixels often reach it.
-  ink = Ink { ticks_per_shade, imbalance_limit: 3 * ticks_per_shade + rng.below(3) }
-  cleaning = Cleaning {
-    play_tolerance: [0, 40, 400, epaper.max_region_ghosts][rng.below(4)],
-    quiet_tolerance: [0, 0, 10, 100][rng.below(4)],
-    quiet_ticks: rng.below(40),
-    regions_at_once: 1 + rng.below(4),
-  }
-
-  Game {
-    rng,
-    panel: Panel.new(width, height, ink, cleaning),
-    model: Model.new(width, height, ink, cleaning),
-  }
-}
-
-// It often hangs over an edge of the panel.
-fn Game.any_area(edit self) -> Rect {
-  (width, height) = (@rng.below(40), @rng.below(40))
-  x = @rng.below(@panel.bounds().width + width + 1) - width
-  y = @rng.below(@panel.bounds().height + height + 1) - height
-  Rect { x, y, width, height }
-}
-
-fn covers(area: Rect, x: Int, y: Int) -> Bool {
-  area.x <= x < area.x + area.width and area.y <= y < area.y + area.height
-}
-
-fn Game.fill(edit self) {
-  (area, shade) = (@any_area(), Shade.all[@rng.below(4)])
-  @panel.fill(area, shade)
-  @model.draw((x, y) => if covers(area, x, y) { shade } else { none })
-}
-
-fn Game.draw_sprite(edit self) {
-  area = @any_area()
-  picks = List.filled_by(area.width * area.height, _ => @rng.below(5))  // 4 is clear.
-  shades = picks.map(pick => if pick < 4 { some(Shade.all[pick]) } else { none })
-  @draw(Picture.new(area.width, area.height, (x, y) => shades[y * area.width + x]), area, shades)
-}
-
-fn Game.draw_grays(edit self) {
-  area = @any_area()
-  grays = List.filled_by(area.width * area.height, _ => u8(@rng.below(256)))
-  shades = grays.map(gray => some(Shade.all[gray / 64]))
-  @draw(Picture.from_grays(area.width, area.height, grays), area, shades)
-}
-
-fn Game.draw(edit self, picture: Picture, area: Rect, shades: [Shade?]) {
-  @panel.draw(picture, area.x, area.y)
-  @model.draw((x, y) => {
-    if covers(area, x, y) { shades[(y - area.y) * area.width + x - area.x] } else { none }
-  })
-}
-
-fn Game.step(edit self) {
-  @panel.step()
-  @model.step()
-}
-
-fn Game.pause(edit self) {
-  ticks = @rng.below(60)
-  @panel.advance(ticks)
-  for _ in 0..ticks { @model.step() }
-}
-
-fn Game.compare(self) {
-  expect @panel.totals == @model.totals
-  expect @panel.is_settled() == @model.is_settled()
-  expect @panel.frame().grays == @model.grays()
-
-  ghosts = @model.ghosts_by_region()
-  for cell in @model.cells {
-    found = @panel.pixel(cell.x, cell.y) else panic("a pixel is missing")
-    expect (found.wanted, found.goal, found.is_due) == (cell.wanted, cell.goal, cell.is_due)
-    expect (found.position, found.imbalance) == (cell.position, cell.imbalance)
-    expect (found.phase == :idle) == cell.voltages.is_empty()
-    expect found.imbalance.abs() <= @model.ink.imbalance_limit
-    expect found.ghosts == cell.ghosts
-    expect @panel.region_ghosts(cell.x, cell.y) == ghosts[cell.region]
-  }
-}
-
-fn Game.play(edit self, moves: Int) {
-  for _ in 0..moves {
-    match @rng.below(20) {
-      0..=2 => @fill()
-      3 | 4 => @draw_sprite()
-      5 => @draw_grays()
-      6 => @pause()
-      else => @step()
-    }
-
-    @compare()
-  }
-
-  while not @model.is_settled() { @model.step() }
-  _ = @panel.settle()
-  @compare()
-  for cell in @model.cells {
-    drawn = Int(cell.wanted) * @model.ink.ticks_per_shade
-    expect @panel.pixel(cell.x, cell.y)?.position == drawn
-  }
-}
+// Plays random games on a panel and on the model, which fail if the two ever disagree.
+import /model/games { Game }
 
 test "the panel agrees with the model, and ends up showing what was drawn last" (seed: Int) {
   var game = Game.new(seed, 50, 35)
-  game.play(200)
+  expect game.play(200) succeeds
 }
 
 test "so does a long, thin one, with hundreds of regions" (seed: Int, is_upright: Bool) {
   var game = if is_upright { Game.new(seed, 2, 3000) } else { Game.new(seed, 5000, 1) }
-  game.play(30)
+  expect game.play(30) succeeds
 }

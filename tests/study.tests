@@ -1,7 +1,7 @@
 // Plays the start of each game of the power study on a panel and on the model.
 import epaper { Cleaning, Ink, Panel }
 import /bench/study/games { Game, Player, side }
-import ./model { Model }
+import /model/model { Model }
 
 test "the study's games look the same on the model" {
   set_time_limit(120s)

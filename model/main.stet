@@ -1,0 +1,22 @@
+// Plays random games against the model in a built program, where vector code runs as the
+// processor's own instructions. test/optimized_games.sh runs it.
+import ./games { Game }
+
+fn play(seed: Int) {
+  var small = Game.new(seed, 50, 35)
+  small.play(200)
+
+  var thin = if seed % 2 == 0 { Game.new(seed, 2, 3000) } else { Game.new(seed, 5000, 1) }
+  thin.play(30)
+}
+
+fn main() -> u8 {
+  for seed in 0..200 {
+    play(seed) catch problem {
+      Console.print("seed {seed}: {problem}")
+      return 1
+    }
+  }
+
+  0
+}
