@@ -10,18 +10,50 @@ pub type Game { rng: random.Rng, panel: Panel, model: Model }
 
 pub fn Game.new(seed: Int, most_width: Int, most_height: Int) -> Game {
   var rng = random.new(seed)
-  (width, height) = (1 + rng.below(most_width), 1 + rng.below(most_height))
   ticks_per_shade = 1 + rng.below(5)
 
   // The limit is tight, so that pixels often reach it.
   ink = Ink { ticks_per_shade, imbalance_limit: 3 * ticks_per_shade + rng.below(3) }
+  cleaning = any_cleaning(edit rng)
+  Game.on_any_panel(rng, most_width, most_height, ink, cleaning)
+}
+
+// Chance would never take a pixel to a wide limit, so this game begins with some at each end of
+// it. A limit over 31 takes a seventh plane of charge, and one over 63 an eighth.
+pub fn Game.charged(seed: Int, most_width: Int, most_height: Int) -> Game {
+  var rng = random.new(seed)
+  imbalance_limit = [31, 32, 63, 64, 127, 32 + rng.below(96)][rng.below(6)]
+  ink = Ink { ticks_per_shade: 1 + rng.below(5), imbalance_limit }
+
+  // A region's cleaning would pay the charge back, so it has to wait for a pause.
   cleaning = Cleaning {
+    ..any_cleaning(edit rng),
+    play_tolerance: epaper.max_region_ghosts,
+    quiet_ticks: 20 + rng.below(40),
+  }
+
+  var game = Game.on_any_panel(rng, most_width, most_height, ink, cleaning)
+  game.charge()
+  game
+}
+
+fn any_cleaning(edit rng: random.Rng) -> Cleaning {
+  Cleaning {
     play_tolerance: [0, 40, 400, epaper.max_region_ghosts][rng.below(4)],
     quiet_tolerance: [0, 0, 10, 100][rng.below(4)],
     quiet_ticks: rng.below(40),
     regions_at_once: 1 + rng.below(4),
   }
+}
 
+fn Game.on_any_panel(
+  take rng: random.Rng,
+  most_width: Int,
+  most_height: Int,
+  ink: Ink,
+  cleaning: Cleaning,
+) -> Game {
+  (width, height) = (1 + rng.below(most_width), 1 + rng.below(most_height))
   Game {
     rng,
     panel: Panel.new(width, height, ink, cleaning),
@@ -29,9 +61,31 @@ pub fn Game.new(seed: Int, most_width: Int, most_height: Int) -> Game {
   }
 }
 
-// It often hangs over an edge of the panel.
+// Blinks each pixel between a wall and the gray next to it, until it reaches the limit. Those at
+// the black wall start late, since getting there takes them part of the way.
+fn Game.charge(edit self) {
+  (area, ink) = (@panel.bounds(), @model.ink)
+  is_dark = List.filled_by(area.width * area.height, _ => @rng.below(2) == 0)
+  for blink in 0..ink.imbalance_limit {
+    darkest: Shade = if blink < 3 * ink.ticks_per_shade { :dark } else { :black }
+    for (lighter, darker) in [(Shade.light, Shade.dark), (Shade.white, darkest)] {
+      @draw_shades(area, is_dark.map(it => some(if it { darker } else { lighter })))
+      @wait(2 * ink.ticks_per_shade + 1)
+    }
+  }
+
+  for cell in @model.cells {
+    agree("being charged", cell.imbalance.abs(), ink.imbalance_limit)
+  }
+
+  @compare()
+}
+
+// It often hangs over an edge of the panel. Pictures are packed 64 columns at a time, so some areas
+// are several times as wide as that.
 fn Game.any_area(edit self) -> Rect {
-  (width, height) = (@rng.below(40), @rng.below(40))
+  most_width = if @rng.below(4) == 0 { 300 } else { 40 }
+  (width, height) = (@rng.below(most_width), @rng.below(40))
   x = @rng.below(@panel.bounds().width + width + 1) - width
   y = @rng.below(@panel.bounds().height + height + 1) - height
   Rect { x, y, width, height }
@@ -50,7 +104,10 @@ fn Game.fill(edit self) {
 fn Game.draw_sprite(edit self) {
   area = @any_area()
   picks = List.filled_by(area.width * area.height, _ => @rng.below(5))  // 4 is clear.
-  shades = picks.map(pick => if pick < 4 { some(Shade.all[pick]) } else { none })
+  @draw_shades(area, picks.map(pick => if pick < 4 { some(Shade.all[pick]) } else { none }))
+}
+
+fn Game.draw_shades(edit self, area: Rect, shades: [Shade?]) {
   @draw(Picture.new(area.width, area.height, (x, y) => shades[y * area.width + x]), area, shades)
 }
 
@@ -73,8 +130,7 @@ fn Game.step(edit self) {
   @model.step()
 }
 
-fn Game.pause(edit self) {
-  ticks = @rng.below(60)
+fn Game.wait(edit self, ticks: Size) {
   @panel.advance(ticks)
   for _ in 0..ticks { @model.step() }
 }
@@ -109,7 +165,7 @@ pub fn Game.play(edit self, moves: Int) {
       0..=2 => @fill()
       3 | 4 => @draw_sprite()
       5 => @draw_grays()
-      6 => @pause()
+      6 => @wait(@rng.below(60))
       else => @step()
     }
 

@@ -8,6 +8,12 @@ fn play(seed: Int) {
 
   var thin = if seed % 2 == 0 { Game.new(seed, 2, 3000) } else { Game.new(seed, 5000, 1) }
   thin.play(30)
+
+  var wide = Game.new(seed, 350, 40)
+  wide.play(40)
+
+  var charged = Game.charged(seed, 50, 20)
+  charged.play(100)
 }
 
 fn main() -> u8 {

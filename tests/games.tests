@@ -10,3 +10,13 @@ test "so does a long, thin one, with hundreds of regions" (seed: Int, is_upright
   var game = if is_upright { Game.new(seed, 2, 3000) } else { Game.new(seed, 5000, 1) }
   expect game.play(30) succeeds
 }
+
+test "so does one that's wider than its widest pictures" (seed: Int) {
+  var game = Game.new(seed, 350, 20)
+  expect game.play(25) succeeds
+}
+
+test "so does one with a wide limit, from the very ends of it" (seed: Int) {
+  var game = Game.charged(seed, 40, 4)
+  expect game.play(100) succeeds
+}
