@@ -6,10 +6,11 @@
 // In place of a pixel's imbalance, the planes have its trapped charge, so that testing the limit
 // takes no addition. A quick sequence's press is added to that ahead of time, as the sequence
 // starts.
+import ./cell { Cell }
 import ./pixel { Ink, Phase, Pixel, Shade }
-import ./planes { Planes, each_bit }
+import ./planes { Planes, SlicedCharge }
 import ./sliced { equal, holding, nudge, number_at, repeated, select }
-import ./tile { Column, Row, Tally, Tile }
+import ./tile { Column, Row, Spot, Tally, Tile, spot_at, spot_count, value_at }
 
 // A phase's three bits, which a step can use without decoding them.
 data Phases { cleaning: Tile, up: Tile, down: Tile }
@@ -26,13 +27,29 @@ table phase_of(cleaning: Bool, up: Bool, down: Bool) -> Phase {
 
 inline fn Phases.running(self) -> Tile { @cleaning.plus(@up).plus(@down) }
 
+// A step keeps the phases in registers, so until it ends, a cell's phase is the one that's here.
+spec fn Phases.cell(self, state: Planes, block: u32, spot: Spot) -> Cell {
+  Cell {
+    ..state.cell(block, spot),
+    cleaning: @cleaning.holds(spot),
+    up: @up.holds(spot),
+    down: @down.holds(spot),
+  }
+}
+
 inline fn phases(state: Planes, block: u32) -> Phases {
+  require block < state.stride
+  claim every spot: Spot { result.cell(state, block, spot) == state.cell(block, spot) }
+
   [up, down] = state.load(planes.heading, block)
   Phases { cleaning: state.load(planes.cleaning, block)[0], up, down }
 }
 
 // Every pixel is white, and at rest.
 pub fn blank_planes(block_count: u32, ink: Ink) -> Planes {
+  claim result.stride >= block_count and result.can_hold(ink.imbalance_limit)
+  claim every block in 0..block_count, spot: Spot { result.cell(block, spot) == Cell.blank(ink) }
+
   // The limit is the most charge that can be trapped either way, and one more bit has the sign.
   charge_bits = max(ink.imbalance_limit.bit_width() + 1, planes.least_charge_bits)
   var state = Planes.new(block_count, charge_bits)
@@ -47,17 +64,26 @@ pub type SlicedInk {
   dark: [Tile; 4],
   light: [Tile; 4],
   white: [Tile; 4],
-  least_charge: [Tile; 8],
-  most_charge: [Tile; 8],
+  least_charge: SlicedCharge,
+  most_charge: SlicedCharge,
+  pub readonly plain: Ink,
 }
+  claim every spot: Spot { value_at(@dark, spot) == @plain.position_of(:dark) }
+  claim every spot: Spot { value_at(@light, spot) == @plain.position_of(:light) }
+  claim every spot: Spot { value_at(@white, spot) == @plain.position_of(:white) }
+  claim @least_charge.amount == @plain.span() - @plain.imbalance_limit
+  claim @most_charge.amount == @plain.imbalance_limit
 
 pub fn SlicedInk.new(ink: Ink) -> SlicedInk {
+  claim result.plain == ink
+
   SlicedInk {
+    plain: ink,
     dark: repeated<4>(ink.position_of(:dark)),
     light: repeated<4>(ink.position_of(:light)),
     white: repeated<4>(ink.position_of(:white)),
-    least_charge: repeated<8>(ink.span() - ink.imbalance_limit),
-    most_charge: repeated<8>(ink.imbalance_limit),
+    least_charge: SlicedCharge.new(i8(ink.span() - ink.imbalance_limit)),
+    most_charge: SlicedCharge.new(i8(ink.imbalance_limit)),
   }
 }
 
@@ -74,8 +100,28 @@ pub data Counts {
 
 pub data Outcome { is_settled: Bool, has_moved: Bool, have_ghosts_changed: Bool }
 
+pub spec fn is_sound(state: Planes, block: u32, ink: Ink) -> Bool {
+  state.can_hold(ink.imbalance_limit) and every spot: Spot { state.cell(block, spot).is_sound(ink) }
+}
+
 pub inline fn step(edit state: Planes, block: u32, ink: SlicedInk, edit counts: Counts) -> Outcome {
-  var phase = phases(state, block), have_ghosts_changed = false
+  require block < state.stride
+  proved require is_sound(state, block, ink.plain)
+  claim state.only_differs_in(block, old state)
+  claim every spot: Spot {
+    state.cell(block, spot) == (old state).cell(block, spot).stepped(ink.plain)
+  }
+
+  claim result.is_settled == every spot: Spot { state.cell(block, spot).is_settled() }
+  claim result.has_moved or every spot: Spot {
+    state.cell(block, spot).position == (old state).cell(block, spot).position
+  }
+
+  claim result.have_ghosts_changed or every spot: Spot {
+    state.cell(block, spot).ghosts == (old state).cell(block, spot).ghosts
+  }
+
+  var phase = phases(state, block)
   running = phase.running()
   asking = waiting(state, block).plus(due(state, block))
   busy = running.plus(asking)
@@ -83,49 +129,32 @@ pub inline fn step(edit state: Planes, block: u32, ink: SlicedInk, edit counts: 
 
   // These requests have to wait for a later tick.
   queued = waiting(state, block).among(running)
+  var has_stained = false
   if not asking.minus(running).is_empty() {
-    have_ghosts_changed = start_sequences(edit state, block, edit phase, ink, edit counts)
+    has_stained = start_sequences(edit state, block, edit phase, ink, edit counts)
   }
 
-  var position = state.load(planes.position, block)
-  goal = state.load(planes.goal, block)
-  (at_black, at_white) = (holding(position, 0), equal(position, ink.white))
-  at_darker = goal[0].choose(equal(position, ink.dark), at_black)
-  at_lighter = goal[0].choose(at_white, equal(position, ink.light))
-  at_goal = goal[1].choose(at_lighter, at_darker)
-
-  // A quick sequence that has arrived presses once if it's at a wall, and otherwise rests.
-  arrived = at_goal.minus(phase.cleaning)
-  pressing = phase.up.xor(phase.down).minus(goal[0].xor(goal[1]))
-  var moving = phase.up.plus(phase.down).minus(arrived)
-  phase.up = arrived.choose(pressing, phase.up)
-  phase.down = arrived.choose(pressing, phase.down)
-
-  if not phase.cleaning.is_empty() {
-    moving = moving.minus(phase.cleaning)
-    white_done = end_flashes(state, block, edit phase, at_black, at_white)
-    if not white_done.is_empty() {
-      wipe_ghosts(edit state, block, white_done, edit counts)
-      have_ghosts_changed = true
-    }
-
-    land(edit state, block, edit phase, at_goal)
-    counts.cleaning_pulses.add(phase.cleaning)
-
-    // A pulse is trapped if a wall is in the particles' way.
-    at_wall = phase.up.choose(at_white, at_black)
-    add_charge(edit state, block, phase.cleaning.among(at_wall), phase.up)
-    moving = moving.plus(phase.cleaning.minus(at_wall))
+  prove every spot: Spot {
+    phase.cell(state, block, spot) == (old state).cell(block, spot).started(ink.plain)
   }
 
-  nudge(edit position, moving, phase.up)
-  state.store(planes.position, block, position)
-  state.store(planes.heading, block, [phase.up, phase.down])
+  (has_moved, has_wiped) = run_sequences(edit state, block, edit phase, ink, edit counts)
+  prove every spot: Spot {
+    state.cell(block, spot) == (old state).cell(block, spot).stepped(ink.plain)
+  }
 
   // Every pixel that's still in a sequence has just had a pulse.
   counts.pulses.add(phase.running())
-  is_settled = phase.running().plus(queued).plus(due(state, block)).is_empty()
-  Outcome { is_settled, has_moved: not moving.is_empty(), have_ghosts_changed }
+  unsettled = phase.running().plus(queued).plus(due(state, block))
+  prove every spot: Spot {
+    unsettled.holds(spot) != state.cell(block, spot).is_settled()
+  }
+
+  Outcome {
+    is_settled: unsettled.is_empty(),
+    has_moved,
+    have_ghosts_changed: has_stained or has_wiped,
+  }
 }
 
 // Starts a sequence in each idle pixel that needs one, and returns whether any got a ghost by it.
@@ -136,18 +165,30 @@ inline fn start_sequences(
   ink: SlicedInk,
   edit counts: Counts,
 ) -> Bool {
+  require block < state.stride
+  proved require is_sound(state, block, ink.plain)
+  proved require every spot: Spot { phase.cell(state, block, spot) == state.cell(block, spot) }
+  claim state.only_differs_in(block, old state) and phase.has_all_cleaning(state, block)
+  claim every spot: Spot {
+    phase.cell(state, block, spot) == (old state).cell(block, spot).started(ink.plain)
+  }
+
+  claim result or every spot: Spot {
+    state.cell(block, spot).ghosts == (old state).cell(block, spot).ghosts
+  }
+
   (wanted, goal) = (state.load(planes.wanted, block), state.load(planes.goal, block))
   running = phase.running()
   changing = waiting(state, block).minus(running)
   starting = changing.plus(due(state, block).minus(running))
   counts.shade_changes.add(changing)
-  state.store(planes.goal, block, select(running, goal, wanted))
 
   // Black and white take a press, for which there has to be room under the limit.
   is_gray = wanted[0].xor(wanted[1])
-  has_room = is_gray.plus(under_limit(state, block, wanted[0], ink))
-  quick = changing.minus(due(state, block)).among(has_room)
-  add_charge(edit state, block, quick.minus(is_gray), wanted[0])
+  quick =
+    changing.minus(due(state, block)).minus(at_limit(state, block, wanted[0], ink).minus(is_gray))
+  state.store(planes.goal, block, select(running, goal, wanted))
+  state.add_charge(block, quick.minus(is_gray), wanted[0])
 
   // The first bit in which the two shades differ says which is lighter.
   lightening = quick.among(wanted[1].xor(goal[1]).choose(wanted[1], wanted[0]))
@@ -155,34 +196,202 @@ inline fn start_sequences(
   phase.up = phase.up.plus(lightening)
   phase.down = phase.down.plus(starting.minus(lightening))
 
+  stain(edit state, block, quick, edit counts)
+}
+
+// Whether the planes have no pixel as cleaning that these phases haven't.
+spec fn Phases.has_all_cleaning(self, state: Planes, block: u32) -> Bool {
+  every spot: Spot {
+    @cleaning.holds(spot) or not state.cell(block, spot).cleaning
+  }
+}
+
+// The pixels that can trap no more charge, upward for those in `up` and downward for the rest.
+inline fn at_limit(state: Planes, block: u32, up: Tile, ink: SlicedInk) -> Tile {
+  require block < state.stride
+  proved require state.can_hold(ink.plain.imbalance_limit)
+  claim every spot: Spot {
+    limit = if up.holds(spot) { ink.most_charge.amount } else { ink.least_charge.amount }
+    result.holds(spot) == (state.cell(block, spot).charge == limit)
+  }
+
+  up.choose(state.charged_to(ink.most_charge, block), state.charged_to(ink.least_charge, block))
+}
+
+// Leaves a ghost on those of the pixels that can hold another, and returns whether there were any.
+inline fn stain(edit state: Planes, block: u32, pixels: Tile, edit counts: Counts) -> Bool {
+  require block < state.stride
+  claim state.only_differs_in(block, old state)
+  claim every spot: Spot {
+    was = (old state).cell(block, spot)
+    ghosts = min(was.ghosts + Int(pixels.holds(spot)), pixel.max_ghosts)
+    state.cell(block, spot) == Cell { ..was, ghosts } and (result or ghosts == was.ghosts)
+  }
+
   var ghosts = state.load(planes.ghosts, block)
-  stained = quick.minus(holding(ghosts, pixel.max_ghosts))
+  stained = pixels.minus(holding(ghosts, pixel.max_ghosts))
   nudge(edit ghosts, stained, Tile.full())
   state.store(planes.ghosts, block, ghosts)
   counts.ghosts_made.add(stained)
   not stained.is_empty()
 }
 
-// A flash is over once the particles are at its wall, and it has no more charge to pay back.
-// Returns the pixels whose white flash has ended.
-inline fn end_flashes(
-  state: Planes,
+// Gives each pixel that's in a sequence its voltage for this tick. Returns whether any particles
+// moved, and whether any ghosts may have been wiped.
+inline fn run_sequences(
+  edit state: Planes,
   block: u32,
   edit phase: Phases,
-  at_black: Tile,
-  at_white: Tile,
-) -> Tile {
-  var charged = Tile.empty()
-  each_bit(state.charge_bits, bit => { charged = charged.plus(state.charge(bit, block)) })
-  negative = state.charge(state.charge_bits - 1, block)
-  black_done = phase.cleaning.among(phase.down).among(at_black).minus(charged.minus(negative))
-  white_done = phase.cleaning.among(phase.up).among(at_white).minus(negative)
+  ink: SlicedInk,
+  edit counts: Counts,
+) -> (Bool, Bool) {
+  require block < state.stride
+  proved require phase.has_all_cleaning(state, block), state.can_hold(ink.plain.imbalance_limit)
+  proved require every spot: Spot { phase.cell(state, block, spot).is_sound(ink.plain) }
+  claim state.only_differs_in(block, old state)
+  claim every spot: Spot { phase.cell(state, block, spot) == state.cell(block, spot) }
+  claim every spot: Spot {
+    was = (old phase).cell(old state, block, spot)
+    now = state.cell(block, spot)
+    now == was.driven(ink.plain)
+      and (result.0 or now.position == was.position)
+      and (result.1 or now.ghosts == was.ghosts)
+  }
+
+  var position = state.load(planes.position, block)
+  places = places_of(position, state.load(planes.goal, block), ink)
+  var moving = steer(state, block, edit phase, places.at_goal), has_wiped = false
+  prove every spot: Spot {
+    phase.cell(state, block, spot) == (old phase).cell(state, block, spot).steered(ink.plain)
+  }
+
+  if not phase.cleaning.is_empty() {
+    has_wiped = clean(edit state, block, edit phase, places, ink, edit counts)
+    moving = moving.plus(phase.cleaning.minus(places.at_wall(phase)))
+  }
+
+  prove every spot: Spot {
+    was = (old phase).cell(old state, block, spot)
+    phase.cell(state, block, spot) == was.steered(ink.plain).cleaned(ink.plain)
+      and moving.holds(spot) == was.will_move(ink.plain)
+  }
+
+  nudge(edit position, moving, phase.up)
+  state.store(planes.position, block, position)
+  state.store(planes.heading, block, [phase.up, phase.down])
+  (not moving.is_empty(), has_wiped)
+}
+
+// The pixels whose particles are at each place that a sequence can turn or end.
+data Places { at_black: Tile, at_white: Tile, at_goal: Tile }
+
+spec fn Places.is_right(self, spot: Spot, position: Int, goal: Int, ink: Ink) -> Bool {
+  @at_black.holds(spot) == (position == 0)
+    and @at_white.holds(spot) == (position == ink.span())
+    and @at_goal.holds(spot) == (position == ink.position_of(cell.shade_of(goal)))
+}
+
+inline fn places_of(position: [Tile; 4], goal: [Tile; 2], ink: SlicedInk) -> Places {
+  claim every spot: Spot {
+    result.is_right(spot, value_at(position, spot), value_at(goal, spot), ink.plain)
+  }
+
+  (at_black, at_white) = (holding(position, 0), equal(position, ink.white))
+  at_darker = goal[0].choose(equal(position, ink.dark), at_black)
+  at_lighter = goal[0].choose(at_white, equal(position, ink.light))
+  Places { at_black, at_white, at_goal: goal[1].choose(at_lighter, at_darker) }
+}
+
+// The pixels whose particles have a wall in their way.
+inline fn Places.at_wall(self, phase: Phases) -> Tile { phase.up.choose(@at_white, @at_black) }
+
+// A quick sequence that has arrived presses once if it's at a wall, and otherwise rests. Returns
+// the pixels whose quick sequences haven't arrived.
+inline fn steer(state: Planes, block: u32, edit phase: Phases, at_goal: Tile) -> Tile {
+  require block < state.stride
+  claim every spot: Spot {
+    was = (old phase).cell(state, block, spot)
+    phase.cell(state, block, spot) == (if at_goal.holds(spot) { was.arrived() } else { was })
+      and result.holds(spot) == (was.is_running() and not was.cleaning and not at_goal.holds(spot))
+  }
+
+  goal = state.load(planes.goal, block)
+  arrived = at_goal.minus(phase.cleaning)
+  pressing = phase.up.xor(phase.down).minus(goal[0].xor(goal[1]))
+  moving = phase.up.plus(phase.down).minus(at_goal).minus(phase.cleaning)
+  phase.up = arrived.choose(pressing, phase.up)
+  phase.down = arrived.choose(pressing, phase.down)
+  moving
+}
+
+// Does all of a cleaning sequence's tick but move the particles. Returns whether any pixel was
+// wiped.
+inline fn clean(
+  edit state: Planes,
+  block: u32,
+  edit phase: Phases,
+  places: Places,
+  ink: SlicedInk,
+  edit counts: Counts,
+) -> Bool {
+  require block < state.stride
+  proved require state.can_hold(ink.plain.imbalance_limit)
+  proved require every spot: Spot {
+    now = phase.cell(state, block, spot)
+    places.is_right(spot, now.position, now.goal, ink.plain)
+  }
+
+  claim state.only_differs_in(block, old state)
+  claim every spot: Spot {
+    state.cell(block, spot).cleaning == phase.cleaning.holds(spot)
+  }
+
+  claim every spot: Spot {
+    was = (old phase).cell(old state, block, spot)
+    now = phase.cell(state, block, spot)
+    if not was.cleaning or was.is_sound(ink.plain) {
+      now == was.cleaned(ink.plain) and (result or now.ghosts == was.ghosts)
+    }
+  }
+
+  white_done = end_flashes(state, block, edit phase, places)
+  has_wiped = not white_done.is_empty()
+  if has_wiped { wipe_ghosts(edit state, block, white_done, edit counts) }
+  prove every spot: Spot {
+    phase.cell(state, block, spot) == (old phase).cell(old state, block, spot).flashed(ink.plain)
+  }
+
+  land(edit state, block, edit phase, places.at_goal)
+  counts.cleaning_pulses.add(phase.cleaning)
+
+  // A pulse is trapped if a wall is in the particles' way.
+  state.add_charge(block, phase.cleaning.among(places.at_wall(phase)), phase.up)
+  has_wiped
+}
+
+// A flash is over once the particles are at its wall, and it has no more charge to pay back.
+// Returns the pixels whose white flash has ended.
+inline fn end_flashes(state: Planes, block: u32, edit phase: Phases, places: Places) -> Tile {
+  require block < state.stride
+
+  negative = state.negative(block)
+  paid_back = negative.plus(state.charged_to(SlicedCharge.new(0), block))
+  black_done = phase.cleaning.among(phase.down).among(places.at_black).among(paid_back)
+  white_done = phase.cleaning.among(phase.up).among(places.at_white).minus(negative)
   phase.up = phase.up.xor(black_done).xor(white_done)
   phase.down = phase.down.xor(black_done)
   white_done
 }
 
 inline fn wipe_ghosts(edit state: Planes, block: u32, pixels: Tile, edit counts: Counts) {
+  require block < state.stride
+  claim state.only_differs_in(block, old state)
+  claim every spot: Spot {
+    was = (old state).cell(block, spot)
+    state.cell(block, spot)
+      == Cell { ..was, ghosts: if pixels.holds(spot) { 0 } else { was.ghosts } }
+  }
+
   ghosts = state.load(planes.ghosts, block)
   counts.ghosts_wiped.add_numbers(select(pixels, ghosts, repeated<4>(0)))
   state.store(planes.ghosts, block, select(pixels, repeated<4>(0), ghosts))
@@ -190,58 +399,62 @@ inline fn wipe_ghosts(edit state: Planes, block: u32, pixels: Tile, edit counts:
 
 // Ends each cleaning sequence that's past its flashes and at its goal.
 inline fn land(edit state: Planes, block: u32, edit phase: Phases, at_goal: Tile) {
+  require block < state.stride
+  claim state.only_differs_in(block, old state)
+  claim every spot: Spot {
+    state.cell(block, spot).cleaning == phase.cleaning.holds(spot)
+  }
+
+  claim every spot: Spot {
+    was = (old phase).cell(old state, block, spot)
+    phase.cell(state, block, spot) == was.landed(at_goal.holds(spot))
+  }
+
   landed = phase.cleaning.minus(phase.up).minus(phase.down).among(at_goal)
   phase.cleaning = phase.cleaning.minus(landed)
   state.store(planes.cleaning, block, [phase.cleaning])
   state.store(planes.due, block, [due(state, block).minus(landed)])
 }
 
-// The pixels that can trap more charge, upward for those in `up` and downward for the rest.
-inline fn under_limit(state: Planes, block: u32, up: Tile, ink: SlicedInk) -> Tile {
-  var below_most = Tile.empty(), above_least = Tile.empty()
-  each_bit(state.charge_bits, bit => {
-    below_most = below_most.plus(state.charge(bit, block).xor(ink.most_charge[bit]))
-    above_least = above_least.plus(state.charge(bit, block).xor(ink.least_charge[bit]))
-  })
-
-  up.choose(below_most, above_least)
-}
-
-// Adds 1 to the charge of those of the pixels that are in `up`, and subtracts 1 for the rest of
-// them.
-inline fn add_charge(edit state: Planes, block: u32, pixels: Tile, up: Tile) {
-  var carry = copy pixels
-  each_bit(state.charge_bits, bit => sliced.ripple(edit state.charge(bit, block), edit carry, up))
-}
-
 // The pixels whose latest request hasn't been started.
 pub inline fn waiting(state: Planes, block: u32) -> Tile {
+  require block < state.stride
+  claim every spot: Spot { result.holds(spot) == state.cell(block, spot).is_waiting() }
+
   (wanted, goal) = (state.load(planes.wanted, block), state.load(planes.goal, block))
   wanted[0].xor(goal[0]).plus(wanted[1].xor(goal[1]))
 }
 
-pub inline fn due(state: Planes, block: u32) -> Tile { state.load(planes.due, block)[0] }
+pub inline fn due(state: Planes, block: u32) -> Tile {
+  require block < state.stride
+  claim every spot: Spot { result.holds(spot) == state.cell(block, spot).due }
+
+  state.load(planes.due, block)[0]
+}
 
 pub inline fn is_settled(state: Planes, block: u32) -> Bool {
+  require block < state.stride
+  claim result == every spot: Spot { state.cell(block, spot).is_settled() }
+
   phases(state, block).running().plus(waiting(state, block)).plus(due(state, block)).is_empty()
 }
 
 pub inline fn ghosts_by_region(state: Planes, block: u32) -> [u16; 2] {
+  require block < state.stride
+
   tile.sums_by_region(state.load(planes.ghosts, block))
 }
 
 pub fn pixel_at(state: Planes, block: u32, x: Column, y: Row, ink: Ink) -> Pixel {
+  require block < state.stride
+  claim result == state.cell(block, spot_at(x, y)).pixel(ink)
+
   bits = phases(state, block)
   phase = phase_of(bits.cleaning.has(x, y), bits.up.has(x, y), bits.down.has(x, y))
   goal = Shade.all[number_at(state.load(planes.goal, block), x, y)]
   position = number_at(state.load(planes.position, block), x, y)
 
-  sign_bit = state.charge_bits - 1
-  var charge = -Int(state.charge(sign_bit, block).has(x, y))
-  for bit in reverse 0..sign_bit {
-    charge = 2 * charge + Int(state.charge(bit, block).has(x, y))
-  }
-
+  var charge = state.charge_of(block, x, y)
   if phase is :lightening | :darkening { charge -= pixel.press(goal) }
 
   Pixel {

@@ -38,7 +38,7 @@ fn block_of(pixels: [Pixel], ink: Ink) -> Planes {
     it.trapped_charge(ink) + (if is_quick { pixel.press(it.goal) } else { 0 })
   })
 
-  for bit in 0..state.charge_bits { state.charge(bit, 0) = charges[bit] }
+  for bit in 0..state.charge_bits { state.set_charge_bit(bit, 0, charges[bit]) }
   state
 }
 

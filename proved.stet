@@ -1,5 +1,5 @@
 // Laws about the life of one pixel. This file is only here for its proofs.
-import ./pixel { Ink, Pixel, Shade }
+import ./pixel { Ink, Pixel, Shade, is_sound, work_left }
 
 // Everything that a panel can do to a pixel.
 pub type Event = draw(Shade) | choose_for_cleaning | tick
@@ -70,42 +70,4 @@ fn tick(now: Pixel, ink: Ink) -> Pixel {
   }
 
   now.stepped(ink)
-}
-
-// What's true of a pixel at every tick.
-spec fn is_sound(now: Pixel, ink: Ink) -> Bool {
-  goal = ink.position_of(now.goal)
-  trapped = now.imbalance + ink.span() - now.position
-  (least, most) = (ink.span() - ink.imbalance_limit, ink.imbalance_limit)
-  fits_phase = match now.phase {
-    :idle | :pressed => now.position == goal
-    :lightening => now.position <= goal and goal > 0 and (now.goal != :white or trapped < most)
-    :darkening => goal <= now.position and goal < ink.span() and (goal > 0 or trapped > least)
-    :flashing_black => true
-    :flashing_white => trapped <= 0
-    :landing => now.position >= goal and trapped == 0 and now.ghosts == 0
-  }
-
-  ink.is_usable()
-    and fits_phase
-    and least <= trapped <= most
-    and 0 <= now.position <= ink.span()
-    and 0 <= now.ghosts <= pixel.max_ghosts
-}
-
-// A measure that falls with every tick. Each weight is more than all that can follow it.
-spec fn work_left(now: Pixel, ink: Ink) -> Int {
-  trapped = now.imbalance + ink.span() - now.position
-  distance = (now.position - ink.position_of(now.goal)).abs()
-  is_cleaning = now.phase is :flashing_black | :flashing_white | :landing
-  has_another_sequence = now.wanted != now.goal or (now.is_due and not is_cleaning)
-  in_this_sequence = match now.phase {
-    :idle => 0
-    :pressed => 1
-    :lightening | :darkening | :landing => 2 + distance
-    :flashing_white => 200 + ink.span() - now.position - trapped
-    :flashing_black => 400 + now.position + max(trapped, 0)
-  }
-
-  in_this_sequence + if has_another_sequence { 600 } else { 0 }
 }

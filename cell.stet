@@ -1,0 +1,176 @@
+// One pixel's state bits, and what a step does to them. This file is only here for proofs, as the
+// link between the two statements of the ink: block.stet is proved to step each Cell as this says,
+// and that's proved to be the step of the plain pixel.
+import ./pixel { Ink, Phase, Pixel, Shade }
+
+// The fields are those of planes.stet.
+pub spec data Cell {
+  wanted: Int,
+  goal: Int,
+  cleaning: Bool = false,
+  up: Bool = false,
+  down: Bool = false,
+  due: Bool = false,
+  position: Int,
+  ghosts: Int = 0,
+  charge: Int = 0,
+}
+
+pub spec fn Cell.blank(ink: Ink) -> Cell { Cell { wanted: 3, goal: 3, position: ink.span() } }
+
+pub spec fn Cell.is_running(self) -> Bool { @cleaning or @up or @down }
+pub spec fn Cell.is_waiting(self) -> Bool { @wanted != @goal }
+pub spec fn Cell.is_settled(self) -> Bool { not (@is_running() or @is_waiting() or @due) }
+
+pub spec fn shade_of(number: Int) -> Shade {
+  match number {
+    0 => :black
+    1 => :dark
+    2 => :light
+    else => :white
+  }
+}
+
+spec fn Cell.phase(self) -> Phase {
+  if @cleaning {
+    if @down { :flashing_black } else if @up { :flashing_white } else { :landing }
+  } else if @up {
+    if @down { :pressed } else { :lightening }
+  } else {
+    if @down { :darkening } else { :idle }
+  }
+}
+
+// Whether its numbers are ones that the planes can hold.
+pub spec fn Cell.fits(self) -> Bool {
+  0 <= @wanted < 4
+    and 0 <= @goal < 4
+    and 0 <= @position < 16
+    and 0 <= @ghosts < 16
+    and -128 <= @charge < 128
+}
+
+spec fn press(shade: Int) -> Int { Int(shade == 3) - Int(shade == 0) }
+
+// The plain pixel that it stands for.
+pub spec fn Cell.pixel(self, ink: Ink) -> Pixel {
+  if not @fits() { return Pixel.blank(ink) }
+  coming_press = if not @cleaning and @up != @down { press(@goal) } else { 0 }
+  Pixel {
+    wanted: shade_of(@wanted),
+    goal: shade_of(@goal),
+    phase: @phase(),
+    position: @position,
+    imbalance: @charge - coming_press + @position - ink.span(),
+    ghosts: @ghosts,
+    is_due: @due,
+  }
+}
+
+pub spec fn Cell.is_sound(self, ink: Ink) -> Bool {
+  opaque
+  @fits() and not (@cleaning and @up and @down) and pixel.is_sound(@pixel(ink), ink)
+}
+
+// The stages of a tick, in the order that a block takes them.
+pub spec fn Cell.stepped(self, ink: Ink) -> Cell {
+  opaque
+  @started(ink).driven(ink)
+}
+
+pub spec fn Cell.driven(self, ink: Ink) -> Cell {
+  opaque
+
+  claim result.wanted == @wanted and result.goal == @goal
+  claim if @is_sound(ink) { result.fits() }
+
+  @steered(ink).cleaned(ink).moved(@will_move(ink))
+}
+
+pub spec fn Cell.started(self, ink: Ink) -> Cell {
+  claim if @is_sound(ink) { result.is_sound(ink) }
+
+  if @is_running() or @is_settled() { return self }
+  is_full = (@wanted == 3 and @charge == ink.imbalance_limit)
+    or (@wanted == 0 and @charge == ink.span() - ink.imbalance_limit)
+  if @due or is_full {
+    return Cell { ..self, goal: @wanted, cleaning: true, down: true }
+  }
+
+  Cell {
+    ..self,
+    goal: @wanted,
+    up: @wanted > @goal,
+    down: @wanted < @goal,
+    ghosts: min(@ghosts + 1, pixel.max_ghosts),
+    charge: @charge + press(@wanted),
+  }
+}
+
+pub spec fn Cell.is_at_goal(self, ink: Ink) -> Bool {
+  @position == ink.position_of(shade_of(@goal))
+}
+
+spec fn Cell.is_at_wall(self, ink: Ink) -> Bool {
+  @position == if @up { ink.span() } else { 0 }
+}
+
+pub spec fn Cell.steered(self, ink: Ink) -> Cell {
+  if @is_at_goal(ink) { @arrived() } else { self }
+}
+
+pub spec fn Cell.arrived(self) -> Cell {
+  if @cleaning { return self }
+  is_pressing = @up != @down and press(@goal) != 0
+  Cell { ..self, up: is_pressing, down: is_pressing }
+}
+
+pub spec fn Cell.ends_black_flash(self) -> Bool {
+  @cleaning and @down and @position == 0 and @charge <= 0
+}
+
+pub spec fn Cell.ends_white_flash(self, ink: Ink) -> Bool {
+  @cleaning and @up and @position == ink.span() and @charge >= 0
+}
+
+pub spec fn Cell.flashed(self, ink: Ink) -> Cell {
+  Cell {
+    ..self,
+    up: (@up != @ends_black_flash()) != @ends_white_flash(ink),
+    down: @down != @ends_black_flash(),
+    ghosts: if @ends_white_flash(ink) { 0 } else { @ghosts },
+  }
+}
+
+pub spec fn Cell.landed(self, is_at_goal: Bool) -> Cell {
+  has_landed = @cleaning and not @up and not @down and is_at_goal
+  Cell { ..self, cleaning: @cleaning and not has_landed, due: @due and not has_landed }
+}
+
+pub spec fn Cell.cleaned(self, ink: Ink) -> Cell {
+  claim if @is_sound(ink) { result.charge.abs() <= ink.imbalance_limit }
+
+  next = @flashed(ink).landed(@is_at_goal(ink))
+  is_trapped = next.cleaning and next.is_at_wall(ink)
+  Cell { ..next, charge: next.charge + (if is_trapped { next.direction() } else { 0 }) }
+}
+
+spec fn Cell.direction(self) -> Int {
+  if @up { 1 } else { -1 }
+}
+
+// Whether a cell that has been started gets a pulse that moves its particles.
+pub spec fn Cell.will_move(self, ink: Ink) -> Bool {
+  if not @cleaning { return @is_running() and not @is_at_goal(ink) }
+  @cleaned(ink).cleaning and not @cleaned(ink).is_at_wall(ink)
+}
+
+pub spec fn Cell.moved(self, is_moving: Bool) -> Cell {
+  Cell { ..self, position: @position + (if is_moving { @direction() } else { 0 }) }
+}
+
+pub proof fn steps_like_a_pixel(now: Cell, ink: Ink) {
+  require now.is_sound(ink)
+  claim now.stepped(ink).pixel(ink) == now.pixel(ink).stepped(ink)
+  claim now.stepped(ink).is_sound(ink)
+}
