@@ -11,6 +11,7 @@ import ./pixel { Ink, Phase, Pixel, Shade }
 import ./planes { Planes, SlicedCharge }
 import ./sliced { equal, holding, nudge, number_at, repeated, select }
 import ./tile { Column, Row, Spot, Tally, Tile, spot_at, spot_count, value_at }
+import ./totals { Count }
 
 // A phase's three bits, which a step can use without decoding them.
 data Phases { cleaning: Tile, up: Tile, down: Tile }
@@ -28,7 +29,7 @@ table phase_of(cleaning: Bool, up: Bool, down: Bool) -> Phase {
 inline fn Phases.running(self) -> Tile { @cleaning.plus(@up).plus(@down) }
 
 // A step keeps the phases in registers, so until it ends, a cell's phase is the one that's here.
-spec fn Phases.cell(self, state: Planes, block: u32, spot: Spot) -> Cell {
+spec fn Phases.cell(self, state: Planes, block: u32, spot: Int) -> Cell {
   Cell {
     ..state.cell(block, spot),
     cleaning: @cleaning.holds(spot),
@@ -98,6 +99,46 @@ pub data Counts {
   ghosts_wiped: Tally = Tally.new(),
 }
 
+pub spec fn Counts.tally(self, count: Count) -> Tally {
+  match count {
+    :pulses => @pulses
+    :cleaning_pulses => @cleaning_pulses
+    :shade_changes => @shade_changes
+    :ghosts_made => @ghosts_made
+    :ghosts_wiped => @ghosts_wiped
+  }
+}
+
+// What a block's next tick adds to a total.
+pub spec fn adds_to(count: Count, state: Planes, block: Int, ink: Ink) -> Int {
+  opaque
+  range_list(0, tile.spot_count).sum(spot => state.cell(block, spot).adds_to(count, ink))
+}
+
+proof fn adds_up(count: Count, state: Planes, block: u32, ink: Ink, amount: fn(Int) -> Int) {
+  require every spot: Spot { amount(spot) == state.cell(block, spot).adds_to(count, ink) }
+  claim adds_to(count, state, block, ink) == range_list(0, tile.spot_count).sum(amount)
+}
+
+spec fn ghosts_lost(from: Planes, to: Planes, block: Int, spot: Int) -> Int {
+  from.cell(block, spot).ghosts - to.cell(block, spot).ghosts
+}
+
+spec fn is_busy(state: Planes, block: Int, half: Int) -> Bool {
+  any spot: Spot {
+    tile.half_of(spot) == half and not state.cell(block, spot).is_settled()
+  }
+}
+
+// How many of a block's regions aren't settled.
+pub spec fn busy_regions(state: Planes, block: Int) -> Int {
+  opaque
+
+  claim 0 <= result <= 2
+
+  Int(is_busy(state, block, 0)) + Int(is_busy(state, block, 1))
+}
+
 pub data Outcome { is_settled: Bool, has_moved: Bool, have_ghosts_changed: Bool }
 
 pub spec fn is_sound(state: Planes, block: u32, ink: Ink) -> Bool {
@@ -121,22 +162,40 @@ pub inline fn step(edit state: Planes, block: u32, ink: SlicedInk, edit counts: 
     state.cell(block, spot).ghosts == (old state).cell(block, spot).ghosts
   }
 
+  claim counts.region_steps == old counts.region_steps + busy_regions(old state, block)
+  claim every count: Count {
+    counts.tally(count)
+      .has_gained((old counts).tally(count), adds_to(count, old state, block, ink.plain))
+  }
+
+  counts.region_steps += count_busy_regions(state, block)
   var phase = phases(state, block)
   running = phase.running()
   asking = waiting(state, block).plus(due(state, block))
-  busy = running.plus(asking)
-  counts.region_steps += Int(busy.touches(0)) + Int(busy.touches(1))
 
   // These requests have to wait for a later tick.
   queued = waiting(state, block).among(running)
   var has_stained = false
   if not asking.minus(running).is_empty() {
     has_stained = start_sequences(edit state, block, edit phase, ink, edit counts)
+  } else {
+    proof adds_up(:shade_changes, state, block, ink.plain, _ => 0)
+    proof adds_up(:ghosts_made, state, block, ink.plain, _ => 0)
   }
 
+  spec started = state
   prove every spot: Spot {
     phase.cell(state, block, spot) == (old state).cell(block, spot).started(ink.plain)
   }
+
+  prove counts.shade_changes.has_gained(
+    old counts.shade_changes,
+    adds_to(:shade_changes, old state, block, ink.plain),
+  )
+  prove counts.ghosts_made.has_gained(
+    old counts.ghosts_made,
+    adds_to(:ghosts_made, old state, block, ink.plain),
+  )
 
   (has_moved, has_wiped) = run_sequences(edit state, block, edit phase, ink, edit counts)
   prove every spot: Spot {
@@ -144,8 +203,34 @@ pub inline fn step(edit state: Planes, block: u32, ink: SlicedInk, edit counts: 
   }
 
   // Every pixel that's still in a sequence has just had a pulse.
-  counts.pulses.add(phase.running())
-  unsettled = phase.running().plus(queued).plus(due(state, block))
+  pulsed = phase.running()
+  counts.pulses.add(pulsed)
+  proof adds_up(:pulses, old state, block, ink.plain, spot => Int(pulsed.holds(spot)))
+  proof adds_up(
+    :cleaning_pulses,
+    old state,
+    block,
+    ink.plain,
+    spot => Int(phase.cleaning.holds(spot)),
+  )
+  proof adds_up(
+    :ghosts_wiped,
+    old state,
+    block,
+    ink.plain,
+    spot => ghosts_lost(started, state, block, spot),
+  )
+  prove counts.pulses.has_gained(old counts.pulses, adds_to(:pulses, old state, block, ink.plain))
+  prove counts.cleaning_pulses.has_gained(
+    old counts.cleaning_pulses,
+    adds_to(:cleaning_pulses, old state, block, ink.plain),
+  )
+  prove counts.ghosts_wiped.has_gained(
+    old counts.ghosts_wiped,
+    adds_to(:ghosts_wiped, old state, block, ink.plain),
+  )
+
+  unsettled = pulsed.plus(queued).plus(due(state, block))
   prove every spot: Spot {
     unsettled.holds(spot) != state.cell(block, spot).is_settled()
   }
@@ -155,6 +240,15 @@ pub inline fn step(edit state: Planes, block: u32, ink: SlicedInk, edit counts: 
     has_moved,
     have_ghosts_changed: has_stained or has_wiped,
   }
+}
+
+inline fn count_busy_regions(state: Planes, block: u32) -> Int {
+  require block < state.stride
+  claim result == busy_regions(state, block)
+
+  busy = phases(state, block).running().plus(waiting(state, block).plus(due(state, block)))
+  prove every spot: Spot { busy.holds(spot) != state.cell(block, spot).is_settled() }
+  Int(busy.touches(0)) + Int(busy.touches(1))
 }
 
 // Starts a sequence in each idle pixel that needs one, and returns whether any got a ghost by it.
@@ -177,6 +271,15 @@ inline fn start_sequences(
     state.cell(block, spot).ghosts == (old state).cell(block, spot).ghosts
   }
 
+  claim counts.shade_changes.has_gained(
+    old counts.shade_changes,
+    adds_to(:shade_changes, old state, block, ink.plain),
+  )
+  claim counts.ghosts_made.has_gained(
+    old counts.ghosts_made,
+    adds_to(:ghosts_made, old state, block, ink.plain),
+  )
+
   (wanted, goal) = (state.load(planes.wanted, block), state.load(planes.goal, block))
   running = phase.running()
   changing = waiting(state, block).minus(running)
@@ -196,7 +299,17 @@ inline fn start_sequences(
   phase.up = phase.up.plus(lightening)
   phase.down = phase.down.plus(starting.minus(lightening))
 
-  stain(edit state, block, quick, edit counts)
+  spec unstained = state
+  has_stained = stain(edit state, block, quick, edit counts)
+  proof adds_up(:shade_changes, old state, block, ink.plain, spot => Int(changing.holds(spot)))
+  proof adds_up(
+    :ghosts_made,
+    old state,
+    block,
+    ink.plain,
+    spot => ghosts_lost(state, unstained, block, spot),
+  )
+  has_stained
 }
 
 // Whether the planes have no pixel as cleaning that these phases haven't.
@@ -228,6 +341,11 @@ inline fn stain(edit state: Planes, block: u32, pixels: Tile, edit counts: Count
     state.cell(block, spot) == Cell { ..was, ghosts } and (result or ghosts == was.ghosts)
   }
 
+  claim counts.ghosts_made.has_counted(
+    old counts.ghosts_made,
+    spot => ghosts_lost(state, old state, block, spot),
+  )
+
   var ghosts = state.load(planes.ghosts, block)
   stained = pixels.minus(holding(ghosts, pixel.max_ghosts))
   nudge(edit ghosts, stained, Tile.full())
@@ -258,6 +376,15 @@ inline fn run_sequences(
       and (result.1 or now.ghosts == was.ghosts)
   }
 
+  claim counts.cleaning_pulses.has_counted(old counts.cleaning_pulses, spot => {
+    Int(phase.cleaning.holds(spot))
+  })
+
+  claim counts.ghosts_wiped.has_counted(
+    old counts.ghosts_wiped,
+    spot => ghosts_lost(old state, state, block, spot),
+  )
+
   var position = state.load(planes.position, block)
   places = places_of(position, state.load(planes.goal, block), ink)
   var moving = steer(state, block, edit phase, places.at_goal), has_wiped = false
@@ -276,9 +403,15 @@ inline fn run_sequences(
       and moving.holds(spot) == was.will_move(ink.plain)
   }
 
+  spec wiped = state
   nudge(edit position, moving, phase.up)
   state.store(planes.position, block, position)
   state.store(planes.heading, block, [phase.up, phase.down])
+  proof tile.same_amounts(
+    spot => ghosts_lost(old state, wiped, block, spot),
+    spot => ghosts_lost(old state, state, block, spot),
+  )
+
   (not moving.is_empty(), has_wiped)
 }
 
@@ -354,6 +487,15 @@ inline fn clean(
     }
   }
 
+  claim counts.cleaning_pulses.has_counted(old counts.cleaning_pulses, spot => {
+    Int(phase.cleaning.holds(spot))
+  })
+
+  claim counts.ghosts_wiped.has_counted(
+    old counts.ghosts_wiped,
+    spot => ghosts_lost(old state, state, block, spot),
+  )
+
   white_done = end_flashes(state, block, edit phase, places)
   has_wiped = not white_done.is_empty()
   if has_wiped { wipe_ghosts(edit state, block, white_done, edit counts) }
@@ -361,11 +503,17 @@ inline fn clean(
     phase.cell(state, block, spot) == (old phase).cell(old state, block, spot).flashed(ink.plain)
   }
 
+  spec wiped = state
   land(edit state, block, edit phase, places.at_goal)
   counts.cleaning_pulses.add(phase.cleaning)
 
   // A pulse is trapped if a wall is in the particles' way.
   state.add_charge(block, phase.cleaning.among(places.at_wall(phase)), phase.up)
+  proof tile.same_amounts(
+    spot => ghosts_lost(old state, wiped, block, spot),
+    spot => ghosts_lost(old state, state, block, spot),
+  )
+
   has_wiped
 }
 
@@ -391,6 +539,11 @@ inline fn wipe_ghosts(edit state: Planes, block: u32, pixels: Tile, edit counts:
     state.cell(block, spot)
       == Cell { ..was, ghosts: if pixels.holds(spot) { 0 } else { was.ghosts } }
   }
+
+  claim counts.ghosts_wiped.has_counted(
+    old counts.ghosts_wiped,
+    spot => ghosts_lost(old state, state, block, spot),
+  )
 
   ghosts = state.load(planes.ghosts, block)
   counts.ghosts_wiped.add_numbers(select(pixels, ghosts, repeated<4>(0)))

@@ -2,6 +2,7 @@
 // link between the two statements of the ink: block.stet is proved to step each Cell as this says,
 // and that's proved to be the step of the plain pixel.
 import ./pixel { Ink, Phase, Pixel, Shade }
+import ./totals { Count }
 
 // The fields are those of planes.stet.
 pub spec data Cell {
@@ -173,4 +174,21 @@ pub proof fn steps_like_a_pixel(now: Cell, ink: Ink) {
   require now.is_sound(ink)
   claim now.stepped(ink).pixel(ink) == now.pixel(ink).stepped(ink)
   claim now.stepped(ink).is_sound(ink)
+}
+
+// What its next tick adds to a total.
+pub spec fn Cell.adds_to(self, count: Count, ink: Ink) -> Int {
+  opaque
+  match count {
+    :pulses => Int(@stepped(ink).is_running())
+    :cleaning_pulses => Int(@stepped(ink).cleaning)
+    :shade_changes => Int(@is_waiting() and not @is_running())
+    :ghosts_made => @started(ink).ghosts - @ghosts
+    :ghosts_wiped => @started(ink).ghosts - @stepped(ink).ghosts
+  }
+}
+
+pub proof fn counts_like_a_pixel(now: Cell, count: Count, ink: Ink) {
+  require now.is_sound(ink)
+  claim now.adds_to(count, ink) == count.between(now.pixel(ink), now.stepped(ink).pixel(ink))
 }

@@ -185,8 +185,18 @@ pub spec fn Tally.has_gained(self, earlier: Tally, amount: Int) -> Bool {
   @room() >= earlier.room() - 1 and (earlier.room() <= 0 or @sum() == earlier.sum() + amount)
 }
 
+// The same, of an amount for each of a block's pixels.
+pub spec fn Tally.has_counted(self, earlier: Tally, amount: fn(Int) -> Int) -> Bool {
+  @has_gained(earlier, range_list(0, spot_count).sum(amount))
+}
+
+pub proof fn same_amounts(first: fn(Int) -> Int, second: fn(Int) -> Int) {
+  require every spot: Spot { first(spot) == second(spot) }
+  claim range_list(0, spot_count).sum(first) == range_list(0, spot_count).sum(second)
+}
+
 pub inline fn Tally.add(edit self, pixels: Tile) {
-  claim @has_gained(old self, pixels.count_between(0, spot_count))
+  claim @has_counted(old self, spot => Int(pixels.holds(spot)))
 
   @add_numbers([pixels])
 }
@@ -194,7 +204,7 @@ pub inline fn Tally.add(edit self, pixels: Tile) {
 // Adds a number for each pixel. Tile i has bit i of each.
 pub inline fn Tally.add_numbers<n>(edit self, numbers: [Tile; n]) {
   require n == 1 or n == 4
-  claim @has_gained(old self, sum_between(numbers, 0, spot_count))
+  claim @has_counted(old self, spot => value_at(numbers, spot))
 
   sums = sums_by_lane(numbers)
   prove every k in 0..=16 { sums[..k].sum() == sum_between(numbers, 0, 32 * k) }

@@ -1,4 +1,5 @@
 // What a panel has done since it was made.
+import ./pixel { Pixel }
 
 pub data Totals {
   ticks: Int = 0,
@@ -22,3 +23,32 @@ pub data Totals {
 
 // How many ghosts are on the panel.
 pub fn Totals.ghosts(self) -> Int { @ghosts_made - @ghosts_wiped }
+
+// The totals that add up what happens to each pixel.
+pub type Count = pulses | cleaning_pulses | shade_changes | ghosts_made | ghosts_wiped
+
+pub spec fn Count.of(self, totals: Totals) -> Int {
+  match self {
+    :pulses => totals.drawing_pulses + totals.cleaning_pulses
+    :cleaning_pulses => totals.cleaning_pulses
+    :shade_changes => totals.shade_changes
+    :ghosts_made => totals.ghosts_made
+    :ghosts_wiped => totals.ghosts_wiped
+  }
+}
+
+// What a pixel adds to a total, going by how it was before a tick and after it.
+pub spec fn Count.between(self, was: Pixel, now: Pixel) -> Int {
+  pulses = (now.imbalance - was.imbalance).abs()
+  match self {
+    :pulses => pulses
+    :cleaning_pulses => if now.phase is :flashing_black | :flashing_white | :landing {
+      pulses
+    } else {
+      0
+    }
+    :shade_changes => Int(now.goal != was.goal)
+    :ghosts_made => max(now.ghosts - was.ghosts, 0)
+    :ghosts_wiped => max(was.ghosts - now.ghosts, 0)
+  }
+}
