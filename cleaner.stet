@@ -3,7 +3,7 @@ import ./block
 import ./pixel
 import ./planes { Planes }
 import ./ranking { Ranking }
-import ./tile { side }
+import ./tile { BlockCount, side }
 
 pub const max_region_ghosts = side * side * pixel.max_ghosts
 
@@ -30,7 +30,7 @@ pub type Cleaner {
   ticks_until_quiet: Size = 0,
 }
 
-pub fn Cleaner.new(policy: Cleaning, block_count: u32) -> Cleaner {
+pub fn Cleaner.new(policy: Cleaning, block_count: BlockCount) -> Cleaner {
   Cleaner { policy, ranking: Ranking.new(block_count) }
 }
 

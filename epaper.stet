@@ -5,6 +5,7 @@
 
 pub module
 
+import masks
 import cpu/simd512
 import ./block { Counts, SlicedInk }
 import ./cleaner { Cleaner }
@@ -17,7 +18,7 @@ import ./planes { Planes }
 import ./sliced
 import ./tile { Tally, Tile }
 import ./totals
-import ./work_list { WorkList, each_block }
+import ./work_list { Word, WorkList }
 
 pub type Extent = grid.Extent
 pub type Rect = grid.Rect
@@ -175,19 +176,10 @@ fn Panel.work(edit self) {
 simd fn Panel.step_blocks(edit self) {
   simd512.enable()
   var counts = Counts {}
-  @unsettled.retain_words((word, bits) => {
-    var still_unsettled: u64 = 0, unranked: u64 = 0, unpainted: u64 = 0
-    each_block(word, bits, (number, bit) => {
-      outcome = block.step(edit @planes, number, @sliced_ink, edit counts)
-      still_unsettled |= if outcome.is_settled { 0 } else { bit }
-      unranked |= if outcome.have_ghosts_changed { bit } else { 0 }
-      unpainted |= if outcome.has_moved { bit } else { 0 }
-    })
-
-    @unranked.add_word(word, unranked)
-    @unpainted.add_word(word, unpainted | unranked)
-    still_unsettled
-  })
+  for at in reverse 0..@unsettled.word_count {
+    (word, bits) = @unsettled.word_at(at)
+    @step_word(word, bits, edit counts)
+  }
 
   @totals.region_steps += counts.region_steps
   @totals.drawing_pulses += counts.pulses.total() - counts.cleaning_pulses.total()
@@ -195,6 +187,26 @@ simd fn Panel.step_blocks(edit self) {
   @totals.shade_changes += counts.shade_changes.total()
   @totals.ghosts_made += counts.ghosts_made.total()
   @totals.ghosts_wiped += counts.ghosts_wiped.total()
+}
+
+// Steps the blocks of a word in the order that they lie in memory.
+inline fn Panel.step_word(edit self, word: Word, bits: u64, edit counts: Counts) {
+  var left = bits, settled: u64 = 0, unranked: u64 = 0, unpainted: u64 = 0
+  while left != 0 {
+    decreases left
+
+    number = u32(64 * word + masks.first_set_bit(left))
+    bit = left ^ masks.clear_first_set_bit(left)
+    left = masks.clear_first_set_bit(left)
+    outcome = block.step(edit @planes, number, @sliced_ink, edit counts)
+    settled |= if outcome.is_settled { bit } else { 0 }
+    unranked |= if outcome.have_ghosts_changed { bit } else { 0 }
+    unpainted |= if outcome.has_moved { bit } else { 0 }
+  }
+
+  @unsettled.remove_word(word, settled)
+  @unranked.add_word(word, unranked)
+  @unpainted.add_word(word, unpainted | unranked)
 }
 
 simd fn Panel.update_cleaner(edit self) {
@@ -208,7 +220,8 @@ simd fn Panel.update_cleaner(edit self) {
     true
   })
 
-  if @cleaner.has_room() { @unranked.drain(number => @cleaner.rank(@planes, number)) }
+  if not @cleaner.has_room() { return }
+  while @unranked.pop() is some(number) { @cleaner.rank(@planes, number) }
 }
 
 inline fn Panel.repaint(edit self) {
@@ -217,7 +230,7 @@ inline fn Panel.repaint(edit self) {
 
 simd fn Panel.paint_blocks(edit self) {
   simd512.enable()
-  @unpainted.drain(number => @shown.paint(@grid, @planes, number, @ink))
+  while @unpainted.pop() is some(number) { @shown.paint(@grid, @planes, number, @ink) }
 }
 
 // Has the same effect as so many calls of `step`, but passes over sleep in one go, and only paints

@@ -1,6 +1,6 @@
 // How a panel is divided into blocks, which are numbered in reading order. Block n holds regions 2n
 // and 2n + 1, so those are in reading order too. At the right edge, the second may have no pixels.
-import ./tile { Half, Tile, block_width, side }
+import ./tile { BlockCount, Half, Tile, block_width, side }
 
 // A width or a height in pixels. At this size a region's number still fits in a u32.
 pub type Extent = Int where 1 <= it <= 65_535
@@ -12,7 +12,7 @@ pub data Grid { width: Extent, height: Extent }
 
 inline fn Grid.columns(self) -> u32 { u32(@width.ceil_div(block_width)) }
 
-pub fn Grid.block_count(self) -> u32 { @columns() * u32(@height.ceil_div(side)) }
+pub fn Grid.block_count(self) -> BlockCount { @columns() * u32(@height.ceil_div(side)) }
 
 pub fn Grid.has(self, x: Int, y: Int) -> Bool { 0 <= x < @width and 0 <= y < @height }
 
@@ -22,7 +22,11 @@ pub fn Grid.block_at(self, x: Int, y: Int) -> u32 {
   u32(y / side * @columns() + x / block_width)
 }
 
-pub inline fn region_in(block: u32, half: Half) -> u32 { 2 * block + u32(half) }
+pub inline fn region_in(block: u32, half: Half) -> u32 {
+  require block < tile.max_blocks
+
+  2 * block + u32(half)
+}
 
 pub inline fn Grid.corner_of(self, block: u32) -> (u16, u16) {
   (u16(Int(block % @columns()) * block_width), u16(Int(block / @columns()) * side))

@@ -1,38 +1,134 @@
 // Keeps track of which region has the most ghosts, so that no tick has to search for it.
 import ./grid { region_in }
+import ./tile { BlockCount }
 
 pub data Candidate { region: u32, ghosts: u16 }
 
-// A knockout tournament. The second half of `keys` has the worse region of each block, and entry i
-// of the first half is the winner of entries 2i and 2i + 1. So entry 1 is the champion.
-pub type Ranking { keys: List<u64> }
+// A knockout tournament, in which entry 1 of `keys` is the champion.
+pub type Ranking {
+  pub readonly block_count: BlockCount,
+  keys: List<u64>,
+  // What it was last told of each region.
+  pub readonly ghosts: ProofOnly<List<u16>>,
+} where keys.size == 2 * block_count
+  claim @ghosts.size == 2 * @block_count
+  // The second half of the keys has the worse region of each block.
+  claim every block in 0..@block_count {
+    @keys[@block_count + block] == block_key(block, [@ghosts[2 * block], @ghosts[2 * block + 1]])
+  }
+  claim every at in 1..@block_count { has_winner(@keys, at) }
+
+spec fn has_winner(keys: [u64], at: Int) -> Bool {
+  0 <= at and 2 * at + 1 < keys.size and keys[at] == max(keys[2 * at], keys[2 * at + 1])
+}
 
 // Every region starts with no ghosts.
-pub fn Ranking.new(block_count: u32) -> Ranking {
-  require block_count > 0
+pub fn Ranking.new(block_count: BlockCount) -> Ranking {
+  claim result.block_count == block_count
+  claim every ghosts in result.ghosts { ghosts == 0 }
 
   var keys = List.filled(2 * Int(block_count), u64(0))
-  for block in 0..block_count { keys[Int(block_count) + block] = key(region_in(block, 0), 0) }
-  for at in reverse 1..Int(block_count) { keys[at] = max(keys[2 * at], keys[2 * at + 1]) }
-  Ranking { keys }
+  for block in 0..block_count {
+    invariant every done in 0..block { keys[block_count + done] == block_key(done, [0, 0]) }
+
+    keys[Int(block_count) + block] = block_key(block, [0, 0])
+  }
+
+  spec leaves = keys
+  for at in reverse 1..Int(block_count) {
+    invariant every leaf in block_count..keys.size { keys[leaf] == leaves[leaf] }
+    invariant every done in at..block_count { has_winner(keys, done) }
+
+    keys[at] = max(keys[2 * at], keys[2 * at + 1])
+  }
+
+  Ranking { block_count, keys, ghosts: proof_only(range_list(0, 2 * block_count).map(_ => u16(0))) }
 }
 
 // Takes the ghosts of each of a block's regions.
 pub inline fn Ranking.set(edit self, block: u32, ghosts: [u16; 2]) {
-  var at = @keys.size / 2 + block
-  var winner = max(key(region_in(block, 0), ghosts[0]), key(region_in(block, 1), ghosts[1]))
+  require block < @block_count
+  claim @ghosts
+    == (old @ghosts).with_item_at(2 * block, ghosts[0]).with_item_at(2 * block + 1, ghosts[1])
+
+  replay(edit @keys, Int(@block_count) + block, block_key(block, ghosts))
+  @ghosts =
+    proof_only(@ghosts.with_item_at(2 * block, ghosts[0]).with_item_at(2 * block + 1, ghosts[1]))
+}
+
+// Changes an entrant, and plays its matches again.
+inline fn replay(edit keys: [u64], entrant: Size, new_key: u64) {
+  require keys.size % 2 == 0, keys.size / 2 <= entrant < keys.size
+  proved require every at in 1..keys.size / 2 { has_winner(keys, at) }
+  claim every at in 1..keys.size / 2 { has_winner(keys, at) }
+  claim every at in keys.size / 2..keys.size {
+    keys[at] == if at == entrant { new_key } else { (old keys)[at] }
+  }
+
+  var at = entrant, winner = new_key
 
   // Once a match has the same winner as before, so have all the later ones.
-  while at > 0 and @keys[at] != winner {
-    @keys[at] = winner
-    winner = max(winner, @keys[at ^ 1])
+  while at > 0 and keys[at] != winner {
+    invariant at == entrant or 0 <= at < keys.size / 2
+    invariant if at == entrant { winner == new_key } else { keys[entrant] == new_key }
+    invariant if 0 < at < keys.size / 2 { winner == max(keys[2 * at], keys[2 * at + 1]) }
+    invariant every other in 1..keys.size / 2 { other == at or has_winner(keys, other) }
+    invariant every other in keys.size / 2..keys.size {
+      other == entrant or keys[other] == (old keys)[other]
+    }
+
+    prove at ^ 1 == if at % 2 == 0 { at + 1 } else { at - 1 }
+    keys[at] = winner
+    winner = max(winner, keys[at ^ 1])
     at /= 2
   }
 }
 
 // Of regions with equally many ghosts, this is the one with the lowest number.
 pub fn Ranking.worst(self) -> Candidate {
-  Candidate { region: ~u32.wrap(@keys[1]), ghosts: u16(@keys[1] >> 32) }
+  claim result.region < @ghosts.size and @ghosts[result.region] == result.ghosts
+  claim every region, ghosts in @ghosts {
+    ghosts < result.ghosts or (ghosts == result.ghosts and region >= result.region)
+  }
+
+  spec block = champion_of(@keys, 1) - @block_count
+  prove @keys[1] == block_key(u32(block), [@ghosts[2 * block], @ghosts[2 * block + 1]])
+  prove every region, ghosts in @ghosts { key(u32(region), ghosts) <= @keys[1] } by {
+    none_beats_the_champion(@keys, @block_count + region / 2)
+  }
+
+  Candidate { region: ~u32.wrap(@keys[1]), ghosts: u16.wrap(@keys[1] >> 32) }
 }
 
-inline fn key(region: u32, ghosts: u16) -> u64 { (u64(ghosts) << 32) | u64(~region) }
+// Where the entrant is that won a match.
+spec fn champion_of(keys: [u64], at: Int) -> Int {
+  require 1 <= at < keys.size, every other in 1..keys.size / 2 { has_winner(keys, other) }
+  decreases keys.size - at
+  claim keys.size / 2 <= result < keys.size and keys[result] == keys[at]
+
+  if at >= keys.size / 2 { return at }
+  champion_of(keys, if keys[2 * at] == keys[at] { 2 * at } else { 2 * at + 1 })
+}
+
+proof fn none_beats_the_champion(keys: [u64], at: Int) {
+  require keys.size % 2 == 0, 1 <= at < keys.size
+  require every other in 1..keys.size / 2 { has_winner(keys, other) }
+  claim keys[at] <= keys[1]
+
+  if at > 1 {
+    none_beats_the_champion(keys, at / 2)
+    prove has_winner(keys, at / 2)
+  }
+}
+
+inline fn block_key(block: u32, ghosts: [u16; 2]) -> u64 {
+  require block < tile.max_blocks
+
+  max(key(region_in(block, 0), ghosts[0]), key(region_in(block, 1), ghosts[1]))
+}
+
+inline fn key(region: u32, ghosts: u16) -> u64 {
+  claim result == (Int(ghosts) << 32) + u32.max_value() - region
+
+  (u64(ghosts) << 32) | u64(~region)
+}

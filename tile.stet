@@ -157,6 +157,8 @@ pub inline fn Tile.of_pairs(pair: fn(Column) -> u16) -> Tile {
 // The largest panel has this many blocks.
 pub const max_blocks = 1 << 23
 
+pub type BlockCount = u32 where 1 <= it <= max_blocks
+
 // Counts pixels in vector lanes, which are only added together when the total is read.
 pub type Tally { lanes: [u32; 16] }
 

@@ -6,7 +6,7 @@ fn block_of(number: Number) -> u32 { 31 * number + 1 }
 
 fn members(take list: WorkList) -> List<u32> {
   var found = List<u32>()
-  list.drain(block => found.push(block))
+  while list.pop() is some(block) { found.push(block) }
   expect list.is_empty() and list.words.all(bits => bits == 0)
   found.sorted()
 }
@@ -24,14 +24,15 @@ test "it behaves like a Set" (changes: List<Change>) {
         model.retain(block => block != block_of(number))
       }
       :keep_below(bound) => {
-        list.retain_words((word, bits) => {
-          var kept: u64 = 0
-          each_block(word, bits, (block, bit) => {
-            if block < block_of(bound) { kept |= bit }
-          })
+        for at in reverse 0..list.word_count {
+          (word, bits) = list.word_at(at)
+          var dropped: u64 = 0
+          for bit in 0..64 {
+            if 64 * word + bit >= block_of(bound) { dropped |= u64(1) << bit }
+          }
 
-          kept
-        })
+          list.remove_word(word, bits & dropped)
+        }
 
         model.retain(block => block < block_of(bound))
       }
