@@ -120,6 +120,23 @@ proof fn adds_up(count: Count, state: Planes, block: u32, ink: Ink, amount: fn(I
   claim adds_to(count, state, block, ink) == range_list(0, tile.spot_count).sum(amount)
 }
 
+pub proof fn adds_nothing_at_rest(count: Count, state: Planes, block: u32, ink: Ink) {
+  require is_at_rest(state, block)
+  claim adds_to(count, state, block, ink) == 0
+
+  adds_up(count, state, block, ink, _ => 0)
+}
+
+pub proof fn same_cells_count_alike(first: Planes, second: Planes, block: u32, ink: Ink) {
+  require every spot: Spot { first.cell(block, spot) == second.cell(block, spot) }
+  claim busy_regions(first, block) == busy_regions(second, block)
+  claim every count: Count {
+    adds_to(count, first, block, ink) == adds_to(count, second, block, ink)
+  } by {
+    adds_up(count, first, block, ink, spot => second.cell(block, spot).adds_to(count, ink))
+  }
+}
+
 spec fn ghosts_lost(from: Planes, to: Planes, block: Int, spot: Int) -> Int {
   from.cell(block, spot).ghosts - to.cell(block, spot).ghosts
 }
@@ -139,7 +156,42 @@ pub spec fn busy_regions(state: Planes, block: Int) -> Int {
   Int(is_busy(state, block, 0)) + Int(is_busy(state, block, 1))
 }
 
-pub data Outcome { is_settled: Bool, has_moved: Bool, have_ghosts_changed: Bool }
+pub data Outcome {
+  is_settled: Bool = false,
+  has_moved: Bool = false,
+  have_ghosts_changed: Bool = false,
+}
+
+// Whether it's what comes of a block's next tick.
+pub spec fn Outcome.describes(self, state: Planes, block: Int, ink: Ink) -> Bool {
+  @is_settled == comes_to_rest(state, block, ink)
+    and (@have_ghosts_changed or keeps_ghosts(state, block, ink))
+    and (@have_ghosts_changed or @has_moved or keeps_grays(state, block, ink))
+}
+
+pub spec fn is_at_rest(state: Planes, block: Int) -> Bool {
+  every spot: Spot { state.cell(block, spot).is_settled() }
+}
+
+pub spec fn comes_to_rest(state: Planes, block: Int, ink: Ink) -> Bool {
+  opaque
+  every spot: Spot { state.cell(block, spot).stepped(ink).is_settled() }
+}
+
+pub spec fn keeps_ghosts(state: Planes, block: Int, ink: Ink) -> Bool {
+  opaque
+  every spot: Spot {
+    state.cell(block, spot).stepped(ink).ghosts == state.cell(block, spot).ghosts
+  }
+}
+
+pub spec fn keeps_grays(state: Planes, block: Int, ink: Ink) -> Bool {
+  opaque
+  every spot: Spot {
+    was = state.cell(block, spot)
+    was.stepped(ink).position == was.position and was.stepped(ink).ghosts == was.ghosts
+  }
+}
 
 pub spec fn is_sound(state: Planes, block: u32, ink: Ink) -> Bool {
   state.can_hold(ink.imbalance_limit) and every spot: Spot { state.cell(block, spot).is_sound(ink) }
@@ -153,15 +205,7 @@ pub inline fn step(edit state: Planes, block: u32, ink: SlicedInk, edit counts: 
     state.cell(block, spot) == (old state).cell(block, spot).stepped(ink.plain)
   }
 
-  claim result.is_settled == every spot: Spot { state.cell(block, spot).is_settled() }
-  claim result.has_moved or every spot: Spot {
-    state.cell(block, spot).position == (old state).cell(block, spot).position
-  }
-
-  claim result.have_ghosts_changed or every spot: Spot {
-    state.cell(block, spot).ghosts == (old state).cell(block, spot).ghosts
-  }
-
+  claim result.describes(old state, block, ink.plain)
   claim counts.region_steps == old counts.region_steps + busy_regions(old state, block)
   claim every count: Count {
     counts.tally(count)
@@ -587,7 +631,7 @@ pub inline fn due(state: Planes, block: u32) -> Tile {
 
 pub inline fn is_settled(state: Planes, block: u32) -> Bool {
   require block < state.stride
-  claim result == every spot: Spot { state.cell(block, spot).is_settled() }
+  claim result == is_at_rest(state, block)
 
   phases(state, block).running().plus(waiting(state, block)).plus(due(state, block)).is_empty()
 }

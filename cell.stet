@@ -73,9 +73,29 @@ pub spec fn Cell.is_sound(self, ink: Ink) -> Bool {
   @fits() and not (@cleaning and @up and @down) and pixel.is_sound(@pixel(ink), ink)
 }
 
+pub spec fn Cell.asked(self, wanted: Int) -> Cell {
+  claim every ink: Ink {
+    if @is_sound(ink) and 0 <= wanted < 4 { result.is_sound(ink) }
+  }
+
+  Cell { ..self, wanted }
+}
+
+pub spec fn Cell.made_due(self) -> Cell {
+  claim every ink: Ink {
+    if @is_sound(ink) { result.is_sound(ink) }
+  }
+
+  Cell { ..self, due: true }
+}
+
 // The stages of a tick, in the order that a block takes them.
 pub spec fn Cell.stepped(self, ink: Ink) -> Cell {
   opaque
+
+  claim if @is_settled() { result == self }
+  claim if @is_sound(ink) { result.is_sound(ink) }
+
   @started(ink).driven(ink)
 }
 
@@ -173,7 +193,6 @@ pub spec fn Cell.moved(self, is_moving: Bool) -> Cell {
 pub proof fn steps_like_a_pixel(now: Cell, ink: Ink) {
   require now.is_sound(ink)
   claim now.stepped(ink).pixel(ink) == now.pixel(ink).stepped(ink)
-  claim now.stepped(ink).is_sound(ink)
 }
 
 // What its next tick adds to a total.

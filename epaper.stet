@@ -5,7 +5,6 @@
 
 pub module
 
-import masks
 import cpu/simd512
 import ./block { Counts, SlicedInk }
 import ./cleaner { Cleaner }
@@ -15,6 +14,7 @@ import ./grid { Grid }
 import ./picture
 import ./pixel
 import ./planes { Planes }
+import ./sheet { Sheet }
 import ./sliced
 import ./tile { Tally, Tile }
 import ./totals
@@ -47,15 +47,10 @@ pub const region_side = tile.side
 pub const max_region_ghosts = cleaner.max_region_ghosts
 
 pub type Panel {
-  grid: Grid,
-  ink: Ink,
-  sliced_ink: SlicedInk,
-  planes: Planes,
+  sheet: Sheet,
   // What the planes show, apart from the unpainted blocks. No pub method leaves any of those.
   shown: Frame,
   unpainted: WorkList,
-  // Exactly the blocks that have a region that isn't settled. A step looks at no others.
-  unsettled: WorkList,
   cleaner: Cleaner,
   // The blocks that the cleaner has yet to rank again. There are none whenever it has room.
   unranked: WorkList,
@@ -80,65 +75,28 @@ pub fn Panel.new(
   if not ink.is_usable() { fail LimitTooTight { least: ink.span() } }
   layout = Grid { width, height }
   Panel {
-    grid: layout,
-    ink,
-    sliced_ink: SlicedInk.new(ink),
-    planes: block.blank_planes(layout.block_count(), ink),
+    sheet: Sheet.new(layout, ink),
     shown: Frame.blank(layout),
     unpainted: WorkList.new(layout.block_count()),
-    unsettled: WorkList.new(layout.block_count()),
     cleaner: Cleaner.new(cleaning, layout.block_count()),
     unranked: WorkList.new(layout.block_count()),
   }
 }
 
 pub fn Panel.bounds(self) -> Rect {
-  Rect { x: 0, y: 0, width: @grid.width, height: @grid.height }
+  Rect { x: 0, y: 0, width: @sheet.grid.width, height: @sheet.grid.height }
 }
 
 // Asks for an area to become one shade. Whatever is off the panel is left out.
 pub simd fn Panel.fill(edit self, area: Rect, shade: Shade) {
   simd512.enable()
-  shades = sliced.repeated<2>(Int(shade))
-  layout = @grid
-  var merged = Tally.new()
-  layout.each_patch(area, patch => @request(patch.block, patch.pixels, shades, edit merged))
-  @totals.merged_requests += merged.total()
+  @totals.merged_requests += @sheet.draw(:filled(area, shade))
 }
 
 // Asks for a picture, with its top left corner at x and y. Its clear pixels ask for nothing.
 pub simd fn Panel.draw(edit self, drawing: Picture, x: Int, y: Int) {
   simd512.enable()
-  layout = @grid
-  var merged = Tally.new()
-  layout.each_patch(Rect { x, y, width: drawing.width, height: drawing.height }, patch => {
-    cutout = drawing.cutout(patch.left - x, patch.top - y)
-    @request(patch.block, patch.pixels.among(cutout.opaque), cutout.shades, edit merged)
-  })
-
-  @totals.merged_requests += merged.total()
-}
-
-inline fn Panel.request(
-  edit self,
-  number: u32,
-  pixels: Tile,
-  shades: [Tile; 2],
-  edit merged: Tally,
-) {
-  wanted = @planes.load(planes.wanted, number)
-  changed = pixels.minus(sliced.equal(shades, wanted))
-  if changed.is_empty() { return }
-
-  merged.add(changed.among(block.waiting(@planes, number)))
-  @planes.store(planes.wanted, number, sliced.select(changed, shades, wanted))
-
-  // A request can settle a block too, by taking back one that hadn't been started.
-  if block.waiting(@planes, number).is_empty() and block.is_settled(@planes, number) {
-    @unsettled.remove(number)
-  } else {
-    @unsettled.add(number)
-  }
+  @totals.merged_requests += @sheet.draw(:placed(drawing, x, y))
 }
 
 // Lets one tick pass.
@@ -149,15 +107,13 @@ pub fn Panel.step(edit self) {
 
 fn Panel.tick(edit self) {
   while @cleaner.start_next() is some(region) { @make_due(region) }
-  if @unsettled.is_empty() { @sleep(1) } else { @work() }
+  if @sheet.unsettled.is_empty() { @sleep(1) } else { @work() }
 }
 
 simd fn Panel.make_due(edit self, region: u32) {
   simd512.enable()
-  number = region / 2
-  @planes.store(planes.due, number, [block.due(@planes, number).plus(@grid.pixels_of(region))])
-  @unsettled.add(number)
-  @cleaner.rank(@planes, number)
+  @sheet.make_due(region)
+  @cleaner.rank(@sheet.planes, region / 2)
 }
 
 fn Panel.work(edit self) {
@@ -175,12 +131,7 @@ fn Panel.work(edit self) {
 
 simd fn Panel.step_blocks(edit self) {
   simd512.enable()
-  var counts = Counts {}
-  for at in reverse 0..@unsettled.word_count {
-    (word, bits) = @unsettled.word_at(at)
-    @step_word(word, bits, edit counts)
-  }
-
+  counts = @sheet.step(edit @unranked, edit @unpainted)
   @totals.region_steps += counts.region_steps
   @totals.drawing_pulses += counts.pulses.total() - counts.cleaning_pulses.total()
   @totals.cleaning_pulses += counts.cleaning_pulses.total()
@@ -189,30 +140,10 @@ simd fn Panel.step_blocks(edit self) {
   @totals.ghosts_wiped += counts.ghosts_wiped.total()
 }
 
-// Steps the blocks of a word in the order that they lie in memory.
-inline fn Panel.step_word(edit self, word: Word, bits: u64, edit counts: Counts) {
-  var left = bits, settled: u64 = 0, unranked: u64 = 0, unpainted: u64 = 0
-  while left != 0 {
-    decreases left
-
-    number = u32(64 * word + masks.first_set_bit(left))
-    bit = left ^ masks.clear_first_set_bit(left)
-    left = masks.clear_first_set_bit(left)
-    outcome = block.step(edit @planes, number, @sliced_ink, edit counts)
-    settled |= if outcome.is_settled { bit } else { 0 }
-    unranked |= if outcome.have_ghosts_changed { bit } else { 0 }
-    unpainted |= if outcome.has_moved { bit } else { 0 }
-  }
-
-  @unsettled.remove_word(word, settled)
-  @unranked.add_word(word, unranked)
-  @unpainted.add_word(word, unpainted | unranked)
-}
-
 simd fn Panel.update_cleaner(edit self) {
   simd512.enable()
   @cleaner.finish(region => {
-    if block.due(@planes, region / 2).touches(Int(region % 2)) { return false }
+    if block.due(@sheet.planes, region / 2).touches(Int(region % 2)) { return false }
     @totals.regions_cleaned += 1
 
     // It may have new ghosts already, on pixels that finished before the others.
@@ -221,7 +152,7 @@ simd fn Panel.update_cleaner(edit self) {
   })
 
   if not @cleaner.has_room() { return }
-  while @unranked.pop() is some(number) { @cleaner.rank(@planes, number) }
+  while @unranked.pop() is some(number) { @cleaner.rank(@sheet.planes, number) }
 }
 
 inline fn Panel.repaint(edit self) {
@@ -230,7 +161,9 @@ inline fn Panel.repaint(edit self) {
 
 simd fn Panel.paint_blocks(edit self) {
   simd512.enable()
-  while @unpainted.pop() is some(number) { @shown.paint(@grid, @planes, number, @ink) }
+  while @unpainted.pop() is some(number) {
+    @shown.paint(@sheet.grid, @sheet.planes, number, @sheet.ink.plain)
+  }
 }
 
 // Has the same effect as so many calls of `step`, but passes over sleep in one go, and only paints
@@ -265,7 +198,7 @@ fn Panel.sleep(edit self, ticks: Size) {
 
 // None means that there will be no work until something is drawn.
 fn Panel.ticks_until_work(self) -> Size? {
-  if @unsettled.is_empty() { @cleaner.ticks_until_needed() } else { 0 }
+  if @sheet.unsettled.is_empty() { @cleaner.ticks_until_needed() } else { 0 }
 }
 
 // Whether nothing more will happen until something is drawn, not even a cleaning.
@@ -281,13 +214,19 @@ pub fn Panel.energy(self, prices: Prices = Prices {}) -> Energy { Energy.of(@tot
 
 // Returns a pixel's whole state, or none if it's off the panel.
 pub fn Panel.pixel(self, x: Int, y: Int) -> Pixel? {
-  if not @grid.has(x, y) { return none }
-  block.pixel_at(@planes, @grid.block_at(x, y), x % tile.block_width, y % region_side, @ink)
+  if not @sheet.grid.has(x, y) { return none }
+  block.pixel_at(
+    @sheet.planes,
+    @sheet.grid.block_at(x, y),
+    x % tile.block_width,
+    y % region_side,
+    @sheet.ink.plain,
+  )
 }
 
 // How many ghosts are in the region that holds a pixel, or none if it's off the panel.
 pub simd fn Panel.region_ghosts(self, x: Int, y: Int) -> Int? {
   simd512.enable()
-  if not @grid.has(x, y) { return none }
-  Int(block.ghosts_by_region(@planes, @grid.block_at(x, y))[x / region_side % 2])
+  if not @sheet.grid.has(x, y) { return none }
+  Int(block.ghosts_by_region(@sheet.planes, @sheet.grid.block_at(x, y))[x / region_side % 2])
 }

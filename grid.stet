@@ -1,6 +1,6 @@
 // How a panel is divided into blocks, which are numbered in reading order. Block n holds regions 2n
 // and 2n + 1, so those are in reading order too. At the right edge, the second may have no pixels.
-import ./tile { BlockCount, Half, Tile, block_width, side }
+import ./tile { BlockCount, Half, Spot, Tile, block_width, side }
 
 // A width or a height in pixels. At this size a region's number still fits in a u32.
 pub type Extent = Int where 1 <= it <= 65_535
@@ -10,16 +10,60 @@ pub data Rect { x: Int, y: Int, width: Size, height: Size }
 
 pub data Grid { width: Extent, height: Extent }
 
-inline fn Grid.columns(self) -> u32 { u32(@width.ceil_div(block_width)) }
+pub inline fn Grid.columns(self) -> u32 { u32(@width.ceil_div(block_width)) }
+pub inline fn Grid.rows(self) -> u32 { u32(@height.ceil_div(side)) }
 
-pub fn Grid.block_count(self) -> BlockCount { @columns() * u32(@height.ceil_div(side)) }
+pub inline fn Grid.block_count(self) -> BlockCount { @columns() * @rows() }
 
 pub fn Grid.has(self, x: Int, y: Int) -> Bool { 0 <= x < @width and 0 <= y < @height }
 
-pub fn Grid.block_at(self, x: Int, y: Int) -> u32 {
-  require @has(x, y)
+pub spec fn Grid.column_of(self, block: Int) -> Int {
+  opaque
 
-  u32(y / side * @columns() + x / block_width)
+  claim if block >= 0 { 0 <= result < @columns() }
+
+  block % @columns()
+}
+
+pub spec fn Grid.row_of(self, block: Int) -> Int {
+  opaque
+
+  claim if 0 <= block < @block_count() { 0 <= result < @rows() }
+
+  block / @columns()
+}
+
+// Where one of a block's pixels is.
+pub spec fn Grid.x_of(self, block: Int, spot: Int) -> Int {
+  @column_of(block) * block_width + tile.column_of(spot)
+}
+
+pub spec fn Grid.y_of(self, block: Int, spot: Int) -> Int {
+  @row_of(block) * side + tile.row_of(spot)
+}
+
+// Whether it's on the panel, and not past an edge that cuts its block.
+pub spec fn Grid.shows(self, block: Int, spot: Int) -> Bool {
+  @x_of(block, spot) < @width and @y_of(block, spot) < @height
+}
+
+pub inline fn Grid.block_in(self, row: Int, column: Int) -> u32 {
+  require 0 <= row < @rows(), 0 <= column < @columns()
+  claim result < @block_count()
+  claim every block: u32 {
+    (block == result) == (@row_of(block) == row and @column_of(block) == column)
+  }
+
+  u32(row * @columns() + column)
+}
+
+pub inline fn Grid.block_at(self, x: Int, y: Int) -> u32 {
+  require @has(x, y)
+  claim result < @block_count()
+    and @row_of(result) == y / side
+    and @column_of(result) == x / block_width
+
+  @block_in(y / side, x / block_width)
 }
 
 pub inline fn region_in(block: u32, half: Half) -> u32 {
@@ -29,50 +73,81 @@ pub inline fn region_in(block: u32, half: Half) -> u32 {
 }
 
 pub inline fn Grid.corner_of(self, block: u32) -> (u16, u16) {
+  require block < @block_count()
+  claim result.0 == @column_of(block) * block_width and result.1 == @row_of(block) * side
+  claim result.0 < @width and result.1 < @height
+
   (u16(Int(block % @columns()) * block_width), u16(Int(block / @columns()) * side))
 }
 
 // Those of a region's pixels that are on the panel, as a part of its block.
 pub inline fn Grid.pixels_of(self, region: u32) -> Tile {
+  require region / 2 < @block_count()
+  claim every spot: Spot {
+    result.holds(spot) == (tile.half_of(spot) == region % 2 and @shows(region / 2, spot))
+  }
+
   (left, top) = @corner_of(region / 2)
-  on_panel = u32((1 << min(@width - left, block_width)) - 1)
-  rows_between(0, @height - top).in_columns(on_panel & (u32(0xffff) << (region % 2 * side)))
+  from = Int(region % 2) * side
+  rows_between(0, @height - top).in_columns(bits_between(from, min(from + side, @width - left)))
 }
 
-// The part of a Rect that lies in one block. left and top are the block's corner on the panel.
-pub data Patch { block: u32, left: Int, top: Int, pixels: Tile }
+pub spec fn Rect.covers(self, x: Int, y: Int) -> Bool {
+  @x <= x < @x + @width and @y <= y < @y + @height
+}
 
-// Visits each block that an area touches, and leaves out whatever is off the panel.
-pub inline fn Grid.each_patch(self, area: Rect, visit: fn(Patch)) {
-  if area.x >= @width or area.y >= @height { return }
-  (from_x, to_x) = (max(area.x, 0), min(area.x + area.width, @width))
-  (from_y, to_y) = (max(area.y, 0), min(area.y + area.height, @height))
-  if from_x >= to_x or from_y >= to_y { return }
+pub data Span { from: Int, to: Extent } where 0 <= from < to
 
-  (first, last) = (from_x / block_width, (to_x - 1) / block_width)
-  first_columns = u32.max_value() <<% (from_x % block_width)
-  last_columns = u32.max_value() >> (block_width - 1 - (to_x - 1) % block_width)
-  for row in from_y / side..=(to_y - 1) / side {
-    top = row * side
-    rows = rows_between(from_y - top, to_y - top)
-    var columns = first_columns
-    for column in first..=last {
-      pixels = rows.in_columns(if column == last { columns & last_columns } else { columns })
-      visit(Patch {
-        block: u32(row * @columns() + column),
-        left: column * block_width,
-        top,
-        pixels,
-      })
+// The part of a Rect that's on the panel, in pixels.
+pub data Clip { columns: Span, rows: Span }
 
-      columns = u32.max_value()
-    }
+pub inline fn Grid.clip(self, area: Rect) -> Clip? {
+  Clip {
+    columns: try Span.within(@width, area.x, area.width),
+    rows: try Span.within(@height, area.y, area.height),
   }
+}
+
+inline fn Span.within(extent: Extent, start: Int, length: Size) -> Span? {
+  if start >= extent { return none }
+  (from, to) = (max(start, 0), min(start + length, extent))
+  if from < to { Span { from, to } } else { none }
+}
+
+// Its rows of pixels in a row of blocks.
+pub inline fn Clip.rows_in(self, row: Int) -> Tile {
+  require @rows.from / side <= row < @rows.to.ceil_div(side)
+
+  rows_between(@rows.from - row * side, @rows.to - row * side)
+}
+
+// Its columns of pixels in a column of blocks.
+pub inline fn Clip.columns_in(self, column: Int) -> u32 {
+  require @columns.from / block_width <= column < @columns.to.ceil_div(block_width)
+  claim every bit in 0..block_width {
+    has_bit(result, bit) == (@columns.from <= column * block_width + bit < @columns.to)
+  }
+
+  // The shifts don't depend on the column, so a loop only does them once.
+  (first, last) = (@columns.from, @columns.to - 1)
+  (first_bits, last_bits) =
+    (bits_between(first % block_width, 32), bits_between(0, last % block_width + 1))
+  (if column == first / block_width { first_bits } else { u32.max_value() })
+    & (if column == last / block_width { last_bits } else { u32.max_value() })
 }
 
 // Those of the rows from..to that a block has.
 inline fn rows_between(from: Int, to: Int) -> Tile {
-  require from < side, to > 0, from < to
+  require from < side, to > 0
+  claim every spot: Spot { result.holds(spot) == (from <= tile.row_of(spot) < to) }
 
-  Tile.rows(u16((1 << min(to, side)) - (1 << max(from, 0))))
+  Tile.rows(u16.wrap(bits_between(from, to)))
+}
+
+// Those of the bits from..to that a u32 has.
+inline fn bits_between(from: Int, to: Int) -> u32 {
+  require from < 32, to > 0
+  claim every bit in 0..32 { has_bit(result, bit) == (from <= bit < to) }
+
+  (u32.max_value() <<% max(from, 0)) & (u32.max_value() >> (32 - min(to, 32)))
 }

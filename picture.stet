@@ -1,15 +1,33 @@
 // Sprites and whole screens, packed so that they can be drawn a block at a time.
 import cpu/simd512
+import ./cell { shade_of }
 import ./pixel { Shade }
-import ./tile { Tile, band_height, block_width, interleave, side }
+import ./tile {
+  Spot, Tile, band_height, block_width, column_of, interleave, row_of, side, value_at,
+}
 
 // A picture has a plane for each bit of a shade, and a third for the pixels that aren't clear.
 const opaque = 2
+
+type Plane = Int where 0 <= it <= opaque
 
 // As in a tile, each byte of a plane is a column of a band. The bands lie end to end, so wherever a
 // picture is put, a tile of it comes from three runs of bytes. If it was made from grays, none of
 // it is clear, and the third plane is empty.
 pub type Picture { pub readonly width: Size, pub readonly height: Size, planes: [List<u8>; 3] }
+  where height == 0 or planes[0].size == (height + 7) / band_height * width + 2 * margin,
+    planes[1].size == planes[0].size,
+    planes[opaque].size == planes[0].size or planes[opaque].size == 0
+
+spec fn Picture.bit(self, plane: Plane, x: Int, y: Int) -> Bool {
+  has_bit(@planes[plane].get(margin + y / band_height * @width + x) else 0, y % band_height)
+}
+
+// The shade of one of its pixels, or none if that's clear.
+pub spec fn Picture.shade_at(self, x: Int, y: Int) -> Shade? {
+  if not @planes[opaque].is_empty() and not @bit(opaque, x, y) { return none }
+  shade_of(Int(@bit(0, x, y)) + 2 * Int(@bit(1, x, y)))
+}
 
 // A plane has this many spare bytes at each end, for vectors that hang over the picture's edges.
 const margin = 64
@@ -81,16 +99,17 @@ pub simd fn Picture.from_grays(width: Size, height: Size, grays: [u8]) -> Pictur
   picture
 }
 
-fn Picture.blank(width: Size, height: Size, plane_count: Int) -> Picture {
+inline fn Picture.blank(width: Size, height: Size, plane_count: Int) -> Picture {
   // A picture with no columns has no rows either.
-  var picture = Picture { width, height: if width == 0 { 0 } else { height }, planes: [[], [], []] }
-  if picture.is_empty() { return picture }
+  if width == 0 or height == 0 { return Picture { width, height: 0, planes: [[], [], []] } }
 
-  for plane in 0..plane_count {
-    picture.planes[plane] = List.filled(height.ceil_div(band_height) * width + 2 * margin, u8(0))
+  size = height.ceil_div(band_height) * width + 2 * margin
+  opaque_size = if plane_count > opaque { size } else { 0 }
+  Picture {
+    width,
+    height,
+    planes: [List.filled(size, u8(0)), List.filled(size, u8(0)), List.filled(opaque_size, u8(0))],
   }
-
-  picture
 }
 
 fn Picture.is_empty(self) -> Bool { @height == 0 }
@@ -152,10 +171,18 @@ inline fn opaque_bits(rows: [Tile; band_height]) -> Tile {
 
 pub data Cutout { shades: [Tile; 2], opaque: Tile }
 
+pub spec fn Cutout.shade_at(self, spot: Int) -> Shade? {
+  if @opaque.holds(spot) { shade_of(value_at(@shades, spot)) } else { none }
+}
+
 // Returns the block of pixels whose top left corner is at x and y. It has to overlap the picture,
 // and any pixels that are outside it have meaningless values.
 internal inline fn Picture.cutout(self, x: Int, y: Int) -> Cutout {
-  require -block_width < x < @width, -side < y < @height
+  require -block_width < x < @width, -side < y < @height, @height > 0
+  claim every spot: Spot {
+    (column, row) = (x + column_of(spot), y + row_of(spot))
+    if 0 <= row < @height { result.shade_at(spot) == @shade_at(column, row) }
+  }
 
   Cutout {
     shades: [@tile_at(0, x, y), @tile_at(1, x, y)],
@@ -163,18 +190,74 @@ internal inline fn Picture.cutout(self, x: Int, y: Int) -> Cutout {
   }
 }
 
-inline fn Picture.tile_at(self, plane: Int, x: Int, y: Int) -> Tile {
-  shift = y.floor_mod(band_height)
-  upper = Tile.of_bands(@band_at(plane, x, y), @band_at(plane, x, y + band_height))
-  if shift == 0 { return upper }
+inline fn Picture.tile_at(self, plane: Plane, x: Int, y: Int) -> Tile {
+  require -block_width < x < @width, -side < y < @height, @height > 0, not @planes[plane].is_empty()
+  claim every spot: Spot {
+    (column, row) = (x + column_of(spot), y + row_of(spot))
+    if 0 <= row < @height { result.holds(spot) == @bit(plane, column, row) }
+  }
 
-  lower = Tile.of_bands(@band_at(plane, x, y + band_height), @band_at(plane, x, y + side))
-  (a, b, kept) = (upper.pairs(), lower.pairs(), u16(0xff >> shift) * 0x0101)
-  Tile.of_pairs(k => ((a[k] >> shift) & kept) | ((b[k] <<% (band_height - shift)) & ~kept))
+  shift = y.floor_mod(band_height)
+  upper = @bands_at(plane, x, y - shift)
+  if shift == 0 { return upper }
+  shifted(upper, @bands_at(plane, x, y - shift + band_height), shift)
+}
+
+// Moves each column of a band up, and fills it from the top of the same column in `lower`.
+inline fn shifted(upper: Tile, lower: Tile, shift: Int) -> Tile {
+  require 0 < shift < band_height
+  claim every spot: Spot {
+    result.holds(spot)
+      == if spot % 8 + shift < 8 {
+        upper.holds(spot + shift)
+      } else {
+        lower.holds(spot + shift - 8)
+      }
+  }
+
+  (a, b) = (upper.pairs(), lower.pairs())
+  moved = Tile.of_pairs(k => shifted_pair(a[k], b[k], shift))
+  prove every spot: Spot {
+    moved.holds(spot) == has_bit(shifted_pair(a[spot / 16], b[spot / 16], shift), spot % 16)
+  }
+
+  moved
+}
+
+inline fn shifted_pair(upper: u16, lower: u16, shift: Int) -> u16 {
+  require 0 < shift < band_height
+  claim every bit in 0..16 {
+    has_bit(result, bit)
+      == if bit % 8 + shift < 8 {
+        has_bit(upper, bit + shift)
+      } else {
+        has_bit(lower, bit + shift - 8)
+      }
+  }
+
+  kept = u16(0xff >> shift) * 0x0101
+  ((upper >> shift) & kept) | ((lower <<% (band_height - shift)) & ~kept)
+}
+
+// Returns the tile whose top row begins a band.
+inline fn Picture.bands_at(self, plane: Plane, x: Int, y: Int) -> Tile {
+  require -block_width < x < @width,
+    -side <= y < @height + side,
+    @height > 0,
+    not @planes[plane].is_empty()
+  proved require y % band_height == 0
+  claim every spot: Spot {
+    (column, row) = (x + column_of(spot), y + row_of(spot))
+    if 0 <= row < @height { result.holds(spot) == @bit(plane, column, row) }
+  }
+
+  Tile.of_bands(@band_at(plane, x, y), @band_at(plane, x, y + band_height))
 }
 
 // A row that's above or below the picture has no band, so the nearest one stands in for it.
-inline fn Picture.band_at(self, plane: Int, x: Int, y: Int) -> [u8] {
+inline fn Picture.band_at(self, plane: Plane, x: Int, y: Int) -> [u8] {
+  require -block_width < x < @width, @height > 0, not @planes[plane].is_empty()
+
   at = margin + y.clamp(0, @height - 1) / band_height * @width + x
   @planes[plane][at..at + block_width]
 }

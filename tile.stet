@@ -26,9 +26,13 @@ pub type Spot = Int where 0 <= it < spot_count
 pub const spot_count = block_width * side
 
 pub spec fn spot_at(x: Column, y: Row) -> Spot {
+  claim column_of(result) == x and row_of(result) == y
+
   8 * (y / band_height * block_width + x) + y % band_height
 }
 
+pub spec fn column_of(spot: Int) -> Int { spot / 8 % block_width }
+pub spec fn row_of(spot: Int) -> Int { spot / 256 * band_height + spot % 8 }
 pub spec fn half_of(spot: Int) -> Int { spot / 128 % 2 }
 
 pub spec fn Tile.holds(self, spot: Int) -> Bool {
@@ -73,12 +77,18 @@ pub inline fn Tile.of_bands(upper: [u8], lower: [u8]) -> Tile {
 
 // The pixels in some rows, which are given as a set of bits.
 pub inline fn Tile.rows(rows: u16) -> Tile {
+  claim every spot: Spot { result.holds(spot) == has_bit(rows, row_of(spot)) }
+
   (upper, lower) = (u8.wrap(rows), u8(rows >> band_height))
   Tile.of(k => if k < block_width { upper } else { lower })
 }
 
 // Keeps the pixels in some columns, which are given as a set of bits.
 pub inline fn Tile.in_columns(self, columns: u32) -> Tile {
+  claim every spot: Spot {
+    result.holds(spot) == (@holds(spot) and has_bit(columns, column_of(spot)))
+  }
+
   lanes = u64(columns) | (u64(columns) << block_width)
   Tile.of(k => if lanes & (u64(1) << k) != 0 { @bytes[k] } else { 0 })
 }
@@ -140,6 +150,11 @@ pub inline fn Tile.touches(self, half: Half) -> Bool {
 
 // The same bits as 16-bit numbers, for the operations that processors don't have for bytes.
 pub inline fn Tile.pairs(self) -> [u16; 32] {
+  claim every spot: Spot { @holds(spot) == has_bit(result[spot / 16], spot % 16) }
+  claim every k in 0..32 {
+    result[k] == u16(@bytes[2 * k]) | (u16(@bytes[2 * k + 1]) << 8)
+  }
+
   var pairs = [u16(0); 32]
   for k in 0..32 {
     pairs[k] = u16(@bytes[2 * k]) | (u16(@bytes[2 * k + 1]) << 8)
@@ -149,6 +164,8 @@ pub inline fn Tile.pairs(self) -> [u16; 32] {
 }
 
 pub inline fn Tile.of_pairs(pair: fn(Column) -> u16) -> Tile {
+  claim every spot: Spot { result.holds(spot) == has_bit(pair(spot / 16), spot % 16) }
+
   var pairs = [u16(0); 32]
   for k in 0..32 { pairs[k] = pair(k) }
   Tile.of(k => u8.wrap(pairs[k / 2] >> (8 * (k % 2))))

@@ -32,6 +32,13 @@ pub spec fn WorkList.has(self, block: Int) -> Bool {
   block >= 0 and has_bit(@words.get(block / 64) else 0, block % 64)
 }
 
+// Whether it has kept all that it had earlier, and any others are from `source`.
+pub spec fn WorkList.has_only_gained(self, source: WorkList, earlier: WorkList) -> Bool {
+  every block: u32 {
+    if earlier.has(block) { @has(block) } else { source.has(block) or not @has(block) }
+  }
+}
+
 // Whether it has a block among its first few words.
 pub spec fn WorkList.has_before(self, block: Int, at: Int) -> Bool {
   opaque
@@ -45,7 +52,31 @@ pub spec fn WorkList.has_before(self, block: Int, at: Int) -> Bool {
 // Whether a block is one of those that some bits of a word stand for.
 pub spec fn is_among(block: Int, word: Int, bits: u64) -> Bool {
   opaque
+
+  claim if bits == 0 { not result }
+
   has_bit(bits, block - 64 * word)
+}
+
+pub inline fn union(first: u64, second: u64) -> u64 {
+  claim every block: u32, word: Word {
+    is_among(block, word, result) == (is_among(block, word, first) or is_among(block, word, second))
+  }
+
+  first | second
+}
+
+// Removes the first block from a word's bits, and returns it with its bit.
+pub inline fn take_first(word: Word, edit bits: u64) -> (u32, u64) {
+  require bits != 0
+  claim bits < old bits and is_among(result.0, word, old bits)
+  claim every block: u32 {
+    is_among(block, word, result.1) == (block == result.0)
+      and is_among(block, word, bits) == (block != result.0 and is_among(block, word, old bits))
+  }
+
+  (first, rest) = (masks.first_set_bit(bits), masks.clear_first_set_bit(bits))
+  (u32(64 * word + first), replace(edit bits, rest) ^ rest)
 }
 
 pub fn WorkList.new(block_count: BlockCount) -> WorkList {

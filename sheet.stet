@@ -1,0 +1,227 @@
+// All of a panel's pixels, and the three things that can happen to them: drawing, being chosen for
+// cleaning, and a tick.
+import ./block { Counts, Outcome, SlicedInk }
+import ./cell { Cell }
+import ./drawing { Drawing }
+import ./grid { Grid }
+import ./pixel { Ink }
+import ./planes { Planes }
+import ./sliced
+import ./sweep { Sweep }
+import ./tile { BlockCount, Spot, Tally, Tile, block_width, side, value_at }
+import ./work_list { Word, WorkList, is_among }
+
+pub type Sheet {
+  pub readonly grid: Grid,
+  pub readonly block_count: BlockCount,
+  pub readonly ink: SlicedInk,
+  pub readonly planes: Planes,
+  pub readonly unsettled: WorkList,
+}
+  where block_count <= planes.stride,
+    unsettled.block_count == block_count,
+    block_count == grid.block_count()
+  // Every pixel is in a state that the plain rules allow, and so is within the imbalance limit.
+  claim every number in 0..@block_count { block.is_sound(@planes, number, @ink.plain) }
+  // Nothing ever happens past the panel's edges.
+  claim every number in 0..@block_count, spot: Spot {
+    @grid.shows(number, spot) or @planes.cell(number, spot) == Cell.blank(@ink.plain)
+  }
+  // A step looks at just the blocks that have a pixel that isn't settled.
+  claim every number: u32 {
+    @unsettled.has(number) == (number < @block_count and not block.is_at_rest(@planes, number))
+  }
+
+pub spec fn region_of(number: Int, spot: Int) -> Int { 2 * number + tile.half_of(spot) }
+
+pub spec fn Sheet.has_ghost(self, region: Int) -> Bool {
+  any spot: Spot {
+    tile.half_of(spot) == region % 2 and @planes.cell(region / 2, spot).ghosts > 0
+  }
+}
+
+pub fn Sheet.new(grid: Grid, ink: Ink) -> Sheet {
+  require ink.is_usable()
+  claim result.grid == grid and result.ink.plain == ink
+  claim every number in 0..result.block_count, spot: Spot {
+    result.planes.cell(number, spot) == Cell.blank(ink)
+  }
+
+  block_count = grid.block_count()
+  Sheet {
+    grid,
+    block_count,
+    ink: SlicedInk.new(ink),
+    planes: block.blank_planes(block_count, ink),
+    unsettled: WorkList.new(block_count),
+  }
+}
+
+// Asks for a drawing's shades in an area, and returns how many earlier requests that replaced.
+pub inline fn Sheet.draw(edit self, drawing: Drawing) -> Int {
+  claim every number in 0..@block_count, spot: Spot {
+    @planes.cell(number, spot) == (old self).drawn(drawing, number, spot)
+  }
+
+  layout = @grid
+  clip = layout.clip(drawing.area()) else return 0
+  var merged = Tally.new()
+  for row in clip.rows.from / side..clip.rows.to.ceil_div(side) {
+    invariant merged.room() >= tile.max_blocks - 2048 * row
+    invariant @is_drawn_until(row, 0, drawing, old self)
+
+    rows = clip.rows_in(row)
+    for column in clip.columns.from / block_width..clip.columns.to.ceil_div(block_width) {
+      invariant merged.room() >= tile.max_blocks - 2048 * row - column
+      invariant @is_drawn_until(row, column, drawing, old self)
+
+      number = layout.block_in(row, column)
+      cutout = drawing.cutout(column * block_width, row * side)
+      pixels = rows.in_columns(clip.columns_in(column)).among(cutout.opaque)
+      @request(number, pixels, cutout.shades, edit merged)
+      prove every spot: Spot {
+        @planes.cell(number, spot) == (old self).drawn(drawing, number, spot)
+      }
+    }
+  }
+
+  merged.total()
+}
+
+// What a drawing makes of a pixel.
+pub spec fn Sheet.drawn(self, drawing: Drawing, number: Int, spot: Int) -> Cell {
+  was = @planes.cell(number, spot)
+  if not @grid.shows(number, spot) { return was }
+  shade = drawing.shade_at(@grid.x_of(number, spot), @grid.y_of(number, spot)) else return was
+  was.asked(Int(shade))
+}
+
+spec fn Sheet.is_drawn_until(
+  self,
+  row: Int,
+  column: Int,
+  drawing: Drawing,
+  earlier: Sheet,
+) -> Bool {
+  every number in 0..@block_count, spot: Spot {
+    is_done = @grid.row_of(number) < row
+      or (@grid.row_of(number) == row and @grid.column_of(number) < column)
+    @planes.cell(number, spot)
+      == if is_done {
+        earlier.drawn(drawing, number, spot)
+      } else {
+        earlier.planes.cell(number, spot)
+      }
+  }
+}
+
+// Asks for new shades in some of a block's pixels.
+inline fn Sheet.request(
+  edit self,
+  number: u32,
+  pixels: Tile,
+  shades: [Tile; 2],
+  edit merged: Tally,
+) {
+  require number < @block_count
+  proved require every spot: Spot { @grid.shows(number, spot) or not pixels.holds(spot) }
+  proved require merged.room() > 0
+  claim merged.room() >= (old merged).room() - 1
+  claim @planes.only_differs_in(number, old @planes)
+  claim every spot: Spot {
+    was = (old @planes).cell(number, spot)
+    @planes.cell(number, spot)
+      == if pixels.holds(spot) { was.asked(value_at(shades, spot)) } else { was }
+  }
+
+  wanted = @planes.load(planes.wanted, number)
+  changed = pixels.minus(sliced.equal(shades, wanted))
+  if changed.is_empty() { return }
+
+  merged.add(changed.among(block.waiting(@planes, number)))
+  @planes.store(planes.wanted, number, sliced.select(changed, shades, wanted))
+  prove every spot: Spot {
+    was = (old @planes).cell(number, spot)
+    @planes.cell(number, spot)
+      == if pixels.holds(spot) { was.asked(value_at(shades, spot)) } else { was }
+  }
+
+  // A request can settle a block too, by taking back one that hadn't been started.
+  if block.waiting(@planes, number).is_empty() and block.is_settled(@planes, number) {
+    @unsettled.remove(number)
+  } else {
+    @unsettled.add(number)
+  }
+}
+
+// Has each of a region's pixels cleaned as soon as it's idle.
+pub inline fn Sheet.make_due(edit self, region: u32) {
+  require region / 2 < @block_count
+  proved require @has_ghost(region)
+  claim every number in 0..@block_count, spot: Spot {
+    was = (old @planes).cell(number, spot)
+    is_chosen = region_of(number, spot) == region and @grid.shows(number, spot)
+    @planes.cell(number, spot) == if is_chosen { was.made_due() } else { was }
+  }
+
+  number = region / 2
+  pixels = @grid.pixels_of(region)
+  @planes.store(planes.due, number, [block.due(@planes, number).plus(pixels)])
+  prove every spot: Spot {
+    was = (old @planes).cell(number, spot)
+    @planes.cell(number, spot) == if pixels.holds(spot) { was.made_due() } else { was }
+  }
+
+  prove not block.is_at_rest(@planes, number)
+  @unsettled.add(number)
+}
+
+// Lets a tick pass. Adds the blocks whose ghosts may have changed to `unranked`, and those whose
+// grays may have to `unpainted`.
+pub inline fn Sheet.step(edit self, edit unranked: WorkList, edit unpainted: WorkList) -> Counts {
+  require unranked.block_count == @block_count, unpainted.block_count == @block_count
+  claim every number in 0..@block_count, spot: Spot {
+    @planes.cell(number, spot) == (old @planes).cell(number, spot).stepped(@ink.plain)
+  }
+
+  claim sweep.counts_all(result, old @planes, @block_count, @ink.plain)
+  claim every number in 0..@block_count {
+    (unranked.has(number) or block.keeps_ghosts(old @planes, number, @ink.plain))
+      and (unpainted.has(number) or block.keeps_grays(old @planes, number, @ink.plain))
+  }
+
+  // A settled block isn't ranked or painted again either.
+  claim unranked.has_only_gained(old @unsettled, old unranked)
+  claim unpainted.has_only_gained(old @unsettled, old unpainted)
+
+  var pass = Sweep.new(@planes, @block_count, @ink.plain)
+  for at in reverse 0..@unsettled.word_count {
+    invariant at <= @unsettled.word_count and pass.has_led_to(@planes)
+    invariant identical(pass.start, old @planes) and pass.ink == @ink.plain
+    invariant pass.done.size == @block_count
+    invariant every number: u32 { (old @unsettled).has(number) or not @unsettled.has(number) }
+    invariant every number in 0..@block_count {
+      pass.done[number] == ((old @unsettled).has(number) and not @unsettled.has_before(number, at))
+    }
+
+    invariant every number in 0..@block_count {
+      if pass.done[number] {
+        @unsettled.has(number) != block.comes_to_rest(old @planes, number, @ink.plain)
+          and (unranked.has(number) or block.keeps_ghosts(old @planes, number, @ink.plain))
+          and (unpainted.has(number) or block.keeps_grays(old @planes, number, @ink.plain))
+      }
+    }
+
+    invariant unranked.has_only_gained(old @unsettled, old unranked)
+    invariant unpainted.has_only_gained(old @unsettled, old unpainted)
+
+    (word, bits) = @unsettled.word_at(at)
+    outcomes = pass.step_word(edit @planes, word, bits, @ink)
+    @unsettled.remove_word(word, outcomes.settled)
+    unranked.add_word(word, outcomes.ghosts_changed)
+    unpainted.add_word(word, work_list.union(outcomes.moved, outcomes.ghosts_changed))
+  }
+
+  proof sweep.settled_blocks_add_nothing(pass)
+  pass.counts
+}
