@@ -636,12 +636,6 @@ pub inline fn is_settled(state: Planes, block: u32) -> Bool {
   phases(state, block).running().plus(waiting(state, block)).plus(due(state, block)).is_empty()
 }
 
-pub inline fn ghosts_by_region(state: Planes, block: u32) -> [u16; 2] {
-  require block < state.stride
-
-  tile.sums_by_region(state.load(planes.ghosts, block))
-}
-
 pub fn pixel_at(state: Planes, block: u32, x: Column, y: Row, ink: Ink) -> Pixel {
   require block < state.stride
   claim result == state.cell(block, spot_at(x, y)).pixel(ink)

@@ -94,6 +94,7 @@ pub spec fn Cell.stepped(self, ink: Ink) -> Cell {
   opaque
 
   claim if @is_settled() { result == self }
+  claim result.wanted == @wanted and (@due or not result.due)
   claim if @is_sound(ink) { result.is_sound(ink) }
 
   @started(ink).driven(ink)

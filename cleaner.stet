@@ -1,9 +1,13 @@
 // Decides which regions are cleaned, and when.
-import ./block
+import cpu/simd512
+import ./grid { region_in }
 import ./pixel
 import ./planes { Planes }
 import ./ranking { Ranking }
-import ./tile { BlockCount, side }
+import ./region as regions { ghosts_in, is_due, region_of }
+import ./sheet { Sheet }
+import ./tile { BlockCount, Spot, side }
+import ./work_list { WorkList }
 
 pub const max_region_ghosts = side * side * pixel.max_ghosts
 
@@ -23,26 +27,82 @@ pub data Cleaning {
 }
 
 pub type Cleaner {
-  policy: Cleaning,
-  // A region that's being cleaned is ranked as if it had no ghosts, so that it isn't chosen again.
+  pub readonly policy: Cleaning,
+  pub readonly block_count: BlockCount,
   ranking: Ranking,
-  being_cleaned: List<u32> = [],
-  ticks_until_quiet: Size = 0,
+  pub readonly being_cleaned: List<u32> = [],
+  pub readonly ticks_until_quiet: Size = 0,
+  // The regions that were chosen as the last tick began.
+  pub readonly just_chosen: ProofOnly<SpecSet<Int>> = proof_only(SpecSet<Int>()),
+} where ranking.block_count == block_count
+  claim @being_cleaned.size <= @policy.regions_at_once
+  claim every region in @being_cleaned { @being_cleaned.count_of(region) == 1 }
+
+// A region that's being cleaned is ranked as if it had no ghosts, so that it isn't chosen again.
+pub spec fn backlog(state: Planes, region: Int) -> Int {
+  if is_due(state, region) { 0 } else { ghosts_in(state, region) }
 }
 
-pub fn Cleaner.new(policy: Cleaning, block_count: BlockCount) -> Cleaner {
-  Cleaner { policy, ranking: Ranking.new(block_count) }
+// Whether it knows what's in the planes. It may have some blocks left to rank again, but only while
+// it has no room to choose a region.
+pub spec fn Cleaner.follows(self, state: Planes, unranked: WorkList) -> Bool {
+  (every region: u32 {
+    @being_cleaned.has(region) == (region < 2 * @block_count and is_due(state, region))
+  })
+    and (every region, ghosts in @ranking.ghosts {
+      unranked.has(region / 2) or ghosts == backlog(state, region)
+    })
+    and every number: u32 {
+      if unranked.has(number) { number < @block_count and not @has_room() }
+    }
 }
 
-// While this is false no region can be chosen, so the ranking may be left out of date.
-pub inline fn Cleaner.has_room(self) -> Bool { @being_cleaned.size < @policy.regions_at_once }
+// The same after a tick, in which some regions may have finished.
+pub spec fn Cleaner.is_a_tick_behind(self, state: Planes, unranked: WorkList) -> Bool {
+  (every region in @being_cleaned { region < 2 * @block_count })
+    and (every region in 0..2 * @block_count {
+      @being_cleaned.has(region) or not is_due(state, region)
+    })
+    and (every region, ghosts in @ranking.ghosts {
+      has_finished = @being_cleaned.has(u32(region)) and not is_due(state, region)
+      has_finished or unranked.has(region / 2) or ghosts == backlog(state, region)
+    })
+    and every number: u32 {
+      if unranked.has(number) { number < @block_count }
+    }
+}
 
-pub inline fn Cleaner.rank(edit self, state: Planes, number: u32) {
-  var ghosts = block.ghosts_by_region(state, number)
-  for half in 0..2 {
-    if block.due(state, number).touches(half) { ghosts[half] = 0 }
+// How many ghosts a region may keep just now.
+pub spec fn Cleaner.tolerance(self) -> Int {
+  if @ticks_until_quiet > 0 { @policy.play_tolerance } else { @policy.lasting_tolerance() }
+}
+
+pub spec fn Cleaning.lasting_tolerance(self) -> Int { min(@play_tolerance, @quiet_tolerance) }
+
+pub fn Cleaner.new(policy: Cleaning, sheet: Sheet, unranked: WorkList) -> Cleaner {
+  proved require unranked.is_empty()
+  proved require every region in 0..2 * sheet.block_count {
+    ghosts_in(sheet.planes, region) == 0 and not is_due(sheet.planes, region)
   }
 
+  claim result.policy == policy and result.block_count == sheet.block_count
+  claim result.follows(sheet.planes, unranked)
+
+  Cleaner { policy, block_count: sheet.block_count, ranking: Ranking.new(sheet.block_count) }
+}
+
+inline fn Cleaner.has_room(self) -> Bool { @being_cleaned.size < @policy.regions_at_once }
+
+inline fn Cleaner.rank(edit self, state: Planes, number: u32) {
+  require number < @block_count, number < state.stride
+  claim every region, ghosts in @ranking.ghosts {
+    ghosts
+      == if region / 2 == number { backlog(state, region) } else { (old @ranking.ghosts)[region] }
+  }
+
+  var ghosts = regions.count_ghosts(state, number)
+  if regions.has_due_pixels(state, region_in(number, 0)) { ghosts[0] = 0 }
+  if regions.has_due_pixels(state, region_in(number, 1)) { ghosts[1] = 0 }
   @ranking.set(number, ghosts)
 }
 
@@ -59,16 +119,114 @@ pub fn Cleaner.ticks_until_needed(self) -> Size? {
   if ghosts > @policy.quiet_tolerance { @ticks_until_quiet } else { none }
 }
 
-// Returns a region to start cleaning now, if one needs it and there's room. The caller has to make
-// its pixels due, and rank its block again.
-pub inline fn Cleaner.start_next(edit self) -> u32? {
-  if not @has_room() or @ticks_until_needed() != 0 { return none }
-  region = @ranking.worst().region
-  @being_cleaned.push(region)
-  region
+// Whether each region that it just chose needed cleaning, and had more ghosts than any that it
+// passed over, or as many and an earlier place in reading order.
+pub spec fn Cleaner.chose_the_worst(self, state: Planes) -> Bool {
+  every chosen: Int {
+    if @just_chosen.has(chosen) {
+      0 <= chosen < 2 * @block_count
+        and backlog(state, chosen) > @tolerance()
+        and every other in 0..2 * @block_count {
+          @just_chosen.has(other)
+            or backlog(state, chosen) > backlog(state, other)
+            or (backlog(state, chosen) == backlog(state, other) and chosen < other)
+        }
+    }
+  }
 }
 
-// Ends the cleaning of each region for which `is_done` returns true.
-pub inline fn Cleaner.finish(edit self, is_done: fn(u32) -> Bool) {
-  @being_cleaned.retain(region => not is_done(region))
+// Starts cleaning as many regions as need it, while there's room.
+pub inline fn Cleaner.start_regions(edit self, edit sheet: Sheet, unranked: WorkList) {
+  require sheet.block_count == @block_count
+  proved require @follows(sheet.planes, unranked)
+  claim @follows(sheet.planes, unranked) and @chose_the_worst(old sheet.planes)
+  claim sheet.has_made_due(@just_chosen, old sheet)
+  claim @being_cleaned.size == old @being_cleaned.size + @just_chosen.size()
+  claim @being_cleaned.size == @policy.regions_at_once or every region in 0..2 * @block_count {
+    @just_chosen.has(region) or backlog(old sheet.planes, region) <= @tolerance()
+  }
+
+  @just_chosen = proof_only(SpecSet<Int>())
+  while @has_room() and @ticks_until_needed() == 0 {
+    invariant @follows(sheet.planes, unranked) and @chose_the_worst(old sheet.planes)
+    invariant sheet.has_made_due(@just_chosen, old sheet)
+    invariant @being_cleaned.size == old @being_cleaned.size + @just_chosen.size()
+    invariant every region in 0..2 * @block_count {
+      backlog(sheet.planes, region)
+        == if @just_chosen.has(region) { 0 } else { backlog(old sheet.planes, region) }
+    }
+
+    decreases @policy.regions_at_once - @being_cleaned.size
+
+    region = @ranking.worst().region
+    @start(region, edit sheet, unranked)
+    @just_chosen = proof_only(@just_chosen.with_key(Int(region)))
+  }
+}
+
+simd fn Cleaner.start(edit self, region: u32, edit sheet: Sheet, unranked: WorkList) {
+  require sheet.block_count == @block_count, region / 2 < @block_count
+  proved require @follows(sheet.planes, unranked), @has_room(), backlog(sheet.planes, region) > 0
+  claim @follows(sheet.planes, unranked) and @being_cleaned.size == old @being_cleaned.size + 1
+  claim sheet.has_made_due(SpecSet<Int>().with_key(Int(region)), old sheet)
+  claim every other in 0..2 * @block_count {
+    backlog(sheet.planes, other)
+      == if other == region { 0 } else { backlog(old sheet.planes, other) }
+  }
+
+  simd512.enable()
+  sheet.make_due(region)
+  @being_cleaned.push(region)
+  @rank(sheet.planes, region / 2)
+}
+
+// Takes in what a tick did, and returns how many regions' cleaning it finished.
+pub simd fn Cleaner.catch_up(edit self, state: Planes, edit unranked: WorkList) -> Size {
+  require @block_count <= state.stride, unranked.block_count == @block_count
+  proved require @is_a_tick_behind(state, unranked)
+  claim @follows(state, unranked) and result == old @being_cleaned.size - @being_cleaned.size
+
+  simd512.enable()
+  finished = @end_finished(state, edit unranked)
+  if not @has_room() { return finished }
+
+  while unranked.pop() is some(number) {
+    invariant every other: u32 {
+      if unranked.has(other) { other < @block_count }
+    }
+
+    invariant every region, ghosts in @ranking.ghosts {
+      unranked.has(region / 2) or ghosts == backlog(state, region)
+    }
+
+    decreases unranked.size()
+
+    @rank(state, number)
+  }
+
+  finished
+}
+
+inline fn Cleaner.end_finished(edit self, state: Planes, edit unranked: WorkList) -> Size {
+  require @block_count <= state.stride, unranked.block_count == @block_count
+  proved require @is_a_tick_behind(state, unranked)
+  claim @is_a_tick_behind(state, unranked)
+    and result == old @being_cleaned.size - @being_cleaned.size
+  claim every region in @being_cleaned { is_due(state, region) }
+
+  count = @being_cleaned.size
+  for at in reverse 0..count {
+    invariant at <= @being_cleaned.size <= count and @is_a_tick_behind(state, unranked)
+    invariant every region in @being_cleaned { @being_cleaned.count_of(region) == 1 }
+    invariant every later in at..@being_cleaned.size { is_due(state, @being_cleaned[later]) }
+
+    region = @being_cleaned[at]
+    if regions.has_due_pixels(state, region) { continue }
+
+    // It may have new ghosts already, on pixels that finished before the others.
+    unranked.add(region / 2)
+    _ = @being_cleaned.swap_remove(at)
+  }
+
+  count - @being_cleaned.size
 }

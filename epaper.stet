@@ -14,10 +14,11 @@ import ./grid { Grid }
 import ./picture
 import ./pixel
 import ./planes { Planes }
+import ./region
 import ./sheet { Sheet }
 import ./sliced
 import ./tile { Tally, Tile }
-import ./totals
+import ./totals { increase }
 import ./work_list { Word, WorkList }
 
 pub type Extent = grid.Extent
@@ -52,11 +53,15 @@ pub type Panel {
   shown: Frame,
   unpainted: WorkList,
   cleaner: Cleaner,
-  // The blocks that the cleaner has yet to rank again. There are none whenever it has room.
+  // The blocks that the cleaner has yet to rank again.
   unranked: WorkList,
   is_awake: Bool = false,
   pub readonly totals: Totals = Totals {},
 }
+  where cleaner.block_count == sheet.block_count,
+    unranked.block_count == sheet.block_count,
+    unpainted.block_count == sheet.block_count
+  claim @cleaner.follows(@sheet.planes, @unranked)
 
 // The ink's imbalance limit is less than it takes to turn a white pixel black.
 pub data LimitTooTight { least: Int }
@@ -74,12 +79,13 @@ pub fn Panel.new(
 ) -> Panel fails LimitTooTight {
   if not ink.is_usable() { fail LimitTooTight { least: ink.span() } }
   layout = Grid { width, height }
+  (blank, unranked) = (Sheet.new(layout, ink), WorkList.new(layout.block_count()))
   Panel {
-    sheet: Sheet.new(layout, ink),
+    cleaner: Cleaner.new(cleaning, blank, unranked),
+    sheet: blank,
     shown: Frame.blank(layout),
     unpainted: WorkList.new(layout.block_count()),
-    cleaner: Cleaner.new(cleaning, layout.block_count()),
-    unranked: WorkList.new(layout.block_count()),
+    unranked,
   }
 }
 
@@ -90,13 +96,13 @@ pub fn Panel.bounds(self) -> Rect {
 // Asks for an area to become one shade. Whatever is off the panel is left out.
 pub simd fn Panel.fill(edit self, area: Rect, shade: Shade) {
   simd512.enable()
-  @totals.merged_requests += @sheet.draw(:filled(area, shade))
+  increase(edit @totals.merged_requests, @sheet.draw(:filled(area, shade)))
 }
 
 // Asks for a picture, with its top left corner at x and y. Its clear pixels ask for nothing.
 pub simd fn Panel.draw(edit self, drawing: Picture, x: Int, y: Int) {
   simd512.enable()
-  @totals.merged_requests += @sheet.draw(:placed(drawing, x, y))
+  increase(edit @totals.merged_requests, @sheet.draw(:placed(drawing, x, y)))
 }
 
 // Lets one tick pass.
@@ -106,53 +112,21 @@ pub fn Panel.step(edit self) {
 }
 
 fn Panel.tick(edit self) {
-  while @cleaner.start_next() is some(region) { @make_due(region) }
+  @cleaner.start_regions(edit @sheet, @unranked)
   if @sheet.unsettled.is_empty() { @sleep(1) } else { @work() }
 }
 
-simd fn Panel.make_due(edit self, region: u32) {
-  simd512.enable()
-  @sheet.make_due(region)
-  @cleaner.rank(@sheet.planes, region / 2)
-}
-
 fn Panel.work(edit self) {
-  if not @is_awake { @totals.wakeups += 1 }
+  if not @is_awake { increase(edit @totals.wakeups, 1) }
   @is_awake = true
-  @totals.ticks += 1
-  @totals.awake_ticks += 1
+  increase(edit @totals.ticks, 1)
+  increase(edit @totals.awake_ticks, 1)
   @cleaner.pass_time(1)
 
   earlier_changes = @totals.shade_changes
-  @step_blocks()
+  @sheet.step(edit @totals, edit @unranked, edit @unpainted)
   if @totals.shade_changes > earlier_changes { @cleaner.note_shade_change() }
-  @update_cleaner()
-}
-
-simd fn Panel.step_blocks(edit self) {
-  simd512.enable()
-  counts = @sheet.step(edit @unranked, edit @unpainted)
-  @totals.region_steps += counts.region_steps
-  @totals.drawing_pulses += counts.pulses.total() - counts.cleaning_pulses.total()
-  @totals.cleaning_pulses += counts.cleaning_pulses.total()
-  @totals.shade_changes += counts.shade_changes.total()
-  @totals.ghosts_made += counts.ghosts_made.total()
-  @totals.ghosts_wiped += counts.ghosts_wiped.total()
-}
-
-simd fn Panel.update_cleaner(edit self) {
-  simd512.enable()
-  @cleaner.finish(region => {
-    if block.due(@sheet.planes, region / 2).touches(Int(region % 2)) { return false }
-    @totals.regions_cleaned += 1
-
-    // It may have new ghosts already, on pixels that finished before the others.
-    @unranked.add(region / 2)
-    true
-  })
-
-  if not @cleaner.has_room() { return }
-  while @unranked.pop() is some(number) { @cleaner.rank(@sheet.planes, number) }
+  increase(edit @totals.regions_cleaned, @cleaner.catch_up(@sheet.planes, edit @unranked))
 }
 
 inline fn Panel.repaint(edit self) {
@@ -192,7 +166,7 @@ pub fn Panel.settle(edit self) -> Int {
 
 fn Panel.sleep(edit self, ticks: Size) {
   @is_awake = false
-  @totals.ticks += ticks
+  increase(edit @totals.ticks, ticks)
   @cleaner.pass_time(ticks)
 }
 
@@ -228,5 +202,5 @@ pub fn Panel.pixel(self, x: Int, y: Int) -> Pixel? {
 pub simd fn Panel.region_ghosts(self, x: Int, y: Int) -> Int? {
   simd512.enable()
   if not @sheet.grid.has(x, y) { return none }
-  Int(block.ghosts_by_region(@sheet.planes, @sheet.grid.block_at(x, y))[x / region_side % 2])
+  Int(region.count_ghosts(@sheet.planes, @sheet.grid.block_at(x, y))[x / region_side % 2])
 }

@@ -1,14 +1,17 @@
 // All of a panel's pixels, and the three things that can happen to them: drawing, being chosen for
 // cleaning, and a tick.
+import cpu/simd512
 import ./block { Counts, Outcome, SlicedInk }
 import ./cell { Cell }
 import ./drawing { Drawing }
 import ./grid { Grid }
 import ./pixel { Ink }
 import ./planes { Planes }
+import ./region as regions { ghosts_in, is_due, region_of }
 import ./sliced
 import ./sweep { Sweep }
 import ./tile { BlockCount, Spot, Tally, Tile, block_width, side, value_at }
+import ./totals { Totals }
 import ./work_list { Word, WorkList, is_among }
 
 pub type Sheet {
@@ -32,19 +35,19 @@ pub type Sheet {
     @unsettled.has(number) == (number < @block_count and not block.is_at_rest(@planes, number))
   }
 
-pub spec fn region_of(number: Int, spot: Int) -> Int { 2 * number + tile.half_of(spot) }
-
-pub spec fn Sheet.has_ghost(self, region: Int) -> Bool {
-  any spot: Spot {
-    tile.half_of(spot) == region % 2 and @planes.cell(region / 2, spot).ghosts > 0
-  }
-}
-
 pub fn Sheet.new(grid: Grid, ink: Ink) -> Sheet {
   require ink.is_usable()
   claim result.grid == grid and result.ink.plain == ink
   claim every number in 0..result.block_count, spot: Spot {
     result.planes.cell(number, spot) == Cell.blank(ink)
+  }
+
+  claim every region in 0..2 * result.block_count {
+    ghosts_in(result.planes, region) == 0 and not is_due(result.planes, region)
+  } by {
+    if ghosts_in(result.planes, region) != 0 {
+      regions.some_pixel_has_a_ghost(result.planes, region)
+    }
   }
 
   block_count = grid.block_count()
@@ -61,6 +64,13 @@ pub fn Sheet.new(grid: Grid, ink: Ink) -> Sheet {
 pub inline fn Sheet.draw(edit self, drawing: Drawing) -> Int {
   claim every number in 0..@block_count, spot: Spot {
     @planes.cell(number, spot) == (old self).drawn(drawing, number, spot)
+  }
+
+  claim every region in 0..2 * @block_count {
+    ghosts_in(@planes, region) == ghosts_in(old @planes, region)
+      and is_due(@planes, region) == is_due(old @planes, region)
+  } by {
+    regions.same_ghosts(@planes, old @planes, region)
   }
 
   layout = @grid
@@ -154,16 +164,32 @@ inline fn Sheet.request(
   }
 }
 
+// Whether all that has changed is that the pixels of some regions are due.
+pub spec fn Sheet.has_made_due(self, chosen: SpecSet<Int>, earlier: Sheet) -> Bool {
+  every number in 0..@block_count, spot: Spot {
+    was = earlier.planes.cell(number, spot)
+    is_chosen = chosen.has(region_of(number, spot)) and @grid.shows(number, spot)
+    @planes.cell(number, spot) == if is_chosen { was.made_due() } else { was }
+  }
+}
+
 // Has each of a region's pixels cleaned as soon as it's idle.
 pub inline fn Sheet.make_due(edit self, region: u32) {
   require region / 2 < @block_count
-  proved require @has_ghost(region)
-  claim every number in 0..@block_count, spot: Spot {
-    was = (old @planes).cell(number, spot)
-    is_chosen = region_of(number, spot) == region and @grid.shows(number, spot)
-    @planes.cell(number, spot) == if is_chosen { was.made_due() } else { was }
+  proved require ghosts_in(@planes, region) > 0 and not is_due(@planes, region)
+  claim every other in 0..2 * @block_count {
+    is_due(@planes, other) == (other == region or is_due(old @planes, other))
   }
 
+  claim every other in 0..2 * @block_count {
+    ghosts_in(@planes, other) == ghosts_in(old @planes, other)
+  } by {
+    regions.same_ghosts(@planes, old @planes, other)
+  }
+
+  claim @has_made_due(SpecSet<Int>().with_key(Int(region)), old self)
+
+  proof regions.some_pixel_has_a_ghost(@planes, region)
   number = region / 2
   pixels = @grid.pixels_of(region)
   @planes.store(planes.due, number, [block.due(@planes, number).plus(pixels)])
@@ -178,22 +204,37 @@ pub inline fn Sheet.make_due(edit self, region: u32) {
 
 // Lets a tick pass. Adds the blocks whose ghosts may have changed to `unranked`, and those whose
 // grays may have to `unpainted`.
-pub inline fn Sheet.step(edit self, edit unranked: WorkList, edit unpainted: WorkList) -> Counts {
+pub simd fn Sheet.step(
+  edit self,
+  edit totals: Totals,
+  edit unranked: WorkList,
+  edit unpainted: WorkList,
+) {
   require unranked.block_count == @block_count, unpainted.block_count == @block_count
   claim every number in 0..@block_count, spot: Spot {
     @planes.cell(number, spot) == (old @planes).cell(number, spot).stepped(@ink.plain)
   }
 
-  claim sweep.counts_all(result, old @planes, @block_count, @ink.plain)
+  claim sweep.has_counted_all(totals, old totals, old @planes, @block_count, @ink.plain)
+  claim every region in 0..2 * @block_count {
+    is_due(old @planes, region) or not is_due(@planes, region)
+  }
+
+  claim every region in 0..2 * @block_count {
+    if not unranked.has(region / 2) { ghosts_in(@planes, region) == ghosts_in(old @planes, region) }
+  } by {
+    regions.same_ghosts(@planes, old @planes, region)
+  }
+
   claim every number in 0..@block_count {
-    (unranked.has(number) or block.keeps_ghosts(old @planes, number, @ink.plain))
-      and (unpainted.has(number) or block.keeps_grays(old @planes, number, @ink.plain))
+    unpainted.has(number) or block.keeps_grays(old @planes, number, @ink.plain)
   }
 
   // A settled block isn't ranked or painted again either.
   claim unranked.has_only_gained(old @unsettled, old unranked)
   claim unpainted.has_only_gained(old @unsettled, old unpainted)
 
+  simd512.enable()
   var pass = Sweep.new(@planes, @block_count, @ink.plain)
   for at in reverse 0..@unsettled.word_count {
     invariant at <= @unsettled.word_count and pass.has_led_to(@planes)
@@ -222,6 +263,5 @@ pub inline fn Sheet.step(edit self, edit unranked: WorkList, edit unpainted: Wor
     unpainted.add_word(word, work_list.union(outcomes.moved, outcomes.ghosts_changed))
   }
 
-  proof sweep.settled_blocks_add_nothing(pass)
-  pass.counts
+  pass.add_to(edit totals)
 }

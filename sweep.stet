@@ -4,7 +4,7 @@ import ./cell
 import ./pixel { Ink }
 import ./planes { Planes }
 import ./tile { BlockCount, Spot }
-import ./totals { Count }
+import ./totals { Count, Totals, increase }
 import ./work_list { Word, is_among }
 
 pub type Sweep {
@@ -162,8 +162,36 @@ proof fn one_more(done: [Bool], number: Int, amount: fn(Int) -> Int) {
   claim sum_over(done.with_item_at(number, true), amount) == sum_over(done, amount) + amount(number)
 }
 
+// Ends a sweep that has stepped every block that wasn't settled.
+pub inline fn Sweep.add_to(self, edit totals: Totals) {
+  proved require every number, is_done in @done { is_done or block.is_at_rest(@start, number) }
+  claim has_counted_all(totals, old totals, @start, @done.size, @ink)
+
+  proof settled_blocks_add_nothing(self)
+  cleaning_pulses = @counts.cleaning_pulses.total()
+  increase(edit totals.region_steps, @counts.region_steps)
+  increase(edit totals.drawing_pulses, @counts.pulses.total() - cleaning_pulses)
+  increase(edit totals.cleaning_pulses, cleaning_pulses)
+  increase(edit totals.shade_changes, @counts.shade_changes.total())
+  increase(edit totals.ghosts_made, @counts.ghosts_made.total())
+  increase(edit totals.ghosts_wiped, @counts.ghosts_wiped.total())
+}
+
+// Whether the totals have gained just what a tick of all the blocks adds.
+pub spec fn has_counted_all(
+  now: Totals,
+  was: Totals,
+  state: Planes,
+  block_count: Int,
+  ink: Ink,
+) -> Bool {
+  now.region_steps == was.region_steps + busy_regions(state, block_count) and every count: Count {
+    count.of(now) == count.of(was) + adds_to(count, state, block_count, ink)
+  }
+}
+
 // Whether some counts are those of a tick of all the blocks.
-pub spec fn counts_all(counts: Counts, state: Planes, block_count: Int, ink: Ink) -> Bool {
+spec fn counts_all(counts: Counts, state: Planes, block_count: Int, ink: Ink) -> Bool {
   counts.region_steps == busy_regions(state, block_count) and every count: Count {
     counts.tally(count).sum() == adds_to(count, state, block_count, ink)
   }
@@ -179,7 +207,7 @@ pub spec fn adds_to(count: Count, state: Planes, block_count: Int, ink: Ink) -> 
   range_list(0, block_count).sum(number => block.adds_to(count, state, number, ink))
 }
 
-pub proof fn settled_blocks_add_nothing(sweep: Sweep) {
+proof fn settled_blocks_add_nothing(sweep: Sweep) {
   require every number, is_done in sweep.done { is_done or block.is_at_rest(sweep.start, number) }
   claim counts_all(sweep.counts, sweep.start, sweep.done.size, sweep.ink)
 

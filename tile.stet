@@ -164,10 +164,17 @@ pub inline fn Tile.pairs(self) -> [u16; 32] {
 }
 
 pub inline fn Tile.of_pairs(pair: fn(Column) -> u16) -> Tile {
-  claim every spot: Spot { result.holds(spot) == has_bit(pair(spot / 16), spot % 16) }
-
   var pairs = [u16(0); 32]
   for k in 0..32 { pairs[k] = pair(k) }
+  Tile.from_pairs(pairs)
+}
+
+inline fn Tile.from_pairs(pairs: [u16; 32]) -> Tile {
+  claim every k in 0..64 { result.bytes[k] == u8.wrap(pairs[k / 2] >> (8 * (k % 2))) }
+  claim every spot: Spot { result.holds(spot) == has_bit(pairs[spot / 16], spot % 16) } by {
+    cases spot % 16
+  }
+
   Tile.of(k => u8.wrap(pairs[k / 2] >> (8 * (k % 2))))
 }
 

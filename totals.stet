@@ -24,6 +24,9 @@ pub data Totals {
 // How many ghosts are on the panel.
 pub fn Totals.ghosts(self) -> Int { @ghosts_made - @ghosts_wiped }
 
+// Every total grows through here, so that a claim can allow this one overflow and no other panic.
+pub inline fn increase(edit total: Int, amount: Int) { total += amount }
+
 // The totals that add up what happens to each pixel.
 pub type Count = pulses | cleaning_pulses | shade_changes | ghosts_made | ghosts_wiped
 

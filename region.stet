@@ -1,0 +1,71 @@
+// What the planes say of a whole region, which is what cleaning goes by.
+import ./block
+import ./planes { Planes }
+import ./tile { Spot, half_of, spot_count, value_at }
+
+// The region that one of a block's pixels is in.
+pub spec fn region_of(number: Int, spot: Int) -> Int { 2 * number + half_of(spot) }
+
+spec fn ghosts_at(state: Planes, region: Int, spot: Int) -> Int {
+  if half_of(spot) == region % 2 { state.cell(region / 2, spot).ghosts } else { 0 }
+}
+
+pub spec fn has_ghost(state: Planes, region: Int) -> Bool {
+  any spot: Spot { ghosts_at(state, region, spot) > 0 }
+}
+
+pub spec fn ghosts_in(state: Planes, region: Int) -> Int {
+  opaque
+  range_list(0, spot_count).sum(spot => ghosts_at(state, region, spot))
+}
+
+// Whether it was chosen for cleaning, and some pixel hasn't finished.
+pub spec fn is_due(state: Planes, region: Int) -> Bool {
+  opaque
+  any spot: Spot {
+    half_of(spot) == region % 2 and state.cell(region / 2, spot).due
+  }
+}
+
+pub inline fn count_ghosts(state: Planes, number: u32) -> [u16; 2] {
+  require number < state.stride
+  claim result[0] == ghosts_in(state, 2 * number) and result[1] == ghosts_in(state, 2 * number + 1)
+
+  ghosts = state.load(planes.ghosts, number)
+  prove every half in 0..2 {
+    tile.sum_in_half(ghosts, half, spot_count) == ghosts_in(state, 2 * number + half)
+  } by {
+    tile.same_amounts(
+      spot => if half_of(spot) == half { value_at(ghosts, spot) } else { 0 },
+      spot => ghosts_at(state, 2 * number + half, spot),
+    )
+  }
+
+  tile.sums_by_region(ghosts)
+}
+
+pub inline fn has_due_pixels(state: Planes, region: u32) -> Bool {
+  require region / 2 < state.stride
+  claim result == is_due(state, region)
+
+  block.due(state, region / 2).touches(Int(region % 2))
+}
+
+pub proof fn some_pixel_has_a_ghost(state: Planes, region: Int) {
+  require ghosts_in(state, region) != 0
+  claim has_ghost(state, region)
+
+  if not has_ghost(state, region) {
+    tile.same_amounts(spot => ghosts_at(state, region, spot), _ => 0)
+  }
+}
+
+pub proof fn same_ghosts(first: Planes, second: Planes, region: Int) {
+  require every spot: Spot {
+    first.cell(region / 2, spot).ghosts == second.cell(region / 2, spot).ghosts
+  }
+
+  claim ghosts_in(first, region) == ghosts_in(second, region)
+
+  tile.same_amounts(spot => ghosts_at(first, region, spot), spot => ghosts_at(second, region, spot))
+}
