@@ -115,7 +115,7 @@ pub spec fn adds_to(count: Count, state: Planes, block: Int, ink: Ink) -> Int {
   range_list(0, tile.spot_count).sum(spot => state.cell(block, spot).adds_to(count, ink))
 }
 
-proof fn adds_up(count: Count, state: Planes, block: u32, ink: Ink, amount: fn(Int) -> Int) {
+pub proof fn adds_up(count: Count, state: Planes, block: u32, ink: Ink, amount: fn(Int) -> Int) {
   require every spot: Spot { amount(spot) == state.cell(block, spot).adds_to(count, ink) }
   claim adds_to(count, state, block, ink) == range_list(0, tile.spot_count).sum(amount)
 }

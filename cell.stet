@@ -196,6 +196,11 @@ pub proof fn steps_like_a_pixel(now: Cell, ink: Ink) {
   claim now.stepped(ink).pixel(ink) == now.pixel(ink).stepped(ink)
 }
 
+pub proof fn rests_on_its_shade(now: Cell, ink: Ink) {
+  require now.is_sound(ink), now.is_settled()
+  claim now.position == now.wanted * ink.ticks_per_shade
+}
+
 // What its next tick adds to a total.
 pub spec fn Cell.adds_to(self, count: Count, ink: Ink) -> Int {
   opaque
@@ -211,4 +216,25 @@ pub spec fn Cell.adds_to(self, count: Count, ink: Ink) -> Int {
 pub proof fn counts_like_a_pixel(now: Cell, count: Count, ink: Ink) {
   require now.is_sound(ink)
   claim now.adds_to(count, ink) == count.between(now.pixel(ink), now.stepped(ink).pixel(ink))
+}
+
+// Two measures that show that a panel settles. Choosing a region lowers the first, and a tick
+// lowers the second without raising the first.
+pub type Measure = sequences | ticks
+
+pub spec fn Cell.left(self, measure: Measure, ink: Ink) -> Int {
+  opaque
+
+  claim if @is_sound(ink) { result >= 0 }
+
+  match measure {
+    :sequences => 2 * Int(@is_waiting()) + Int(@ghosts > 0 and not @due)
+    :ticks => pixel.work_left(@pixel(ink), ink)
+  }
+}
+
+pub proof fn a_tick_leaves_less(now: Cell, ink: Ink) {
+  require now.is_sound(ink)
+  claim now.stepped(ink).left(:sequences, ink) <= now.left(:sequences, ink)
+  claim now.is_settled() or now.stepped(ink).left(:ticks, ink) < now.left(:ticks, ink)
 }

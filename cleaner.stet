@@ -3,6 +3,7 @@ import cpu/simd512
 import ./grid { region_in }
 import ./pixel
 import ./planes { Planes }
+import ./progress
 import ./ranking { Ranking }
 import ./region as regions { ghosts_in, is_due, region_of }
 import ./sheet { Sheet }
@@ -119,36 +120,73 @@ pub fn Cleaner.ticks_until_needed(self) -> Size? {
   if ghosts > @policy.quiet_tolerance { @ticks_until_quiet } else { none }
 }
 
-// Whether each region that it just chose needed cleaning, and had more ghosts than any that it
-// passed over, or as many and an earlier place in reading order.
-pub spec fn Cleaner.chose_the_worst(self, state: Planes) -> Bool {
-  every chosen: Int {
-    if @just_chosen.has(chosen) {
-      0 <= chosen < 2 * @block_count
-        and backlog(state, chosen) > @tolerance()
+// Whether it would choose a region now.
+pub inline fn Cleaner.is_ready(self) -> Bool { @has_room() and @ticks_until_needed() == 0 }
+
+// Once every pixel is settled, nothing stands in the way of any cleaning that's needed.
+pub proof fn is_free_at_rest(cleaner: Cleaner, sheet: Sheet, unranked: WorkList) {
+  require cleaner.block_count == sheet.block_count, cleaner.follows(sheet.planes, unranked)
+  require sheet.unsettled.is_empty()
+  claim cleaner.is_ready() == (cleaner.ticks_until_needed() == 0)
+  claim (cleaner.ticks_until_needed() is none) == every region in 0..2 * sheet.block_count {
+    ghosts_in(sheet.planes, region) <= cleaner.policy.lasting_tolerance()
+  }
+
+  prove every region in 0..2 * sheet.block_count { not is_due(sheet.planes, region) } by {
+    prove not sheet.unsettled.has(u32(region / 2))
+  }
+
+  prove cleaner.being_cleaned.is_empty() by {
+    if cleaner.being_cleaned.size > 0 { prove cleaner.being_cleaned.has(cleaner.being_cleaned[0]) }
+  }
+}
+
+// Whether each of some regions needs cleaning, and has more ghosts than any that's passed over, or
+// as many and an earlier place in reading order.
+spec fn Cleaner.are_the_worst(self, chosen: SpecSet<Int>, state: Planes) -> Bool {
+  every region: Int {
+    ghosts = backlog(state, region)
+    if chosen.has(region) {
+      0 <= region < 2 * @block_count
+        and ghosts > @tolerance()
         and every other in 0..2 * @block_count {
-          @just_chosen.has(other)
-            or backlog(state, chosen) > backlog(state, other)
-            or (backlog(state, chosen) == backlog(state, other) and chosen < other)
+          chosen.has(other)
+            or ghosts > backlog(state, other)
+            or (ghosts == backlog(state, other) and region < other)
         }
     }
   }
+}
+
+// Whether they're also as many as need it, or else as many as there's room for.
+pub spec fn Cleaner.should_choose(self, chosen: SpecSet<Int>, state: Planes) -> Bool {
+  room = @policy.regions_at_once - @being_cleaned.size
+  is_enough = every region in 0..2 * @block_count {
+    chosen.has(region) or backlog(state, region) <= @tolerance()
+  }
+
+  @are_the_worst(chosen, state) and chosen.size() <= room and (is_enough or chosen.size() == room)
 }
 
 // Starts cleaning as many regions as need it, while there's room.
 pub inline fn Cleaner.start_regions(edit self, edit sheet: Sheet, unranked: WorkList) {
   require sheet.block_count == @block_count
   proved require @follows(sheet.planes, unranked)
-  claim @follows(sheet.planes, unranked) and @chose_the_worst(old sheet.planes)
+  claim @follows(sheet.planes, unranked)
+  claim (old self).should_choose(@just_chosen, old sheet.planes)
   claim sheet.has_made_due(@just_chosen, old sheet)
-  claim @being_cleaned.size == old @being_cleaned.size + @just_chosen.size()
-  claim @being_cleaned.size == @policy.regions_at_once or every region in 0..2 * @block_count {
-    @just_chosen.has(region) or backlog(old sheet.planes, region) <= @tolerance()
+  claim if (old self).is_ready() {
+    progress.has_less_left(sheet, old sheet)
+  } else {
+    identical(sheet, old sheet)
   }
 
   @just_chosen = proof_only(SpecSet<Int>())
-  while @has_room() and @ticks_until_needed() == 0 {
-    invariant @follows(sheet.planes, unranked) and @chose_the_worst(old sheet.planes)
+  while @is_ready() {
+    invariant progress.has_less_left(sheet, old sheet)
+      or (identical(sheet, old sheet) and @is_ready() == (old self).is_ready())
+    invariant (old self).is_ready() or (identical(sheet, old sheet) and not @is_ready())
+    invariant @follows(sheet.planes, unranked) and @are_the_worst(@just_chosen, old sheet.planes)
     invariant sheet.has_made_due(@just_chosen, old sheet)
     invariant @being_cleaned.size == old @being_cleaned.size + @just_chosen.size()
     invariant every region in 0..2 * @block_count {
@@ -174,8 +212,11 @@ simd fn Cleaner.start(edit self, region: u32, edit sheet: Sheet, unranked: WorkL
       == if other == region { 0 } else { backlog(old sheet.planes, other) }
   }
 
+  claim progress.has_less_left(sheet, old sheet)
+
   simd512.enable()
   sheet.make_due(region)
+  proof progress.by_choosing(sheet, old sheet, SpecSet<Int>().with_key(Int(region)), region)
   @being_cleaned.push(region)
   @rank(sheet.planes, region / 2)
 }

@@ -7,18 +7,22 @@ pub module
 
 import cpu/simd512
 import ./block { Counts, SlicedInk }
+import ./cell
 import ./cleaner { Cleaner }
+import ./drawing as drawings { Drawing }
 import ./energy
 import ./frame
 import ./grid { Grid }
 import ./picture
 import ./pixel
 import ./planes { Planes }
+import ./progress
 import ./region
 import ./sheet { Sheet }
 import ./sliced
-import ./tile { Tally, Tile }
-import ./totals { increase }
+import ./sweep
+import ./tile { Spot }
+import ./totals { Count, increase }
 import ./work_list { Word, WorkList }
 
 pub type Extent = grid.Extent
@@ -62,6 +66,9 @@ pub type Panel {
     unranked.block_count == sheet.block_count,
     unpainted.block_count == sheet.block_count
   claim @cleaner.follows(@sheet.planes, @unranked)
+  claim every method {
+    @sheet.is_like(old @sheet) and @cleaner.policy == old @cleaner.policy
+  }
 
 // The ink's imbalance limit is less than it takes to turn a white pixel black.
 pub data LimitTooTight { least: Int }
@@ -77,6 +84,13 @@ pub fn Panel.new(
   ink: Ink = Ink {},
   cleaning: Cleaning = Cleaning {},
 ) -> Panel fails LimitTooTight {
+  claim fails == (ink.imbalance_limit < 3 * ink.ticks_per_shade)
+  claim if succeeds {
+    result.sheet.grid == Grid { width, height }
+      and result.sheet.ink.plain == ink
+      and result.cleaner.policy == cleaning
+  }
+
   if not ink.is_usable() { fail LimitTooTight { least: ink.span() } }
   layout = Grid { width, height }
   (blank, unranked) = (Sheet.new(layout, ink), WorkList.new(layout.block_count()))
@@ -95,28 +109,99 @@ pub fn Panel.bounds(self) -> Rect {
 
 // Asks for an area to become one shade. Whatever is off the panel is left out.
 pub simd fn Panel.fill(edit self, area: Rect, shade: Shade) {
+  claim every x: Int, y: Int {
+    if (old self).pixel(x, y) is some(was) {
+      @pixel(x, y) == Pixel { ..was, wanted: if area.covers(x, y) { shade } else { was.wanted } }
+    }
+  }
+
   simd512.enable()
   increase(edit @totals.merged_requests, @sheet.draw(:filled(area, shade)))
 }
 
 // Asks for a picture, with its top left corner at x and y. Its clear pixels ask for nothing.
 pub simd fn Panel.draw(edit self, drawing: Picture, x: Int, y: Int) {
+  claim every column: Int, row: Int {
+    if (old self).pixel(column, row) is some(was) {
+      wanted = Drawing.placed(drawing, x, y).shade_at(column, row) else was.wanted
+      @pixel(column, row) == Pixel { ..was, wanted }
+    }
+  }
+
   simd512.enable()
   increase(edit @totals.merged_requests, @sheet.draw(:placed(drawing, x, y)))
 }
 
 // Lets one tick pass.
 pub fn Panel.step(edit self) {
+  // The most ghosted regions are chosen for cleaning first.
+  claim (old @cleaner).should_choose(@cleaner.just_chosen, old @sheet.planes)
+
+  // Their pixels become due, and then every pixel does just what the plain rules say.
+  claim every x: Int, y: Int {
+    if (old self).pixel(x, y) is some(was) {
+      is_due = was.is_due or @cleaner.just_chosen.has(@sheet.grid.region_at(x, y))
+      @pixel(x, y) == Pixel { ..was, is_due }.stepped(@sheet.ink.plain)
+    }
+  } by {
+    cell.steps_like_a_pixel((old @sheet).cell_at(x, y), @sheet.ink.plain)
+    cell.steps_like_a_pixel((old @sheet).cell_at(x, y).made_due(), @sheet.ink.plain)
+  }
+
+  // Every pulse and every ghost is counted once.
+  claim @has_counted_a_tick(old self)
+
   @tick()
   @repaint()
 }
 
+spec fn Panel.has_counted_a_tick(self, earlier: Panel) -> Bool {
+  @totals.ticks == earlier.totals.ticks + 1 and every count: Count {
+    count.of(@totals) == count.of(earlier.totals) + @sheet.count_since(earlier.sheet, count)
+  }
+}
+
 fn Panel.tick(edit self) {
+  claim (old @cleaner).should_choose(@cleaner.just_chosen, old @sheet.planes)
+  claim every number in 0..@sheet.block_count, spot: Spot {
+    @sheet.planes.cell(number, spot)
+      == (old @sheet).made_due(@cleaner.just_chosen, number, spot).stepped(@sheet.ink.plain)
+  }
+
+  claim @has_counted_a_tick(old self)
+  claim @sheet.wants_the_same(old @sheet)
+  claim if (old self).ticks_until_work() == 0 { progress.has_less_left(@sheet, old @sheet) }
+
+  proof if @sheet.unsettled.is_empty() { cleaner.is_free_at_rest(@cleaner, @sheet, @unranked) }
   @cleaner.start_regions(edit @sheet, @unranked)
-  if @sheet.unsettled.is_empty() { @sleep(1) } else { @work() }
+  spec middle = @sheet
+  @sleep_or_work()
+  proof sheet.counts_by_pixel(old @sheet, @cleaner.just_chosen, middle, @sheet)
+}
+
+inline fn Panel.sleep_or_work(edit self) {
+  claim @totals.ticks == old @totals.ticks + 1 and @sheet.has_stepped(old @sheet)
+  claim (old @sheet).accounts_for(old @totals, @totals)
+  claim if (old @sheet).unsettled.is_empty() {
+    identical(@sheet, old @sheet)
+  } else {
+    progress.has_less_left(@sheet, old @sheet)
+  }
+
+  if @sheet.unsettled.is_empty() {
+    proof sweep.nothing_is_counted_at_rest(@sheet.planes, @sheet.block_count, @sheet.ink.plain)
+    @sleep(1)
+  } else {
+    @work()
+  }
 }
 
 fn Panel.work(edit self) {
+  proved require not @sheet.unsettled.is_empty()
+  claim @totals.ticks == old @totals.ticks + 1
+  claim (old @sheet).accounts_for(old @totals, @totals)
+  claim @sheet.has_stepped(old @sheet) and progress.has_less_left(@sheet, old @sheet)
+
   if not @is_awake { increase(edit @totals.wakeups, 1) }
   @is_awake = true
   increase(edit @totals.ticks, 1)
@@ -125,6 +210,7 @@ fn Panel.work(edit self) {
 
   earlier_changes = @totals.shade_changes
   @sheet.step(edit @totals, edit @unranked, edit @unpainted)
+  proof progress.by_a_tick(@sheet, old @sheet)
   if @totals.shade_changes > earlier_changes { @cleaner.note_shade_change() }
   increase(edit @totals.regions_cleaned, @cleaner.catch_up(@sheet.planes, edit @unranked))
 }
@@ -136,6 +222,8 @@ inline fn Panel.repaint(edit self) {
 simd fn Panel.paint_blocks(edit self) {
   simd512.enable()
   while @unpainted.pop() is some(number) {
+    decreases @unpainted.size()
+
     @shown.paint(@sheet.grid, @sheet.planes, number, @sheet.ink.plain)
   }
 }
@@ -143,13 +231,21 @@ simd fn Panel.paint_blocks(edit self) {
 // Has the same effect as so many calls of `step`, but passes over sleep in one go, and only paints
 // the last frame.
 pub fn Panel.advance(edit self, ticks: Size) {
+  claim @totals.ticks == old @totals.ticks + ticks
+  claim every x: Int, y: Int { @pixel(x, y)?.wanted == (old self).pixel(x, y)?.wanted }
+
   @pass(ticks)
   @repaint()
 }
 
 fn Panel.pass(edit self, ticks: Size) {
+  claim @sheet.wants_the_same(old @sheet) and @totals.ticks == old @totals.ticks + ticks
+
   var left = ticks
   while left > 0 {
+    invariant @sheet.wants_the_same(old @sheet)
+      and @totals.ticks + left == old @totals.ticks + ticks
+
     asleep = min(@ticks_until_work() else left, left)
     if asleep > 0 { @sleep(asleep) } else { @tick() }
     left -= max(asleep, 1)
@@ -158,9 +254,37 @@ fn Panel.pass(edit self, ticks: Size) {
 
 // Lets time pass until the panel is settled, and returns how many ticks that took.
 pub fn Panel.settle(edit self) -> Int {
+  claim terminates
+  claim @is_settled()
+
+  // Every pixel's particles reach the shade that was last asked of it.
+  claim every x: Int, y: Int {
+    if (old self).pixel(x, y) is some(was) {
+      @pixel(x, y)?.position == Int(was.wanted) * @sheet.ink.plain.ticks_per_shade
+    }
+  }
+
   start = @totals.ticks
-  while @ticks_until_work() is some(wait) { @pass(max(wait, 1)) }
+  while @ticks_until_work() is some(wait) {
+    invariant @sheet.wants_the_same(old @sheet)
+    decreases (
+      progress.left(@sheet, :sequences),
+      progress.left(@sheet, :ticks),
+      @cleaner.ticks_until_quiet,
+    )
+
+    if wait > 0 { @sleep(wait) } else { @tick() }
+  }
+
   @repaint()
+  prove every number in 0..@sheet.block_count, spot: Spot {
+    now = @sheet.planes.cell(number, spot)
+    now.position == now.wanted * @sheet.ink.plain.ticks_per_shade
+  } by {
+    prove not @sheet.unsettled.has(number)
+    cell.rests_on_its_shade(@sheet.planes.cell(number, spot), @sheet.ink.plain)
+  }
+
   @totals.ticks - start
 }
 
@@ -176,7 +300,21 @@ fn Panel.ticks_until_work(self) -> Size? {
 }
 
 // Whether nothing more will happen until something is drawn, not even a cleaning.
-pub fn Panel.is_settled(self) -> Bool { @ticks_until_work() is none }
+pub fn Panel.is_settled(self) -> Bool {
+  spec is_at_rest = every number in 0..@sheet.block_count {
+    block.is_at_rest(@sheet.planes, number)
+  }
+
+  spec is_clean = every number in 0..2 * @sheet.block_count {
+    region.ghosts_in(@sheet.planes, number) <= @cleaner.policy.lasting_tolerance()
+  }
+
+  claim result == (is_at_rest and is_clean)
+
+  prove @sheet.unsettled.is_empty() == is_at_rest
+  proof if @sheet.unsettled.is_empty() { cleaner.is_free_at_rest(@cleaner, @sheet, @unranked) }
+  @ticks_until_work() is none
+}
 
 // Returns what the panel shows now, with its half-finished pixels and its ghosts. The frame is
 // the caller's own, but an optimized build only copies it if it's kept or changed. (A `read Frame`
@@ -188,6 +326,12 @@ pub fn Panel.energy(self, prices: Prices = Prices {}) -> Energy { Energy.of(@tot
 
 // Returns a pixel's whole state, or none if it's off the panel.
 pub fn Panel.pixel(self, x: Int, y: Int) -> Pixel? {
+  claim (result is not none) == @sheet.grid.has(x, y)
+  claim if result is some(found) { found == @sheet.cell_at(x, y).pixel(@sheet.ink.plain) }
+
+  // Whatever has been done to the panel, the imbalance is within the limit.
+  claim if result is some(found) { found.imbalance.abs() <= @sheet.ink.plain.imbalance_limit }
+
   if not @sheet.grid.has(x, y) { return none }
   block.pixel_at(
     @sheet.planes,
@@ -200,6 +344,11 @@ pub fn Panel.pixel(self, x: Int, y: Int) -> Pixel? {
 
 // How many ghosts are in the region that holds a pixel, or none if it's off the panel.
 pub simd fn Panel.region_ghosts(self, x: Int, y: Int) -> Int? {
+  claim (result is not none) == @sheet.grid.has(x, y)
+  claim if result is some(found) {
+    found == region.ghosts_in(@sheet.planes, @sheet.grid.region_at(x, y))
+  }
+
   simd512.enable()
   if not @sheet.grid.has(x, y) { return none }
   Int(region.count_ghosts(@sheet.planes, @sheet.grid.block_at(x, y))[x / region_side % 2])

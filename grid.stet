@@ -66,6 +66,8 @@ pub inline fn Grid.block_at(self, x: Int, y: Int) -> u32 {
   @block_in(y / side, x / block_width)
 }
 
+pub spec fn Grid.region_at(self, x: Int, y: Int) -> Int { y / side * 2 * @columns() + x / side }
+
 pub inline fn region_in(block: u32, half: Half) -> u32 {
   require block < tile.max_blocks
 

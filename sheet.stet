@@ -11,7 +11,7 @@ import ./region as regions { ghosts_in, is_due, region_of }
 import ./sliced
 import ./sweep { Sweep }
 import ./tile { BlockCount, Spot, Tally, Tile, block_width, side, value_at }
-import ./totals { Totals }
+import ./totals { Count, Totals }
 import ./work_list { Word, WorkList, is_among }
 
 pub type Sheet {
@@ -34,6 +34,23 @@ pub type Sheet {
   claim every number: u32 {
     @unsettled.has(number) == (number < @block_count and not block.is_at_rest(@planes, number))
   }
+
+pub spec fn Sheet.cell_at(self, x: Int, y: Int) -> Cell {
+  require @grid.has(x, y)
+
+  @planes.cell(@grid.block_at(x, y), tile.spot_at(x % block_width, y % side))
+}
+
+pub spec fn Sheet.is_like(self, other: Sheet) -> Bool {
+  @grid == other.grid and @block_count == other.block_count and @ink.plain == other.ink.plain
+}
+
+// Whether the same shade is asked of every pixel.
+pub spec fn Sheet.wants_the_same(self, other: Sheet) -> Bool {
+  @is_like(other) and every number in 0..@block_count, spot: Spot {
+    @planes.cell(number, spot).wanted == other.planes.cell(number, spot).wanted
+  }
+}
 
 pub fn Sheet.new(grid: Grid, ink: Ink) -> Sheet {
   require ink.is_usable()
@@ -164,12 +181,19 @@ inline fn Sheet.request(
   }
 }
 
-// Whether all that has changed is that the pixels of some regions are due.
+// What choosing some regions for cleaning makes of a pixel.
+pub spec fn Sheet.made_due(self, chosen: SpecSet<Int>, number: Int, spot: Int) -> Cell {
+  was = @planes.cell(number, spot)
+  if chosen.has(region_of(number, spot)) and @grid.shows(number, spot) {
+    was.made_due()
+  } else {
+    was
+  }
+}
+
 pub spec fn Sheet.has_made_due(self, chosen: SpecSet<Int>, earlier: Sheet) -> Bool {
   every number in 0..@block_count, spot: Spot {
-    was = earlier.planes.cell(number, spot)
-    is_chosen = chosen.has(region_of(number, spot)) and @grid.shows(number, spot)
-    @planes.cell(number, spot) == if is_chosen { was.made_due() } else { was }
+    @planes.cell(number, spot) == earlier.made_due(chosen, number, spot)
   }
 }
 
@@ -202,6 +226,17 @@ pub inline fn Sheet.make_due(edit self, region: u32) {
   @unsettled.add(number)
 }
 
+pub spec fn Sheet.has_stepped(self, earlier: Sheet) -> Bool {
+  every number in 0..@block_count, spot: Spot {
+    @planes.cell(number, spot) == earlier.planes.cell(number, spot).stepped(@ink.plain)
+  }
+}
+
+// Whether some totals have gained just what its next tick adds.
+pub spec fn Sheet.accounts_for(self, was: Totals, now: Totals) -> Bool {
+  sweep.has_counted_all(now, was, @planes, @block_count, @ink.plain)
+}
+
 // Lets a tick pass. Adds the blocks whose ghosts may have changed to `unranked`, and those whose
 // grays may have to `unpainted`.
 pub simd fn Sheet.step(
@@ -211,11 +246,8 @@ pub simd fn Sheet.step(
   edit unpainted: WorkList,
 ) {
   require unranked.block_count == @block_count, unpainted.block_count == @block_count
-  claim every number in 0..@block_count, spot: Spot {
-    @planes.cell(number, spot) == (old @planes).cell(number, spot).stepped(@ink.plain)
-  }
-
-  claim sweep.has_counted_all(totals, old totals, old @planes, @block_count, @ink.plain)
+  claim @has_stepped(old self)
+  claim (old self).accounts_for(old totals, totals)
   claim every region in 0..2 * @block_count {
     is_due(old @planes, region) or not is_due(@planes, region)
   }
@@ -264,4 +296,57 @@ pub simd fn Sheet.step(
   }
 
   pass.add_to(edit totals)
+}
+
+// What a total should have gained in a tick, going by each pixel before it and after it.
+pub spec fn Sheet.count_since(self, earlier: Sheet, count: Count) -> Int {
+  opaque
+  range_list(0, @block_count).sum(number => @count_in_block(earlier, count, number))
+}
+
+spec fn Sheet.count_in_block(self, earlier: Sheet, count: Count, number: Int) -> Int {
+  range_list(0, tile.spot_count).sum(spot => @count_at(earlier, count, number, spot))
+}
+
+spec fn Sheet.count_at(self, earlier: Sheet, count: Count, number: Int, spot: Int) -> Int {
+  count.between(
+    earlier.planes.cell(number, spot).pixel(@ink.plain),
+    @planes.cell(number, spot).pixel(@ink.plain),
+  )
+}
+
+// A tick makes some regions due, and then steps the pixels.
+pub proof fn counts_by_pixel(first: Sheet, chosen: SpecSet<Int>, middle: Sheet, last: Sheet) {
+  require middle.is_like(first), middle.has_made_due(chosen, first)
+  require last.is_like(middle), last.has_stepped(middle)
+  claim every count: Count {
+    last.count_since(first, count)
+      == sweep.adds_to(count, middle.planes, last.block_count, last.ink.plain)
+  } by {
+    ink = last.ink.plain
+    prove every number in 0..last.block_count {
+      last.count_in_block(first, count, number) == block.adds_to(count, middle.planes, number, ink)
+    } by {
+      prove every spot: Spot {
+        last.count_at(first, count, number, spot)
+          == middle.planes.cell(number, spot).adds_to(count, ink)
+      } by {
+        cell.counts_like_a_pixel(middle.planes.cell(number, spot), count, ink)
+      }
+
+      block.adds_up(
+        count,
+        middle.planes,
+        u32(number),
+        ink,
+        spot => last.count_at(first, count, number, spot),
+      )
+    }
+
+    sum_same(
+      range_list(0, last.block_count),
+      number => last.count_in_block(first, count, number),
+      number => block.adds_to(count, middle.planes, number, ink),
+    )
+  }
 }

@@ -229,3 +229,18 @@ proof fn others_are_zero(done: [Bool], amount: fn(Int) -> Int) {
   require every number, is_done in done { is_done or amount(number) == 0 }
   claim sum_over(done, amount) == range_list(0, done.size).sum(amount)
 }
+
+pub proof fn nothing_is_counted_at_rest(state: Planes, block_count: BlockCount, ink: Ink) {
+  require every number in 0..block_count { block.is_at_rest(state, number) }
+  claim busy_regions(state, block_count) == 0 by {
+    sum_same(range_list(0, block_count), number => block.busy_regions(state, number), _ => 0)
+  }
+
+  claim every count: Count { adds_to(count, state, block_count, ink) == 0 } by {
+    prove every number in 0..block_count { block.adds_to(count, state, number, ink) == 0 } by {
+      block.adds_nothing_at_rest(count, state, number, ink)
+    }
+
+    sum_same(range_list(0, block_count), number => block.adds_to(count, state, number, ink), _ => 0)
+  }
+}
