@@ -12,6 +12,7 @@ import ./cleaner { Cleaner }
 import ./drawing as drawings { Drawing }
 import ./energy
 import ./frame
+import ./gray
 import ./grid { Grid }
 import ./picture
 import ./pixel
@@ -53,7 +54,6 @@ pub const max_region_ghosts = cleaner.max_region_ghosts
 
 pub type Panel {
   sheet: Sheet,
-  // What the planes show, apart from the unpainted blocks. No pub method leaves any of those.
   shown: Frame,
   unpainted: WorkList,
   cleaner: Cleaner,
@@ -62,10 +62,21 @@ pub type Panel {
   is_awake: Bool = false,
   pub readonly totals: Totals = Totals {},
 }
-  where cleaner.block_count == sheet.block_count,
+  where shown.width == sheet.grid.width,
+    shown.height == sheet.grid.height,
+    shown.grays.size == sheet.grid.width * sheet.grid.height,
+    cleaner.block_count == sheet.block_count,
     unranked.block_count == sheet.block_count,
     unpainted.block_count == sheet.block_count
   claim @cleaner.follows(@sheet.planes, @unranked)
+  claim frame.shows(@shown, @sheet, @unpainted)
+  claim every number: u32 {
+    if @unpainted.has(number) { number < @sheet.block_count }
+  }
+  // So a caller always sees a whole frame, and no block is painted again for an old change.
+  claim every pub method {
+    if (old @unpainted).is_empty() { @unpainted.is_empty() }
+  }
   claim every method {
     @sheet.is_like(old @sheet) and @cleaner.policy == old @cleaner.policy
   }
@@ -90,6 +101,8 @@ pub fn Panel.new(
       and result.sheet.ink.plain == ink
       and result.cleaner.policy == cleaning
   }
+
+  claim if succeeds { result.unpainted.is_empty() }
 
   if not ink.is_usable() { fail LimitTooTight { least: ink.span() } }
   layout = Grid { width, height }
@@ -220,11 +233,18 @@ inline fn Panel.repaint(edit self) {
 }
 
 simd fn Panel.paint_blocks(edit self) {
+  claim @unpainted.is_empty()
+
   simd512.enable()
   while @unpainted.pop() is some(number) {
+    invariant frame.shows(@shown, @sheet, @unpainted)
+    invariant every other: u32 {
+      if @unpainted.has(other) { other < @sheet.block_count }
+    }
+
     decreases @unpainted.size()
 
-    @shown.paint(@sheet.grid, @sheet.planes, number, @sheet.ink.plain)
+    frame.paint(edit @shown.grays, @sheet, number)
   }
 }
 
@@ -319,7 +339,18 @@ pub fn Panel.is_settled(self) -> Bool {
 // Returns what the panel shows now, with its half-finished pixels and its ghosts. The frame is
 // the caller's own, but an optimized build only copies it if it's kept or changed. (A `read Frame`
 // would be no faster, and would stop a caller from holding one across a step.)
-pub inline fn Panel.frame(self) -> Frame { copy @shown }
+pub inline fn Panel.frame(self) -> Frame {
+  claim result.width == @bounds().width and result.height == @bounds().height
+  claim result.grays.size == result.width * result.height
+  claim every x: Int, y: Int {
+    if @unpainted.is_empty() and @pixel(x, y) is some(it) {
+      result.grays.get(y * result.width + x)
+        == gray.of_pixel(it.position, it.ghosts, @sheet.ink.plain.ticks_per_shade)
+    }
+  }
+
+  copy @shown
+}
 
 // Returns the energy that the panel has used since it was made.
 pub fn Panel.energy(self, prices: Prices = Prices {}) -> Energy { Energy.of(@totals, prices) }

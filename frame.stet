@@ -1,9 +1,13 @@
 // What a player would see on the panel.
 import ./gray
 import ./grid { Extent, Grid }
-import ./pixel { Ink }
-import ./planes { Planes }
-import ./tile { Tile, band_height, block_width, interleave, side }
+import ./pixel { TicksPerShade }
+import ./planes
+import ./sheet { Sheet }
+import ./tile {
+  Column, Row, Spot, Tile, band_height, block_width, interleave, side, spot_at, value_at,
+}
+import ./work_list { WorkList }
 
 // There's a gray for each pixel, in reading order, from 0 for black to 255 for white.
 pub data Frame { width: Size, height: Size, grays: List<u8> }
@@ -11,60 +15,163 @@ pub data Frame { width: Size, height: Size, grays: List<u8> }
 // Returns the frame as a binary PGM file, which most image viewers open.
 pub fn Frame.pgm(self) -> List<u8> { concat(["P5\n{@width} {@height}\n255\n", @grays]) }
 
-internal fn Frame.blank(grid: Grid) -> Frame {
+pub spec fn gray_at(grays: [u8], width: Int, x: Int, y: Int) -> u8? {
+  opaque
+  grays.get(y * width + x)
+}
+
+// Whether it has the gray of each of a sheet's pixels, apart from those in some blocks.
+pub spec fn shows(shown: Frame, sheet: Sheet, unpainted: WorkList) -> Bool {
+  every y in 0..sheet.grid.height, x in 0..sheet.grid.width {
+    unpainted.has(sheet.grid.block_at(x, y))
+      or gray_at(shown.grays, sheet.grid.width, x, y) == sheet.gray_at(x, y)
+  }
+}
+
+internal inline fn Frame.blank(grid: Grid) -> Frame {
+  claim every y in 0..grid.height, x in 0..grid.width {
+    gray_at(result.grays, grid.width, x, y) == 255
+  }
+
   (width, height) = (grid.width, grid.height)
   Frame { width, height, grays: List.filled(width * height, u8(255)) }
 }
 
-// Brings a block up to date.
-internal inline fn Frame.paint(edit self, grid: Grid, state: Planes, block: u32, ink: Ink) {
-  positions = nibbles(state.load(planes.position, block))
-  ghosts = nibbles(state.load(planes.ghosts, block))
-  (left, top) = grid.corner_of(block)
-  width = grid.width
-  (columns, rows) = (min(block_width, width - left), min(side, grid.height - top))
-  start = top * width + left
-  edit area = @grays[start..start + (rows - 1) * width + columns]
+// Brings a block's grays up to date.
+pub inline fn paint(edit grays: [u8], sheet: Sheet, block: u32) {
+  require block < sheet.block_count, grays.size == sheet.grid.width * sheet.grid.height
+  claim every y in 0..sheet.grid.height, x in 0..sheet.grid.width {
+    gray_at(grays, sheet.grid.width, x, y)
+      == if sheet.grid.block_at(x, y) == block {
+        some(sheet.gray_at(x, y))
+      } else {
+        gray_at(old grays, sheet.grid.width, x, y)
+      }
+  }
 
+  (left, top) = sheet.grid.corner_of(block)
+  patch = Patch {
+    grid: sheet.grid,
+    left,
+    top,
+    positions: nibbles(sheet.planes.load(planes.position, block)),
+    ghosts: nibbles(sheet.planes.load(planes.ghosts, block)),
+    speed: sheet.ink.plain.ticks_per_shade,
+  }
+
+  (columns, rows) = (min(block_width, sheet.grid.width - left), min(side, sheet.grid.height - top))
+  prove every y in 0..sheet.grid.height, x in 0..sheet.grid.width {
+    is_inside = left <= x < left + columns and top <= y < top + rows
+    (sheet.grid.block_at(x, y) == block) == is_inside
+      and (not is_inside or patch.gray_at(x - left, y - top) == sheet.gray_at(x, y))
+  }
+
+  // Where the size is known, the grays go straight from a register to their row.
   if rows == side and columns == block_width {
-    paint_columns<block_width>(edit area, width, positions, ghosts, ink)
+    patch.paint(edit grays, block_width, side)
   } else if rows == side and columns == side {
-    paint_columns<side>(edit area, width, positions, ghosts, ink)
+    patch.paint(edit grays, side, side)
   } else {
-    var whole = [u8(0); block_width * side]
-    paint_columns<block_width>(edit whole, block_width, positions, ghosts, ink)
-    for y in 0..rows {
-      area[y * width..y * width + columns].copy_from(
-        whole[y * block_width..y * block_width + columns]
+    patch.paint(edit grays, columns, rows)
+  }
+}
+
+// A block that's ready to be painted, with its corner on the panel.
+data Patch {
+  grid: Grid,
+  left: u16,
+  top: u16,
+  positions: Nibbles,
+  ghosts: Nibbles,
+  speed: TicksPerShade,
+}
+
+spec fn Patch.gray_at(self, x: Column, y: Row) -> u8 {
+  gray.of_pixel(nibble_at(@positions, x, y), nibble_at(@ghosts, x, y), @speed)
+}
+
+// Paints its first few columns and rows.
+inline fn Patch.paint(self, edit grays: [u8], columns: Size, rows: Size) {
+  require columns <= block_width, @left + columns <= @grid.width
+  require rows <= side, @top + rows <= @grid.height
+  require grays.size == @grid.width * @grid.height
+  claim @has_painted(grays, old grays, columns, rows, band_height)
+
+  for y in 0..band_height {
+    invariant @has_painted(grays, old grays, columns, rows, y)
+
+    both = gray.of_rows(@positions[y % 4], @ghosts[y % 4], y / 4, @speed).bytes
+    prove every x in 0..block_width {
+      both[x] == @gray_at(x, y) and both[block_width + x] == @gray_at(x, y + band_height)
+    }
+
+    if y < rows { put_row(edit grays, @grid, @left, @top + y, both[..columns]) }
+    if y + band_height < rows {
+      put_row(
+        edit grays,
+        @grid,
+        @left,
+        @top + y + band_height,
+        both[block_width..block_width + columns],
       )
     }
   }
 }
 
-// Paints a block's first n columns, in rows that are `width` apart. Since n is known, the grays go
-// straight from a register to their row.
-inline fn paint_columns<n>(
-  edit area: [u8],
-  width: Extent,
-  positions: [Tile; 4],
-  ghosts: [Tile; 4],
-  ink: Ink,
-) {
-  require n <= block_width, area.size == (side - 1) * width + n
-
-  for y in 0..band_height {
-    grays = gray.of_rows(positions[y % 4], ghosts[y % 4], y / 4, ink.ticks_per_shade).bytes
-    for x in 0..n { area[y * width + x] = grays[x] }
-    for x in 0..n { area[(y + band_height) * width + x] = grays[block_width + x] }
+// Whether so many rows of each band are done, and nothing else has changed.
+spec fn Patch.has_painted(self, now: [u8], was: [u8], columns: Int, rows: Int, done: Int) -> Bool {
+  every y in 0..@grid.height, x in 0..@grid.width {
+    (column, row) = (x - @left, y - @top)
+    is_done = 0 <= column < min(columns, block_width)
+      and 0 <= row < min(rows, side)
+      and row % band_height < done
+    gray_at(now, @grid.width, x, y)
+      == if is_done { some(@gray_at(column, row)) } else { gray_at(was, @grid.width, x, y) }
   }
 }
 
-// Turns four bitplanes into numbers. Each byte of tile y has row y of its band in its low four
+inline fn put_row(edit grays: [u8], grid: Grid, left: Size, top: Size, row: [u8]) {
+  require grays.size == grid.width * grid.height, left + row.size <= grid.width, top < grid.height
+  claim every y in 0..grid.height, x in 0..grid.width {
+    gray_at(grays, grid.width, x, y)
+      == if y == top and left <= x < left + row.size {
+        some(row[x - left])
+      } else {
+        gray_at(old grays, grid.width, x, y)
+      }
+  }
+
+  start = top * grid.width + left
+  grays[start..start + row.size].copy_from(row)
+}
+
+// A number for each of a block's pixels. Each byte of tile y has row y of its band in its low four
 // bits, and row y + 4 in its high four.
-inline fn nibbles(planes: [Tile; 4]) -> [Tile; 4] {
-  (even_low, odd_low) = interleave<1>(planes[0], planes[1])
-  (even_high, odd_high) = interleave<1>(planes[2], planes[3])
+type Nibbles = [Tile; 4]
+
+spec fn nibble_at(numbers: Nibbles, x: Column, y: Row) -> Int {
+  gray.nibble_of(numbers[y % 4].bytes[y / band_height * block_width + x], y % band_height / 4)
+}
+
+// Turns four bitplanes into numbers.
+inline fn nibbles(bits: [Tile; 4]) -> Nibbles {
+  claim every x: Column, y: Row { nibble_at(result, x, y) == value_at(bits, spot_at(x, y)) } by {
+    nibble_is_four_spots(result[y % 4], y / band_height * block_width + x, y % band_height / 4)
+    cases y
+  }
+
+  (even_low, odd_low) = interleave<1>(bits[0], bits[1])
+  (even_high, odd_high) = interleave<1>(bits[2], bits[3])
   (first, third) = interleave<2>(even_low, even_high)
   (second, fourth) = interleave<2>(odd_low, odd_high)
   [first, second, third, fourth]
+}
+
+proof fn nibble_is_four_spots(pixels: Tile, k: tile.Lane, which: gray.NibbleIndex) {
+  spec first = 8 * k + 4 * which
+  claim gray.nibble_of(pixels.bytes[k], which)
+    == Int(pixels.holds(first))
+      + 2 * Int(pixels.holds(first + 1))
+      + 4 * Int(pixels.holds(first + 2))
+      + 8 * Int(pixels.holds(first + 3))
 }

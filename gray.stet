@@ -2,12 +2,12 @@
 import ./pixel { TicksPerShade }
 import ./tile { Tile }
 
-type Nibble = u8 where it < 16
+pub type Nibble = u8 where it < 16
 
 // Which four bits of a byte: 0 is the low ones, and 1 the high.
 pub type NibbleIndex = Int where 0 <= it <= 1
 
-inline fn nibble_of(byte: u8, which: NibbleIndex) -> Nibble {
+pub inline fn nibble_of(byte: u8, which: NibbleIndex) -> Nibble {
   if which == 0 { byte & 15 } else { byte >> 4 }
 }
 
@@ -27,6 +27,16 @@ fn gray_of(position: u8, ghosts: u8, which: NibbleIndex, speed: TicksPerShade) -
   faded(clean_gray(nibble_of(position, which), speed), nibble_of(ghosts, which))
 }
 
+pub spec fn of_pixel(position: Int, ghosts: Int, speed: TicksPerShade) -> u8 {
+  opaque
+
+  // Clean ink is fully black at one wall, and fully white at the other.
+  claim if ghosts == 0 and position == 0 { result == 0 }
+  claim if ghosts == 0 and position == 3 * speed { result == 255 }
+
+  faded(clean_gray(u8(position.clamp(0, 15)), speed), u8(ghosts.clamp(0, 15)))
+}
+
 // Returns a gray for each byte, from the same nibble of its position and of its ghosts.
 pub inline fn of_rows(
   positions: Tile,
@@ -35,6 +45,11 @@ pub inline fn of_rows(
   speed: TicksPerShade,
 ) -> Tile {
   claim result == Tile.of(k => gray_of(positions.bytes[k], ghosts.bytes[k], which, speed))
+  claim every k in 0..64 {
+    result.bytes[k]
+      == of_pixel(nibble_of(positions.bytes[k], which), nibble_of(ghosts.bytes[k], which), speed)
+  }
+
   claim never panics
   claim terminates
 

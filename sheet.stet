@@ -4,6 +4,7 @@ import cpu/simd512
 import ./block { Counts, Outcome, SlicedInk }
 import ./cell { Cell }
 import ./drawing { Drawing }
+import ./gray
 import ./grid { Grid }
 import ./pixel { Ink }
 import ./planes { Planes }
@@ -39,6 +40,12 @@ pub spec fn Sheet.cell_at(self, x: Int, y: Int) -> Cell {
   require @grid.has(x, y)
 
   @planes.cell(@grid.block_at(x, y), tile.spot_at(x % block_width, y % side))
+}
+
+pub spec fn Sheet.gray_at(self, x: Int, y: Int) -> u8 {
+  require @grid.has(x, y)
+
+  gray.of_pixel(@cell_at(x, y).position, @cell_at(x, y).ghosts, @ink.plain.ticks_per_shade)
 }
 
 pub spec fn Sheet.is_like(self, other: Sheet) -> Bool {

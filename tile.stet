@@ -369,10 +369,44 @@ proof fn lane_is_in_one_half(numbers: [Tile; 4], k: Int, half: Half) {
 // Treats each byte of two tiles as groups of n bits, and swaps the odd groups of the first with the
 // even groups of the second. Doing that for 1, 2 and 4 turns bitplanes into bytes, or back again.
 pub inline fn interleave<n>(first: Tile, second: Tile) -> (Tile, Tile) {
-  even = u16(0xffff / ((1 << n) + 1))
+  require n == 1 or n == 2 or n == 4
+  claim every spot: Spot {
+    result.0.holds(spot)
+      == if spot / n % 2 == 0 { first.holds(spot) } else { second.holds(spot - n) }
+  }
+
+  claim every spot: Spot {
+    result.1.holds(spot)
+      == if spot / n % 2 == 0 { first.holds(spot + n) } else { second.holds(spot) }
+  }
+
   (a, b) = (first.pairs(), second.pairs())
-  (
-    Tile.of_pairs(k => (a[k] & even) | ((b[k] <<% n) & ~even)),
-    Tile.of_pairs(k => ((a[k] >> n) & even) | (b[k] & ~even)),
-  )
+  evens = Tile.of_pairs(k => even_groups<n>(a[k], b[k]))
+  odds = Tile.of_pairs(k => odd_groups<n>(a[k], b[k]))
+  prove every spot: Spot {
+    evens.holds(spot) == has_bit(even_groups<n>(a[spot / 16], b[spot / 16]), spot % 16)
+      and odds.holds(spot) == has_bit(odd_groups<n>(a[spot / 16], b[spot / 16]), spot % 16)
+  }
+
+  (evens, odds)
+}
+
+inline fn even_groups<n>(a: u16, b: u16) -> u16 {
+  require n == 1 or n == 2 or n == 4
+  claim every bit in 0..16 {
+    has_bit(result, bit) == if bit / n % 2 == 0 { has_bit(a, bit) } else { has_bit(b, bit - n) }
+  }
+
+  even = u16(0xffff / ((1 << n) + 1))
+  (a & even) | ((b <<% n) & ~even)
+}
+
+inline fn odd_groups<n>(a: u16, b: u16) -> u16 {
+  require n == 1 or n == 2 or n == 4
+  claim every bit in 0..16 {
+    has_bit(result, bit) == if bit / n % 2 == 0 { has_bit(a, bit + n) } else { has_bit(b, bit) }
+  }
+
+  even = u16(0xffff / ((1 << n) + 1))
+  ((a >> n) & even) | (b & ~even)
 }
