@@ -212,10 +212,10 @@ pub inline fn step(edit state: Planes, block: u32, ink: SlicedInk, edit counts: 
       .has_gained((old counts).tally(count), adds_to(count, old state, block, ink.plain))
   }
 
-  counts.region_steps += count_busy_regions(state, block)
   var phase = phases(state, block)
   running = phase.running()
   asking = waiting(state, block).plus(due(state, block))
+  counts.region_steps += count_busy_regions(state, block, running.plus(asking))
 
   // These requests have to wait for a later tick.
   queued = waiting(state, block).among(running)
@@ -286,12 +286,10 @@ pub inline fn step(edit state: Planes, block: u32, ink: SlicedInk, edit counts: 
   }
 }
 
-inline fn count_busy_regions(state: Planes, block: u32) -> Int {
-  require block < state.stride
+inline fn count_busy_regions(state: Planes, block: u32, busy: Tile) -> Int {
+  proved require every spot: Spot { busy.holds(spot) != state.cell(block, spot).is_settled() }
   claim result == busy_regions(state, block)
 
-  busy = phases(state, block).running().plus(waiting(state, block).plus(due(state, block)))
-  prove every spot: Spot { busy.holds(spot) != state.cell(block, spot).is_settled() }
   Int(busy.touches(0)) + Int(busy.touches(1))
 }
 

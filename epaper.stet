@@ -157,8 +157,7 @@ pub fn Panel.step(edit self) {
       @pixel(x, y) == Pixel { ..was, is_due }.stepped(@sheet.ink.plain)
     }
   } by {
-    cell.steps_like_a_pixel((old @sheet).cell_at(x, y), @sheet.ink.plain)
-    cell.steps_like_a_pixel((old @sheet).cell_at(x, y).made_due(), @sheet.ink.plain)
+    sheet.ticks_like_a_pixel(old @sheet, @cleaner.just_chosen, @sheet, x, y)
   }
 
   // Every pulse and every ghost is counted once.
@@ -176,11 +175,7 @@ spec fn Panel.has_counted_a_tick(self, earlier: Panel) -> Bool {
 
 fn Panel.tick(edit self) {
   claim (old @cleaner).should_choose(@cleaner.just_chosen, old @sheet.planes)
-  claim every number in 0..@sheet.block_count, spot: Spot {
-    @sheet.planes.cell(number, spot)
-      == (old @sheet).made_due(@cleaner.just_chosen, number, spot).stepped(@sheet.ink.plain)
-  }
-
+  claim @sheet.has_ticked(@cleaner.just_chosen, old @sheet)
   claim @has_counted_a_tick(old self)
   claim @sheet.wants_the_same(old @sheet)
   claim if (old self).ticks_until_work() == 0 { progress.has_less_left(@sheet, old @sheet) }

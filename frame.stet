@@ -105,15 +105,12 @@ inline fn Patch.paint(self, edit grays: [u8], columns: Size, rows: Size) {
       both[x] == @gray_at(x, y) and both[block_width + x] == @gray_at(x, y + band_height)
     }
 
-    if y < rows { put_row(edit grays, @grid, @left, @top + y, both[..columns]) }
+    if y < rows {
+      put_row<0>(edit grays, @grid, @left, @top + y, both, columns)
+    }
+
     if y + band_height < rows {
-      put_row(
-        edit grays,
-        @grid,
-        @left,
-        @top + y + band_height,
-        both[block_width..block_width + columns],
-      )
+      put_row<block_width>(edit grays, @grid, @left, @top + y + band_height, both, columns)
     }
   }
 }
@@ -130,19 +127,41 @@ spec fn Patch.has_painted(self, now: [u8], was: [u8], columns: Int, rows: Int, d
   }
 }
 
-inline fn put_row(edit grays: [u8], grid: Grid, left: Size, top: Size, row: [u8]) {
-  require grays.size == grid.width * grid.height, left + row.size <= grid.width, top < grid.height
+// Copies some grays to a row, beginning with both[first].
+inline fn put_row<first>(
+  edit grays: [u8],
+  grid: Grid,
+  left: Size,
+  top: Size,
+  both: [u8; 64],
+  count: Size,
+) {
+  require grays.size == grid.width * grid.height, left + count <= grid.width, top < grid.height
+  require first <= block_width, count <= block_width
   claim every y in 0..grid.height, x in 0..grid.width {
     gray_at(grays, grid.width, x, y)
-      == if y == top and left <= x < left + row.size {
-        some(row[x - left])
+      == if y == top and left <= x < left + count {
+        some(both[first + x - left])
       } else {
         gray_at(old grays, grid.width, x, y)
       }
   }
 
   start = top * grid.width + left
-  grays[start..start + row.size].copy_from(row)
+
+  // A loop with a fixed count is one store, where a copy would go by way of the stack.
+  if count == block_width {
+    for x in 0..block_width { grays[start + x] = both[first + x] }
+  } else if count == side {
+    for x in 0..side { grays[start + x] = both[first + x] }
+  } else {
+    grays[start..start + count].copy_from(both[first..first + count])
+  }
+
+  prove every at in 0..grays.size {
+    grays[at]
+      == if start <= at < start + count { both[first + at - start] } else { (old grays)[at] }
+  }
 }
 
 // A number for each of a block's pixels. Each byte of tile y has row y of its band in its low four

@@ -6,7 +6,7 @@ import ./cell { Cell }
 import ./drawing { Drawing }
 import ./gray
 import ./grid { Grid }
-import ./pixel { Ink }
+import ./pixel { Ink, Pixel }
 import ./planes { Planes }
 import ./region as regions { ghosts_in, is_due, region_of }
 import ./sliced
@@ -295,9 +295,9 @@ pub simd fn Sheet.step(
     invariant unranked.has_only_gained(old @unsettled, old unranked)
     invariant unpainted.has_only_gained(old @unsettled, old unpainted)
 
-    (word, bits) = @unsettled.word_at(at)
+    (word, bits) = @unsettled.pop_word()
     outcomes = pass.step_word(edit @planes, word, bits, @ink)
-    @unsettled.remove_word(word, outcomes.settled)
+    @unsettled.add_word(word, work_list.difference(bits, outcomes.settled))
     unranked.add_word(word, outcomes.ghosts_changed)
     unpainted.add_word(word, work_list.union(outcomes.moved, outcomes.ghosts_changed))
   }
@@ -323,6 +323,29 @@ spec fn Sheet.count_at(self, earlier: Sheet, count: Count, number: Int, spot: In
 }
 
 // A tick makes some regions due, and then steps the pixels.
+pub spec fn Sheet.has_ticked(self, chosen: SpecSet<Int>, earlier: Sheet) -> Bool {
+  every number in 0..@block_count, spot: Spot {
+    @planes.cell(number, spot) == earlier.made_due(chosen, number, spot).stepped(@ink.plain)
+  }
+}
+
+pub proof fn ticks_like_a_pixel(first: Sheet, chosen: SpecSet<Int>, last: Sheet, x: Int, y: Int) {
+  require last.is_like(first), last.has_ticked(chosen, first), first.grid.has(x, y)
+
+  spec ink = first.ink.plain
+  spec was = first.cell_at(x, y).pixel(ink)
+  spec is_chosen = chosen.has(first.grid.region_at(x, y))
+  claim last.cell_at(x, y).pixel(ink)
+    == Pixel { ..was, is_due: was.is_due or is_chosen }.stepped(ink)
+
+  number = first.grid.block_at(x, y)
+  spot = tile.spot_at(x % block_width, y % side)
+  prove first.grid.shows(number, spot) and region_of(number, spot) == first.grid.region_at(x, y)
+  prove first.made_due(chosen, number, spot).pixel(ink)
+    == Pixel { ..was, is_due: was.is_due or is_chosen }
+  cell.steps_like_a_pixel(first.made_due(chosen, number, spot), ink)
+}
+
 pub proof fn counts_by_pixel(first: Sheet, chosen: SpecSet<Int>, middle: Sheet, last: Sheet) {
   require middle.is_like(first), middle.has_made_due(chosen, first)
   require last.is_like(middle), last.has_stepped(middle)

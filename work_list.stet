@@ -2,27 +2,37 @@
 import masks
 import ./tile { BlockCount }
 
-// There's a bit for each block. Nothing grows, so the hot loops make no calls.
+// There's a bit for each block, and a queue of the words that have any set. A walk keeps that in
+// order, so a large panel is read in long runs. Nothing grows, so the hot loops make no calls.
 pub type WorkList {
   pub readonly block_count: BlockCount,
   words: List<u64>,
-  occupied: List<Word>,
+  // The queue begins at `front`, and wraps around. places[word] is a word's index here.
+  queue: List<Word>,
   places: List<u32>,
+  front: u32 = 0,
   pub readonly word_count: u32 = 0,
 }
   where words.size == (block_count + 63) / 64,
-    occupied.size == words.size,
+    queue.size == words.size,
     places.size == words.size,
+    front < words.size,
     word_count <= words.size
-  // The first `word_count` items of `occupied` are the words that have any bits set.
   claim @word_count == @words.count(bits => bits != 0)
-  claim every at in 0..@word_count {
-    @occupied[at] < @words.size and @words[@occupied[at]] != 0 and @places[@occupied[at]] == at
+  claim every place, word in @queue {
+    word < @words.size
+      and (turn_of(place, @front, @queue.size) >= @word_count
+        or (@words[word] != 0 and @places[word] == place))
   }
-  // And places[word] is a word's index among those.
-  claim every word, bits in @words {
-    bits == 0 or (@places[word] < @word_count and @occupied[@places[word]] == word)
+  claim every word, place in @places {
+    place < @queue.size
+      and (@words[word] == 0
+        or (turn_of(place, @front, @queue.size) < @word_count and @queue[place] == word))
   }
+
+spec fn turn_of(place: Int, front: Int, size: Int) -> Int {
+  if place >= front { place - front } else { place + size - front }
+}
 
 // A word has the blocks from 64 * word on.
 pub type Word = u32 where it < tile.max_blocks / 64
@@ -31,6 +41,8 @@ pub spec fn WorkList.has(self, block: Int) -> Bool {
   opaque
   block >= 0 and has_bit(@words.get(block / 64) else 0, block % 64)
 }
+
+pub spec fn WorkList.has_word(self, word: Int) -> Bool { (@words.get(word) else 0) != 0 }
 
 // Whether it has kept all that it had earlier, and any others are from `source`.
 pub spec fn WorkList.has_only_gained(self, source: WorkList, earlier: WorkList) -> Bool {
@@ -46,7 +58,7 @@ pub spec fn WorkList.has_before(self, block: Int, at: Int) -> Bool {
   claim if result { @has(block) and at > 0 }
   claim if @has(block) and at >= @word_count { result }
 
-  @has(block) and (@places.get(block / 64) else 0) < at
+  @has(block) and turn_of(@places.get(block / 64) else 0, @front, @queue.size) < at
 }
 
 // Whether a block is one of those that some bits of a word stand for.
@@ -64,6 +76,15 @@ pub inline fn union(first: u64, second: u64) -> u64 {
   }
 
   first | second
+}
+
+pub inline fn difference(first: u64, second: u64) -> u64 {
+  claim every block: u32, word: Word {
+    is_among(block, word, result)
+      == (is_among(block, word, first) and not is_among(block, word, second))
+  }
+
+  first & ~second
 }
 
 // Removes the first block from a word's bits, and returns it with its bit.
@@ -87,7 +108,7 @@ pub fn WorkList.new(block_count: BlockCount) -> WorkList {
   WorkList {
     block_count,
     words: List.filled(size, u64(0)),
-    occupied: List.filled(size, Word(0)),
+    queue: List.filled(size, Word(0)),
     places: List.filled(size, u32(0)),
   }
 }
@@ -96,7 +117,7 @@ pub inline fn WorkList.is_empty(self) -> Bool {
   claim result == every block: u32 { not @has(block) }
 
   prove if @word_count > 0 {
-    @has(64 * @occupied[0] + masks.first_set_bit(@words[@occupied[0]]))
+    @has(64 * @queue[@front] + masks.first_set_bit(@words[@queue[@front]]))
   }
 
   @word_count == 0
@@ -117,9 +138,17 @@ pub inline fn WorkList.add_word(edit self, word: Word, bits: u64) {
     @has(block) == (is_among(block, word, bits) or (old self).has(block))
   }
 
+  claim every at in 0..=old @word_count, block: u32 {
+    if not (old self).has_word(word) { @has_before(block, at) == (old self).has_before(block, at) }
+  }
+
+  claim @word_count >= old @word_count
+
   if @words[word] == 0 and bits != 0 {
-    @places[word] = @word_count
-    @occupied[@word_count] = word
+    end = Int(@front) + @word_count
+    place = if end < @queue.size { end } else { end - @queue.size }
+    @places[word] = u32(place)
+    @queue[place] = word
     @word_count += 1
   }
 
@@ -132,45 +161,45 @@ pub inline fn WorkList.remove(edit self, block: u32) {
 
   bit = u64(1) << (block % 64)
   prove every other: u32 { is_among(other, block / 64, bit) == (other == block) }
-  @remove_word(block / 64, bit)
-}
-
-// If that empties the word, the last one takes its place. So a walk that removes blocks has to go
-// backward.
-pub inline fn WorkList.remove_word(edit self, word: Word, bits: u64) {
-  require 64 * word < @block_count
-  claim @word_count >= old @word_count - 1
-  claim every block: u32 {
-    @has(block) == ((old self).has(block) and not is_among(block, word, bits))
-  }
-
-  claim every at in 0..old @word_count, block: u32 {
-    if (old self).word_at(at).0 == word {
-      @has_before(block, at) == (old self).has_before(block, at)
-    }
-  }
-
-  if @words[word] != 0 and @words[word] & ~bits == 0 {
+  word = block / 64
+  if @words[word] == bit {
+    // The first word takes this one's place.
+    first = @queue[@front]
+    @queue[@places[word]] = first
+    @places[first] = @places[word]
+    @front = next_place(@front, @queue.size)
     @word_count -= 1
-    last = @occupied[@word_count]
-    @occupied[@places[word]] = last
-    @places[last] = @places[word]
   }
 
-  @words[word] &= ~bits
+  @words[word] &= ~bit
 }
 
-// Returns one of the words that have any blocks, and its bits.
-pub inline fn WorkList.word_at(self, at: u32) -> (Word, u64) {
-  require at < @word_count
+inline fn next_place(place: u32, size: Size) -> u32 {
+  require place < size <= tile.max_blocks
+
+  if place + 1 < size { place + 1 } else { 0 }
+}
+
+// Removes the first word, and returns it with its bits.
+pub inline fn WorkList.pop_word(edit self) -> (Word, u64) {
+  require @word_count > 0
   claim 64 * result.0 < @block_count
+    and not @has_word(result.0)
+    and @word_count == old @word_count - 1
   claim every block: u32 {
-    is_among(block, result.0, result.1)
-      == (@has_before(block, at + 1) and not @has_before(block, at))
+    is_removed = is_among(block, result.0, result.1)
+    (old self).has(block) == (@has(block) or is_removed) and not (@has(block) and is_removed)
   }
 
-  word = @occupied[at]
-  (word, @words[word])
+  claim every at in 0..=@word_count, block: u32 {
+    (old self).has_before(block, at + 1)
+      == (@has_before(block, at) or is_among(block, result.0, result.1))
+  }
+
+  word = @queue[@front]
+  @front = next_place(@front, @queue.size)
+  @word_count -= 1
+  (word, replace(edit @words[word], 0))
 }
 
 // How many blocks it has.
@@ -185,8 +214,8 @@ pub inline fn WorkList.pop(edit self) -> u32? {
   }
 
   if @is_empty() { return none }
-  (word, bits) = @word_at(@word_count - 1)
-  block = u32(64 * word + masks.first_set_bit(bits))
+  word = @queue[@front]
+  block = u32(64 * word + masks.first_set_bit(@words[word]))
   prove @has(block)
   @remove(block)
   proof count_differs_at(

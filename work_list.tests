@@ -24,14 +24,14 @@ test "it behaves like a Set" (changes: List<Change>) {
         model.retain(block => block != block_of(number))
       }
       :keep_below(bound) => {
-        for at in reverse 0..list.word_count {
-          (word, bits) = list.word_at(at)
+        for _ in 0..list.word_count {
+          (word, bits) = list.pop_word()
           var dropped: u64 = 0
           for bit in 0..64 {
             if 64 * word + bit >= block_of(bound) { dropped |= u64(1) << bit }
           }
 
-          list.remove_word(word, bits & dropped)
+          list.add_word(word, bits & ~dropped)
         }
 
         model.retain(block => block < block_of(bound))
