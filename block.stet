@@ -643,7 +643,7 @@ pub fn pixel_at(state: Planes, block: u32, x: Column, y: Row, ink: Ink) -> Pixel
   goal = Shade.all[number_at(state.load(planes.goal, block), x, y)]
   position = number_at(state.load(planes.position, block), x, y)
 
-  var charge = state.charge_of(block, x, y)
+  var charge: Int = state.charge_of(block, x, y)
   if phase is :lightening | :darkening { charge -= pixel.press(goal) }
 
   Pixel {

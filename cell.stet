@@ -193,6 +193,7 @@ pub spec fn Cell.moved(self, is_moving: Bool) -> Cell {
 
 pub proof fn steps_like_a_pixel(now: Cell, ink: Ink) {
   require now.is_sound(ink)
+  claim now.pixel(ink).stepped(ink) returns _
   claim now.stepped(ink).pixel(ink) == now.pixel(ink).stepped(ink)
 }
 

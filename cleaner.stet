@@ -231,7 +231,8 @@ pub simd fn Cleaner.catch_up(edit self, state: Planes, edit unranked: WorkList) 
   finished = @end_finished(state, edit unranked)
   if not @has_room() { return finished }
 
-  while unranked.pop() is some(number) {
+  for left in reverse 0..@block_count {
+    invariant unranked.size() <= left
     invariant every other: u32 {
       if unranked.has(other) { other < @block_count }
     }
@@ -240,8 +241,7 @@ pub simd fn Cleaner.catch_up(edit self, state: Planes, edit unranked: WorkList) 
       unranked.has(region / 2) or ghosts == backlog(state, region)
     }
 
-    decreases unranked.size()
-
+    number = unranked.pop() else break
     @rank(state, number)
   }
 

@@ -69,6 +69,7 @@ pub type Panel {
     unranked.block_count == sheet.block_count,
     unpainted.block_count == sheet.block_count
   claim @cleaner.follows(@sheet.planes, @unranked)
+  claim @totals.ticks >= 0
   claim frame.shows(@shown, @sheet, @unpainted)
   claim every number: u32 {
     if @unpainted.has(number) { number < @sheet.block_count }
@@ -95,6 +96,7 @@ pub fn Panel.new(
   ink: Ink = Ink {},
   cleaning: Cleaning = Cleaning {},
 ) -> Panel fails LimitTooTight {
+  claim never panics
   claim fails == (ink.imbalance_limit < 3 * ink.ticks_per_shade)
   claim if succeeds {
     result.sheet.grid == Grid { width, height }
@@ -122,6 +124,8 @@ pub fn Panel.bounds(self) -> Rect {
 
 // Asks for an area to become one shade. Whatever is off the panel is left out.
 pub simd fn Panel.fill(edit self, area: Rect, shade: Shade) {
+  claim never panics except [increase]
+  claim @totals == Totals { ..old @totals, merged_requests: @totals.merged_requests }
   claim every x: Int, y: Int {
     if (old self).pixel(x, y) is some(was) {
       @pixel(x, y) == Pixel { ..was, wanted: if area.covers(x, y) { shade } else { was.wanted } }
@@ -134,6 +138,8 @@ pub simd fn Panel.fill(edit self, area: Rect, shade: Shade) {
 
 // Asks for a picture, with its top left corner at x and y. Its clear pixels ask for nothing.
 pub simd fn Panel.draw(edit self, drawing: Picture, x: Int, y: Int) {
+  claim never panics except [increase]
+  claim @totals == Totals { ..old @totals, merged_requests: @totals.merged_requests }
   claim every column: Int, row: Int {
     if (old self).pixel(column, row) is some(was) {
       wanted = Drawing.placed(drawing, x, y).shade_at(column, row) else was.wanted
@@ -147,6 +153,9 @@ pub simd fn Panel.draw(edit self, drawing: Picture, x: Int, y: Int) {
 
 // Lets one tick pass.
 pub fn Panel.step(edit self) {
+  claim never panics except [increase]
+  claim terminates
+
   // The most ghosted regions are chosen for cleaning first.
   claim (old @cleaner).should_choose(@cleaner.just_chosen, old @sheet.planes)
 
@@ -231,14 +240,14 @@ simd fn Panel.paint_blocks(edit self) {
   claim @unpainted.is_empty()
 
   simd512.enable()
-  while @unpainted.pop() is some(number) {
+  for left in reverse 0..@sheet.block_count {
+    invariant @unpainted.size() <= left
     invariant frame.shows(@shown, @sheet, @unpainted)
     invariant every other: u32 {
       if @unpainted.has(other) { other < @sheet.block_count }
     }
 
-    decreases @unpainted.size()
-
+    number = @unpainted.pop() else break
     frame.paint(edit @shown.grays, @sheet, number)
   }
 }
@@ -246,6 +255,8 @@ simd fn Panel.paint_blocks(edit self) {
 // Has the same effect as so many calls of `step`, but passes over sleep in one go, and only paints
 // the last frame.
 pub fn Panel.advance(edit self, ticks: Size) {
+  claim never panics except [increase]
+  claim terminates
   claim @totals.ticks == old @totals.ticks + ticks
   claim every x: Int, y: Int { @pixel(x, y)?.wanted == (old self).pixel(x, y)?.wanted }
 
@@ -269,6 +280,7 @@ fn Panel.pass(edit self, ticks: Size) {
 
 // Lets time pass until the panel is settled, and returns how many ticks that took.
 pub fn Panel.settle(edit self) -> Int {
+  claim never panics except [increase]
   claim terminates
   claim @is_settled()
 
@@ -316,6 +328,7 @@ fn Panel.ticks_until_work(self) -> Size? {
 
 // Whether nothing more will happen until something is drawn, not even a cleaning.
 pub fn Panel.is_settled(self) -> Bool {
+  claim never panics
   spec is_at_rest = every number in 0..@sheet.block_count {
     block.is_at_rest(@sheet.planes, number)
   }
@@ -352,6 +365,7 @@ pub fn Panel.energy(self, prices: Prices = Prices {}) -> Energy { Energy.of(@tot
 
 // Returns a pixel's whole state, or none if it's off the panel.
 pub fn Panel.pixel(self, x: Int, y: Int) -> Pixel? {
+  claim never panics
   claim (result is not none) == @sheet.grid.has(x, y)
   claim if result is some(found) { found == @sheet.cell_at(x, y).pixel(@sheet.ink.plain) }
 
@@ -370,6 +384,7 @@ pub fn Panel.pixel(self, x: Int, y: Int) -> Pixel? {
 
 // How many ghosts are in the region that holds a pixel, or none if it's off the panel.
 pub simd fn Panel.region_ghosts(self, x: Int, y: Int) -> Int? {
+  claim never panics
   claim (result is not none) == @sheet.grid.has(x, y)
   claim if result is some(found) {
     found == region.ghosts_in(@sheet.planes, @sheet.grid.region_at(x, y))

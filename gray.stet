@@ -66,7 +66,7 @@ pub inline fn of_rows(
 const few_ghosts: [[u8; 128]; 5] = grays_from(0)
 const many_ghosts: [[u8; 128]; 5] = grays_from(8)
 
-fn grays_from(ghosts: u8) -> [[u8; 128]; 5] {
+fn grays_from(ghosts: Nibble) -> [[u8; 128]; 5] {
   var grays = [[u8(0); 128]; 5]
   for speed in 1..=5 {
     for at in 0..128 {

@@ -75,6 +75,8 @@ inline fn gray_of(shade: Shade?) -> u8 {
 // Reads a drawing in which # is black, + is dark, - is light and a period is white. A space is
 // clear, and so is the rest of a short line.
 pub fn Picture.parse(drawing: Str) -> Picture fails UnknownSymbol {
+  claim never panics except [Picture.blank]
+
   symbols = "#+-."
   lines = drawing.lines()
   for y, line in lines {
@@ -91,6 +93,8 @@ pub fn Picture.parse(drawing: Str) -> Picture fails UnknownSymbol {
 // for 0 to 63, to white for 192 to 255. This is the fast way to bring in a whole screen.
 pub simd fn Picture.from_grays(width: Size, height: Size, grays: [u8]) -> Picture
     fails WrongGrayCount {
+  claim never panics
+
   if i128(width) * height != grays.size { fail WrongGrayCount { width, height, count: grays.size } }
   var picture = Picture.blank(width, height, 2)
   if picture.is_empty() { return picture }

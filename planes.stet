@@ -322,15 +322,14 @@ pub inline fn Planes.set_charge_bit(edit self, bit: Int, block: u32, bits: Tile)
   @set(first_charge_plane + bit, block, bits)
 }
 
-pub fn Planes.charge_of(self, block: u32, x: tile.Column, y: tile.Row) -> Int {
+pub fn Planes.charge_of(self, block: u32, x: tile.Column, y: tile.Row) -> i16 {
   require block < @stride
   claim result == @cell(block, tile.spot_at(x, y)).charge
-  claim -256 <= result < 256
 
   var charge = 0
   each_bit(@charge_bits, bit => {
     charge += Int(@get(first_charge_plane + bit, block).has(x, y)) << bit
   })
 
-  if @negative(block).has(x, y) { charge - (1 << @charge_bits) } else { charge }
+  i16(if @negative(block).has(x, y) { charge - (1 << @charge_bits) } else { charge })
 }

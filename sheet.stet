@@ -61,6 +61,7 @@ pub spec fn Sheet.wants_the_same(self, other: Sheet) -> Bool {
 
 pub fn Sheet.new(grid: Grid, ink: Ink) -> Sheet {
   require ink.is_usable()
+  claim result.block_count == grid.block_count()
   claim result.grid == grid and result.ink.plain == ink
   claim every number in 0..result.block_count, spot: Spot {
     result.planes.cell(number, spot) == Cell.blank(ink)

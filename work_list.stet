@@ -203,7 +203,12 @@ pub inline fn WorkList.pop_word(edit self) -> (Word, u64) {
 }
 
 // How many blocks it has.
-pub spec fn WorkList.size(self) -> Int { range_list(0, @block_count).count(block => @has(block)) }
+pub spec fn WorkList.size(self) -> Int {
+  claim result <= @block_count
+  claim every block in 0..@block_count { result > 0 or not @has(block) }
+
+  range_list(0, @block_count).count(block => @has(block))
+}
 
 // Removes a block, and returns it. Those of a word come in the order that they lie in memory.
 pub inline fn WorkList.pop(edit self) -> u32? {
