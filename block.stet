@@ -232,15 +232,6 @@ pub inline fn step(edit state: Planes, block: u32, ink: SlicedInk, edit counts: 
     phase.cell(state, block, spot) == (old state).cell(block, spot).started(ink.plain)
   }
 
-  prove counts.shade_changes.has_gained(
-    old counts.shade_changes,
-    adds_to(:shade_changes, old state, block, ink.plain),
-  )
-  prove counts.ghosts_made.has_gained(
-    old counts.ghosts_made,
-    adds_to(:ghosts_made, old state, block, ink.plain),
-  )
-
   (has_moved, has_wiped) = run_sequences(edit state, block, edit phase, ink, edit counts)
   prove every spot: Spot {
     state.cell(block, spot) == (old state).cell(block, spot).stepped(ink.plain)
@@ -263,15 +254,6 @@ pub inline fn step(edit state: Planes, block: u32, ink: SlicedInk, edit counts: 
     block,
     ink.plain,
     spot => ghosts_lost(started, state, block, spot),
-  )
-  prove counts.pulses.has_gained(old counts.pulses, adds_to(:pulses, old state, block, ink.plain))
-  prove counts.cleaning_pulses.has_gained(
-    old counts.cleaning_pulses,
-    adds_to(:cleaning_pulses, old state, block, ink.plain),
-  )
-  prove counts.ghosts_wiped.has_gained(
-    old counts.ghosts_wiped,
-    adds_to(:ghosts_wiped, old state, block, ink.plain),
   )
 
   unsettled = pulsed.plus(queued).plus(due(state, block))

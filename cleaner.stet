@@ -136,9 +136,7 @@ pub proof fn is_free_at_rest(cleaner: Cleaner, sheet: Sheet, unranked: WorkList)
     prove not sheet.unsettled.has(u32(region / 2))
   }
 
-  prove cleaner.being_cleaned.is_empty() by {
-    if cleaner.being_cleaned.size > 0 { prove cleaner.being_cleaned.has(cleaner.being_cleaned[0]) }
-  }
+  prove cleaner.being_cleaned.is_empty()
 }
 
 // Whether each of some regions needs cleaning, and has more ghosts than any that's passed over, or
@@ -259,6 +257,8 @@ inline fn Cleaner.end_finished(edit self, state: Planes, edit unranked: WorkList
   for at in reverse 0..count {
     invariant at <= @being_cleaned.size <= count and @is_a_tick_behind(state, unranked)
     invariant every region in @being_cleaned { @being_cleaned.count_of(region) == 1 }
+
+    // Going backward, the region that's swapped in has been looked at already.
     invariant every later in at..@being_cleaned.size { is_due(state, @being_cleaned[later]) }
 
     region = @being_cleaned[at]

@@ -339,7 +339,6 @@ pub fn Panel.is_settled(self) -> Bool {
 
   claim result == (is_at_rest and is_clean)
 
-  prove @sheet.unsettled.is_empty() == is_at_rest
   proof if @sheet.unsettled.is_empty() { cleaner.is_free_at_rest(@cleaner, @sheet, @unranked) }
   @ticks_until_work() is none
 }

@@ -98,12 +98,7 @@ inline fn Patch.paint(self, edit grays: [u8], columns: Size, rows: Size) {
   claim @has_painted(grays, old grays, columns, rows, band_height)
 
   for y in 0..band_height {
-    invariant @has_painted(grays, old grays, columns, rows, y)
-
     both = gray.of_rows(@positions[y % 4], @ghosts[y % 4], y / 4, @speed).bytes
-    prove every x in 0..block_width {
-      both[x] == @gray_at(x, y) and both[block_width + x] == @gray_at(x, y + band_height)
-    }
 
     if y < rows {
       put_row<0>(edit grays, @grid, @left, @top + y, both, columns)
@@ -157,11 +152,6 @@ inline fn put_row<first>(
   } else {
     grays[start..start + count].copy_from(both[first..first + count])
   }
-
-  prove every at in 0..grays.size {
-    grays[at]
-      == if start <= at < start + count { both[first + at - start] } else { (old grays)[at] }
-  }
 }
 
 // A number for each of a block's pixels. Each byte of tile y has row y of its band in its low four
@@ -176,7 +166,6 @@ spec fn nibble_at(numbers: Nibbles, x: Column, y: Row) -> Int {
 inline fn nibbles(bits: [Tile; 4]) -> Nibbles {
   claim every x: Column, y: Row { nibble_at(result, x, y) == value_at(bits, spot_at(x, y)) } by {
     nibble_is_four_spots(result[y % 4], y / band_height * block_width + x, y % band_height / 4)
-    cases y
   }
 
   (even_low, odd_low) = interleave<1>(bits[0], bits[1])

@@ -220,12 +220,7 @@ inline fn shifted(upper: Tile, lower: Tile, shift: Int) -> Tile {
   }
 
   (a, b) = (upper.pairs(), lower.pairs())
-  moved = Tile.of_pairs(k => shifted_pair(a[k], b[k], shift))
-  prove every spot: Spot {
-    moved.holds(spot) == has_bit(shifted_pair(a[spot / 16], b[spot / 16], shift), spot % 16)
-  }
-
-  moved
+  Tile.of_pairs(k => shifted_pair(a[k], b[k], shift))
 }
 
 inline fn shifted_pair(upper: u16, lower: u16, shift: Int) -> u16 {

@@ -138,7 +138,6 @@ pub fn Planes.fill<n>(edit self, field: Field<n>, value: Int) {
 
   bits = repeated<n>(value)
   for done in 0..@stride {
-    invariant @is_shaped_like(old self)
     invariant every block: u32, spot: Spot {
       was = (old self).cell(block, spot)
       @cell(block, spot) == if block < done { field.put(was, bits, spot) } else { was }
@@ -251,7 +250,6 @@ pub inline fn Planes.charged_to(self, charge: SlicedCharge, block: u32) -> Tile 
   prove every spot: Spot {
     same.holds(spot) == (@charge_at(block, spot) == charge.amount)
   } by {
-    prove same.holds(spot) == @has_bits_of(charge.amount, block, spot)
     bits_decide_charge(self, charge.amount, block, spot)
   }
 
@@ -267,9 +265,7 @@ spec fn Planes.has_bits_of(self, amount: i8, block: Int, spot: Int) -> Bool {
 
 proof fn bits_decide_charge(state: Planes, amount: i8, block: Int, spot: Int) {
   require state.can_hold(amount)
-  claim state.has_bits_of(amount, block, spot) == (state.charge_at(block, spot) == amount) by {
-    cases state.charge_bits
-  }
+  claim state.has_bits_of(amount, block, spot) == (state.charge_at(block, spot) == amount)
 }
 
 // Adds 1 to the charge of those of the pixels that are in `up`, and subtracts 1 for the rest of
@@ -289,8 +285,6 @@ pub inline fn Planes.add_charge(edit self, block: u32, pixels: Tile, up: Tile) {
   prove every spot: Spot {
     charge = (old self).charge_at(block, spot) + sliced.change_at(pixels, up, spot)
     if @can_hold(charge) { @charge_at(block, spot) == charge }
-  } by {
-    cases @charge_bits, up.holds(spot)
   }
 }
 

@@ -85,21 +85,7 @@ pub proof fn falls(now: Sheet, was: Sheet, measure: Measure) {
 
   prove every number in 0..was.block_count {
     left_in_block(now, number, measure) <= left_in_block(was, number, measure)
-  } by {
-    sum_falls(
-      spot_count,
-      0,
-      it => left_at(now, number, it, measure),
-      it => left_at(was, number, it, measure),
-    )
   }
-
-  sum_falls(
-    was.block_count,
-    0,
-    it => left_in_block(now, it, measure),
-    it => left_in_block(was, it, measure),
-  )
 }
 
 proof fn sum_falls(count: Int, at: Int, now: fn(Int) -> Int, was: fn(Int) -> Int) {

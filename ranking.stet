@@ -28,15 +28,9 @@ pub fn Ranking.new(block_count: BlockCount) -> Ranking {
   claim every ghosts in result.ghosts { ghosts == 0 }
 
   var keys = List.filled(2 * Int(block_count), u64(0))
-  for block in 0..block_count {
-    invariant every done in 0..block { keys[block_count + done] == block_key(done, [0, 0]) }
+  for block in 0..block_count { keys[Int(block_count) + block] = block_key(block, [0, 0]) }
 
-    keys[Int(block_count) + block] = block_key(block, [0, 0])
-  }
-
-  spec leaves = keys
   for at in reverse 1..Int(block_count) {
-    invariant every leaf in block_count..keys.size { keys[leaf] == leaves[leaf] }
     invariant every done in at..block_count { has_winner(keys, done) }
 
     keys[at] = max(keys[2 * at], keys[2 * at + 1])
@@ -115,10 +109,7 @@ proof fn none_beats_the_champion(keys: [u64], at: Int) {
   require every other in 1..keys.size / 2 { has_winner(keys, other) }
   claim keys[at] <= keys[1]
 
-  if at > 1 {
-    none_beats_the_champion(keys, at / 2)
-    prove has_winner(keys, at / 2)
-  }
+  if at > 1 { none_beats_the_champion(keys, at / 2) }
 }
 
 inline fn block_key(block: u32, ghosts: [u16; 2]) -> u64 {

@@ -54,10 +54,6 @@ pub inline fn has_due_pixels(state: Planes, region: u32) -> Bool {
 pub proof fn some_pixel_has_a_ghost(state: Planes, region: Int) {
   require ghosts_in(state, region) != 0
   claim has_ghost(state, region)
-
-  if not has_ghost(state, region) {
-    tile.same_amounts(spot => ghosts_at(state, region, spot), _ => 0)
-  }
 }
 
 pub proof fn same_ghosts(first: Planes, second: Planes, region: Int) {
@@ -66,6 +62,4 @@ pub proof fn same_ghosts(first: Planes, second: Planes, region: Int) {
   }
 
   claim ghosts_in(first, region) == ghosts_in(second, region)
-
-  tile.same_amounts(spot => ghosts_at(first, region, spot), spot => ghosts_at(second, region, spot))
 }

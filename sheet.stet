@@ -102,12 +102,11 @@ pub inline fn Sheet.draw(edit self, drawing: Drawing) -> Int {
   clip = layout.clip(drawing.area()) else return 0
   var merged = Tally.new()
   for row in clip.rows.from / side..clip.rows.to.ceil_div(side) {
+    // No row has more than 2,048 blocks.
     invariant merged.room() >= tile.max_blocks - 2048 * row
-    invariant @is_drawn_until(row, 0, drawing, old self)
 
     rows = clip.rows_in(row)
     for column in clip.columns.from / block_width..clip.columns.to.ceil_div(block_width) {
-      invariant merged.room() >= tile.max_blocks - 2048 * row - column
       invariant @is_drawn_until(row, column, drawing, old self)
 
       number = layout.block_in(row, column)
@@ -175,11 +174,6 @@ inline fn Sheet.request(
 
   merged.add(changed.among(block.waiting(@planes, number)))
   @planes.store(planes.wanted, number, sliced.select(changed, shades, wanted))
-  prove every spot: Spot {
-    was = (old @planes).cell(number, spot)
-    @planes.cell(number, spot)
-      == if pixels.holds(spot) { was.asked(value_at(shades, spot)) } else { was }
-  }
 
   // A request can settle a block too, by taking back one that hadn't been started.
   if block.waiting(@planes, number).is_empty() and block.is_settled(@planes, number) {
@@ -341,7 +335,6 @@ pub proof fn ticks_like_a_pixel(first: Sheet, chosen: SpecSet<Int>, last: Sheet,
 
   number = first.grid.block_at(x, y)
   spot = tile.spot_at(x % block_width, y % side)
-  prove first.grid.shows(number, spot) and region_of(number, spot) == first.grid.region_at(x, y)
   prove first.made_due(chosen, number, spot).pixel(ink)
     == Pixel { ..was, is_due: was.is_due or is_chosen }
   cell.steps_like_a_pixel(first.made_due(chosen, number, spot), ink)
@@ -364,20 +357,6 @@ pub proof fn counts_by_pixel(first: Sheet, chosen: SpecSet<Int>, middle: Sheet, 
       } by {
         cell.counts_like_a_pixel(middle.planes.cell(number, spot), count, ink)
       }
-
-      block.adds_up(
-        count,
-        middle.planes,
-        u32(number),
-        ink,
-        spot => last.count_at(first, count, number, spot),
-      )
     }
-
-    sum_same(
-      range_list(0, last.block_count),
-      number => last.count_in_block(first, count, number),
-      number => block.adds_to(count, middle.planes, number, ink),
-    )
   }
 }

@@ -108,7 +108,6 @@ pub inline fn Sweep.step_word(
 
   var left = bits, outcomes = Outcomes {}
   while left != 0 {
-    invariant @has_led_to(state) and @done.size == old @done.size
     invariant every number: u32 {
       is_among(number, word, bits) or not is_among(number, word, left)
     }
@@ -220,8 +219,6 @@ proof fn settled_blocks_add_nothing(sweep: Sweep) {
     } by {
       block.adds_nothing_at_rest(count, sweep.start, u32(number), sweep.ink)
     }
-
-    others_are_zero(sweep.done, number => block.adds_to(count, sweep.start, number, sweep.ink))
   }
 }
 
@@ -240,7 +237,5 @@ pub proof fn nothing_is_counted_at_rest(state: Planes, block_count: BlockCount, 
     prove every number in 0..block_count { block.adds_to(count, state, number, ink) == 0 } by {
       block.adds_nothing_at_rest(count, state, number, ink)
     }
-
-    sum_same(range_list(0, block_count), number => block.adds_to(count, state, number, ink), _ => 0)
   }
 }

@@ -171,9 +171,7 @@ pub inline fn Tile.of_pairs(pair: fn(Column) -> u16) -> Tile {
 
 inline fn Tile.from_pairs(pairs: [u16; 32]) -> Tile {
   claim every k in 0..64 { result.bytes[k] == u8.wrap(pairs[k / 2] >> (8 * (k % 2))) }
-  claim every spot: Spot { result.holds(spot) == has_bit(pairs[spot / 16], spot % 16) } by {
-    cases spot % 16
-  }
+  claim every spot: Spot { result.holds(spot) == has_bit(pairs[spot / 16], spot % 16) }
 
   Tile.of(k => u8.wrap(pairs[k / 2] >> (8 * (k % 2))))
 }
@@ -242,11 +240,7 @@ inline fn Tally.add_lanes(edit self, sums: [u32; 16]) {
   claim @has_gained(old self, sums.sum())
 
   for k in 0..16 { @lanes[k] +%= sums[k] }
-  prove every k in 0..16 { @lanes[k] <= (old @lanes)[k] + most_per_lane }
   prove (@lanes.max() else 0) <= ((old @lanes).max() else 0) + most_per_lane
-  prove if (old self).room() > 0 {
-    every k in 0..16 { @lanes[k] == (old @lanes)[k] + sums[k] }
-  }
 }
 
 pub inline fn Tally.total(self) -> Int {

@@ -128,7 +128,6 @@ pub inline fn WorkList.add(edit self, block: u32) {
   claim every other: u32 { @has(other) == (other == block or (old self).has(other)) }
 
   bit = u64(1) << (block % 64)
-  prove every other: u32 { is_among(other, block / 64, bit) == (other == block) }
   @add_word(block / 64, bit)
 }
 
