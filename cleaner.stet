@@ -170,7 +170,7 @@ pub spec fn Cleaner.should_choose(self, chosen: SpecSet<Int>, state: Planes) -> 
 pub inline fn Cleaner.start_regions(edit self, edit sheet: Sheet, unranked: WorkList) {
   require sheet.block_count == @block_count
   proved require @follows(sheet.planes, unranked)
-  claim @follows(sheet.planes, unranked)
+  claim @follows(sheet.planes, unranked) and not @is_ready()
   claim (old self).should_choose(@just_chosen, old sheet.planes)
   claim sheet.has_made_due(@just_chosen, old sheet)
   claim if (old self).is_ready() {
@@ -180,7 +180,8 @@ pub inline fn Cleaner.start_regions(edit self, edit sheet: Sheet, unranked: Work
   }
 
   @just_chosen = proof_only(SpecSet<Int>())
-  while @is_ready() {
+  for count in @being_cleaned.size..@policy.regions_at_once {
+    invariant @being_cleaned.size == count
     invariant progress.has_less_left(sheet, old sheet)
       or (identical(sheet, old sheet) and @is_ready() == (old self).is_ready())
     invariant (old self).is_ready() or (identical(sheet, old sheet) and not @is_ready())
@@ -192,8 +193,7 @@ pub inline fn Cleaner.start_regions(edit self, edit sheet: Sheet, unranked: Work
         == if @just_chosen.has(region) { 0 } else { backlog(old sheet.planes, region) }
     }
 
-    decreases @policy.regions_at_once - @being_cleaned.size
-
+    if not @is_ready() { break }
     region = @ranking.worst().region
     @start(region, edit sheet, unranked)
     @just_chosen = proof_only(@just_chosen.with_key(Int(region)))

@@ -74,7 +74,7 @@ pub type Panel {
   claim every number: u32 {
     if @unpainted.has(number) { number < @sheet.block_count }
   }
-  // So a caller always sees a whole frame, and no block is painted again for an old change.
+  // A caller never finds a block unpainted, so none is painted again for an old change either.
   claim every pub method {
     if (old @unpainted).is_empty() { @unpainted.is_empty() }
   }
@@ -105,16 +105,19 @@ pub fn Panel.new(
   }
 
   claim if succeeds { result.unpainted.is_empty() }
+  claim if succeeds {
+    every y in 0..height, x in 0..width { result.pixel(x, y) == Pixel.blank(ink) }
+  }
 
   if not ink.is_usable() { fail LimitTooTight { least: ink.span() } }
-  layout = Grid { width, height }
-  (blank, unranked) = (Sheet.new(layout, ink), WorkList.new(layout.block_count()))
+  blank = Sheet.new(Grid { width, height }, ink)
+  unranked = WorkList.new(blank.block_count)
   Panel {
+    shown: Frame.blank(blank.grid),
+    unpainted: WorkList.new(blank.block_count),
     cleaner: Cleaner.new(cleaning, blank, unranked),
-    sheet: blank,
-    shown: Frame.blank(layout),
-    unpainted: WorkList.new(layout.block_count()),
     unranked,
+    sheet: blank,
   }
 }
 
@@ -197,6 +200,7 @@ fn Panel.tick(edit self) {
 }
 
 inline fn Panel.sleep_or_work(edit self) {
+  proved require not @cleaner.is_ready()
   claim @totals.ticks == old @totals.ticks + 1 and @sheet.has_stepped(old @sheet)
   claim (old @sheet).accounts_for(old @totals, @totals)
   claim if (old @sheet).unsettled.is_empty() {
@@ -207,6 +211,7 @@ inline fn Panel.sleep_or_work(edit self) {
 
   if @sheet.unsettled.is_empty() {
     proof sweep.nothing_is_counted_at_rest(@sheet.planes, @sheet.block_count, @sheet.ink.plain)
+    proof cleaner.is_free_at_rest(@cleaner, @sheet, @unranked)
     @sleep(1)
   } else {
     @work()
@@ -316,6 +321,9 @@ pub fn Panel.settle(edit self) -> Int {
 }
 
 fn Panel.sleep(edit self, ticks: Size) {
+  // No sleep passes over a tick that has work in it.
+  proved require ticks <= (@ticks_until_work() else ticks)
+
   @is_awake = false
   increase(edit @totals.ticks, ticks)
   @cleaner.pass_time(ticks)
@@ -370,6 +378,9 @@ pub fn Panel.pixel(self, x: Int, y: Int) -> Pixel? {
 
   // Whatever has been done to the panel, the imbalance is within the limit.
   claim if result is some(found) { found.imbalance.abs() <= @sheet.ink.plain.imbalance_limit }
+
+  // The laws of proved.stet apply to it.
+  claim if result is some(found) { pixel.is_sound(found, @sheet.ink.plain) }
 
   if not @sheet.grid.has(x, y) { return none }
   block.pixel_at(
