@@ -6,11 +6,13 @@
 // In place of a pixel's imbalance, the planes have its trapped charge, so that testing the limit
 // takes no addition. A quick sequence's press is added to that ahead of time, as the sequence
 // starts.
+part proofs/block
+
 import ./cell { Cell }
 import ./pixel { Ink, Phase, Pixel, Shade }
 import ./planes { Planes, SlicedCharge }
 import ./sliced { equal, holding, nudge, number_at, repeated, select }
-import ./tile { Column, Row, Spot, Tally, Tile, spot_at, spot_count, value_at }
+import ./tile { Column, Row, Spot, Tally, Tile, spot_at, value_at }
 import ./totals { Count }
 
 // A phase's three bits, which a step can use without decoding them.
@@ -113,28 +115,6 @@ pub spec fn Counts.tally(self, count: Count) -> Tally {
 pub spec fn adds_to(count: Count, state: Planes, block: Int, ink: Ink) -> Int {
   opaque
   range_list(0, tile.spot_count).sum(spot => state.cell(block, spot).adds_to(count, ink))
-}
-
-pub proof fn adds_up(count: Count, state: Planes, block: u32, ink: Ink, amount: fn(Int) -> Int) {
-  require every spot: Spot { amount(spot) == state.cell(block, spot).adds_to(count, ink) }
-  claim adds_to(count, state, block, ink) == range_list(0, tile.spot_count).sum(amount)
-}
-
-pub proof fn adds_nothing_at_rest(count: Count, state: Planes, block: u32, ink: Ink) {
-  require is_at_rest(state, block)
-  claim adds_to(count, state, block, ink) == 0
-
-  adds_up(count, state, block, ink, _ => 0)
-}
-
-pub proof fn same_cells_count_alike(first: Planes, second: Planes, block: u32, ink: Ink) {
-  require every spot: Spot { first.cell(block, spot) == second.cell(block, spot) }
-  claim busy_regions(first, block) == busy_regions(second, block)
-  claim every count: Count {
-    adds_to(count, first, block, ink) == adds_to(count, second, block, ink)
-  } by {
-    adds_up(count, first, block, ink, spot => second.cell(block, spot).adds_to(count, ink))
-  }
 }
 
 spec fn ghosts_lost(from: Planes, to: Planes, block: Int, spot: Int) -> Int {

@@ -5,9 +5,9 @@ import ./pixel
 import ./planes { Planes }
 import ./progress
 import ./ranking { Ranking }
-import ./region as regions { ghosts_in, is_due, region_of }
+import ./region as regions { ghosts_in, is_due }
 import ./sheet { Sheet }
-import ./tile { BlockCount, Spot, side }
+import ./tile { BlockCount, side }
 import ./work_list { WorkList }
 
 pub const max_region_ghosts = side * side * pixel.max_ghosts

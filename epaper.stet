@@ -6,7 +6,7 @@
 pub module
 
 import cpu/simd512
-import ./block { Counts, SlicedInk }
+import ./block
 import ./cell
 import ./cleaner { Cleaner }
 import ./drawing as drawings { Drawing }
@@ -16,15 +16,13 @@ import ./gray
 import ./grid { Grid }
 import ./picture
 import ./pixel
-import ./planes { Planes }
 import ./progress
 import ./region
 import ./sheet { Sheet }
-import ./sliced
 import ./sweep
 import ./tile { Spot }
 import ./totals { Count, increase }
-import ./work_list { Word, WorkList }
+import ./work_list { WorkList }
 
 pub type Extent = grid.Extent
 pub type Rect = grid.Rect

@@ -1,12 +1,10 @@
 // What a player would see on the panel.
 import ./gray
-import ./grid { Extent, Grid }
+import ./grid { Grid }
 import ./pixel { TicksPerShade }
 import ./planes
 import ./sheet { Sheet }
-import ./tile {
-  Column, Row, Spot, Tile, band_height, block_width, interleave, side, spot_at, value_at,
-}
+import ./tile { Column, Row, Tile, band_height, block_width, interleave, side, spot_at, value_at }
 import ./work_list { WorkList }
 
 // There's a gray for each pixel, in reading order, from 0 for black to 255 for white.

@@ -157,7 +157,16 @@ inline fn multiplied(
   }
 
   (clean, stains) = (found.pairs(), ghosts.pairs())
-  Tile.of_pairs(k => fade_pair(clean[k], stains[k], which))
+  grays = Tile.of_pairs(k => fade_pair(clean[k], stains[k], which))
+
+  // Without this step, the proof takes the long search.
+  prove every k in 0..64 {
+    grays.bytes[k] == faded(found.bytes[k] ^ 128, nibble_of(ghosts.bytes[k], which))
+  } by {
+    cases k % 2
+  }
+
+  grays
 }
 
 // Vectors have no multiplication of bytes, so this takes two pixels, and does each in 16 bits.

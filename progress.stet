@@ -1,5 +1,4 @@
 // Why a panel that's left alone settles. This file is only here for proofs.
-import ./block
 import ./cell { Measure }
 import ./region as regions { ghosts_in, is_due }
 import ./sheet { Sheet }

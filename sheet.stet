@@ -1,7 +1,9 @@
 // All of a panel's pixels, and the three things that can happen to them: drawing, being chosen for
 // cleaning, and a tick.
+part proofs/sheet
+
 import cpu/simd512
-import ./block { Counts, Outcome, SlicedInk }
+import ./block { SlicedInk }
 import ./cell { Cell }
 import ./drawing { Drawing }
 import ./gray
@@ -13,7 +15,7 @@ import ./sliced
 import ./sweep { Sweep }
 import ./tile { BlockCount, Spot, Tally, Tile, block_width, side, value_at }
 import ./totals { Count, Totals }
-import ./work_list { Word, WorkList, is_among }
+import ./work_list { WorkList }
 
 pub type Sheet {
   pub readonly grid: Grid,
@@ -321,42 +323,5 @@ spec fn Sheet.count_at(self, earlier: Sheet, count: Count, number: Int, spot: In
 pub spec fn Sheet.has_ticked(self, chosen: SpecSet<Int>, earlier: Sheet) -> Bool {
   every number in 0..@block_count, spot: Spot {
     @planes.cell(number, spot) == earlier.made_due(chosen, number, spot).stepped(@ink.plain)
-  }
-}
-
-pub proof fn ticks_like_a_pixel(first: Sheet, chosen: SpecSet<Int>, last: Sheet, x: Int, y: Int) {
-  require last.is_like(first), last.has_ticked(chosen, first), first.grid.has(x, y)
-
-  spec ink = first.ink.plain
-  spec was = first.cell_at(x, y).pixel(ink)
-  spec is_chosen = chosen.has(first.grid.region_at(x, y))
-  claim last.cell_at(x, y).pixel(ink)
-    == Pixel { ..was, is_due: was.is_due or is_chosen }.stepped(ink)
-
-  number = first.grid.block_at(x, y)
-  spot = tile.spot_at(x % block_width, y % side)
-  prove first.made_due(chosen, number, spot).pixel(ink)
-    == Pixel { ..was, is_due: was.is_due or is_chosen }
-  cell.steps_like_a_pixel(first.made_due(chosen, number, spot), ink)
-}
-
-pub proof fn counts_by_pixel(first: Sheet, chosen: SpecSet<Int>, middle: Sheet, last: Sheet) {
-  require middle.is_like(first), middle.has_made_due(chosen, first)
-  require last.is_like(middle), last.has_stepped(middle)
-  claim every count: Count {
-    last.count_since(first, count)
-      == sweep.adds_to(count, middle.planes, last.block_count, last.ink.plain)
-  } by {
-    ink = last.ink.plain
-    prove every number in 0..last.block_count {
-      last.count_in_block(first, count, number) == block.adds_to(count, middle.planes, number, ink)
-    } by {
-      prove every spot: Spot {
-        last.count_at(first, count, number, spot)
-          == middle.planes.cell(number, spot).adds_to(count, ink)
-      } by {
-        cell.counts_like_a_pixel(middle.planes.cell(number, spot), count, ink)
-      }
-    }
   }
 }

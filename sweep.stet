@@ -1,6 +1,7 @@
 // One tick's pass over a panel's blocks, which adds up what happens in them.
+part proofs/sweep
+
 import ./block { Counts, Outcome, SlicedInk }
-import ./cell
 import ./pixel { Ink }
 import ./planes { Planes }
 import ./tile { BlockCount, Spot }
@@ -156,11 +157,6 @@ inline fn Sweep.step(edit self, edit state: Planes, number: u32, ink: SlicedInk)
   outcome
 }
 
-proof fn one_more(done: [Bool], number: Int, amount: fn(Int) -> Int) {
-  require 0 <= number < done.size and not done[number]
-  claim sum_over(done.with_item_at(number, true), amount) == sum_over(done, amount) + amount(number)
-}
-
 // Ends a sweep that has stepped every block that wasn't settled.
 pub inline fn Sweep.add_to(self, edit totals: Totals) {
   proved require every number, is_done in @done { is_done or block.is_at_rest(@start, number) }
@@ -204,38 +200,4 @@ pub spec fn busy_regions(state: Planes, block_count: Int) -> Int {
 pub spec fn adds_to(count: Count, state: Planes, block_count: Int, ink: Ink) -> Int {
   opaque
   range_list(0, block_count).sum(number => block.adds_to(count, state, number, ink))
-}
-
-proof fn settled_blocks_add_nothing(sweep: Sweep) {
-  require every number, is_done in sweep.done { is_done or block.is_at_rest(sweep.start, number) }
-  claim counts_all(sweep.counts, sweep.start, sweep.done.size, sweep.ink)
-
-  others_are_zero(sweep.done, number => block.busy_regions(sweep.start, number))
-  prove every count: Count {
-    sweep.counts.tally(count).sum() == adds_to(count, sweep.start, sweep.done.size, sweep.ink)
-  } by {
-    prove every number, is_done in sweep.done {
-      is_done or block.adds_to(count, sweep.start, number, sweep.ink) == 0
-    } by {
-      block.adds_nothing_at_rest(count, sweep.start, u32(number), sweep.ink)
-    }
-  }
-}
-
-proof fn others_are_zero(done: [Bool], amount: fn(Int) -> Int) {
-  require every number, is_done in done { is_done or amount(number) == 0 }
-  claim sum_over(done, amount) == range_list(0, done.size).sum(amount)
-}
-
-pub proof fn nothing_is_counted_at_rest(state: Planes, block_count: BlockCount, ink: Ink) {
-  require every number in 0..block_count { block.is_at_rest(state, number) }
-  claim busy_regions(state, block_count) == 0 by {
-    sum_same(range_list(0, block_count), number => block.busy_regions(state, number), _ => 0)
-  }
-
-  claim every count: Count { adds_to(count, state, block_count, ink) == 0 } by {
-    prove every number in 0..block_count { block.adds_to(count, state, number, ink) == 0 } by {
-      block.adds_nothing_at_rest(count, state, number, ink)
-    }
-  }
 }

@@ -1,5 +1,7 @@
 // One bit for each pixel of a block, which is two regions side by side. A tile is 512 bits, so in a
 // simd function each operation here is one instruction with AVX-512, and two with AVX2.
+part proofs/tile
+
 import masks
 
 // A region is this many pixels wide and high.
@@ -214,11 +216,6 @@ pub spec fn Tally.has_counted(self, earlier: Tally, amount: fn(Int) -> Int) -> B
   @has_gained(earlier, range_list(0, spot_count).sum(amount))
 }
 
-pub proof fn same_amounts(first: fn(Int) -> Int, second: fn(Int) -> Int) {
-  require every spot: Spot { first(spot) == second(spot) }
-  claim range_list(0, spot_count).sum(first) == range_list(0, spot_count).sum(second)
-}
-
 pub inline fn Tally.add(edit self, pixels: Tile) {
   claim @has_counted(old self, spot => Int(pixels.holds(spot)))
 
@@ -278,16 +275,6 @@ inline fn sums_by_lane<n>(numbers: [Tile; n]) -> [u32; 16] {
   sums
 }
 
-proof fn sum_by_bits<n>(numbers: [Tile; n], from: Int, to: Int) {
-  require n == 4
-
-  claim sum_between(numbers, from, to)
-    == numbers[0].count_between(from, to)
-      + 2 * numbers[1].count_between(from, to)
-      + 4 * numbers[2].count_between(from, to)
-      + 8 * numbers[3].count_between(from, to)
-}
-
 inline fn Tile.counts_by_lane(self) -> [u32; 16] {
   claim every k in 0..16 { result[k] <= 32 }
   claim every k in 0..16 { result[k] == @count_between(32 * k, 32 * k + 32) }
@@ -301,26 +288,6 @@ inline fn Tile.counts_by_lane(self) -> [u32; 16] {
 
   for k in 0..16 { counts[k] = u32(quads[k].count_ones()) }
   counts
-}
-
-proof fn quad_is_counted(pixels: Tile, k: Int, quad: u32) {
-  require 0 <= k < 16
-  require every i in 0..4 { pixels.bytes[4 * k + i] == u8.wrap(quad >> (8 * i)) }
-  claim quad.count_ones() == pixels.count_between(32 * k, 32 * k + 32)
-
-  byte_is_counted(pixels, 4 * k)
-  byte_is_counted(pixels, 4 * k + 1)
-  byte_is_counted(pixels, 4 * k + 2)
-  byte_is_counted(pixels, 4 * k + 3)
-  prove quad.count_ones()
-    == u8.wrap(quad).count_ones()
-      + u8.wrap(quad >> 8).count_ones()
-      + u8.wrap(quad >> 16).count_ones()
-      + u8.wrap(quad >> 24).count_ones() by bits
-}
-
-proof fn byte_is_counted(pixels: Tile, k: Lane) {
-  claim pixels.bytes[k].count_ones() == pixels.count_between(8 * k, 8 * k + 8)
 }
 
 // The sum of the numbers of one region's pixels, among a block's first `count` spots.
@@ -348,16 +315,6 @@ pub inline fn sums_by_region(numbers: [Tile; 4]) -> [u16; 2] {
   }
 
   [u16.wrap(both), u16(both >> 16)]
-}
-
-proof fn lane_is_in_one_half(numbers: [Tile; 4], k: Int, half: Half) {
-  require 0 <= k < 16
-
-  claim sum_in_half(numbers, half, 32 * k + 32)
-    == sum_in_half(numbers, half, 32 * k)
-      + (if k / 4 % 2 == half { sum_between(numbers, 32 * k, 32 * k + 32) } else { 0 })
-
-  prove every spot in 32 * k..32 * k + 32 { half_of(spot) == k / 4 % 2 }
 }
 
 // Treats each byte of two tiles as groups of n bits, and swaps the odd groups of the first with the

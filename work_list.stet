@@ -18,6 +18,7 @@ pub type WorkList {
     places.size == words.size,
     front < words.size,
     word_count <= words.size
+  // The queue has each word that has any bits set, once, and no others.
   claim @word_count == @words.count(bits => bits != 0)
   claim every place, word in @queue {
     word < @words.size
@@ -30,6 +31,7 @@ pub type WorkList {
         or (turn_of(place, @front, @queue.size) < @word_count and @queue[place] == word))
   }
 
+// How far a place in the queue is from its front.
 spec fn turn_of(place: Int, front: Int, size: Int) -> Int {
   if place >= front { place - front } else { place + size - front }
 }
