@@ -177,7 +177,12 @@ pub spec fn is_sound(state: Planes, block: u32, ink: Ink) -> Bool {
   state.can_hold(ink.imbalance_limit) and every spot: Spot { state.cell(block, spot).is_sound(ink) }
 }
 
-pub inline fn step(edit state: Planes, block: u32, ink: SlicedInk, edit counts: Counts) -> Outcome {
+internal inline fn step(
+  edit state: Planes,
+  block: u32,
+  ink: SlicedInk,
+  edit counts: Counts,
+) -> Outcome {
   require block < state.stride
   proved require is_sound(state, block, ink.plain)
   claim state.only_differs_in(block, old state)

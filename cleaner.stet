@@ -80,7 +80,7 @@ pub spec fn Cleaner.tolerance(self) -> Int {
 
 pub spec fn Cleaning.lasting_tolerance(self) -> Int { min(@play_tolerance, @quiet_tolerance) }
 
-pub fn Cleaner.new(policy: Cleaning, sheet: Sheet, unranked: WorkList) -> Cleaner {
+internal fn Cleaner.new(policy: Cleaning, sheet: Sheet, unranked: WorkList) -> Cleaner {
   proved require unranked.is_empty()
   proved require every region in 0..2 * sheet.block_count {
     ghosts_in(sheet.planes, region) == 0 and not is_due(sheet.planes, region)
@@ -167,7 +167,7 @@ pub spec fn Cleaner.should_choose(self, chosen: SpecSet<Int>, state: Planes) -> 
 }
 
 // Starts cleaning as many regions as need it, while there's room.
-pub inline fn Cleaner.start_regions(edit self, edit sheet: Sheet, unranked: WorkList) {
+internal inline fn Cleaner.start_regions(edit self, edit sheet: Sheet, unranked: WorkList) {
   require sheet.block_count == @block_count
   proved require @follows(sheet.planes, unranked)
   claim @follows(sheet.planes, unranked) and not @is_ready()
@@ -220,7 +220,7 @@ simd fn Cleaner.start(edit self, region: u32, edit sheet: Sheet, unranked: WorkL
 }
 
 // Takes in what a tick did, and returns how many regions' cleaning it finished.
-pub simd fn Cleaner.catch_up(edit self, state: Planes, edit unranked: WorkList) -> Size {
+internal simd fn Cleaner.catch_up(edit self, state: Planes, edit unranked: WorkList) -> Size {
   require @block_count <= state.stride, unranked.block_count == @block_count
   proved require @is_a_tick_behind(state, unranked)
   claim @follows(state, unranked) and result == old @being_cleaned.size - @being_cleaned.size

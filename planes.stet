@@ -129,7 +129,7 @@ pub spec fn Planes.only_differs_in(self, block: Int, earlier: Planes) -> Bool {
   }
 }
 
-pub fn Planes.fill<n>(edit self, field: Field<n>, value: Int) {
+internal fn Planes.fill<n>(edit self, field: Field<n>, value: Int) {
   proved require field.exists()
   claim @is_shaped_like(old self)
   claim every block in 0..@stride, spot: Spot {
@@ -147,7 +147,7 @@ pub fn Planes.fill<n>(edit self, field: Field<n>, value: Int) {
   }
 }
 
-pub inline fn Planes.load<n>(self, field: Field<n>, block: u32) -> [Tile; n] {
+internal inline fn Planes.load<n>(self, field: Field<n>, block: u32) -> [Tile; n] {
   require block < @stride
   proved require field.exists()
   claim every spot: Spot {
@@ -159,7 +159,7 @@ pub inline fn Planes.load<n>(self, field: Field<n>, block: u32) -> [Tile; n] {
   bits
 }
 
-pub inline fn Planes.store<n>(edit self, field: Field<n>, block: u32, bits: [Tile; n]) {
+internal inline fn Planes.store<n>(edit self, field: Field<n>, block: u32, bits: [Tile; n]) {
   require block < @stride
   proved require field.exists()
   claim @only_differs_in(block, old self)
@@ -235,7 +235,7 @@ pub inline fn SlicedCharge.new(amount: i8) -> SlicedCharge {
 }
 
 // The pixels that have just so much charge.
-pub inline fn Planes.charged_to(self, charge: SlicedCharge, block: u32) -> Tile {
+internal inline fn Planes.charged_to(self, charge: SlicedCharge, block: u32) -> Tile {
   require block < @stride
   proved require @can_hold(charge.amount)
   claim every spot: Spot {

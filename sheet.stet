@@ -202,7 +202,7 @@ pub spec fn Sheet.has_made_due(self, chosen: SpecSet<Int>, earlier: Sheet) -> Bo
 }
 
 // Has each of a region's pixels cleaned as soon as it's idle.
-pub inline fn Sheet.make_due(edit self, region: u32) {
+internal inline fn Sheet.make_due(edit self, region: u32) {
   require region / 2 < @block_count
   proved require ghosts_in(@planes, region) > 0 and not is_due(@planes, region)
   claim every other in 0..2 * @block_count {

@@ -25,7 +25,7 @@ pub type Sweep {
   claim 0 <= @counts.region_steps <= 2 * @done.count_of(true) and @done.size <= tile.max_blocks
 
 spec fn sum_over(done: [Bool], amount: fn(Int) -> Int) -> Int {
-  range_list(0, done.size).sum(number => if done[number] { amount(number) } else { 0 })
+  range_list(0, done.size).sum(number => if done.get(number) == true { amount(number) } else { 0 })
 }
 
 pub inline fn Sweep.new(state: Planes, block_count: BlockCount, ink: Ink) -> Sweep {
@@ -76,7 +76,7 @@ inline fn Outcomes.add(edit self, bit: u64, outcome: Outcome) {
 }
 
 // Steps the blocks of a word in the order that they lie in memory.
-pub inline fn Sweep.step_word(
+internal inline fn Sweep.step_word(
   edit self,
   edit state: Planes,
   word: Word,
@@ -158,7 +158,7 @@ inline fn Sweep.step(edit self, edit state: Planes, number: u32, ink: SlicedInk)
 }
 
 // Ends a sweep that has stepped every block that wasn't settled.
-pub inline fn Sweep.add_to(self, edit totals: Totals) {
+internal inline fn Sweep.add_to(self, edit totals: Totals) {
   proved require every number, is_done in @done { is_done or block.is_at_rest(@start, number) }
   claim has_counted_all(totals, old totals, @start, @done.size, @ink)
 

@@ -4,6 +4,14 @@ part of sweep
 proof fn one_more(done: [Bool], number: Int, amount: fn(Int) -> Int) {
   require 0 <= number < done.size and not done[number]
   claim sum_over(done.with_item_at(number, true), amount) == sum_over(done, amount) + amount(number)
+
+  // The prover seldom finds this step itself.
+  sum_differs_at(
+    range_list(0, done.size),
+    number,
+    it => if done.with_item_at(number, true).get(it) == true { amount(it) } else { 0 },
+    it => if done.get(it) == true { amount(it) } else { 0 },
+  )
 }
 
 proof fn settled_blocks_add_nothing(sweep: Sweep) {
