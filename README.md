@@ -74,14 +74,28 @@ These times are for one core with AVX-512. With only AVX2, drawing and stepping 
     stet build bench/main.stet -o tmp/bench && tmp/bench 256
 
 ## What's proved, and what's tested
-These are **proved of the plain, one-pixel statement of the ink** (pixel.stet and proved.stet), for every ink that a panel accepts and any order of drawing, cleaning and ticks:
-- No request changes a running sequence, which only ends at rest, on its shade.
-- The imbalance never passes the limit.
-- Left alone, the pixel settles on the shade that was drawn last.
-- A pixel that's chosen for cleaning comes out with no ghosts, and with its presses paid back.
+These are **proved of the panel itself**, for every size, ink and cleaning that it accepts, and any order of calls. The claims are on its methods, in epaper.stet.
+- **A pixel finishes its sequence.** `fill` and `draw` only change which shade is wanted, in just the pixels that they cover. `step` does to every pixel what the plain rules of pixel.stet say, and under those no request changes a running sequence, which only ends at rest, on its shade (proved.stet).
+- **The imbalance never passes the limit.**
+- **The panel settles.** `settle` ends, with every pixel on the shade that was last asked of it, and no region over either tolerance.
+- **The most ghosted regions are cleaned first.** Each `step` chooses the worst of those over the tolerance, with ties in reading order, until there are no more or `regions_at_once` are being cleaned. Each of their pixels comes out with no ghosts, and with its presses paid back.
+- **A settled block is never stepped,** and a tick doesn't list it to be painted or ranked. No call leaves a block listed for painting.
+- **Every pulse and every ghost is counted once.** `step` adds to the totals just the pulses, shade changes and ghosts that its pixels had, even on the largest panel.
+- **The frame is up to date.** Each gray is the one that the formula in gray.stet gives for its pixel, with AVX-512 or without.
+- **Making, drawing on or stepping a panel can't panic,** unless memory runs out or a total passes 2^63.
 
-**The panel runs bitplane code instead, and it's only tested that the two agree.** They're compared from every state that a pixel can reach with the default ink, and from every ghost-free one at each speed, with the tightest limit and the widest.
+These are **only tested**, mostly by random games against a slow model (model/):
+- That the plain rules give the voltages that are described above, and the formula the grays.
+- Making a `Picture`. The proof of `draw` starts from the shades that one has stored.
+- When the panel counts as quiet, which decides the tolerance that applies.
+- That `advance` and `settle` give the same panel and totals as so many steps. They share a step's proved tick, and are proved not to sleep through work.
+- The other totals, such as merged requests and time awake, and their energy. Working out its parts is proved not to overflow.
 
-There's one way to work out a pixel's gray with AVX-512 and another without, and **both are proved to give the gray that the plain formula does** for a position and a count of ghosts (gray.stet). Getting those numbers out of the planes, and the grays into the frame, is only tested.
+The scripts in test/ check built programs:
+- A small game is about as fast on a huge panel as on a tiny one, even after all of the huge one has worked and settled. No proof is about time.
+- Optimized builds, with AVX-512 and without, agree with the model on 800 random games, and give the power study's known answers. The games have every speed of ink, limits up to 127, wide pictures and regions that an edge cuts. On a machine without AVX-512, only the other version is run.
+- A new project can add the package, and run the example above.
 
-The rest is only tested too, mostly by random games against a slow model (model/): merging and clipping, the order of cleaning, that a whole panel settles, frames, totals and energy. Working out the parts of the energy is proved not to overflow. One script checks that settled regions take no time, and another that optimized builds give the power study's known answers. The ranges of sizes and options are checked at run time.
+The ranges of sizes and options are **checked at run time**.
+
+`stet add` reports 29 unproved guards and 1 loop, since it doesn't look at the claims. `stet prove deps` proves those, in about a minute. The loop is `settle`'s, and the only guards that can fail are overflows: of a total, of the size of a picture that no memory could hold, or in a `Pixel`, `Totals` or `Energy` that you fill with enormous numbers yourself.
