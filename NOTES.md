@@ -23,5 +23,5 @@
 - The supply is on in any tick in which a pixel is in a sequence, including its rest. One tick with none switches it off.
 - A panel is 1 to 65,535 pixels each way, and takes about 4 bytes a pixel, including its current frame. Drawing off its edges is clipped.
 - `ticks_per_shade` is 1 to 5, and `imbalance_limit` is at most 127, which is what the bitplanes hold. A limit under three times `ticks_per_shade` is refused, since no pixel could turn black.
-- A total that would pass 2^63 panics, and never wraps. Only ticks can get there in practice, by 128 of the longest `advance`.
+- A total that would reach 2^63 panics, and never wraps. Only ticks can get there in practice, by 128 of the longest `advance`.
 - In `Picture.parse`, spaces and the ends of short lines are clear, and an unknown symbol is refused. A picture with no columns has a height of 0.

@@ -82,7 +82,7 @@ These are **proved of the panel itself**, for every size, ink and cleaning that 
 - **A settled block is never stepped,** and a tick doesn't list it to be painted or ranked. No call leaves a block listed for painting.
 - **Every pulse and every ghost is counted once.** `step` adds to the totals just the pulses, shade changes and ghosts that its pixels had, even on the largest panel.
 - **The frame is up to date.** Each gray is the one that the formula in gray.stet gives for its pixel, with AVX-512 or without.
-- **Making, drawing on or stepping a panel can't panic,** unless memory runs out or a total passes 2^63.
+- **Making, drawing on or stepping a panel can't panic,** unless memory runs out or a total reaches 2^63.
 
 These are **only tested**, mostly by random games against a slow model (model/):
 - That the plain rules give the voltages that are described above, and the formula the grays.

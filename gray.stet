@@ -156,24 +156,27 @@ inline fn multiplied(
     contrasts_are_right(nibble_of(positions.bytes[k], which), speed)
   }
 
-  (clean, stains) = (found.pairs(), ghosts.pairs())
-  grays = Tile.of_pairs(k => fade_pair(clean[k], stains[k], which))
+  fade(found, ghosts, which)
+}
 
-  // Without this step, the proof takes the long search.
-  prove every k in 0..64 {
-    grays.bytes[k] == faded(found.bytes[k] ^ 128, nibble_of(ghosts.bytes[k], which))
-  } by {
-    cases k % 2
+inline fn fade(contrast: Tile, ghosts: Tile, which: NibbleIndex) -> Tile {
+  claim every k in 0..64 {
+    result.bytes[k] == faded_byte(contrast.bytes[k], ghosts.bytes[k], which)
   }
 
-  grays
+  (clean, stains) = (contrast.pairs(), ghosts.pairs())
+  Tile.of_pairs(k => fade_pair(clean[k], stains[k], which))
+}
+
+spec fn faded_byte(contrast: u8, ghosts: u8, which: NibbleIndex) -> u8 {
+  opaque
+  faded(contrast ^ 128, nibble_of(ghosts, which))
 }
 
 // Vectors have no multiplication of bytes, so this takes two pixels, and does each in 16 bits.
 inline fn fade_pair(contrast: u16, ghosts: u16, which: NibbleIndex) -> u16 {
-  claim u8.wrap(result) == faded(u8.wrap(contrast) ^ 128, nibble_of(u8.wrap(ghosts), which))
-  claim u8.wrap(result >> 8)
-    == faded(u8.wrap(contrast >> 8) ^ 128, nibble_of(u8.wrap(ghosts >> 8), which))
+  claim u8.wrap(result) == faded_byte(u8.wrap(contrast), u8.wrap(ghosts), which)
+  claim u8.wrap(result >> 8) == faded_byte(u8.wrap(contrast >> 8), u8.wrap(ghosts >> 8), which)
 
   // These are in 256ths.
   first_kept = 256 - ((if which == 0 { ghosts <<% 3 } else { ghosts >> 1 }) & 0x78)
