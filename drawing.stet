@@ -15,12 +15,15 @@ pub inline fn Drawing.area(self) -> Rect {
   }
 }
 
-// The shade that it asks of a pixel of the panel, if any.
+// The shade that it asks of a pixel of the panel, if any. This doesn't go by `area`, since a slip
+// there would then change the claims along with the code.
 pub spec fn Drawing.shade_at(self, x: Int, y: Int) -> Shade? {
-  if not @area().covers(x, y) { return none }
   match self {
-    :filled(_, shade) => shade
-    :placed(sprite, left, top) => sprite.shade_at(x - left, y - top)
+    :filled(area, shade) => if area.covers(x, y) { shade } else { none }
+    :placed(sprite, left, top) => {
+      is_inside = 0 <= x - left < sprite.width and 0 <= y - top < sprite.height
+      if is_inside { sprite.shade_at(x - left, y - top) } else { none }
+    }
   }
 }
 
