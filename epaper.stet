@@ -190,9 +190,17 @@ fn Panel.tick(edit self) {
   claim @sheet.wants_the_same(old @sheet)
   claim if (old self).ticks_until_work() == 0 { progress.has_less_left(@sheet, old @sheet) }
 
+  // It gives no settled block to be painted.
+  claim every number: u32 {
+    if not (old @sheet).has_work(@cleaner.just_chosen, number) {
+      @unpainted.has(number) == (old @unpainted).has(number)
+    }
+  }
+
   proof if @sheet.unsettled.is_empty() { cleaner.is_free_at_rest(@cleaner, @sheet, @unranked) }
   @cleaner.start_regions(edit @sheet, @unranked)
   spec middle = @sheet
+  proof sheet.lists_its_work(old @sheet, @cleaner.just_chosen, middle)
   @sleep_or_work()
   proof sheet.counts_by_pixel(old @sheet, @cleaner.just_chosen, middle, @sheet)
 }
@@ -201,6 +209,7 @@ inline fn Panel.sleep_or_work(edit self) {
   proved require not @cleaner.is_ready()
   claim @totals.ticks == old @totals.ticks + 1 and @sheet.has_stepped(old @sheet)
   claim (old @sheet).accounts_for(old @totals, @totals)
+  claim @unpainted.has_only_gained(old @sheet.unsettled, old @unpainted)
   claim if (old @sheet).unsettled.is_empty() {
     identical(@sheet, old @sheet)
   } else {
@@ -221,6 +230,7 @@ fn Panel.work(edit self) {
   claim @totals.ticks == old @totals.ticks + 1
   claim (old @sheet).accounts_for(old @totals, @totals)
   claim @sheet.has_stepped(old @sheet) and progress.has_less_left(@sheet, old @sheet)
+  claim @unpainted.has_only_gained(old @sheet.unsettled, old @unpainted)
 
   if not @is_awake { increase(edit @totals.wakeups, 1) }
   @is_awake = true

@@ -201,6 +201,17 @@ pub spec fn Sheet.has_made_due(self, chosen: SpecSet<Int>, earlier: Sheet) -> Bo
   }
 }
 
+// Whether half of a block has a pixel that isn't settled, once some regions are chosen.
+pub spec fn Sheet.is_busy(self, chosen: SpecSet<Int>, number: Int, half: Int) -> Bool {
+  any spot: Spot {
+    tile.half_of(spot) == half and not @made_due(chosen, number, spot).is_settled()
+  }
+}
+
+pub spec fn Sheet.has_work(self, chosen: SpecSet<Int>, number: Int) -> Bool {
+  0 <= number < @block_count and (@is_busy(chosen, number, 0) or @is_busy(chosen, number, 1))
+}
+
 // Has each of a region's pixels cleaned as soon as it's idle.
 internal inline fn Sheet.make_due(edit self, region: u32) {
   require region / 2 < @block_count

@@ -17,6 +17,13 @@ pub proof fn ticks_like_a_pixel(first: Sheet, chosen: SpecSet<Int>, last: Sheet,
   cell.steps_like_a_pixel(first.made_due(chosen, number, spot), ink)
 }
 
+pub proof fn lists_its_work(first: Sheet, chosen: SpecSet<Int>, middle: Sheet) {
+  require middle.is_like(first), middle.has_made_due(chosen, first)
+  claim every number: u32 {
+    middle.unsettled.has(number) == first.has_work(chosen, number)
+  }
+}
+
 pub proof fn counts_by_pixel(first: Sheet, chosen: SpecSet<Int>, middle: Sheet, last: Sheet) {
   require middle.is_like(first), middle.has_made_due(chosen, first)
   require last.is_like(middle), last.has_stepped(middle)
