@@ -103,6 +103,7 @@ pub fn Panel.new(
   }
 
   claim if succeeds { result.unpainted.is_empty() }
+  claim if succeeds { result.totals == Totals {} and not result.is_awake }
   claim if succeeds {
     every y in 0..height, x in 0..width { result.pixel(x, y) == Pixel.blank(ink) }
   }
@@ -127,6 +128,7 @@ pub fn Panel.bounds(self) -> Rect {
 pub simd fn Panel.fill(edit self, area: Rect, shade: Shade) {
   claim never panics except [increase]
   claim @totals == Totals { ..old @totals, merged_requests: @totals.merged_requests }
+  claim @is_awake == old @is_awake
   claim every x: Int, y: Int {
     if (old self).pixel(x, y) is some(was) {
       @pixel(x, y) == Pixel { ..was, wanted: if area.covers(x, y) { shade } else { was.wanted } }
@@ -141,6 +143,7 @@ pub simd fn Panel.fill(edit self, area: Rect, shade: Shade) {
 pub simd fn Panel.draw(edit self, drawing: Picture, x: Int, y: Int) {
   claim never panics except [increase]
   claim @totals == Totals { ..old @totals, merged_requests: @totals.merged_requests }
+  claim @is_awake == old @is_awake
   claim every column: Int, row: Int {
     if (old self).pixel(column, row) is some(was) {
       wanted = Drawing.placed(drawing, x, y).shade_at(column, row) else was.wanted
@@ -173,6 +176,9 @@ pub fn Panel.step(edit self) {
   // Every pulse and every ghost is counted once.
   claim @has_counted_a_tick(old self)
 
+  // A settled region takes no energy, and the supply is only on for one that isn't.
+  claim @has_powered_a_tick(old self)
+
   @tick()
   @repaint()
 }
@@ -183,10 +189,23 @@ spec fn Panel.has_counted_a_tick(self, earlier: Panel) -> Bool {
   }
 }
 
+spec fn Panel.has_powered_a_tick(self, earlier: Panel) -> Bool {
+  chosen = @cleaner.just_chosen
+  @totals.region_steps == earlier.totals.region_steps + earlier.sheet.busy_regions(chosen)
+    and @is_awake == (any number: u32 { earlier.sheet.has_work(chosen, number) })
+    and @has_counted_the_supply(earlier)
+}
+
+spec fn Panel.has_counted_the_supply(self, earlier: Panel) -> Bool {
+  @totals.awake_ticks == earlier.totals.awake_ticks + Int(@is_awake)
+    and @totals.wakeups == earlier.totals.wakeups + Int(@is_awake and not earlier.is_awake)
+}
+
 fn Panel.tick(edit self) {
   claim (old @cleaner).should_choose(@cleaner.just_chosen, old @sheet.planes)
   claim @sheet.has_ticked(@cleaner.just_chosen, old @sheet)
   claim @has_counted_a_tick(old self)
+  claim @has_powered_a_tick(old self)
   claim @sheet.wants_the_same(old @sheet)
   claim if (old self).ticks_until_work() == 0 { progress.has_less_left(@sheet, old @sheet) }
 
@@ -201,6 +220,7 @@ fn Panel.tick(edit self) {
   @cleaner.start_regions(edit @sheet, @unranked)
   spec middle = @sheet
   proof sheet.lists_its_work(old @sheet, @cleaner.just_chosen, middle)
+  proof sheet.counts_by_region(old @sheet, @cleaner.just_chosen, middle)
   @sleep_or_work()
   proof sheet.counts_by_pixel(old @sheet, @cleaner.just_chosen, middle, @sheet)
 }
@@ -210,6 +230,7 @@ inline fn Panel.sleep_or_work(edit self) {
   claim @totals.ticks == old @totals.ticks + 1 and @sheet.has_stepped(old @sheet)
   claim (old @sheet).accounts_for(old @totals, @totals)
   claim @unpainted.has_only_gained(old @sheet.unsettled, old @unpainted)
+  claim @is_awake != (old @sheet).unsettled.is_empty() and @has_counted_the_supply(old self)
   claim if (old @sheet).unsettled.is_empty() {
     identical(@sheet, old @sheet)
   } else {
@@ -231,6 +252,7 @@ fn Panel.work(edit self) {
   claim (old @sheet).accounts_for(old @totals, @totals)
   claim @sheet.has_stepped(old @sheet) and progress.has_less_left(@sheet, old @sheet)
   claim @unpainted.has_only_gained(old @sheet.unsettled, old @unpainted)
+  claim @is_awake and @has_counted_the_supply(old self)
 
   if not @is_awake { increase(edit @totals.wakeups, 1) }
   @is_awake = true

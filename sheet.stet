@@ -212,6 +212,13 @@ pub spec fn Sheet.has_work(self, chosen: SpecSet<Int>, number: Int) -> Bool {
   0 <= number < @block_count and (@is_busy(chosen, number, 0) or @is_busy(chosen, number, 1))
 }
 
+pub spec fn Sheet.busy_regions(self, chosen: SpecSet<Int>) -> Int {
+  opaque
+  range_list(0, @block_count).sum(number => {
+    Int(@is_busy(chosen, number, 0)) + Int(@is_busy(chosen, number, 1))
+  })
+}
+
 // Has each of a region's pixels cleaned as soon as it's idle.
 internal inline fn Sheet.make_due(edit self, region: u32) {
   require region / 2 < @block_count

@@ -24,6 +24,16 @@ pub proof fn lists_its_work(first: Sheet, chosen: SpecSet<Int>, middle: Sheet) {
   }
 }
 
+pub proof fn counts_by_region(first: Sheet, chosen: SpecSet<Int>, middle: Sheet) {
+  require middle.is_like(first), middle.has_made_due(chosen, first)
+  claim first.busy_regions(chosen) == sweep.busy_regions(middle.planes, first.block_count)
+
+  prove every number in 0..first.block_count {
+    block.busy_regions(middle.planes, number)
+      == Int(first.is_busy(chosen, number, 0)) + Int(first.is_busy(chosen, number, 1))
+  }
+}
+
 pub proof fn counts_by_pixel(first: Sheet, chosen: SpecSet<Int>, middle: Sheet, last: Sheet) {
   require middle.is_like(first), middle.has_made_due(chosen, first)
   require last.is_like(middle), last.has_stepped(middle)
