@@ -128,7 +128,7 @@ pub fn Panel.bounds(self) -> Rect {
 pub simd fn Panel.fill(edit self, area: Rect, shade: Shade) {
   claim never panics except [increase]
   claim @totals == Totals { ..old @totals, merged_requests: @totals.merged_requests }
-  claim @is_awake == old @is_awake
+  claim @is_awake == old @is_awake and identical(@cleaner, old @cleaner)
   claim every x: Int, y: Int {
     if (old self).pixel(x, y) is some(was) {
       @pixel(x, y) == Pixel { ..was, wanted: if area.covers(x, y) { shade } else { was.wanted } }
@@ -143,7 +143,7 @@ pub simd fn Panel.fill(edit self, area: Rect, shade: Shade) {
 pub simd fn Panel.draw(edit self, drawing: Picture, x: Int, y: Int) {
   claim never panics except [increase]
   claim @totals == Totals { ..old @totals, merged_requests: @totals.merged_requests }
-  claim @is_awake == old @is_awake
+  claim @is_awake == old @is_awake and identical(@cleaner, old @cleaner)
   claim every column: Int, row: Int {
     if (old self).pixel(column, row) is some(was) {
       wanted = Drawing.placed(drawing, x, y).shade_at(column, row) else was.wanted
@@ -179,6 +179,9 @@ pub fn Panel.step(edit self) {
   // A settled region takes no energy, and the supply is only on for one that isn't.
   claim @has_powered_a_tick(old self)
 
+  // Only a pixel that sets off for a new shade puts off the panel's being quiet.
+  claim @has_timed_the_quiet(old self)
+
   @tick()
   @repaint()
 }
@@ -201,11 +204,21 @@ spec fn Panel.has_counted_the_supply(self, earlier: Panel) -> Bool {
     and @totals.wakeups == earlier.totals.wakeups + Int(@is_awake and not earlier.is_awake)
 }
 
+spec fn Panel.has_timed_the_quiet(self, earlier: Panel) -> Bool {
+  @cleaner.ticks_until_quiet
+    == if @totals.shade_changes > earlier.totals.shade_changes {
+      @cleaner.policy.quiet_ticks
+    } else {
+      max(earlier.cleaner.ticks_until_quiet - 1, 0)
+    }
+}
+
 fn Panel.tick(edit self) {
   claim (old @cleaner).should_choose(@cleaner.just_chosen, old @sheet.planes)
   claim @sheet.has_ticked(@cleaner.just_chosen, old @sheet)
   claim @has_counted_a_tick(old self)
   claim @has_powered_a_tick(old self)
+  claim @has_timed_the_quiet(old self)
   claim @sheet.wants_the_same(old @sheet)
   claim if (old self).ticks_until_work() == 0 { progress.has_less_left(@sheet, old @sheet) }
 
@@ -231,6 +244,7 @@ inline fn Panel.sleep_or_work(edit self) {
   claim (old @sheet).accounts_for(old @totals, @totals)
   claim @unpainted.has_only_gained(old @sheet.unsettled, old @unpainted)
   claim @is_awake != (old @sheet).unsettled.is_empty() and @has_counted_the_supply(old self)
+  claim @has_timed_the_quiet(old self)
   claim if (old @sheet).unsettled.is_empty() {
     identical(@sheet, old @sheet)
   } else {
@@ -253,6 +267,7 @@ fn Panel.work(edit self) {
   claim @sheet.has_stepped(old @sheet) and progress.has_less_left(@sheet, old @sheet)
   claim @unpainted.has_only_gained(old @sheet.unsettled, old @unpainted)
   claim @is_awake and @has_counted_the_supply(old self)
+  claim @has_timed_the_quiet(old self)
 
   if not @is_awake { increase(edit @totals.wakeups, 1) }
   @is_awake = true
