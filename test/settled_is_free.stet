@@ -1,6 +1,6 @@
 // Checks that a small game is about as fast on a huge panel as on a tiny one, whatever the huge
 // one's other regions did before they settled. It has 65,536 regions, so even a glance at each
-// would make it hundreds of times slower.
+// would make it hundreds of times slower. So would a copy of each frame that the game looks at.
 import epaper { Cleaning, Extent, Panel, Rect }
 
 type Past = untouched | taken_back | left_ghosted | cleaned
@@ -21,7 +21,7 @@ fn settled_panel(side: Extent, past: Past) -> Panel {
 
 // The best of several runs is hardly affected by whatever else the machine is doing.
 fn best_time(side: Extent, past: Past) -> Duration {
-  var panel = settled_panel(side, past), best = 24h
+  var panel = settled_panel(side, past), best = 24h, darkest = 255
   cleaned_earlier = panel.totals.regions_cleaned
   square = Rect { x: side - 16, y: side - 16, width: 16, height: 16 }
   for _ in 0..20 {
@@ -34,6 +34,8 @@ fn best_time(side: Extent, past: Past) -> Duration {
         else => panel.step()
       }
 
+      darkest = min(darkest, Int(panel.frame().grays[side * side - 1]))
+
       // A run should take milliseconds, and a broken one could go on for hours.
       if Clock.monotonic() - start > 10s { return min(best, 10s) }
     }
@@ -45,6 +47,7 @@ fn best_time(side: Extent, past: Past) -> Duration {
     panic("the game should have needed cleaning too")
   }
 
+  if darkest > 0 { panic("the game's square should have turned black") }
   best
 }
 
