@@ -1,4 +1,6 @@
 // Sprites and whole screens, packed so that they can be drawn a block at a time.
+part proofs/picture
+
 import cpu/simd512
 import ./cell { shade_of }
 import ./pixel { Shade }
@@ -77,16 +79,23 @@ inline fn gray_of(shade: Shade?) -> u8 {
 pub fn Picture.parse(drawing: Str) -> Picture fails UnknownSymbol {
   claim never panics except [Picture.blank]
 
-  symbols = "#+-."
   lines = drawing.lines()
   for y, line in lines {
-    if line.bytes.find_where(symbol => symbol != ' ' and not symbols.bytes.has(symbol)) is some(x) {
+    if line.bytes.find_where(symbol => symbol != ' ' and shade_for(symbol) is none) is some(x) {
       fail UnknownSymbol { line: y + 1, column: x + 1 }
     }
   }
 
   width = lines.map(line => line.size).max() else 0
-  Picture.new(width, lines.size, (x, y) => Shade.all[try symbols.bytes.find(try lines[y].get(x))])
+  Picture.new(width, lines.size, (x, y) => shade_for(try lines.get(y)?.get(x)))
+}
+
+table shade_for(symbol: u8) -> Shade? {
+  '#'  => :black
+  '+'  => :dark
+  '-'  => :light
+  '.'  => :white
+  else => none
 }
 
 // Takes a byte for each pixel, in reading order. Each shade gets a quarter of the range, from black
@@ -94,13 +103,30 @@ pub fn Picture.parse(drawing: Str) -> Picture fails UnknownSymbol {
 pub simd fn Picture.from_grays(width: Size, height: Size, grays: [u8]) -> Picture
     fails WrongGrayCount {
   claim never panics
+  claim fails == (width * height != grays.size)
+  claim if succeeds { result.width == width and result.has_grays(grays, height) }
+  claim if succeeds and width > 0 { result.height == height }
 
   if i128(width) * height != grays.size { fail WrongGrayCount { width, height, count: grays.size } }
   var picture = Picture.blank(width, height, 2)
   if picture.is_empty() { return picture }
 
-  for top in 0..height by band_height { picture.pack_band<2>(top, grays[top * width..]) }
+  for top in 0..height by band_height {
+    invariant picture.has_grays(grays, min(top, height))
+
+    spec earlier = picture
+    picture.pack_band<2>(top, grays[top * width..])
+    proof has_another_band(picture, earlier, grays, top)
+  }
+
   picture
+}
+
+// Whether its first few rows have the shades of some grays.
+spec fn Picture.has_grays(self, grays: [u8], rows: Int) -> Bool {
+  every y in 0..rows, x in 0..@width {
+    @shade_at(x, y) == shade_of(Int(grays.get(y * @width + x) else 0) / 64)
+  }
 }
 
 inline fn Picture.blank(width: Size, height: Size, plane_count: Int) -> Picture {
@@ -121,19 +147,51 @@ fn Picture.is_empty(self) -> Bool { @height == 0 }
 // Fills a band of the first n planes, from grays that begin with its top row. What runs over the
 // right edge lands on the next band, so the bands have to be packed in order.
 inline fn Picture.pack_band<n>(edit self, top: Size, grays: [u8]) {
+  require n <= 3
+  claim @has_packed(old self, n, top, grays, @width)
+
   simd512.enable()
   width = @width
   for left in 0..width by 64 {
+    invariant @has_packed(old self, n, top, grays, min(left, width))
+
     rows = rows_at(grays, left, width)
-    (low_bits, high_bits) = interleave<1>(top_bits(rows, 0), top_bits(rows, 1))
-    tiles = [low_bits, high_bits, opaque_bits(rows)]
+    tiles = planes_of(rows)
     at = margin + top / band_height * width + left
     for plane in 0..n { @planes[plane][at..at + 64].copy_from(tiles[plane].bytes) }
   }
 }
 
+// Whether so many columns of a band are done, and the bands above it are as they were.
+spec fn Picture.has_packed(
+  self,
+  earlier: Picture,
+  plane_count: Int,
+  top: Int,
+  grays: [u8],
+  columns: Int,
+) -> Bool {
+  start = margin + top / band_height * @width
+  every plane: Plane {
+    (every at in 0..start { @planes[plane].get(at) == earlier.planes[plane].get(at) })
+      and (plane >= plane_count or every x in 0..columns, y in 0..band_height {
+        if grays.get(y * @width + x) is some(gray) {
+          has_bit(@planes[plane].get(start + x) else 0, y) == plane_bit(gray, plane)
+        }
+      })
+  }
+}
+
+spec fn are_rows_at(rows: [Tile; band_height], grays: [u8], left: Int, width: Int) -> Bool {
+  every y in 0..band_height, k in 0..64 {
+    rows[y].bytes[k] == (grays.get(left + y * width + k) else 0)
+  }
+}
+
 // Returns 64 grays from each row of a band. Any that lie past the last gray are 0.
 inline fn rows_at(grays: [u8], left: Size, width: Size) -> [Tile; band_height] {
+  claim are_rows_at(result, grays, left, width)
+
   var rows = [Tile.empty(); band_height]
   if left + (band_height - 1) * width + 64 <= grays.size {
     for y in 0..band_height { rows[y] = Tile.of(k => grays[left + y * width + k]) }
@@ -145,6 +203,8 @@ inline fn rows_at(grays: [u8], left: Size, width: Size) -> [Tile; band_height] {
 }
 
 fn last_rows_at(grays: [u8], left: Size, width: Size) -> [Tile; band_height] {
+  claim are_rows_at(result, grays, left, width)
+
   var rows = [Tile.empty(); band_height]
   for y in 0..band_height {
     if left + y * width >= grays.size { break }
@@ -155,9 +215,35 @@ fn last_rows_at(grays: [u8], left: Size, width: Size) -> [Tile; band_height] {
   rows
 }
 
+// Which bit of a gray goes in each plane.
+spec fn plane_bit(gray: u8, plane: Int) -> Bool {
+  has_bit(gray, if plane == opaque { 5 } else { 6 + plane })
+}
+
+// Turns the grays of a band's rows into a tile for each plane.
+inline fn planes_of(rows: [Tile; band_height]) -> [Tile; 3] {
+  claim every plane in 0..3, k in 0..64, y in 0..band_height {
+    has_bit(result[plane].bytes[k], y) == plane_bit(rows[y].bytes[k], plane)
+  }
+
+  (low_bits, high_bits) = interleave<1>(top_bits(rows, 0), top_bits(rows, 1))
+  prove every k in 0..64, y in 0..band_height {
+    has_bit(low_bits.bytes[k], y) == has_bit(rows[y].bytes[k], 6)
+      and has_bit(high_bits.bytes[k], y) == has_bit(rows[y].bytes[k], 7)
+  } by {
+    prove low_bits.holds(8 * k + y) == rows[y].holds(8 * k + 6)
+    prove high_bits.holds(8 * k + y) == rows[y].holds(8 * k + 7)
+  }
+
+  [low_bits, high_bits, opaque_bits(rows)]
+}
+
 // Gathers in each byte the top two bits of a column's gray in every other row, from row `first`.
 inline fn top_bits(rows: [Tile; band_height], first: Int) -> Tile {
   require 0 <= first <= 1
+  claim every spot: Spot {
+    result.holds(spot) == rows[first + spot % 8 / 2 * 2].holds(spot / 8 * 8 + 6 + spot % 2)
+  }
 
   (_, upper) = interleave<2>(rows[first], rows[first + 2])
   (_, lower) = interleave<2>(rows[first + 4], rows[first + 6])
@@ -165,6 +251,10 @@ inline fn top_bits(rows: [Tile; band_height], first: Int) -> Tile {
 }
 
 inline fn opaque_bits(rows: [Tile; band_height]) -> Tile {
+  claim every k in 0..64, y in 0..band_height {
+    has_bit(result.bytes[k], y) == has_bit(rows[y].bytes[k], 5)
+  }
+
   var bits = Tile.empty()
   for y in 0..band_height {
     bits = Tile.of(k => bits.bytes[k] | (if rows[y].bytes[k] & 32 != 0 { u8(1) << y } else { 0 }))
