@@ -10,6 +10,8 @@ proof fn has_another_band(now: Picture, earlier: Picture, grays: [u8], top: Int)
   claim now.has_grays(grays, min(top + band_height, now.height))
 
   width = now.width
+
+  // The rows above the band are as they were, since their bytes come before its first.
   prove every y in 0..top, x in 0..width { now.shade_at(x, y) == earlier.shade_at(x, y) } by {
     prove y / band_height * width + x < top / band_height * width
   }
@@ -20,6 +22,5 @@ proof fn has_another_band(now: Picture, earlier: Picture, grays: [u8], top: Int)
     prove y * width + x < grays.size and y / band_height == top / band_height
     gray = grays[y * width + x]
     prove grays[top * width..].get((y - top) * width + x) == gray
-    prove now.bit(0, x, y) == plane_bit(gray, 0) and now.bit(1, x, y) == plane_bit(gray, 1)
   }
 }
