@@ -4,6 +4,9 @@
 - SPEC.md gives no figures for the ink, the imbalance limit or the energy. The defaults are invented, and each is an option. What has the power team measured?
 - SPEC.md doesn't say what a ghost or a region is. Here each quick change of shade leaves one ghost on its pixel, and a region is 16 by 16 pixels.
 - May cleaning interrupt play? Here it may, once a region is badly ghosted, and an option turns that off.
+- Should the totals count ghosts past the 15 that a pixel can hold? Here they don't, so a busy game's `ghosts_made` is low: the power study's scroller has 116 million changes of shade, and 51 million ghosts. A second total could count them all.
+- Should equally ghosted regions take turns? Here they go in reading order, and regions that are full of ghosts all tie. So while a 240 by 240 panel blinks every 11 ticks, only its first 36 regions of 225 keep being cleaned, and the rest wait until drawing stops. Ties could go to the region that has waited longest.
+- Should a tolerance shrink with a region that an edge cuts? Here it doesn't, so one of 51 pixels or fewer can never pass the default `play_tolerance`, and is only cleaned once the panel is quiet.
 
 ## Rules that must always hold
 1. A pixel always finishes a voltage sequence before it starts another.

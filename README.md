@@ -39,7 +39,7 @@ fn main() {
 ## The ink
 In each tick, a pixel gets a pulse toward white (`+`), one toward black (`-`), or a rest (`0`). Its *imbalance* is the sum of its pulses. There are four shades, `Ink.ticks_per_shade` pulses apart (3 by default).
 
-- A **quick sequence** goes straight to the new shade, presses once more if that's black or white, and rests. So white to light is `---0`, and back is `++++0`. It leaves one *ghost* on the pixel, and presses that don't cancel out build up imbalance.
+- A **quick sequence** goes straight to the new shade, presses once more if that's black or white, and rests. So white to light is `---0`, and back is `++++0`. It leaves one *ghost* on the pixel, unless that has 15 already, and presses that don't cancel out build up imbalance.
 - A **cleaning sequence** flashes black and then white, lands on the shade, and rests. It wipes the pixel's ghosts, and holds a flash for long enough to pay back the presses. A pixel runs one in place of any quick sequence that would pass `Ink.imbalance_limit` (24).
 - A **region** of 16 by 16 pixels is cleaned as a whole when it has more ghosts than `Cleaning.play_tolerance` (768), or more than `quiet_tolerance` (0) once no shade has begun to change for `quiet_ticks` (100). The most ghosted go first, `regions_at_once` (4) at a time.
 
@@ -55,7 +55,7 @@ It plays four games for a minute each at 50 ticks a second, lets them settle, an
     runner      10.0   86.7 mJ       97%       59%     1,917   377,131
 
 ## Speed
-A pixel has 22 state bits (up to 24 with an imbalance limit over 31), each in its own bitplane. Two regions side by side make a *block*, whose part of a plane is one 512-bit vector. A step only visits the blocks that aren't settled, and repaints those that changed in a frame that the panel keeps. So in an optimized build, `frame()` costs nothing unless you keep or change its result, and then it's one copy. `advance` and `settle` only paint their last frame.
+A pixel has 22 state bits (up to 24 with an imbalance limit over 31), each in its own bitplane. Two regions side by side make a *block*, whose part of a plane is one 512-bit vector. A step only visits the blocks that aren't settled, and repaints those that changed in a frame that the panel keeps. So in an optimized build, `frame()` costs nothing unless you keep or change its result, or it's your last use of the panel, and then it's one copy. `advance` and `settle` only paint their last frame.
 
 The power study plays four games for 20 minutes each on a 240 by 240 panel, once for their totals and once with a frame after every step. It takes 0.9 s and 0.7 MB, or 1.8 s without AVX-512. It reads one gray of each frame, and keeping each would add about 0.45 s.
 
@@ -74,28 +74,29 @@ These times are for one core with AVX-512. With only AVX2, drawing and stepping 
     stet build bench/main.stet -o tmp/bench && tmp/bench 256
 
 ## What's proved, and what's tested
-These are **proved of the panel itself**, for every size, ink and cleaning that it accepts, and any order of calls. The claims are on its methods, in epaper.stet.
+These are **proved of the panel itself**, for every size, ink and cleaning that it accepts, and any order of calls. The claims are on its methods, in epaper.stet. What's said of `step` is only tested of `advance` and `settle`.
 - **A pixel finishes its sequence.** `fill` and `draw` only change which shade is wanted, in just the pixels that they cover. `step` does to every pixel what the plain rules of pixel.stet say, and under those no request changes a running sequence, which only ends at rest, on its shade (proved.stet).
 - **The imbalance never passes the limit.**
 - **The panel settles.** `settle` ends, with every pixel on the shade that was last asked of it, and no region over either tolerance.
-- **The most ghosted regions are cleaned first.** Each `step` chooses the worst of those over the tolerance, with ties in reading order, until there are no more or `regions_at_once` are being cleaned. Each of their pixels comes out with no ghosts, and with its presses paid back.
-- **A settled block is never stepped,** and a tick doesn't list it to be painted or ranked. No call leaves a block listed for painting.
-- **Every pulse and every ghost is counted once.** `step` adds to the totals just the pulses, shade changes and ghosts that its pixels had, even on the largest panel.
+- **The most ghosted regions are cleaned first.** Each `step` chooses the worst of those over the tolerance, with ties in reading order, until there are no more or `regions_at_once` are being cleaned. The quiet tolerance applies just when no shade has begun to change for `quiet_ticks`. Each pixel of a chosen region comes out with no ghosts, and with its presses paid back.
+- **A settled block is never stepped,** and a tick doesn't list it to be painted. No call leaves a block listed for painting.
+- **A settled region adds nothing to the energy totals.** `step` counts a region, a tick awake or a wakeup just when some pixel has work to do.
+- **Every pulse and every ghost is counted once.** `step` adds to the totals just the pulses, shade changes and ghosts that its pixels had, even on the largest panel. A change to a pixel that has 15 ghosts leaves none to count.
 - **The frame is up to date.** Each gray is the one that the formula in gray.stet gives for its pixel, with AVX-512 or without.
+- **`Picture.from_grays` gives each pixel its gray's shade,** and only fails if the number of grays is wrong (picture.stet).
 - **Making, drawing on or stepping a panel can't panic,** unless memory runs out or a total reaches 2^63.
 
 These are **only tested**, mostly by random games against a slow model (model/):
 - That the plain rules give the voltages that are described above, and the formula the grays.
-- Making a `Picture`. The proof of `draw` starts from the shades that one has stored.
-- When the panel counts as quiet, which decides the tolerance that applies.
+- That `Picture.new` and `Picture.parse` store the right shades. The proof of `draw` starts from those that a picture has stored.
 - That `advance` and `settle` give the same panel and totals as so many steps. They share a step's proved tick, and are proved not to sleep through work.
-- The other totals, such as merged requests and time awake, and their energy. Working out its parts is proved not to overflow.
+- The totals of merged requests and of regions cleaned, and the pricing of totals as energy. Working out its parts is proved not to overflow.
 
 The scripts in test/ check built programs:
-- A small game is about as fast on a huge panel as on a tiny one, even after all of the huge one has worked and settled. No proof is about time.
+- A small game that looks at every frame is about as fast on a huge panel as on a tiny one, even after all of the huge one has worked and settled. No proof is about time.
 - Optimized builds, with AVX-512 and without, agree with the model on 800 random games, and give the power study's known answers. The games have every speed of ink, limits up to 127, wide pictures and regions that an edge cuts. On a machine without AVX-512, only the other version is run.
 - A new project can add the package, and run the example above.
 
-The ranges of sizes and options are **checked at run time**.
+The ranges of sizes and options are **checked at run time**. A number outside its range panics, such as a panel's width of 0 or a `Rect`'s of -1.
 
-`stet add` reports 29 unproved guards and 1 loop, since it doesn't look at the claims. `stet prove deps` proves those, in about a minute. The loop is `settle`'s, and the only guards that can fail are overflows: of a total, of the size of a picture that no memory could hold, or in a `Pixel`, `Totals` or `Energy` that you fill with enormous numbers yourself.
+`stet add` reports 27 unproved guards and 1 loop, since it doesn't look at the claims. `stet prove deps` proves those, in a minute or two. The loop is `settle`'s, and the only guards that can fail are overflows: of a total, of the size of a picture that no memory could hold, or in a `Pixel`, `Totals` or `Energy` that you fill with enormous numbers yourself.
