@@ -93,7 +93,7 @@ These are **only tested**, mostly by random games against a slow model (model/):
 - The totals of merged requests and of regions cleaned, and the pricing of totals as energy. Working out its parts is proved not to overflow.
 
 The scripts in test/ check built programs:
-- A small game that looks at every frame is about as fast on a huge panel as on a tiny one, even after all of the huge one has worked and settled. No proof is about time.
+- A small game is about as fast on a huge panel as on a tiny one, even after all of the huge one has worked and settled. In an optimized build, so is one that looks at every frame. No proof is about time.
 - Optimized builds, with AVX-512 and without, agree with the model on 800 random games, and give the power study's known answers. The games have every speed of ink, limits up to 127, wide pictures and regions that an edge cuts. On a machine without AVX-512, only the other version is run.
 - A new project can add the package, and run the example above.
 

@@ -1,6 +1,8 @@
 // Checks that a small game is about as fast on a huge panel as on a tiny one, whatever the huge
 // one's other regions did before they settled. It has 65,536 regions, so even a glance at each
-// would make it hundreds of times slower. So would a copy of each frame that the game looks at.
+// would make it hundreds of times slower.
+//
+// With --frames, the game looks at every frame too. test/frames_are_free.sh runs it that way.
 import epaper { Cleaning, Extent, Panel, Rect }
 
 type Past = untouched | taken_back | left_ghosted | cleaned
@@ -20,7 +22,7 @@ fn settled_panel(side: Extent, past: Past) -> Panel {
 }
 
 // The best of several runs is hardly affected by whatever else the machine is doing.
-fn best_time(side: Extent, past: Past) -> Duration {
+fn best_time(side: Extent, past: Past, looks: Bool) -> Duration {
   var panel = settled_panel(side, past), best = 24h, darkest = 255
   cleaned_earlier = panel.totals.regions_cleaned
   square = Rect { x: side - 16, y: side - 16, width: 16, height: 16 }
@@ -34,7 +36,9 @@ fn best_time(side: Extent, past: Past) -> Duration {
         else => panel.step()
       }
 
-      darkest = min(darkest, Int(panel.frame().grays[side * side - 1]))
+      if looks {
+        darkest = min(darkest, Int(panel.frame().grays[side * side - 1]))
+      }
 
       // A run should take milliseconds, and a broken one could go on for hours.
       if Clock.monotonic() - start > 10s { return min(best, 10s) }
@@ -47,14 +51,15 @@ fn best_time(side: Extent, past: Past) -> Duration {
     panic("the game should have needed cleaning too")
   }
 
-  if darkest > 0 { panic("the game's square should have turned black") }
+  if looks and darkest > 0 { panic("the game's square should have turned black") }
   best
 }
 
 fn main() -> u8 {
+  looks = Env.args() is ["--frames"]
   var slow = 0
   for past in Past.all {
-    (tiny, huge) = (best_time(16, past), best_time(4096, past))
+    (tiny, huge) = (best_time(16, past, looks), best_time(4096, past, looks))
     Console.print("{past.name}: the game takes {tiny} on a tiny panel, and {huge} on a huge one")
     if huge >= tiny * 5 { slow += 1 }
   }
