@@ -97,6 +97,8 @@ pub data Counts {
   // These are among the pulses above.
   cleaning_pulses: Tally = Tally.new(),
   shade_changes: Tally = Tally.new(),
+  quick_sequences: Tally = Tally.new(),
+  // One for each of those quick sequences whose pixel could hold another ghost.
   ghosts_made: Tally = Tally.new(),
   ghosts_wiped: Tally = Tally.new(),
 }
@@ -106,6 +108,7 @@ pub spec fn Counts.tally(self, count: Count) -> Tally {
     :pulses => @pulses
     :cleaning_pulses => @cleaning_pulses
     :shade_changes => @shade_changes
+    :quick_sequences => @quick_sequences
     :ghosts_made => @ghosts_made
     :ghosts_wiped => @ghosts_wiped
   }
@@ -209,6 +212,7 @@ internal inline fn step(
     has_stained = start_sequences(edit state, block, edit phase, ink, edit counts)
   } else {
     proof adds_up(:shade_changes, state, block, ink.plain, _ => 0)
+    proof adds_up(:quick_sequences, state, block, ink.plain, _ => 0)
     proof adds_up(:ghosts_made, state, block, ink.plain, _ => 0)
   }
 
@@ -284,6 +288,10 @@ inline fn start_sequences(
     old counts.shade_changes,
     adds_to(:shade_changes, old state, block, ink.plain),
   )
+  claim counts.quick_sequences.has_gained(
+    old counts.quick_sequences,
+    adds_to(:quick_sequences, old state, block, ink.plain),
+  )
   claim counts.ghosts_made.has_gained(
     old counts.ghosts_made,
     adds_to(:ghosts_made, old state, block, ink.plain),
@@ -299,6 +307,7 @@ inline fn start_sequences(
   is_gray = wanted[0].xor(wanted[1])
   quick =
     changing.minus(due(state, block)).minus(at_limit(state, block, wanted[0], ink).minus(is_gray))
+  counts.quick_sequences.add(quick)
   state.store(planes.goal, block, select(running, goal, wanted))
   state.add_charge(block, quick.minus(is_gray), wanted[0])
 
@@ -311,6 +320,7 @@ inline fn start_sequences(
   spec unstained = state
   has_stained = stain(edit state, block, quick, edit counts)
   proof adds_up(:shade_changes, old state, block, ink.plain, spot => Int(changing.holds(spot)))
+  proof adds_up(:quick_sequences, old state, block, ink.plain, spot => Int(quick.holds(spot)))
   proof adds_up(
     :ghosts_made,
     old state,

@@ -75,6 +75,9 @@ fn expect_same_step(before: [Pixel], ink: Ink) {
   expect counts.pulses.total() == pulsed.size
   expect counts.cleaning_pulses.total() == pulsed.count(((_, next)) => is_cleaning(next))
   expect counts.shade_changes.total() == ticks.count(((last, next)) => next.goal != last.goal)
+  expect counts.quick_sequences.total() == ticks.count(
+    ((last, next)) => last.phase == :idle and next.phase != :idle and not is_cleaning(next)
+  )
   expect counts.ghosts_made.total()
     == ticks.sum(((last, next)) => max(next.ghosts - last.ghosts, 0))
   expect counts.ghosts_wiped.total()

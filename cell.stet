@@ -209,6 +209,8 @@ pub spec fn Cell.adds_to(self, count: Count, ink: Ink) -> Int {
     :pulses => Int(@stepped(ink).is_running())
     :cleaning_pulses => Int(@stepped(ink).cleaning)
     :shade_changes => Int(@is_waiting() and not @is_running())
+    :quick_sequences =>
+      Int(not @is_running() and @started(ink).is_running() and not @started(ink).cleaning)
     :ghosts_made => @started(ink).ghosts - @ghosts
     :ghosts_wiped => @started(ink).ghosts - @stepped(ink).ghosts
   }

@@ -1,5 +1,6 @@
 // Laws about the life of one pixel. This file is only here for its proofs.
 import ./pixel { Ink, Pixel, Shade, is_sound, work_left }
+import ./totals { Count }
 
 // Everything that a panel can do to a pixel.
 pub type Event = draw(Shade) | choose_for_cleaning | tick
@@ -68,6 +69,14 @@ fn tick(now: Pixel, ink: Ink) -> Pixel {
   claim if now.is_due and not result.is_due {
     result.ghosts == 0 and result.trapped_charge(ink) == 0
   }
+
+  // Every sequence that doesn't clean is counted as quick, in the tick that it starts. It makes a
+  // ghost, or else its pixel has 15, and it's left over for `excess_ghosts`.
+  spec starts_quick = now.phase == :idle
+    and not now.is_settled()
+    and result.phase is not :flashing_black | :flashing_white | :landing
+  claim Count.quick_sequences.between(now, result) == Int(starts_quick)
+  claim Count.ghosts_made.between(now, result) == Int(starts_quick and now.ghosts < 15)
 
   now.stepped(ink)
 }

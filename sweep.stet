@@ -164,11 +164,13 @@ internal inline fn Sweep.add_to(self, edit totals: Totals) {
 
   proof settled_blocks_add_nothing(self)
   cleaning_pulses = @counts.cleaning_pulses.total()
+  ghosts_made = @counts.ghosts_made.total()
   increase(edit totals.region_steps, @counts.region_steps)
   increase(edit totals.drawing_pulses, @counts.pulses.total() - cleaning_pulses)
   increase(edit totals.cleaning_pulses, cleaning_pulses)
   increase(edit totals.shade_changes, @counts.shade_changes.total())
-  increase(edit totals.ghosts_made, @counts.ghosts_made.total())
+  increase(edit totals.ghosts_made, ghosts_made)
+  increase(edit totals.excess_ghosts, @counts.quick_sequences.total() - ghosts_made)
   increase(edit totals.ghosts_wiped, @counts.ghosts_wiped.total())
 }
 

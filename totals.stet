@@ -16,7 +16,9 @@ pub data Totals {
   shade_changes: Int = 0,
   // How often a pixel's request was replaced by another before it had been started.
   merged_requests: Int = 0,
+  // Each quick sequence adds to one of these two: the second if its pixel can hold no more ghosts.
   ghosts_made: Int = 0,
+  excess_ghosts: Int = 0,
   ghosts_wiped: Int = 0,
   regions_cleaned: Int = 0,
 }
@@ -28,13 +30,20 @@ pub fn Totals.ghosts(self) -> Int { @ghosts_made - @ghosts_wiped }
 pub inline fn increase(edit total: Int, amount: Int) { total += amount }
 
 // The totals that add up what happens to each pixel.
-pub type Count = pulses | cleaning_pulses | shade_changes | ghosts_made | ghosts_wiped
+pub type Count =
+  | pulses
+  | cleaning_pulses
+  | shade_changes
+  | quick_sequences
+  | ghosts_made
+  | ghosts_wiped
 
 pub spec fn Count.of(self, totals: Totals) -> Int {
   match self {
     :pulses => totals.drawing_pulses + totals.cleaning_pulses
     :cleaning_pulses => totals.cleaning_pulses
     :shade_changes => totals.shade_changes
+    :quick_sequences => totals.ghosts_made + totals.excess_ghosts
     :ghosts_made => totals.ghosts_made
     :ghosts_wiped => totals.ghosts_wiped
   }
@@ -51,6 +60,7 @@ pub spec fn Count.between(self, was: Pixel, now: Pixel) -> Int {
       0
     }
     :shade_changes => Int(now.goal != was.goal)
+    :quick_sequences => Int(was.phase == :idle and now.phase is :lightening | :darkening)
     :ghosts_made => max(now.ghosts - was.ghosts, 0)
     :ghosts_wiped => max(was.ghosts - now.ghosts, 0)
   }

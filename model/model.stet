@@ -125,6 +125,8 @@ fn Cell.start(edit self, ink: Ink, edit totals: Totals) {
     if @ghosts < 15 {
       @ghosts += 1
       totals.ghosts_made += 1
+    } else {
+      totals.excess_ghosts += 1
     }
   }
 
