@@ -52,7 +52,7 @@ It plays four games for a minute each at 50 ticks a second, lets them settle, an
     tiles        0.5   20.1 mJ       21%       58%         0    54,733
     snake        3.3   78.4 mJ       78%       59%         0    21,784
     pong        25.0   75.1 mJ       97%       41%     2,581   108,300
-    runner      10.0   86.7 mJ       97%       59%     1,917   377,131
+    runner      10.0   86.7 mJ       97%       59%     1,922   377,128
 
 ## Speed
 A pixel has 22 state bits (up to 24 with an imbalance limit over 31), each in its own bitplane. Two regions side by side make a *block*, whose part of a plane is one 512-bit vector. A step only visits the blocks that aren't settled, and repaints those that changed in a frame that the panel keeps. So in an optimized build, `frame()` costs nothing unless you keep or change its result, or it's your last use of the panel, and then it's one copy. `advance` and `settle` only paint their last frame.

@@ -4,7 +4,7 @@ import ./grid { region_in }
 import ./pixel
 import ./planes { Planes }
 import ./progress
-import ./ranking { Ranking }
+import ./ranking { Ranking, Turn }
 import ./region as regions { ghosts_in, is_due }
 import ./sheet { Sheet }
 import ./tile { BlockCount, side }
@@ -71,6 +71,22 @@ pub spec fn Cleaner.is_a_tick_behind(self, state: Planes, unranked: WorkList) ->
     and every number: u32 {
       if unranked.has(number) { number < @block_count }
     }
+}
+
+pub spec fn Cleaner.last_turn(self, region: Int) -> Int {
+  @ranking.turns.get(region) else ranking.no_turn
+}
+
+// Whether just some regions have had a turn since it was `earlier`, and that turn was `now`.
+pub spec fn Cleaner.has_given_turns(
+  self,
+  chosen: SpecSet<Int>,
+  now: Int,
+  earlier: Cleaner,
+) -> Bool {
+  every region in 0..2 * @block_count {
+    @last_turn(region) == if chosen.has(region) { now } else { earlier.last_turn(region) }
+  }
 }
 
 // How many ghosts a region may keep just now.
@@ -140,7 +156,7 @@ pub proof fn is_free_at_rest(cleaner: Cleaner, sheet: Sheet, unranked: WorkList)
 }
 
 // Whether each of some regions needs cleaning, and has more ghosts than any that's passed over, or
-// as many and an earlier place in reading order.
+// as many and an earlier last turn, or the same turn too and an earlier place in reading order.
 spec fn Cleaner.are_the_worst(self, chosen: SpecSet<Int>, state: Planes) -> Bool {
   every region: Int {
     ghosts = backlog(state, region)
@@ -148,9 +164,11 @@ spec fn Cleaner.are_the_worst(self, chosen: SpecSet<Int>, state: Planes) -> Bool
       0 <= region < 2 * @block_count
         and ghosts > @tolerance()
         and every other in 0..2 * @block_count {
+          (turn, other_turn) = (@last_turn(region), @last_turn(other))
+          wins_a_tie = turn < other_turn or (turn == other_turn and region < other)
           chosen.has(other)
             or ghosts > backlog(state, other)
-            or (ghosts == backlog(state, other) and region < other)
+            or (ghosts == backlog(state, other) and wins_a_tie)
         }
     }
   }
@@ -167,11 +185,17 @@ pub spec fn Cleaner.should_choose(self, chosen: SpecSet<Int>, state: Planes) -> 
 }
 
 // Starts cleaning as many regions as need it, while there's room.
-internal inline fn Cleaner.start_regions(edit self, edit sheet: Sheet, unranked: WorkList) {
+internal inline fn Cleaner.start_regions(
+  edit self,
+  now: Turn,
+  edit sheet: Sheet,
+  unranked: WorkList,
+) {
   require sheet.block_count == @block_count
   proved require @follows(sheet.planes, unranked)
   claim @follows(sheet.planes, unranked) and not @is_ready()
   claim (old self).should_choose(@just_chosen, old sheet.planes)
+  claim @has_given_turns(@just_chosen, now, old self)
   claim sheet.has_made_due(@just_chosen, old sheet)
   claim if (old self).is_ready() {
     progress.has_less_left(sheet, old sheet)
@@ -185,7 +209,9 @@ internal inline fn Cleaner.start_regions(edit self, edit sheet: Sheet, unranked:
     invariant progress.has_less_left(sheet, old sheet)
       or (identical(sheet, old sheet) and @is_ready() == (old self).is_ready())
     invariant (old self).is_ready() or (identical(sheet, old sheet) and not @is_ready())
-    invariant @follows(sheet.planes, unranked) and @are_the_worst(@just_chosen, old sheet.planes)
+    invariant @follows(sheet.planes, unranked)
+    invariant (old self).are_the_worst(@just_chosen, old sheet.planes)
+    invariant @has_given_turns(@just_chosen, now, old self)
     invariant sheet.has_made_due(@just_chosen, old sheet)
     invariant @being_cleaned.size == old @being_cleaned.size + @just_chosen.size()
     invariant every region in 0..2 * @block_count {
@@ -195,15 +221,16 @@ internal inline fn Cleaner.start_regions(edit self, edit sheet: Sheet, unranked:
 
     if not @is_ready() { break }
     region = @ranking.worst().region
-    @start(region, edit sheet, unranked)
+    @start(region, now, edit sheet, unranked)
     @just_chosen = proof_only(@just_chosen.with_key(Int(region)))
   }
 }
 
-simd fn Cleaner.start(edit self, region: u32, edit sheet: Sheet, unranked: WorkList) {
+simd fn Cleaner.start(edit self, region: u32, now: Turn, edit sheet: Sheet, unranked: WorkList) {
   require sheet.block_count == @block_count, region / 2 < @block_count
   proved require @follows(sheet.planes, unranked), @has_room(), backlog(sheet.planes, region) > 0
   claim @follows(sheet.planes, unranked) and @being_cleaned.size == old @being_cleaned.size + 1
+  claim @has_given_turns(SpecSet<Int>().with_key(Int(region)), now, old self)
   claim sheet.has_made_due(SpecSet<Int>().with_key(Int(region)), old sheet)
   claim every other in 0..2 * @block_count {
     backlog(sheet.planes, other)
@@ -216,7 +243,7 @@ simd fn Cleaner.start(edit self, region: u32, edit sheet: Sheet, unranked: WorkL
   sheet.make_due(region)
   proof progress.by_choosing(sheet, old sheet, SpecSet<Int>().with_key(Int(region)), region)
   @being_cleaned.push(region)
-  @rank(sheet.planes, region / 2)
+  @ranking.give_turn(region, now)
 }
 
 // Takes in what a tick did, and returns how many regions' cleaning it finished.

@@ -160,8 +160,11 @@ pub fn Panel.step(edit self) {
   claim never panics except [increase]
   claim terminates
 
-  // The most ghosted regions are chosen for cleaning first.
+  // The most ghosted regions are chosen for cleaning first, and equally ghosted ones take turns.
   claim (old @cleaner).should_choose(@cleaner.just_chosen, old @sheet.planes)
+
+  // Those regions have had a turn in this tick, and no others have.
+  claim @cleaner.has_given_turns(@cleaner.just_chosen, old @totals.ticks, old @cleaner)
 
   // Their pixels become due, and then every pixel does just what the plain rules say.
   claim every x: Int, y: Int {
@@ -215,6 +218,7 @@ spec fn Panel.has_timed_the_quiet(self, earlier: Panel) -> Bool {
 
 fn Panel.tick(edit self) {
   claim (old @cleaner).should_choose(@cleaner.just_chosen, old @sheet.planes)
+  claim @cleaner.has_given_turns(@cleaner.just_chosen, old @totals.ticks, old @cleaner)
   claim @sheet.has_ticked(@cleaner.just_chosen, old @sheet)
   claim @has_counted_a_tick(old self)
   claim @has_powered_a_tick(old self)
@@ -230,7 +234,7 @@ fn Panel.tick(edit self) {
   }
 
   proof if @sheet.unsettled.is_empty() { cleaner.is_free_at_rest(@cleaner, @sheet, @unranked) }
-  @cleaner.start_regions(edit @sheet, @unranked)
+  @cleaner.start_regions(@totals.ticks, edit @sheet, @unranked)
   spec middle = @sheet
   proof sheet.lists_its_work(old @sheet, @cleaner.just_chosen, middle)
   proof sheet.counts_by_region(old @sheet, @cleaner.just_chosen, middle)

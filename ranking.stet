@@ -1,34 +1,45 @@
-// Keeps track of which region has the most ghosts, so that no tick has to search for it.
+// Keeps track of which region is next to be cleaned, so that no tick has to search for it.
 import ./grid { region_in }
 import ./tile { BlockCount }
 
 pub data Candidate { region: u32, ghosts: u16 }
 
+// When a region was last chosen for cleaning, as the number of ticks that had passed by then.
+pub type Turn = Int where it >= no_turn
+
+// A region that has never been chosen has waited longer than any that has.
+pub const no_turn = -1
+
 // A knockout tournament, in which entry 1 of `keys` is the champion.
 pub type Ranking {
   pub readonly block_count: BlockCount,
-  keys: List<u64>,
+  keys: List<i128>,
   // What it was last told of each region.
-  pub readonly ghosts: ProofOnly<List<u16>>,
-} where keys.size == 2 * block_count
-  claim @ghosts.size == 2 * @block_count
+  pub readonly ghosts: List<u16>,
+  pub readonly turns: List<Turn>,
+} where keys.size == 2 * block_count, ghosts.size == keys.size, turns.size == keys.size
   // The second half of the keys has the worse region of each block.
   claim every block in 0..@block_count {
-    @keys[@block_count + block] == block_key(block, [@ghosts[2 * block], @ghosts[2 * block + 1]])
+    @keys[@block_count + block] == block_key(block, @ghosts, @turns)
   }
   claim every at in 1..@block_count { has_winner(@keys, at) }
 
-spec fn has_winner(keys: [u64], at: Int) -> Bool {
+spec fn has_winner(keys: [i128], at: Int) -> Bool {
   0 <= at and 2 * at + 1 < keys.size and keys[at] == max(keys[2 * at], keys[2 * at + 1])
 }
 
-// Every region starts with no ghosts.
+// Every region starts with no ghosts, and has had no turn.
 pub fn Ranking.new(block_count: BlockCount) -> Ranking {
   claim result.block_count == block_count
   claim every ghosts in result.ghosts { ghosts == 0 }
+  claim every turn in result.turns { turn == no_turn }
 
-  var keys = List.filled(2 * Int(block_count), u64(0))
-  for block in 0..block_count { keys[Int(block_count) + block] = block_key(block, [0, 0]) }
+  ghosts = List.filled(2 * Int(block_count), u16(0))
+  turns = List.filled(2 * Int(block_count), Turn(no_turn))
+  var keys = List.filled(2 * Int(block_count), i128(0))
+  for block in 0..block_count {
+    keys[Int(block_count) + block] = block_key(block, ghosts, turns)
+  }
 
   for at in reverse 1..Int(block_count) {
     invariant every done in at..block_count { has_winner(keys, done) }
@@ -36,7 +47,7 @@ pub fn Ranking.new(block_count: BlockCount) -> Ranking {
     keys[at] = max(keys[2 * at], keys[2 * at + 1])
   }
 
-  Ranking { block_count, keys, ghosts: proof_only(range_list(0, 2 * block_count).map(_ => u16(0))) }
+  Ranking { block_count, keys, ghosts, turns }
 }
 
 // Takes the ghosts of each of a block's regions.
@@ -45,13 +56,24 @@ pub inline fn Ranking.set(edit self, block: u32, ghosts: [u16; 2]) {
   claim @ghosts
     == (old @ghosts).with_item_at(2 * block, ghosts[0]).with_item_at(2 * block + 1, ghosts[1])
 
-  replay(edit @keys, Int(@block_count) + block, block_key(block, ghosts))
-  @ghosts =
-    proof_only(@ghosts.with_item_at(2 * block, ghosts[0]).with_item_at(2 * block + 1, ghosts[1]))
+  @ghosts[region_in(block, 0)] = ghosts[0]
+  @ghosts[region_in(block, 1)] = ghosts[1]
+  replay(edit @keys, Int(@block_count) + block, block_key(block, @ghosts, @turns))
+}
+
+// Notes that a region was chosen, and ranks it as having no ghosts until it's told otherwise.
+pub inline fn Ranking.give_turn(edit self, region: u32, turn: Turn) {
+  require region / 2 < @block_count
+  claim @ghosts == (old @ghosts).with_item_at(region, 0)
+  claim @turns == (old @turns).with_item_at(region, turn)
+
+  @ghosts[region] = 0
+  @turns[region] = turn
+  replay(edit @keys, Int(@block_count) + region / 2, block_key(region / 2, @ghosts, @turns))
 }
 
 // Changes an entrant, and plays its matches again.
-inline fn replay(edit keys: [u64], entrant: Size, new_key: u64) {
+inline fn replay(edit keys: [i128], entrant: Size, new_key: i128) {
   require keys.size % 2 == 0, keys.size / 2 <= entrant < keys.size
   proved require every at in 1..keys.size / 2 { has_winner(keys, at) }
   claim every at in 1..keys.size / 2 { has_winner(keys, at) }
@@ -78,24 +100,32 @@ inline fn replay(edit keys: [u64], entrant: Size, new_key: u64) {
   }
 }
 
-// Of regions with equally many ghosts, this is the one with the lowest number.
+// Of regions with equally many ghosts, this has the earliest last turn, and then the lowest number.
 pub fn Ranking.worst(self) -> Candidate {
   claim result.region < @ghosts.size and @ghosts[result.region] == result.ghosts
   claim every region, ghosts in @ghosts {
-    ghosts < result.ghosts or (ghosts == result.ghosts and region >= result.region)
+    ghosts < result.ghosts or (ghosts == result.ghosts and not @wins_a_tie(region, result.region))
   }
 
   spec block = champion_of(@keys, 1) - @block_count
-  prove @keys[1] == block_key(u32(block), [@ghosts[2 * block], @ghosts[2 * block + 1]])
-  prove every region, ghosts in @ghosts { key(u32(region), ghosts) <= @keys[1] } by {
+  prove @keys[1] == block_key(u32(block), @ghosts, @turns)
+  prove every region, ghosts in @ghosts {
+    key(u32(region), ghosts, @turns[region]) <= @keys[1]
+  } by {
     none_beats_the_champion(@keys, @block_count + region / 2)
   }
 
-  Candidate { region: ~u32.wrap(@keys[1]), ghosts: u16.wrap(@keys[1] >> 32) }
+  Candidate { region: ~u32.wrap(@keys[1]), ghosts: u16.wrap(@keys[1] >> 96) }
+}
+
+spec fn Ranking.wins_a_tie(self, region: Int, other: Int) -> Bool {
+  require 0 <= region < @turns.size, 0 <= other < @turns.size
+
+  @turns[region] < @turns[other] or (@turns[region] == @turns[other] and region < other)
 }
 
 // Where the entrant is that won a match.
-spec fn champion_of(keys: [u64], at: Int) -> Int {
+spec fn champion_of(keys: [i128], at: Int) -> Int {
   require 1 <= at < keys.size, every other in 1..keys.size / 2 { has_winner(keys, other) }
   decreases keys.size - at
   claim keys.size / 2 <= result < keys.size and keys[result] == keys[at]
@@ -104,7 +134,7 @@ spec fn champion_of(keys: [u64], at: Int) -> Int {
   champion_of(keys, if keys[2 * at] == keys[at] { 2 * at } else { 2 * at + 1 })
 }
 
-proof fn none_beats_the_champion(keys: [u64], at: Int) {
+proof fn none_beats_the_champion(keys: [i128], at: Int) {
   require keys.size % 2 == 0, 1 <= at < keys.size
   require every other in 1..keys.size / 2 { has_winner(keys, other) }
   claim keys[at] <= keys[1]
@@ -112,14 +142,15 @@ proof fn none_beats_the_champion(keys: [u64], at: Int) {
   if at > 1 { none_beats_the_champion(keys, at / 2) }
 }
 
-inline fn block_key(block: u32, ghosts: [u16; 2]) -> u64 {
-  require block < tile.max_blocks
+inline fn block_key(block: u32, ghosts: [u16], turns: [Turn]) -> i128 {
+  require block < tile.max_blocks, 2 * block + 1 < ghosts.size, turns.size == ghosts.size
 
-  max(key(region_in(block, 0), ghosts[0]), key(region_in(block, 1), ghosts[1]))
+  (left, right) = (region_in(block, 0), region_in(block, 1))
+  max(key(left, ghosts[left], turns[left]), key(right, ghosts[right], turns[right]))
 }
 
-inline fn key(region: u32, ghosts: u16) -> u64 {
-  claim result == (Int(ghosts) << 32) + u32.max_value() - region
-
-  (u64(ghosts) << 32) | u64(~region)
+// The highest key goes first. It has 64 bits for the turn, so no run is too long for it.
+inline fn key(region: u32, ghosts: u16, turn: Turn) -> i128 {
+  earliness = i128(Int.max_value()) - turn
+  (i128(ghosts) << 96) + (earliness << 32) + ~region
 }

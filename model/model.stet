@@ -21,6 +21,8 @@ pub data Model {
   cleaning: Cleaning,
   cells: List<Cell>,
   being_cleaned: List<Int> = [],
+  // The tick in which each region was last chosen, if it ever was.
+  last_turns: Map<Int, Int> = Map(),
   quiet_from: Int = 0,
   was_awake: Bool = false,
   totals: Totals = Totals {},
@@ -95,11 +97,18 @@ pub fn Model.step(edit self) {
 fn Model.choose_regions(edit self) {
   ghosts = @ghosts_by_region()
   is_quiet = @totals.ticks >= @quiet_from
-  for region in List.filled_by(ghosts.size, at => at).sorted_by(at => -ghosts[at]) {
+
+  // The sort is stable, so the regions that still tie stay in reading order.
+  order = List.filled_by(ghosts.size, at => at).sorted_by(at => {
+    (-ghosts[at], @last_turns.has(at), @last_turns.get(at) else 0)
+  })
+
+  for region in order {
     if @being_cleaned.has(region) or @being_cleaned.size == @cleaning.regions_at_once { continue }
     count = ghosts[region]
     if count > @cleaning.play_tolerance or (is_quiet and count > @cleaning.quiet_tolerance) {
       @being_cleaned.push(region)
+      @last_turns[region] = @totals.ticks
       for edit cell in @cells {
         if cell.region == region { cell.is_due = true }
       }

@@ -16,7 +16,7 @@ fn being_cleaned(panel: Panel) -> List<Int> {
     .filter(at => panel.pixel(16 * at, 15)?.is_due == true)
 }
 
-test "the most ghosted region is cleaned first, and ties go in reading order" {
+test "the most ghosted region is cleaned first, and first turns go in reading order" {
   var panel = stained([3, 9, 0, 16, 9], Cleaning { regions_at_once: 1 }), order = List<Int>()
   while not panel.is_settled() {
     panel.step()

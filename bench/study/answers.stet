@@ -1,13 +1,13 @@
-// Plays the power study's games for two minutes each. The answers are those of the package as it
-// was before it was tuned, when it stepped one region at a time and rendered each frame afresh.
+// Plays the power study's games for two minutes each. The answers are the slow model's, which
+// slow/on_the_model.sh works out again.
 import epaper { Panel }
 import ./games { Game, Player, side }
 
 table answers(game: Game) -> (Int, Int, u64) {
-  :ball     => (163_733_470_000, 1_553_482, 0xa001_e873_aade_350a)
+  :ball     => (163_713_470_000, 1_553_482, 0xa001_e873_aade_350a)
   :snake    => (162_040_110_000, 0, 0x739b_1764_3b2c_b380)
-  :scroller => (386_956_026_000, 384_972, 0x951c_8cc4_90fa_6cb3)
-  :puzzle   => (95_279_120_000, 0, 0x44a8_5e43_e9d4_d5f0)
+  :scroller => (384_840_796_000, 384_322, 0x5028_c731_0a08_e9bb)
+  :puzzle   => (95_239_160_000, 0, 0x18a7_0285_5cef_e960)
 }
 
 // Returns the picojoules, the merged requests, and a hash of every seventh frame.

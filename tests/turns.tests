@@ -1,0 +1,104 @@
+import epaper { Cleaning, Ink, Panel, Rect, Shade }
+
+const one_at_once = Cleaning { regions_at_once: 1 }
+
+// Asks for a shade in some pixels of the top row.
+fn dot(edit panel: Panel, columns: [Int], shade: Shade = :black) {
+  for x in columns { panel.fill(Rect { x, y: 0, width: 1, height: 1 }, shade) }
+}
+
+// The regions that are being cleaned, by their places in reading order.
+fn due_regions(panel: Panel) -> List<Int> {
+  (columns, rows) = (panel.bounds().width / 16, panel.bounds().height / 16)
+  List.filled_by(columns * rows, at => at).filter(at => {
+    panel.pixel(16 * (at % columns), 16 * (at / columns))?.is_due == true
+  })
+}
+
+// Lets a tick pass, and returns the regions that had a turn in it.
+fn turns_in_a_step(edit panel: Panel) -> List<Int> {
+  earlier = due_regions(panel)
+  panel.step()
+  due_regions(panel).filter(region => not earlier.has(region))
+}
+
+// Steps until it's settled, and returns each turn's region, from A on, with its tick.
+fn turns_to_settle(edit panel: Panel) -> List<(Char, Int)> {
+  var turns = List<(Char, Int)>()
+  while not panel.is_settled() {
+    for region in turns_in_a_step(edit panel) {
+      turns.push((Char("ABC"[region]), panel.totals.ticks))
+    }
+  }
+
+  turns
+}
+
+fn order_to_settle(edit panel: Panel) -> Text {
+  turns_to_settle(edit panel).map(((name, _)) => "{name}").join("")
+}
+
+test "a region that has had no turn goes first, unless another has more ghosts" {
+  var panel = Panel.new(48, 16, cleaning: one_at_once)
+  dot(edit panel, [0])
+  _ = panel.settle()
+
+  dot(edit panel, [1, 16, 32])
+  var twin = copy panel
+  expect order_to_settle(edit panel) == "BCA"
+  expect twin.settle() == 161 and twin.totals == panel.totals
+
+  dot(edit panel, [2, 3, 17, 33])
+  expect order_to_settle(edit panel) == "ABC"
+}
+
+test "turns keep their order however long the panel has run" {
+  var panel = Panel.new(48, 16, cleaning: one_at_once)
+
+  // With 126 of the longest sleeps, the one below takes the ticks close to their limit.
+  for _ in 0..each(1, 126) { panel.advance(1 << 56) }
+  dot(edit panel, [0])
+  _ = panel.settle()
+  panel.advance(1 << 56)
+  dot(edit panel, [1, 16, 32])
+  expect order_to_settle(edit panel) == "BCA"
+
+  // Each has had a turn now, and they were only 20 ticks apart.
+  dot(edit panel, [2, 17, 33])
+  expect order_to_settle(edit panel) == "BCA"
+}
+
+test "turns in the same tick tie, whichever region had more ghosts then" {
+  var panel = Panel.new(48, 16, cleaning: Cleaning { regions_at_once: 2 })
+  dot(edit panel, [16, 32, 33])
+  expect turns_to_settle(edit panel) == [('B', 102), ('C', 102)]
+
+  dot(edit panel, [0, 17, 34])
+  chosen = panel.totals.ticks + 102
+  expect turns_to_settle(edit panel) == [('A', chosen), ('B', chosen), ('C', chosen + 20)]
+}
+
+test "a pixel that cleans itself doesn't use its region's turn" {
+  var panel = Panel.new(32, 16, Ink { imbalance_limit: 9 }, one_at_once)
+  dot(edit panel, [0])
+  expect order_to_settle(edit panel) == "" and panel.totals.cleaning_pulses > 0
+
+  dot(edit panel, [1, 16], :light)
+  expect order_to_settle(edit panel) == "AB"
+}
+
+test "every region of a blinking panel gets its turns" {
+  set_time_limit(120s)
+  var panel = Panel.new(240, 240), turns = List.filled(225, 0)
+  for tick in 0..3000 {
+    if tick % 11 == 0 {
+      panel.fill(panel.bounds(), if tick % 22 == 0 { :black } else { :white })
+    }
+
+    for region in turns_in_a_step(edit panel) { turns[region] += 1 }
+  }
+
+  expect turns.count(it => it == 2) == 135 and turns.count(it => it == 3) == 90
+  expect panel.totals.regions_cleaned == 536
+  expect panel.totals.ghosts_made == 2_827_008 and panel.totals.excess_ghosts == 12_622_336
+}
