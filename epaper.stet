@@ -17,6 +17,7 @@ import ./grid { Grid }
 import ./picture
 import ./pixel
 import ./progress
+import ./ranking
 import ./region
 import ./sheet { Sheet }
 import ./sweep
@@ -76,9 +77,17 @@ pub type Panel {
   claim every pub method {
     if (old @unpainted).is_empty() { @unpainted.is_empty() }
   }
+  // So a turn that's given now is later than any before it, and than having had none.
+  claim every pub method {
+    if (old self).turns_are_past() { @turns_are_past() }
+  }
   claim every method {
     @sheet.is_like(old @sheet) and @cleaner.policy == old @cleaner.policy
   }
+
+spec fn Panel.turns_are_past(self) -> Bool {
+  every number in 0..2 * @sheet.block_count { @cleaner.last_turn(number) < @totals.ticks }
+}
 
 // The ink's imbalance limit is less than it takes to turn a white pixel black.
 pub data LimitTooTight { least: Int }
@@ -104,6 +113,12 @@ pub fn Panel.new(
 
   claim if succeeds { result.unpainted.is_empty() }
   claim if succeeds { result.totals == Totals {} and not result.is_awake }
+  claim if succeeds {
+    result.turns_are_past() and every number in 0..2 * result.sheet.block_count {
+      result.cleaner.last_turn(number) == ranking.no_turn
+    }
+  }
+
   claim if succeeds {
     every y in 0..height, x in 0..width { result.pixel(x, y) == Pixel.blank(ink) }
   }
@@ -166,7 +181,14 @@ pub fn Panel.step(edit self) {
   // Those regions have had a turn in this tick, and no others have.
   claim @cleaner.has_given_turns(@cleaner.just_chosen, old @totals.ticks, old @cleaner)
 
-  // Their pixels become due, and then every pixel does just what the plain rules say.
+  // No region is left waiting for one that's less ghosted, or as ghosted and served more recently.
+  claim every first in 0..2 * @sheet.block_count, other in 0..2 * @sheet.block_count {
+    if @cleaner.just_chosen.has(first) and not @cleaner.just_chosen.has(other) {
+      not (old self).would_jump_the_queue(first, other)
+    }
+  }
+
+  // The chosen regions' pixels become due, and then every pixel does just what the plain rules say.
   claim every x: Int, y: Int {
     if (old self).pixel(x, y) is some(was) {
       is_due = was.is_due or @cleaner.just_chosen.has(@sheet.grid.region_at(x, y))
@@ -176,7 +198,7 @@ pub fn Panel.step(edit self) {
     sheet.ticks_like_a_pixel(old @sheet, @cleaner.just_chosen, @sheet, x, y)
   }
 
-  // Every pulse and every ghost is counted once.
+  // Every pulse, every quick sequence and every ghost is counted once.
   claim @has_counted_a_tick(old self)
 
   // A settled region takes no energy, and the supply is only on for one that isn't.
@@ -187,6 +209,14 @@ pub fn Panel.step(edit self) {
 
   @tick()
   @repaint()
+}
+
+spec fn Panel.would_jump_the_queue(self, first: Int, other: Int) -> Bool {
+  lead = region.ghosts_in(@sheet.planes, first) - region.ghosts_in(@sheet.planes, other)
+  (turn, other_turn) = (@cleaner.last_turn(first), @cleaner.last_turn(other))
+  has_waited_longer =
+    turn != ranking.no_turn and (other_turn == ranking.no_turn or other_turn < turn)
+  not region.is_due(@sheet.planes, other) and (lead < 0 or (lead == 0 and has_waited_longer))
 }
 
 spec fn Panel.has_counted_a_tick(self, earlier: Panel) -> Bool {
@@ -320,11 +350,13 @@ pub fn Panel.advance(edit self, ticks: Size) {
 
 fn Panel.pass(edit self, ticks: Size) {
   claim @sheet.wants_the_same(old @sheet) and @totals.ticks == old @totals.ticks + ticks
+  claim if (old self).turns_are_past() { @turns_are_past() }
 
   var left = ticks
   while left > 0 {
     invariant @sheet.wants_the_same(old @sheet)
       and @totals.ticks + left == old @totals.ticks + ticks
+    invariant if (old self).turns_are_past() { @turns_are_past() }
 
     asleep = min(@ticks_until_work() else left, left)
     if asleep > 0 { @sleep(asleep) } else { @tick() }
@@ -348,6 +380,7 @@ pub fn Panel.settle(edit self) -> Int {
   start = @totals.ticks
   while @ticks_until_work() is some(wait) {
     invariant @sheet.wants_the_same(old @sheet)
+    invariant if (old self).turns_are_past() { @turns_are_past() }
     decreases (
       progress.left(@sheet, :sequences),
       progress.left(@sheet, :ticks),
