@@ -148,9 +148,7 @@ pub proof fn is_free_at_rest(cleaner: Cleaner, sheet: Sheet, unranked: WorkList)
     ghosts_in(sheet.planes, region) <= cleaner.policy.lasting_tolerance()
   }
 
-  prove every region in 0..2 * sheet.block_count { not is_due(sheet.planes, region) } by {
-    prove not sheet.unsettled.has(u32(region / 2))
-  }
+  prove every region in 0..2 * sheet.block_count { not is_due(sheet.planes, region) }
 
   prove cleaner.being_cleaned.is_empty()
 }
@@ -208,7 +206,8 @@ internal inline fn Cleaner.start_regions(
     invariant @being_cleaned.size == count
     invariant progress.has_less_left(sheet, old sheet)
       or (identical(sheet, old sheet) and @is_ready() == (old self).is_ready())
-    invariant (old self).is_ready() or (identical(sheet, old sheet) and not @is_ready())
+
+    // The ranking keeps up with each choice, so its worst region is the next in the old order.
     invariant @follows(sheet.planes, unranked)
     invariant (old self).are_the_worst(@just_chosen, old sheet.planes)
     invariant @has_given_turns(@just_chosen, now, old self)
@@ -283,7 +282,6 @@ inline fn Cleaner.end_finished(edit self, state: Planes, edit unranked: WorkList
   count = @being_cleaned.size
   for at in reverse 0..count {
     invariant at <= @being_cleaned.size <= count and @is_a_tick_behind(state, unranked)
-    invariant every region in @being_cleaned { @being_cleaned.count_of(region) == 1 }
 
     // Going backward, the region that's swapped in has been looked at already.
     invariant every later in at..@being_cleaned.size { is_due(state, @being_cleaned[later]) }

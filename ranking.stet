@@ -93,6 +93,7 @@ inline fn replay(edit keys: [i128], entrant: Size, new_key: i128) {
       other == entrant or keys[other] == (old keys)[other]
     }
 
+    // The other side of the match is at `at ^ 1`.
     prove at ^ 1 == if at % 2 == 0 { at + 1 } else { at - 1 }
     keys[at] = winner
     winner = max(winner, keys[at ^ 1])
