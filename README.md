@@ -39,14 +39,17 @@ fn main() {
 ## The ink
 In each tick, a pixel gets a pulse toward white (`+`), one toward black (`-`), or a rest (`0`). Its *imbalance* is the sum of its pulses. There are four shades, `Ink.ticks_per_shade` pulses apart (3 by default).
 
-- A **quick sequence** goes straight to the new shade, presses once more if that's black or white, and rests. So white to light is `---0`, and back is `++++0`. It leaves one *ghost* on the pixel, unless that has 15 already, and presses that don't cancel out build up imbalance.
+- A **quick sequence** goes straight to the new shade, presses once more if that's black or white, and rests. So white to light is `---0`, and back is `++++0`. It leaves one *ghost* on the pixel, which is counted in `ghosts_made`. If the pixel has 15 already, it's counted in `excess_ghosts` instead, and changes nothing. Presses that don't cancel out build up imbalance.
 - A **cleaning sequence** flashes black and then white, lands on the shade, and rests. It wipes the pixel's ghosts, and holds a flash for long enough to pay back the presses. A pixel runs one in place of any quick sequence that would pass `Ink.imbalance_limit` (24).
 - A **region** of 16 by 16 pixels is cleaned as a whole when it has more ghosts than `Cleaning.play_tolerance` (768), or more than `quiet_tolerance` (0) once no shade has begun to change for `quiet_ticks` (100). The most ghosted go first, `regions_at_once` (4) at a time.
+- Equally ghosted regions take **turns**. One that has never been chosen goes first, and then the one that was last chosen longest ago. Those that still tie go in reading order.
+
+Regions are ranked by their count of ghosts, and a tolerance doesn't shrink for one that an edge cuts. So a region that's small, or partly still, can wait for as long as fuller ones keep coming, and one of 51 pixels or fewer never passes the default `play_tolerance`.
 
 ## The demo
     stet build demo/main.stet -o tmp/demo && tmp/demo tmp/sheet.pgm
 
-It plays four games for a minute each at 50 ticks a second, lets them settle, and saves a sheet of their frames. `cleaning` is cleaning's share of the pulses.
+It plays four games for a minute each at 50 ticks a second, lets them settle, and saves a sheet of their frames. `cleaning` is cleaning's share of the pulses, and `ghosts` is `ghosts_made`.
 
     game     moves/s    energy     awake  cleaning    merged    ghosts
     tiles        0.5   20.1 mJ       21%       58%         0    54,733
@@ -78,10 +81,10 @@ These are **proved of the panel itself**, for every size, ink and cleaning that 
 - **A pixel finishes its sequence.** `fill` and `draw` only change which shade is wanted, in just the pixels that they cover. `step` does to every pixel what the plain rules of pixel.stet say, and under those no request changes a running sequence, which only ends at rest, on its shade (proved.stet).
 - **The imbalance never passes the limit.**
 - **The panel settles.** `settle` ends, with every pixel on the shade that was last asked of it, and no region over either tolerance.
-- **The most ghosted regions are cleaned first.** Each `step` chooses the worst of those over the tolerance, with ties in reading order, until there are no more or `regions_at_once` are being cleaned. The quiet tolerance applies just when no shade has begun to change for `quiet_ticks`. Each pixel of a chosen region comes out with no ghosts, and with its presses paid back.
+- **The most ghosted regions are cleaned first.** Each `step` chooses the worst of those over the tolerance, until there are no more or `regions_at_once` are being cleaned. Of equally ghosted ones, it takes those that have had no turn, and then those whose last turn was earliest, with what still ties in reading order. It gives a turn to just the regions that it chooses, however long the panel has run. The quiet tolerance applies just when no shade has begun to change for `quiet_ticks`. Each pixel of a chosen region comes out with no ghosts, and with its presses paid back.
 - **A settled block is never stepped,** and a tick doesn't list it to be painted. No call leaves a block listed for painting.
 - **A settled region adds nothing to the energy totals.** `step` counts a region, a tick awake or a wakeup just when some pixel has work to do.
-- **Every pulse and every ghost is counted once.** `step` adds to the totals just the pulses, shade changes and ghosts that its pixels had, even on the largest panel. A change to a pixel that has 15 ghosts leaves none to count.
+- **Every pulse and every ghost is counted once.** `step` adds to the totals just the pulses, shade changes and ghosts that its pixels had, even on the largest panel. Each quick sequence is counted as it starts, in `excess_ghosts` if its pixel has 15 ghosts, and otherwise in `ghosts_made`.
 - **The frame is up to date.** Each gray is the one that the formula in gray.stet gives for its pixel, with AVX-512 or without.
 - **`Picture.from_grays` gives each pixel its gray's shade,** and only fails if the number of grays is wrong (picture.stet).
 - **Making, drawing on or stepping a panel can't panic,** unless memory runs out or a total reaches 2^63.
@@ -90,13 +93,15 @@ These are **only tested**, mostly by random games against a slow model (model/):
 - That the plain rules give the voltages that are described above, and the formula the grays.
 - That `Picture.new` and `Picture.parse` store the right shades. The proof of `draw` starts from those that a picture has stored.
 - That `advance` and `settle` give the same panel and totals as so many steps. They share a step's proved tick, and are proved not to sleep through work.
-- The totals of merged requests and of regions cleaned, and the pricing of totals as energy. Working out its parts is proved not to overflow.
+- The totals of merged requests and of regions cleaned, and the pricing of totals as energy, in which excess ghosts are free. Working out its parts is proved not to overflow.
 
 The scripts in test/ check built programs:
 - A small game is about as fast on a huge panel as on a tiny one, even after all of the huge one has worked and settled. In an optimized build, so is one that looks at every frame. No proof is about time.
 - Optimized builds, with AVX-512 and without, agree with the model on 800 random games, and give the power study's known answers. The games have every speed of ink, limits up to 127, wide pictures and regions that an edge cuts. On a machine without AVX-512, only the other version is run.
 - A new project can add the package, and run the example above.
 
+The study's known answers and the demo's figures come from the slow model. `slow/on_the_model.sh` works them out again, in about a minute.
+
 The ranges of sizes and options are **checked at run time**. A number outside its range panics, such as a panel's width of 0 or a `Rect`'s of -1.
 
-`stet add` reports 27 unproved guards and 1 loop, since it doesn't look at the claims. `stet prove deps` proves those, in a minute or two. The loop is `settle`'s, and the only guards that can fail are overflows: of a total, of the size of a picture that no memory could hold, or in a `Pixel`, `Totals` or `Energy` that you fill with enormous numbers yourself.
+`stet add` reports 28 unproved guards and 1 loop, since it doesn't look at the claims. `stet prove deps` proves those, in a minute or two. The loop is `settle`'s, and the only guards that can fail are overflows: of a total, of the size of a picture that no memory could hold, or in a `Pixel`, `Totals` or `Energy` that you fill with enormous numbers yourself.

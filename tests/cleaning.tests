@@ -76,3 +76,14 @@ test "ages of sleep pass at once, and the cleaning still comes on time" {
   expect panel.settle() == 0
   expect panel.totals.awake_ticks == 11 + 20 and panel.totals.wakeups == 2
 }
+
+test "a tolerance doesn't shrink for a region that an edge cuts" {
+  (width, height) = each((5, 10), (4, 13))
+  var panel = Panel.new(width, height)
+  for change in 0..20 {
+    panel.fill(panel.bounds(), if change % 2 == 0 { :black } else { :white })
+    panel.advance(11)
+  }
+
+  expect (panel.totals.regions_cleaned > 0) == (width * height > 51)
+}
