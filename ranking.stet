@@ -152,6 +152,8 @@ inline fn block_key(block: u32, ghosts: [u16], turns: [Turn]) -> i128 {
 
 // The highest key goes first. It has 64 bits for the turn, so no run is too long for it.
 inline fn key(region: u32, ghosts: u16, turn: Turn) -> i128 {
+  claim result == (Int(ghosts) << 96) + ((Int.max_value() - turn) << 32) + u32.max_value() - region
+
   earliness = i128(Int.max_value()) - turn
   (i128(ghosts) << 96) + (earliness << 32) + ~region
 }
