@@ -604,6 +604,18 @@ pub inline fn due(state: Planes, block: u32) -> Tile {
   state.load(planes.due, block)[0]
 }
 
+// The pixels whose ink lies at the shade that's wanted, and won't move again in this sequence.
+pub inline fn showing(state: Planes, block: u32, ink: SlicedInk) -> Tile {
+  require block < state.stride
+
+  phase = phases(state, block)
+  places = places_of(state.load(planes.position, block), state.load(planes.goal, block), ink)
+
+  // The only flash that the ink stays in is a white one that has reached its goal.
+  leaving = phase.cleaning.among(phase.down.plus(phase.up.minus(places.at_white)))
+  places.at_goal.minus(leaving).minus(waiting(state, block))
+}
+
 pub inline fn is_settled(state: Planes, block: u32) -> Bool {
   require block < state.stride
   claim result == is_at_rest(state, block)

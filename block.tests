@@ -128,3 +128,25 @@ test "one pixel with work to do keeps its region from being settled" {
     expect counts.region_steps == Int(not state.is_settled())
   }
 }
+
+// Plays a pixel's sequence to its end, to see whether the ink stays at the wanted shade.
+fn stays_on_its_shade(start: Pixel, ink: Ink) -> Bool {
+  var now = start
+  while now.position == ink.position_of(now.wanted) {
+    if now.phase == :idle { return true }
+    now = now.stepped(ink)
+  }
+
+  false
+}
+
+test "a pixel is showing just when its ink is on the wanted shade for the rest of its sequence" {
+  ticks_per_shade = each(1..=5)
+  ink = Ink { ticks_per_shade, imbalance_limit: 3 * ticks_per_shade + 2 }
+  states = reachable(ink, 0)
+  for first in 0..states.size by pixel_count {
+    pixels = List.filled_by(pixel_count, at => states[(first + at) % states.size])
+    expect showing(block_of(pixels, ink), 0, SlicedInk.new(ink))
+      == tile_of(pixels, it => stays_on_its_shade(it, ink))
+  }
+}
