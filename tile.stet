@@ -144,6 +144,14 @@ pub inline fn Tile.is_empty(self) -> Bool {
   @used_lanes() == 0
 }
 
+// Returns one of its pixels.
+pub inline fn Tile.first(self) -> (Column, Row) {
+  require not @is_empty()
+
+  lane = masks.first_set_bit(@used_lanes())
+  (lane % block_width, lane / block_width * band_height + masks.first_set_bit(@bytes[lane]))
+}
+
 pub inline fn Tile.touches(self, half: Half) -> Bool {
   claim result == any spot: Spot { half_of(spot) == half and @holds(spot) }
 
@@ -246,6 +254,12 @@ pub inline fn Tally.total(self) -> Int {
   var total = 0
   for k in 0..16 { total += @lanes[k] }
   total
+}
+
+pub inline fn Tile.count(self) -> Int {
+  var tally = Tally.new()
+  tally.add(self)
+  tally.total()
 }
 
 pub spec fn sum_between<n>(numbers: [Tile; n], from: Int, to: Int) -> Int {
