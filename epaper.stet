@@ -14,11 +14,13 @@ import ./energy
 import ./frame
 import ./gray
 import ./grid { Grid }
+import ./meter { Meter }
 import ./picture
 import ./pixel
 import ./progress
 import ./ranking
 import ./region
+import ./report
 import ./sheet { Sheet }
 import ./sweep
 import ./tile { Spot }
@@ -44,6 +46,9 @@ pub type Totals = totals.Totals
 pub type Energy = energy.Energy
 pub type Prices = energy.Prices
 pub type Picojoules = energy.Picojoules
+pub type Report = report.Report
+pub type Updates = report.Updates
+pub type Percent = report.Percent
 
 // A region is this many pixels wide and high, or fewer at the right and bottom edges.
 pub const region_side = tile.side
@@ -59,6 +64,8 @@ pub type Panel {
   // The blocks that the cleaner has yet to rank again.
   unranked: WorkList,
   is_awake: Bool = false,
+  // It's boxed, so that a panel that isn't measured has no room for a report.
+  meter: Box<Meter>? = none,
   pub readonly totals: Totals = Totals {},
 }
   where shown.width == sheet.grid.width,
@@ -152,6 +159,7 @@ pub simd fn Panel.fill(edit self, area: Rect, shade: Shade) {
 
   simd512.enable()
   increase(edit @totals.merged_requests, @sheet.draw(:filled(area, shade)))
+  if edit @meter is some(meter) { meter.value.note_drawing(area, @sheet) }
 }
 
 // Asks for a picture, with its top left corner at x and y. Its clear pixels ask for nothing.
@@ -168,6 +176,9 @@ pub simd fn Panel.draw(edit self, drawing: Picture, x: Int, y: Int) {
 
   simd512.enable()
   increase(edit @totals.merged_requests, @sheet.draw(:placed(drawing, x, y)))
+  if edit @meter is some(meter) {
+    meter.value.note_drawing(Drawing.placed(drawing, x, y).area(), @sheet)
+  }
 }
 
 // Lets one tick pass.
@@ -314,6 +325,7 @@ fn Panel.work(edit self) {
   proof progress.by_a_tick(@sheet, old @sheet)
   if @totals.shade_changes > earlier_changes { @cleaner.note_shade_change() }
   increase(edit @totals.regions_cleaned, @cleaner.catch_up(@sheet.planes, edit @unranked))
+  if edit @meter is some(meter) { meter.value.note_tick(@sheet) }
 }
 
 inline fn Panel.repaint(edit self) {
@@ -404,11 +416,14 @@ pub fn Panel.settle(edit self) -> Int {
 
 fn Panel.sleep(edit self, ticks: Size) {
   // No sleep passes over a tick that has work in it.
-  proved require ticks <= (@ticks_until_work() else ticks)
+  proved require 0 < ticks <= (@ticks_until_work() else ticks)
 
   @is_awake = false
   increase(edit @totals.ticks, ticks)
   @cleaner.pass_time(ticks)
+
+  // Taking back a request can make an update with no work to do. The first of these ticks shows it.
+  if edit @meter is some(meter) { meter.value.note_tick(@sheet) }
 }
 
 // None means that there will be no work until something is drawn.
@@ -451,6 +466,18 @@ pub inline fn Panel.frame(self) -> Frame {
 
 // Returns the energy that the panel has used since it was made.
 pub fn Panel.energy(self, prices: Prices = Prices {}) -> Energy { Energy.of(@totals, prices) }
+
+// Starts measuring the updates in an area, and throws away the old report. Whatever is off the
+// panel is left out, so an empty area stops measuring.
+pub fn Panel.measure(edit self, area: Rect) {
+  @meter = none  // The old one's memory is freed before the new one's is taken.
+  if Meter.new(area, @sheet) is some(meter) { @meter = Box.of(meter) }
+}
+
+// Returns what has become of the updates since measuring started. Only ticks add to it.
+pub fn Panel.report(self) -> Report {
+  if @meter is some(meter) { meter.value.report } else { Report.empty() }
+}
 
 // Returns a pixel's whole state, or none if it's off the panel.
 pub fn Panel.pixel(self, x: Int, y: Int) -> Pixel? {
