@@ -1,7 +1,8 @@
 // Plays random games on a panel and on the model, and compares them after every move.
-import epaper { Cleaning, Ink, Panel, Picture, Rect, Shade }
+import epaper { Cleaning, Ink, Panel, Picture, Rect, Shade, Updates }
 import random
 import ./model { Model }
+import ./updates
 
 // The panel and the model disagree.
 pub data Mismatch { about: Text, panel: Text, model: Text }
@@ -125,6 +126,13 @@ fn Game.draw(edit self, picture: Picture, area: Rect, shades: [Shade?]) {
   })
 }
 
+// An area is often empty or off the panel, so games are played unmeasured too.
+fn Game.measure(edit self) {
+  area = if @rng.below(3) == 0 { @panel.bounds() } else { @any_area() }
+  @panel.measure(area)
+  @model.measure((x, y) => covers(area, x, y))
+}
+
 fn Game.step(edit self) {
   @panel.step()
   @model.step()
@@ -139,7 +147,26 @@ fn agree<T: Equal + Shown>(about: Str, panel: T, model: T) {
   if panel != model { fail Mismatch { about, panel: "{panel}", model: "{model}" } }
 }
 
+fn compare_updates(panel: Updates, model: updates.Updates, percent: Int) {
+  agree(
+    "the updates",
+    (panel.count, panel.shown, panel.missed, panel.pending),
+    (model.count, model.shown, model.missed, model.pending),
+  )
+  agree("the longest delay", panel.longest_delay() else 0, model.longest_delay() else 0)
+  agree("a share's delay", panel.delay_for(percent) else 0, model.delay_for(percent) else 0)
+  for delay, amount in model.delays { agree("a delay", panel.shown_with(delay), amount) }
+}
+
+fn Game.compare_reports(self) {
+  (panel, model) = (@panel.report(), @model.report())
+  percent = 1 + @model.totals.ticks * 37 % 100
+  compare_updates(panel.all(), model.all(), percent)
+  for shade in Shade.all { compare_updates(panel.of(shade), model.of(shade), percent) }
+}
+
 fn Game.compare(self) {
+  @compare_reports()
   agree("the totals", @panel.totals, @model.totals)
   agree("being settled", @panel.is_settled(), @model.is_settled())
 
@@ -160,7 +187,9 @@ fn Game.compare(self) {
 }
 
 pub fn Game.play(edit self, moves: Int) {
+  if @rng.below(4) > 0 { @measure() }
   for _ in 0..moves {
+    if @rng.below(50) == 0 { @measure() }
     match @rng.below(20) {
       0..=2 => @fill()
       3 | 4 => @draw_sprite()
@@ -179,4 +208,8 @@ pub fn Game.play(edit self, moves: Int) {
     drawn = Int(cell.wanted) * @model.ink.ticks_per_shade
     agree("a settled position", @panel.pixel(cell.x, cell.y)?.position else -1, drawn)
   }
+
+  @step()
+  @compare_reports()
+  agree("what's pending once it's settled", @panel.report().all().pending, 0)
 }

@@ -1,6 +1,7 @@
 // A slow and obvious panel. It has no phases, bitplanes, work list or ranking, and calls none of
 // the package's code. A pixel is given its whole sequence as a list, which it plays to the end.
 import epaper { Cleaning, Ink, Shade, Totals }
+import ./updates { Report }
 
 pub data Cell {
   x: Int,
@@ -16,6 +17,9 @@ pub data Cell {
   is_due: Bool = false,
 }
 
+// A measured cell, with the shade that it last wanted, and the tick of its pending update.
+pub data Measured { at: Int, shade: Shade, pending_since: Int? = none }
+
 pub data Model {
   ink: Ink,
   cleaning: Cleaning,
@@ -26,6 +30,9 @@ pub data Model {
   quiet_from: Int = 0,
   was_awake: Bool = false,
   totals: Totals = Totals {},
+  measured: List<Measured> = [],
+  // The updates that are shown or missed.
+  decided: Report = Report {},
 }
 
 pub fn Model.new(width: Int, height: Int, ink: Ink, cleaning: Cleaning) -> Model {
@@ -43,6 +50,22 @@ pub fn Model.draw(edit self, shade_at: fn(Int, Int) -> Shade?) {
     if shade != cell.wanted and cell.wanted != cell.goal { @totals.merged_requests += 1 }
     cell.wanted = shade
   }
+}
+
+pub fn Model.measure(edit self, is_inside: fn(Int, Int) -> Bool) {
+  (@measured, @decided) = ([], Report {})
+  for at, cell in @cells {
+    if is_inside(cell.x, cell.y) { @measured.push(Measured { at, shade: cell.wanted }) }
+  }
+}
+
+pub fn Model.report(self) -> Report {
+  var report = @decided
+  for pixel in @measured {
+    if pixel.pending_since is not none { report.fates.increment((pixel.shade, :pending)) }
+  }
+
+  report
 }
 
 pub fn Model.ghosts_by_region(self) -> List<Int> {
@@ -67,6 +90,7 @@ pub fn Model.is_settled(self) -> Bool {
 pub fn Model.step(edit self) {
   @choose_regions()
   @totals.ticks += 1
+  @find_updates()
 
   var busy = Set<Int>()
   for edit cell in @cells {
@@ -92,6 +116,25 @@ pub fn Model.step(edit self) {
   @totals.awake_ticks += Int(busy.size > 0)
   @totals.wakeups += Int(busy.size > 0 and not @was_awake)
   @was_awake = busy.size > 0
+  @show_updates()
+}
+
+fn Model.find_updates(edit self) {
+  for edit pixel in @measured {
+    wanted = @cells[pixel.at].wanted
+    if wanted == pixel.shade { continue }
+    if pixel.pending_since is not none { @decided.fates.increment((pixel.shade, :missed)) }
+    (pixel.shade, pixel.pending_since) = (wanted, some(@totals.ticks))
+  }
+}
+
+fn Model.show_updates(edit self) {
+  for edit pixel in @measured {
+    since = pixel.pending_since else continue
+    if not @cells[pixel.at].stays_at(pixel.shade, @ink) { continue }
+    @decided.fates.increment((pixel.shade, :shown(@totals.ticks - since + 1)))
+    pixel.pending_since = none
+  }
 }
 
 fn Model.choose_regions(edit self) {
@@ -117,6 +160,14 @@ fn Model.choose_regions(edit self) {
 }
 
 fn Cell.has_request(self) -> Bool { @wanted != @goal or @is_due }
+
+// Whether the ink lies at a shade, and none of the voltages that are left will move it.
+fn Cell.stays_at(self, shade: Shade, ink: Ink) -> Bool {
+  @position == Int(shade) * ink.ticks_per_shade
+    and @voltages.all(
+      voltage => (@position + voltage).clamp(0, 3 * ink.ticks_per_shade) == @position
+    )
+}
 
 fn pulses(count: Int) -> List<Int> { List.filled(count.abs(), count.sign()) }
 
