@@ -49,13 +49,13 @@ Regions are ranked by their count of ghosts, and a tolerance doesn't shrink for 
 ## The demo
     stet build demo/main.stet -o tmp/demo && tmp/demo tmp/sheet.pgm
 
-It plays four games for a minute each at 50 ticks a second, lets them settle, and saves a sheet of their frames. `cleaning` is cleaning's share of the pulses, and `ghosts` is `ghosts_made`.
+It plays four games for a minute each at 50 ticks a second, lets them settle, and saves a sheet of their frames. `cleaning` is cleaning's share of the pulses, and `ghosts` is `ghosts_made`. The whole panel is measured: `black` is the share of the black updates that were shown, and `90% in` is the delay for 90% of all the updates.
 
-    game     moves/s    energy     awake  cleaning    merged    ghosts
-    tiles        0.5   20.1 mJ       21%       58%         0    54,733
-    snake        3.3   78.4 mJ       78%       59%         0    21,784
-    pong        25.0   75.1 mJ       97%       41%     2,581   108,300
-    runner      10.0   86.7 mJ       97%       59%     1,922   377,128
+    game     moves/s    energy     awake  cleaning    merged    ghosts     black    90% in
+    tiles        0.5   20.1 mJ       21%       58%         0    54,733      100%         6
+    snake        3.3   78.4 mJ       78%       59%         0    21,784      100%         9
+    pong        25.0   75.1 mJ       97%       41%     2,581   108,300       40%      none
+    runner      10.0   86.7 mJ       97%       59%     1,922   377,128       96%        12
 
 ## Speed
 A pixel has 22 state bits (up to 24 with an imbalance limit over 31), each in its own bitplane. Two regions side by side make a *block*, whose part of a plane is one 512-bit vector. A step only visits the blocks that aren't settled, and repaints those that changed in a frame that the panel keeps. So in an optimized build, `frame()` costs nothing unless you keep or change its result, or it's your last use of the panel, and then it's one copy. `advance` and `settle` only paint their last frame.

@@ -1,8 +1,8 @@
 // demo [SHEET.pgm]
 //
-// Plays four games for a minute each, and prints what they cost. Given a path, it saves a sheet
-// with a row of frames for each game: three from the play, one from the cleaning and the settled
-// one.
+// Plays four games for a minute each, and prints what they cost and how well they show. Given a
+// path, it saves a sheet with a row of frames for each game: three from the play, one from the
+// cleaning and the settled one.
 import epaper { Frame, Panel }
 import io
 import ./games { Game, screen_side }
@@ -15,6 +15,7 @@ data Session { game: Game, panel: Panel, frames: List<Frame> }
 
 fn play(game: Game) -> Session {
   var panel = Panel.new(screen_side, screen_side), frames = List<Frame>()
+  panel.measure(panel.bounds())
   for tick in 0..play_ticks {
     if tick % game.ticks_per_move == 0 { panel.draw(game.screen(tick / game.ticks_per_move), 0, 0) }
     panel.step()
@@ -36,7 +37,7 @@ fn print_row(name: Str, cells: [Text]) {
 fn percent(part: Int, whole: Int) -> Text { "{(100.0 * F64(part) / F64(whole)).to_fixed(0)}%" }
 
 fn Session.print(self) {
-  totals = @panel.totals
+  (totals, report) = (@panel.totals, @panel.report())
   print_row(@game.name, [
     (F64(ticks_per_second) / F64(@game.ticks_per_move)).to_fixed(1),
     "{@panel.energy().millijoules().to_fixed(1)} mJ",
@@ -44,6 +45,8 @@ fn Session.print(self) {
     percent(totals.cleaning_pulses, totals.cleaning_pulses + totals.drawing_pulses),
     totals.merged_requests.with_commas(),
     totals.ghosts_made.with_commas(),
+    percent(report.of(:black).shown, report.of(:black).count),
+    report.all().delay_for(90).map(delay => "{delay}") else "none",
   ])
 }
 
@@ -70,7 +73,9 @@ fn main() -> u8 {
 
   var sessions = List<Session>()
   for game in Game.all { sessions.push(play(game)) }
-  print_row("game", ["moves/s", "energy", "awake", "cleaning", "merged", "ghosts"])
+  print_row("game", [
+    "moves/s", "energy", "awake", "cleaning", "merged", "ghosts", "black", "90% in",
+  ])
   for session in sessions { session.print() }
   if arguments is [path] { io.save("{path}", contact_sheet(sessions).pgm()) }
   0

@@ -2,6 +2,7 @@
 // slow/on_the_model.sh has them import this in the package's place.
 import epaper { Cleaning, Energy, Ink, Totals }
 import ./model { Model }
+import ./updates { Report }
 
 pub type Frame = epaper.Frame
 pub type Rect = epaper.Rect
@@ -60,5 +61,11 @@ pub fn Panel.settle(edit self) -> Int {
 pub fn Panel.frame(self) -> Frame {
   Frame { width: @area.width, height: @area.height, grays: @model.grays() }
 }
+
+pub fn Panel.measure(edit self, area: Rect) {
+  @model.measure((x, y) => 0 <= x - area.x < area.width and 0 <= y - area.y < area.height)
+}
+
+pub fn Panel.report(self) -> Report { @model.report() }
 
 pub fn Panel.energy(self) -> Energy { Energy.of(@totals) }
