@@ -102,7 +102,13 @@ internal simd fn Meter.note_drawing(edit self, area: Rect, sheet: Sheet) {
 
 // Takes in a tick that the sheet has just had. No tick changes what's wanted, so the updates that
 // it began with can still be found.
-internal simd fn Meter.note_tick(edit self, sheet: Sheet) {
+internal inline fn Meter.note_tick(edit self, sheet: Sheet) {
+  require @window.panel == sheet.grid
+
+  if not @busy.is_empty() { @tick_watches(sheet) }
+}
+
+simd fn Meter.tick_watches(edit self, sheet: Sheet) {
   require @window.panel == sheet.grid
 
   simd512.enable()

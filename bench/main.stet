@@ -1,6 +1,7 @@
-// bench [SIDE]
+// bench [SIDE [--measure]]
 //
-// Times each of the package's jobs, on a square panel of SIDE pixels or else of 256.
+// Times each of the package's jobs, on a square panel of SIDE pixels or else of 256. With
+// --measure, the whole panel is measured.
 import epaper { Cleaning, Extent, Panel, Picture, Rect }
 import io
 import random
@@ -22,11 +23,14 @@ fn time<E>(job: Str, call: fn(Int) fails E) {
 fn main() -> u8 {
   side = match Env.args() {
     [] => 256
-    [given] if given.to_int() is some(number) and Extent.of(number) is some(extent) => extent
-    else => return io.report(2, "usage: bench [SIDE], where SIDE is from 1 to 65535")
+    [given] | [given, "--measure"]
+      if given.to_int() is some(number) and Extent.of(number) is some(extent) => extent
+    else => return io.report(2, "usage: bench [SIDE [--measure]], where SIDE is from 1 to 65535")
   }
 
   var panel = Panel.new(side, side, cleaning: Cleaning { regions_at_once: 64 })
+  if Env.args() is [_, "--measure"] { time("start measuring", _ => panel.measure(panel.bounds())) }
+
   time("step, all settled", _ => panel.step())
   time("fill and step one region", turn => {
     panel.fill(

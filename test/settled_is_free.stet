@@ -3,13 +3,15 @@
 // would make it hundreds of times slower.
 //
 // With --frames, the game looks at every frame too. test/frames_are_free.sh runs it that way.
+// With --measure, the whole panel is measured, as test/measured_is_free.sh has it.
 import epaper { Cleaning, Extent, Panel, Rect }
 
 type Past = untouched | taken_back | left_ghosted | cleaned
 
-fn settled_panel(side: Extent, past: Past) -> Panel {
+fn settled_panel(side: Extent, past: Past, measures: Bool) -> Panel {
   // This lets a region keep one ghost on each pixel, but not two.
   var panel = Panel.new(side, side, cleaning: Cleaning { quiet_tolerance: 256 })
+  if measures { panel.measure(panel.bounds()) }
   if past == :untouched { return panel }
 
   panel.fill(panel.bounds(), :black)
@@ -22,8 +24,8 @@ fn settled_panel(side: Extent, past: Past) -> Panel {
 }
 
 // The best of several runs is hardly affected by whatever else the machine is doing.
-fn best_time(side: Extent, past: Past, looks: Bool) -> Duration {
-  var panel = settled_panel(side, past), best = 24h, darkest = 255
+fn best_time(side: Extent, past: Past, measures: Bool, looks: Bool) -> Duration {
+  var panel = settled_panel(side, past, measures), best = 24h, darkest = 255
   cleaned_earlier = panel.totals.regions_cleaned
   square = Rect { x: side - 16, y: side - 16, width: 16, height: 16 }
   for _ in 0..20 {
@@ -51,15 +53,16 @@ fn best_time(side: Extent, past: Past, looks: Bool) -> Duration {
     panic("the game should have needed cleaning too")
   }
 
+  if measures and panel.report().all().shown == 0 { panic("some updates should have shown") }
   if looks and darkest > 0 { panic("the game's square should have turned black") }
   best
 }
 
 fn main() -> u8 {
-  looks = Env.args() is ["--frames"]
+  (measures, looks) = (Env.args() is ["--measure"], Env.args() is ["--frames"])
   var slow = 0
   for past in Past.all {
-    (tiny, huge) = (best_time(16, past, looks), best_time(4096, past, looks))
+    (tiny, huge) = (best_time(16, past, measures, looks), best_time(4096, past, measures, looks))
     Console.print("{past.name}: the game takes {tiny} on a tiny panel, and {huge} on a huge one")
     if huge >= tiny * 5 { slow += 1 }
   }

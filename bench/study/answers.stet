@@ -1,5 +1,5 @@
-// Plays the power study's games for two minutes each. The answers are the slow model's, which
-// slow/on_the_model.sh works out again.
+// Plays the power study's games for two minutes each, both measured and not. The answers are the
+// slow model's, which slow/on_the_model.sh works out again.
 import epaper { Panel }
 import ./games { Game, Player, side }
 
@@ -10,9 +10,17 @@ table answers(game: Game) -> (Int, Int, u64) {
   :puzzle   => (95_239_160_000, 0, 0x18a7_0285_5cef_e960)
 }
 
+// The updates that were shown and missed, and the sum of the delays.
+table updates(game: Game) -> (Int, Int, Int) {
+  :ball     => (257_192, 131_244, 3_192_628)
+  :snake    => (49_920, 0, 449_280)
+  :scroller => (10_881_195, 953_646, 40_674_975)
+  :puzzle   => (451_588, 0, 1_532_860)
+}
+
 // Returns the picojoules, the merged requests, and a hash of every seventh frame.
-fn play(game: Game) -> (Int, Int, u64) {
-  var panel = Panel.new(side, side), player = Player.new(), hash: u64 = 0
+fn play(game: Game, edit panel: Panel) -> (Int, Int, u64) {
+  var player = Player.new(), hash: u64 = 0
   for tick in 0..6000 {
     if tick % game.ticks_per_move == 0 {
       player.draw_move(game, tick / game.ticks_per_move, edit panel)
@@ -28,13 +36,25 @@ fn play(game: Game) -> (Int, Int, u64) {
   (Int(panel.energy().picojoules()), panel.totals.merged_requests, hash)
 }
 
+fn updates_on(panel: Panel) -> (Int, Int, Int) {
+  all = panel.report().all()
+  var delays = 0
+  for delay in 1..=(all.longest_delay() else 0) { delays += delay * all.shown_with(delay) }
+  (all.shown, all.missed, delays)
+}
+
 fn main() -> u8 {
   var wrong = 0
   for game in Game.all {
-    found = play(game)
-    if found != answers(game) {
-      Console.print("{game.name} gave {found}, and should give {answers(game)}")
-      wrong += 1
+    for measures in [false, true] {
+      var panel = Panel.new(side, side)
+      if measures { panel.measure(panel.bounds()) }
+      found = (play(game, edit panel), updates_on(panel))
+      expected = (answers(game), if measures { updates(game) } else { (0, 0, 0) })
+      if found != expected {
+        Console.print("{game.name} gave {found}, and should give {expected}")
+        wrong += 1
+      }
     }
   }
 
