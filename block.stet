@@ -607,6 +607,9 @@ pub inline fn due(state: Planes, block: u32) -> Tile {
 // The pixels whose ink lies at the shade that's wanted, and won't move again in this sequence.
 pub inline fn showing(state: Planes, block: u32, ink: SlicedInk) -> Tile {
   require block < state.stride
+  claim every spot: Spot {
+    result.holds(spot) == state.cell(block, spot).is_showing(ink.plain)
+  }
 
   phase = phases(state, block)
   places = places_of(state.load(planes.position, block), state.load(planes.goal, block), ink)

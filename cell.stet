@@ -221,6 +221,49 @@ pub proof fn counts_like_a_pixel(now: Cell, count: Count, ink: Ink) {
   claim now.adds_to(count, ink) == count.between(now.pixel(ink), now.stepped(ink).pixel(ink))
 }
 
+pub spec fn Cell.is_showing(self, ink: Ink) -> Bool {
+  opaque
+
+  claim if @is_sound(ink) { result == pixel.is_showing(@pixel(ink), ink) }
+  claim if @is_sound(ink) and @is_settled() { result }
+
+  is_leaving = @cleaning and (@down or (@up and @position != ink.span()))
+  not @is_waiting() and @is_at_goal(ink) and not is_leaving
+}
+
+// It shows what's wanted in fewer ticks than this, even if it's made due meanwhile. At worst, it
+// finishes one sequence and then cleans itself, and only one of the two has charge to pay back.
+pub spec fn Cell.most_delay(self, ink: Ink) -> Int {
+  opaque
+
+  claim if @is_sound(ink) { 1 <= result <= 225 }
+
+  in_this_sequence = match @phase() {
+    :idle => 1
+    :pressed => 2
+    :lightening | :darkening | :landing => 3 + (@position - ink.position_of(shade_of(@goal))).abs()
+    :flashing_white => 3 + 2 * ink.span() - @position - @charge
+    :flashing_black => 3 + 2 * ink.span() + @position + @charge.abs()
+  }
+
+  in_the_next = 3 + 3 * ink.span() + if @cleaning { 0 } else { @charge.abs() }
+  in_this_sequence + if @is_waiting() { in_the_next } else { 0 }
+}
+
+// Whether an update to a shade can still be pending at some age, and will show by the age of 255.
+pub spec fn Cell.can_keep_waiting(self, shade: Int, age: Int, ink: Ink) -> Bool {
+  opaque
+  asked = Cell { ..self, wanted: shade, due: false }
+  not asked.is_showing(ink) and age + asked.most_delay(ink) <= 255
+}
+
+pub proof fn a_tick_shortens_the_wait(now: Cell, age: Int, ink: Ink) {
+  require now.is_sound(ink), age == 0 or now.can_keep_waiting(now.wanted, age, ink)
+  claim age < 255
+  claim now.stepped(ink).is_showing(ink)
+    or now.stepped(ink).can_keep_waiting(now.wanted, age + 1, ink)
+}
+
 // Two measures that show that a panel settles. Choosing a region lowers the first, and a tick
 // lowers the second without raising the first.
 pub type Measure = sequences | ticks

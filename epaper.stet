@@ -75,6 +75,7 @@ pub type Panel {
     unranked.block_count == sheet.block_count,
     unpainted.block_count == sheet.block_count
   claim @cleaner.follows(@sheet.planes, @unranked)
+  claim if @meter is some(it) { it.value.follows(@sheet) }
   claim @totals.ticks >= 0
   claim frame.shows(@shown, @sheet, @unpainted)
   claim every number: u32 {
@@ -118,7 +119,7 @@ pub fn Panel.new(
       and result.cleaner.policy == cleaning
   }
 
-  claim if succeeds { result.unpainted.is_empty() }
+  claim if succeeds { result.unpainted.is_empty() and result.meter is none }
   claim if succeeds { result.totals == Totals {} and not result.is_awake }
   claim if succeeds {
     result.turns_are_past() and every number in 0..2 * result.sheet.block_count {
@@ -151,6 +152,7 @@ pub simd fn Panel.fill(edit self, area: Rect, shade: Shade) {
   claim never panics except [increase]
   claim @totals == Totals { ..old @totals, merged_requests: @totals.merged_requests }
   claim @is_awake == old @is_awake and identical(@cleaner, old @cleaner)
+  claim @has_the_same_report(old self)
   claim every x: Int, y: Int {
     if (old self).pixel(x, y) is some(was) {
       @pixel(x, y) == Pixel { ..was, wanted: if area.covers(x, y) { shade } else { was.wanted } }
@@ -159,7 +161,9 @@ pub simd fn Panel.fill(edit self, area: Rect, shade: Shade) {
 
   simd512.enable()
   increase(edit @totals.merged_requests, @sheet.draw(:filled(area, shade)))
-  if edit @meter is some(meter) { meter.value.note_drawing(area, @sheet) }
+  if edit @meter is some(it) {
+    it.value.note_drawing(:filled(area, shade), @sheet, proof_only(old @sheet))
+  }
 }
 
 // Asks for a picture, with its top left corner at x and y. Its clear pixels ask for nothing.
@@ -167,6 +171,7 @@ pub simd fn Panel.draw(edit self, drawing: Picture, x: Int, y: Int) {
   claim never panics except [increase]
   claim @totals == Totals { ..old @totals, merged_requests: @totals.merged_requests }
   claim @is_awake == old @is_awake and identical(@cleaner, old @cleaner)
+  claim @has_the_same_report(old self)
   claim every column: Int, row: Int {
     if (old self).pixel(column, row) is some(was) {
       wanted = Drawing.placed(drawing, x, y).shade_at(column, row) else was.wanted
@@ -176,8 +181,8 @@ pub simd fn Panel.draw(edit self, drawing: Picture, x: Int, y: Int) {
 
   simd512.enable()
   increase(edit @totals.merged_requests, @sheet.draw(:placed(drawing, x, y)))
-  if edit @meter is some(meter) {
-    meter.value.note_drawing(Drawing.placed(drawing, x, y).area(), @sheet)
+  if edit @meter is some(it) {
+    it.value.note_drawing(:placed(drawing, x, y), @sheet, proof_only(old @sheet))
   }
 }
 
@@ -218,8 +223,27 @@ pub fn Panel.step(edit self) {
   // Only a pixel that sets off for a new shade puts off the panel's being quiet.
   claim @has_timed_the_quiet(old self)
 
+  // Each measured pixel's updates are counted once, and none is pending on a settled panel.
+  claim @has_measured_a_tick(old self)
+  claim @has_none_pending_at_rest()
+
   @tick()
   @repaint()
+}
+
+spec fn Panel.has_the_same_report(self, earlier: Panel) -> Bool {
+  was = earlier.meter else return @meter is none
+  @meter is some(now) and now.value.is_unchanged(was.value)
+}
+
+spec fn Panel.has_measured_a_tick(self, earlier: Panel) -> Bool {
+  was = earlier.meter else return @meter is none
+  @meter is some(now) and now.value.has_ticked(was.value, @sheet)
+}
+
+spec fn Panel.has_none_pending_at_rest(self) -> Bool {
+  now = @meter else return true
+  now.value.report.has_none_pending() or not @sheet.unsettled.is_empty()
 }
 
 spec fn Panel.would_jump_the_queue(self, first: Int, other: Int) -> Bool {
@@ -264,6 +288,7 @@ fn Panel.tick(edit self) {
   claim @has_counted_a_tick(old self)
   claim @has_powered_a_tick(old self)
   claim @has_timed_the_quiet(old self)
+  claim @has_measured_a_tick(old self) and @has_none_pending_at_rest()
   claim @sheet.wants_the_same(old @sheet)
   claim if (old self).ticks_until_work() == 0 { progress.has_less_left(@sheet, old @sheet) }
 
@@ -279,6 +304,10 @@ fn Panel.tick(edit self) {
   spec middle = @sheet
   proof sheet.lists_its_work(old @sheet, @cleaner.just_chosen, middle)
   proof sheet.counts_by_region(old @sheet, @cleaner.just_chosen, middle)
+  proof if @meter is some(it) {
+    meter.follows_through_choosing(it.value, @cleaner.just_chosen, middle, old @sheet)
+  }
+
   @sleep_or_work()
   proof sheet.counts_by_pixel(old @sheet, @cleaner.just_chosen, middle, @sheet)
 }
@@ -290,6 +319,7 @@ inline fn Panel.sleep_or_work(edit self) {
   claim @unpainted.has_only_gained(old @sheet.unsettled, old @unpainted)
   claim @is_awake != (old @sheet).unsettled.is_empty() and @has_counted_the_supply(old self)
   claim @has_timed_the_quiet(old self)
+  claim @has_measured_a_tick(old self) and @has_none_pending_at_rest()
   claim if (old @sheet).unsettled.is_empty() {
     identical(@sheet, old @sheet)
   } else {
@@ -313,6 +343,7 @@ fn Panel.work(edit self) {
   claim @unpainted.has_only_gained(old @sheet.unsettled, old @unpainted)
   claim @is_awake and @has_counted_the_supply(old self)
   claim @has_timed_the_quiet(old self)
+  claim @has_measured_a_tick(old self) and @has_none_pending_at_rest()
 
   if not @is_awake { increase(edit @totals.wakeups, 1) }
   @is_awake = true
@@ -325,7 +356,7 @@ fn Panel.work(edit self) {
   proof progress.by_a_tick(@sheet, old @sheet)
   if @totals.shade_changes > earlier_changes { @cleaner.note_shade_change() }
   increase(edit @totals.regions_cleaned, @cleaner.catch_up(@sheet.planes, edit @unranked))
-  if edit @meter is some(meter) { meter.value.note_tick(@sheet) }
+  if edit @meter is some(it) { it.value.note_tick(@sheet, proof_only(old @sheet)) }
 }
 
 inline fn Panel.repaint(edit self) {
@@ -355,6 +386,7 @@ pub fn Panel.advance(edit self, ticks: Size) {
   claim terminates
   claim @totals.ticks == old @totals.ticks + ticks
   claim every x: Int, y: Int { @pixel(x, y)?.wanted == (old self).pixel(x, y)?.wanted }
+  claim if ticks > 0 { @has_none_pending_at_rest() }
 
   @pass(ticks)
   @repaint()
@@ -363,12 +395,14 @@ pub fn Panel.advance(edit self, ticks: Size) {
 fn Panel.pass(edit self, ticks: Size) {
   claim @sheet.wants_the_same(old @sheet) and @totals.ticks == old @totals.ticks + ticks
   claim if (old self).turns_are_past() { @turns_are_past() }
+  claim if ticks > 0 { @has_none_pending_at_rest() }
 
   var left = ticks
   while left > 0 {
     invariant @sheet.wants_the_same(old @sheet)
       and @totals.ticks + left == old @totals.ticks + ticks
     invariant if (old self).turns_are_past() { @turns_are_past() }
+    invariant if left < ticks { @has_none_pending_at_rest() }
 
     asleep = min(@ticks_until_work() else left, left)
     if asleep > 0 { @sleep(asleep) } else { @tick() }
@@ -381,6 +415,7 @@ pub fn Panel.settle(edit self) -> Int {
   claim never panics except [increase]
   claim terminates
   claim @is_settled()
+  claim if result > 0 { @has_none_pending_at_rest() }
 
   // Every pixel's particles reach the shade that was last asked of it.
   claim every x: Int, y: Int {
@@ -393,6 +428,7 @@ pub fn Panel.settle(edit self) -> Int {
   while @ticks_until_work() is some(wait) {
     invariant @sheet.wants_the_same(old @sheet)
     invariant if (old self).turns_are_past() { @turns_are_past() }
+    invariant if @totals.ticks > start { @has_none_pending_at_rest() }
     decreases (
       progress.left(@sheet, :sequences),
       progress.left(@sheet, :ticks),
@@ -417,13 +453,14 @@ pub fn Panel.settle(edit self) -> Int {
 fn Panel.sleep(edit self, ticks: Size) {
   // No sleep passes over a tick that has work in it.
   proved require 0 < ticks <= (@ticks_until_work() else ticks)
+  claim @has_measured_a_tick(old self) and @has_none_pending_at_rest()
 
   @is_awake = false
   increase(edit @totals.ticks, ticks)
   @cleaner.pass_time(ticks)
 
   // Taking back a request can make an update with no work to do. The first of these ticks shows it.
-  if edit @meter is some(meter) { meter.value.note_tick(@sheet) }
+  if edit @meter is some(it) { it.value.note_tick(@sheet, proof_only(old @sheet)) }
 }
 
 // None means that there will be no work until something is drawn.
@@ -470,13 +507,24 @@ pub fn Panel.energy(self, prices: Prices = Prices {}) -> Energy { Energy.of(@tot
 // Starts measuring the updates in an area, and throws away the old report. Whatever is off the
 // panel is left out, so an empty area stops measuring.
 pub fn Panel.measure(edit self, area: Rect) {
+  claim never panics
+  claim identical(self, Panel { ..old self, meter: @meter })
+  claim if @meter is some(it) {
+    it.value.has_just_started(area, @sheet)
+  } else {
+    every x: Int, y: Int { not (@sheet.grid.has(x, y) and area.covers(x, y)) }
+  }
+
   @meter = none  // The old one's memory is freed before the new one's is taken.
-  if Meter.new(area, @sheet) is some(meter) { @meter = Box.of(meter) }
+  if Meter.new(area, @sheet) is some(it) { @meter = Box.of(it) }
 }
 
 // Returns what has become of the updates since measuring started. Only ticks add to it.
 pub fn Panel.report(self) -> Report {
-  if @meter is some(meter) { meter.value.report } else { Report.empty() }
+  claim never panics
+  claim identical(result, if @meter is some(it) { it.value.report } else { Report.empty() })
+
+  if @meter is some(it) { it.value.report } else { Report.empty() }
 }
 
 // Returns a pixel's whole state, or none if it's off the panel.

@@ -144,6 +144,12 @@ pub spec fn is_sound(now: Pixel, ink: Ink) -> Bool {
     and 0 <= now.ghosts <= max_ghosts
 }
 
+// Whether its ink lies at the wanted shade, and won't move again in the present sequence.
+pub spec fn is_showing(now: Pixel, ink: Ink) -> Bool {
+  will_leave = now.phase == :flashing_black or (now.phase == :flashing_white and now.goal != :white)
+  now.wanted == now.goal and now.position == ink.position_of(now.wanted) and not will_leave
+}
+
 // A measure that falls with every tick. Each weight is more than all that can follow it.
 pub spec fn work_left(now: Pixel, ink: Ink) -> Int {
   trapped = now.imbalance + ink.span() - now.position

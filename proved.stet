@@ -1,5 +1,5 @@
 // Laws about the life of one pixel. This file is only here for its proofs.
-import ./pixel { Ink, Pixel, Shade, is_sound, work_left }
+import ./pixel { Ink, Pixel, Shade, is_showing, is_sound, work_left }
 import ./totals { Count }
 
 // Everything that a panel can do to a pixel.
@@ -42,6 +42,29 @@ pub fn after_settling(ink: Ink, events: [Event], last_drawn: Shade) -> Pixel {
   }
 
   now
+}
+
+// Plays a pixel's sequence to its end, to see whether the ink stays at the wanted shade all along.
+// That's just when a report takes the pixel to be showing it.
+pub fn stays_on_its_shade(ink: Ink, events: [Event]) -> Bool {
+  require ink.is_usable()
+  claim terminates
+  claim result == is_showing(after_events(ink, events), ink)
+
+  start = after_events(ink, events)
+  if start.position != ink.position_of(start.wanted) { return false }
+
+  var now = start
+  while now.phase != :idle {
+    invariant is_sound(now, ink) and now.wanted == start.wanted and now.position == start.position
+    invariant is_showing(now, ink) == is_showing(start, ink)
+    decreases work_left(now, ink)
+
+    now = tick(now, ink)
+    if now.position != start.position { return false }
+  }
+
+  true
 }
 
 // Nothing that's asked of a pixel during a sequence makes any difference to that sequence.

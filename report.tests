@@ -1,11 +1,15 @@
 import sim
 import tasks
 
-fn blacks(shown: [(Int, Delay)], missed: Int, pending: Int) -> Updates {
+fn blacks(shown: [(Size, Delay)], missed: Size, pending: Size) -> Updates {
   var report = Report.empty()
-  report.begin([shown.sum(it => it.0) + missed + pending, 0, 0, 0])
+  report.begin([missed + pending, 0, 0, 0])
   report.miss([missed, 0, 0, 0])
-  for (amount, delay) in shown { report.show([amount, 0, 0, 0], delay) }
+  for (amount, delay) in shown {
+    report.begin([amount, 0, 0, 0])
+    report.show([amount, 0, 0, 0], delay)
+  }
+
   report.of(:black)
 }
 
@@ -40,7 +44,10 @@ test "there's no delay for any share until an update is shown" {
 }
 
 test "a share of the most updates that can be counted is still exact" {
-  updates = blacks([(Int.max_value() - 1, 2), (1, 3)], 0, 0)
+  var shown: List<(Size, Delay)> = [((1 << 56) - 2, 2), (1, 3)]
+  shown.grow_by(127, (1 << 56, 2))
+  updates = blacks(shown, 0, 0)
+  expect updates.count == Int.max_value()
   expect updates.delay_for(99) == 2 and updates.delay_for(100) == 3
 }
 

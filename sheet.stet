@@ -89,10 +89,7 @@ pub fn Sheet.new(grid: Grid, ink: Ink) -> Sheet {
 
 // Asks for a drawing's shades in an area, and returns how many earlier requests that replaced.
 pub inline fn Sheet.draw(edit self, drawing: Drawing) -> Int {
-  claim every number in 0..@block_count, spot: Spot {
-    @planes.cell(number, spot) == (old self).drawn(drawing, number, spot)
-  }
-
+  claim @has_drawn(drawing, old self)
   claim every region in 0..2 * @block_count {
     ghosts_in(@planes, region) == ghosts_in(old @planes, region)
       and is_due(@planes, region) == is_due(old @planes, region)
@@ -130,6 +127,12 @@ pub spec fn Sheet.drawn(self, drawing: Drawing, number: Int, spot: Int) -> Cell 
   if not @grid.shows(number, spot) { return was }
   shade = drawing.shade_at(@grid.x_of(number, spot), @grid.y_of(number, spot)) else return was
   was.asked(Int(shade))
+}
+
+pub spec fn Sheet.has_drawn(self, drawing: Drawing, earlier: Sheet) -> Bool {
+  every number in 0..@block_count, spot: Spot {
+    @planes.cell(number, spot) == earlier.drawn(drawing, number, spot)
+  }
 }
 
 spec fn Sheet.is_drawn_until(

@@ -147,6 +147,7 @@ pub inline fn Tile.is_empty(self) -> Bool {
 // Returns one of its pixels.
 pub inline fn Tile.first(self) -> (Column, Row) {
   require not @is_empty()
+  claim @holds(spot_at(result.0, result.1))
 
   lane = masks.first_set_bit(@used_lanes())
   (lane % block_width, lane / block_width * band_height + masks.first_set_bit(@bytes[lane]))
@@ -256,7 +257,9 @@ pub inline fn Tally.total(self) -> Int {
   total
 }
 
-pub inline fn Tile.count(self) -> Int {
+pub inline fn Tile.count(self) -> Size {
+  claim result == @count_between(0, spot_count) and result <= spot_count
+
   var tally = Tally.new()
   tally.add(self)
   tally.total()
