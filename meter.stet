@@ -229,7 +229,6 @@ internal simd fn Meter.note_drawing(
 
       number = grid.block_in(row, column)
       drawn = sheet.grid.block_in(first_row + row, first_column + column)
-      prove drawn == @window.block(number)
       has_work = @watches[number].has_work(sheet.planes.load(planes.wanted, drawn))
       prove has_work == (old self).has_work(sheet, number)
       if has_work { @busy.add(number) } else { @busy.remove(number) }

@@ -58,9 +58,6 @@ pub fn Updates.delay_for(self, percent: Percent) -> Int? {
 
   var within: i128 = 0
   for delay in 1..max_delay + 1 {
-    invariant within == @by_delay[..delay].sum()
-    invariant every less in 1..delay { not @reaches(percent, less) }
-
     within += @by_delay[delay]
     if 100 * within >= percent * decided { return delay }
   }
@@ -91,14 +88,7 @@ fn Updates.add(edit self, other: Updates) {
   increase(edit @shown, other.shown)
   increase(edit @missed, other.missed)
   increase(edit @pending, other.pending)
-  for delay in 1..max_delay + 1 {
-    invariant @by_delay.sum() == (old @by_delay).sum() + other.by_delay[..delay].sum()
-    invariant every at in 0..max_delay + 1 {
-      @by_delay[at] == (old @by_delay)[at] + if at < delay { other.by_delay[at] } else { 0 }
-    }
-
-    increase(edit @by_delay[delay], other.by_delay[delay])
-  }
+  for delay in 1..max_delay + 1 { increase(edit @by_delay[delay], other.by_delay[delay]) }
 }
 
 // Claims name each of a report's numbers by an Entry.

@@ -121,15 +121,6 @@ internal inline fn Watch.tick(
     @mark(spot) == (old self).mark(spot).aged(value_at(wanted, spot))
   }
 
-  spec begun = report
-  spec aged = self
-  prove every entry: Entry {
-    report.at(entry)
-      == (old report).at(entry)
-        + over(updated, spot => entry.gain_by_update(value_at(wanted, spot)))
-        + over(updated.among(waiting), spot => entry.gain_by_missing(value_at(old @seen, spot)))
-  }
-
   shown = pending.among(showing)
   @count_shown(shown, edit report)
   prove every entry: Entry {

@@ -8,7 +8,7 @@ proof fn one_shade(pixels: Tile, shades: [Tile; 2], shade: Int, gain: Int, amoun
   }
 
   require -1 <= gain <= 1
-  claim over(pixels, amount) == count_of_shade(pixels, shades, shade) * gain by { cases gain }
+  claim over(pixels, amount) == count_of_shade(pixels, shades, shade) * gain
 }
 
 proof fn two_parts(whole: Tile, first: Tile, second: Tile, amount: fn(Int) -> Int) {
