@@ -1,5 +1,5 @@
 # epaper
-A Stet package that simulates the electronic paper of a pocket console, to show how a game would look on it and what energy it would take. The game draws whenever it likes, and the ink follows as fast as it can.
+A Stet package that simulates the electronic paper of a pocket console, to show how a game would look on it, whether it could be played and what energy it would take. The game draws whenever it likes, and the ink follows as fast as it can.
 
 Add it with `stet add PATH_TO_THIS_FOLDER watch/epaper`. This example saves a picture, so the limits in your package.stet also need `may edit smear.pgm`.
 
@@ -32,6 +32,7 @@ fn main() {
 | `frame()` | Returns a gray for each pixel, with moving ink and ghosts. |
 | `totals` | Counts pulses, time awake, merged requests, ghosts and more (totals.stet). |
 | `energy(prices)` | Returns exact picojoules by their cause. The prices are optional (energy.stet). |
+| `measure(rect)`, `report()` | Start measuring a rectangle, and read how many of its updates have shown, and how late. |
 | `pixel(x, y)`, `region_ghosts(x, y)` | Show one pixel's state, and the ghosts in its region. |
 
 **All the default figures are invented.** Put measured ones in `Ink` and `Prices` before you trust a total.
@@ -45,6 +46,49 @@ In each tick, a pixel gets a pulse toward white (`+`), one toward black (`-`), o
 - Equally ghosted regions take **turns**. One that has never been chosen goes first, and then the one that was last chosen longest ago. Those that still tie go in reading order.
 
 Regions are ranked by their count of ghosts, and a tolerance doesn't shrink for one that an edge cuts. So a region that's small, or partly still, can wait for as long as fuller ones keep coming, and one of 51 pixels or fewer never passes the default `play_tolerance`.
+
+## Judging a game
+A cheap game is no good if its sprites have moved on before the ink arrives. This example finds how fast a ball can go.
+
+```stet
+import watch/epaper { Panel, Rect }
+
+fn main() {
+  for ticks_per_move in [1, 2, 3] {
+    var panel = Panel.new(128, 128)
+    panel.measure(panel.bounds())
+    for x in 0..100 {
+      panel.fill(panel.bounds(), :white)
+      panel.fill(Rect { x, y: 60, width: 4, height: 4 }, :black)
+      panel.advance(ticks_per_move)
+    }
+
+    _ = panel.settle()
+    black = panel.report().of(:black)
+    verdict = black.delay_for(90).map(delay => "90% within {delay} ticks") else "too fast"
+    Console.print("{ticks_per_move}: {black.shown} of {black.count} shown, {verdict}")
+  }
+}
+```
+
+    1: 16 of 412 shown, too fast
+    2: 16 of 412 shown, too fast
+    3: 404 of 412 shown, 90% within 9 ticks
+
+A measured pixel has an **update** when a tick begins with another shade wanted than the tick before did, or than when measuring started. So redrawing the same picture makes none, and nor does cleaning. It's **pending** until it's one of these:
+- **Shown,** once the ink lies at that shade and won't move again in its sequence. Its **delay** counts the ticks from its own to that one, with both, and includes any wait for an earlier sequence or a cleaning.
+- **Missed,** if the pixel has another update first.
+
+Judge by the shade of your sprite, with `report.of(shade)`. `report.all()` has the four together, but erasing nearly always shows, and can hide a sprite that never does. Steady parts of a scene can too, so measure just where the sprite goes: 40% of pong's black updates show, but only 15% of those between its paddles. Both calls return `Updates`:
+
+| | What it gives |
+|-|-|
+| `count`, `shown`, `missed`, `pending` | How many there have been, and what has become of them. |
+| `shown_with(delay)` | How many were shown with just that delay. |
+| `longest_delay()` | The longest delay, or none if none was shown. |
+| `delay_for(percent)` | The least delay within which that share of the shown and the missed was shown, for a percent from 1 to 100. None means that too few were shown, or that none is shown or missed yet. |
+
+A new panel measures nothing. `measure` clips its rectangle to the panel and throws away the old report, and an empty rectangle stops measuring. After that only ticks change the report, and one that you've kept stays as it was.
 
 ## The demo
     stet build demo/main.stet -o tmp/demo && tmp/demo tmp/sheet.pgm
@@ -76,8 +120,12 @@ These times are for one core with AVX-512. With only AVX2, drawing and stepping 
 
     stet build bench/main.stet -o tmp/bench && tmp/bench 256
 
+**Measuring** takes 11 more bits for each pixel of the blocks that the rectangle touches, and 8 KB for a report. With the whole panel measured, the power study takes about 1.8 times as long, with AVX-512 or without, and 0.15 MB more. Drawing and stepping noise is the worst that was timed, at about 3 times as long, and a settled step takes no longer. Starting takes 5 µs for 256 by 256 pixels, and 4 ms for 4,096 by 4,096. A panel that isn't measured only holds and tests one empty pointer.
+
+    tmp/study --measure && tmp/bench 256 --measure
+
 ## What's proved, and what's tested
-These are **proved of the panel itself**, for every size, ink and cleaning that it accepts, and any order of calls. The claims are on its methods, in epaper.stet. What's said of `step` is only tested of `advance` and `settle`.
+These are **proved of the panel itself**, for every size, ink and cleaning that it accepts, and any order of calls, measured or not. The claims are on its methods, in epaper.stet. What's said of `step` is only tested of `advance` and `settle`.
 - **A pixel finishes its sequence.** `fill` and `draw` only change which shade is wanted, in just the pixels that they cover. `step` does to every pixel what the plain rules of pixel.stet say, and under those no request changes a running sequence, which only ends at rest, on its shade (proved.stet).
 - **The imbalance never passes the limit.**
 - **The panel settles.** `settle` ends, with every pixel on the shade that was last asked of it, and no region over either tolerance.
@@ -85,23 +133,28 @@ These are **proved of the panel itself**, for every size, ink and cleaning that 
 - **A settled block is never stepped,** and a tick doesn't list it to be painted. No call leaves a block listed for painting.
 - **A settled region adds nothing to the energy totals.** `step` counts a region, a tick awake or a wakeup just when some pixel has work to do.
 - **Every pulse and every ghost is counted once.** `step` adds to the totals just the pulses, shade changes and ghosts that its pixels had, even on the largest panel. Each quick sequence is counted as it starts, in `excess_ghosts` if its pixel has 15 ghosts, and otherwise in `ghosts_made`.
+- **Every update is counted once.** `measure` starts an empty report on just the pixels that its rectangle covers, and changes nothing else. Drawing leaves the report as it is. `step` adds to it just the updates that those pixels made, missed and showed, each under its shade and with its exact delay (mark.stet). A pixel is taken to show a shade just when its ink lies there for the rest of its sequence (proved.stet). The count is always the shown, the missed and the pending together.
+- **No update is pending after a tick that leaves the panel settled.** This is proved of `advance` and `settle` too.
+- **A tick only looks at a measured block** that has an update to count, or one that's pending.
+- **A report's answers follow from its counts.** That covers `of`, `all`, `shown_with`, `longest_delay` and `delay_for`.
 - **The frame is up to date.** Each gray is the one that the formula in gray.stet gives for its pixel, with AVX-512 or without.
 - **`Picture.from_grays` gives each pixel its gray's shade,** and only fails if the number of grays is wrong (picture.stet).
-- **Making, drawing on or stepping a panel can't panic,** unless memory runs out or a total reaches 2^63.
+- **Making, drawing on, measuring or stepping a panel can't panic,** unless memory runs out, or a total or a report's count reaches 2^63.
 
 These are **only tested**, mostly by random games against a slow model (model/):
 - That the plain rules give the voltages that are described above, and the formula the grays.
 - That `Picture.new` and `Picture.parse` store the right shades. The proof of `draw` starts from those that a picture has stored.
-- That `advance` and `settle` give the same panel and totals as so many steps. They share a step's proved tick, and are proved not to sleep through work.
+- That `advance` and `settle` give the same panel, totals and report as so many steps. They share a step's proved tick, and are proved not to sleep through work.
+- That measuring changes no frame, total or energy. The code that measures is only given the pixels to read, and the claims above hold either way, but none compares two panels.
 - The totals of merged requests and of regions cleaned, and the pricing of totals as energy, in which excess ghosts are free. Working out its parts is proved not to overflow.
 
 The scripts in test/ check built programs:
-- A small game is about as fast on a huge panel as on a tiny one, even after all of the huge one has worked and settled. In an optimized build, so is one that looks at every frame. No proof is about time.
-- Optimized builds, with AVX-512 and without, agree with the model on 800 random games, and give the power study's known answers. The games have every speed of ink, limits up to 127, wide pictures and regions that an edge cuts. On a machine without AVX-512, only the other version is run.
-- A new project can add the package, and run the example above.
+- A small game is about as fast on a huge panel as on a tiny one, even after all of the huge one has worked and settled. In an optimized build, so is one that looks at every frame, or measures the whole panel. No proof is about time.
+- Optimized builds, with AVX-512 and without, agree with the model on 800 random games, and give the power study's known answers, measured or not. The games have every speed of ink, limits up to 127, wide pictures, measured rectangles and regions that an edge cuts. On a machine without AVX-512, only the other version is run.
+- A new project can add the package, and run the two examples above.
 
 The study's known answers and the demo's figures come from the slow model. `slow/on_the_model.sh` works them out again, in about a minute.
 
-The ranges of sizes and options are **checked at run time**. A number outside its range panics, such as a panel's width of 0 or a `Rect`'s of -1.
+The ranges of sizes and options are **checked at run time**. A number outside its range panics, such as a panel's width of 0, a `Rect`'s of -1 or a percent of 101.
 
-`stet add` reports 28 unproved guards and 1 loop, since it doesn't look at the claims. `stet prove deps` proves those, in a minute or two. The loop is `settle`'s, and the only guards that can fail are overflows: of a total, of the size of a picture that no memory could hold, or in a `Pixel`, `Totals` or `Energy` that you fill with enormous numbers yourself.
+`stet add` reports 38 unproved guards and 2 loops, since it doesn't look at the claims. `stet prove deps` proves those, in a minute or two. The loops are `settle`'s and the one that counts a block's shown updates, and the only guards that can fail are overflows: of a total or a report's count, of the size of a picture that no memory could hold, or in a `Pixel`, `Totals` or `Energy` that you fill with enormous numbers yourself.

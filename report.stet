@@ -27,6 +27,8 @@ Updates is Equal
 
 // How many were shown with just this delay.
 pub fn Updates.shown_with(self, delay: Int) -> Int {
+  claim result == (@by_delay.get(delay) else 0)
+
   if 1 <= delay <= max_delay { @by_delay[delay] } else { 0 }
 }
 

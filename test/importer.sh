@@ -1,6 +1,6 @@
 #!/bin/sh
 # A program that adds the package may have to prove some of its claims again, and can fail to where
-# the package didn't. So this adds it to a new project, and proves and runs the README's example.
+# the package didn't. So this adds it to a new project, and proves and runs the README's examples.
 set -e
 package=$PWD
 work=$(mktemp -d)
@@ -14,8 +14,18 @@ stet new game tool empty
 cd game
 stet add ../epaper watch/epaper
 rm -f src/main.tests
-sed -n '/^```stet$/,/^```$/p' "$package/README.md" | grep -v '^```' > src/main.stet
-stet needs src/main.stet --fix
-stet prove
-stet build
+
+build_example() {
+  awk -v wanted="$1" '/^```/ { inside = $0 == "```stet" && ++count == wanted; next } inside' \
+    "$package/README.md" > src/main.stet
+  stet needs src/main.stet --fix
+  stet prove
+  stet build
+}
+
+build_example 1
 tmp/main | grep -x 'clean after 145 more ticks'
+
+build_example 2
+tmp/main > verdicts.txt
+sed -n 's/^    \([0-9]: \)/\1/p' "$package/README.md" | diff - verdicts.txt
