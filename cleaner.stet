@@ -123,6 +123,11 @@ inline fn Cleaner.rank(edit self, state: Planes, number: u32) {
   @ranking.set(number, ghosts)
 }
 
+// The ranking is by ghosts and turns alone, so it holds for any tolerance.
+pub fn Cleaner.set_play_tolerance(edit self, tolerance: Tolerance) {
+  @policy.play_tolerance = tolerance
+}
+
 pub fn Cleaner.note_shade_change(edit self) { @ticks_until_quiet = @policy.quiet_ticks }
 
 pub fn Cleaner.pass_time(edit self, ticks: Size) {

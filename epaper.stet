@@ -89,9 +89,8 @@ pub type Panel {
   claim every pub method {
     if (old self).turns_are_past() { @turns_are_past() }
   }
-  claim every method {
-    @sheet.is_like(old @sheet) and @cleaner.policy == old @cleaner.policy
-  }
+  claim every method { @sheet.is_like(old @sheet) }
+  claim every method except [set_play_tolerance] { @cleaner.policy == old @cleaner.policy }
 
 spec fn Panel.turns_are_past(self) -> Bool {
   every number in 0..2 * @sheet.block_count { @cleaner.last_turn(number) < @totals.ticks }
@@ -145,6 +144,14 @@ pub fn Panel.new(
 
 pub fn Panel.bounds(self) -> Rect {
   Rect { x: 0, y: 0, width: @sheet.grid.width, height: @sheet.grid.height }
+}
+
+pub fn Panel.play_tolerance(self) -> Tolerance { @cleaner.policy.play_tolerance }
+
+// Regions are chosen by this tolerance from the next tick on, and `is_settled` goes by it at once.
+// A cleaning that has begun goes on.
+pub fn Panel.set_play_tolerance(edit self, tolerance: Tolerance) {
+  @cleaner.set_play_tolerance(tolerance)
 }
 
 // Asks for an area to become one shade. Whatever is off the panel is left out.

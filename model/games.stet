@@ -38,9 +38,13 @@ pub fn Game.charged(seed: Int, most_width: Int, most_height: Int) -> Game {
   game
 }
 
+fn any_play_tolerance(edit rng: random.Rng) -> Int {
+  [0, 40, 400, epaper.max_region_ghosts][rng.below(4)]
+}
+
 fn any_cleaning(edit rng: random.Rng) -> Cleaning {
   Cleaning {
-    play_tolerance: [0, 40, 400, epaper.max_region_ghosts][rng.below(4)],
+    play_tolerance: any_play_tolerance(edit rng),
     quiet_tolerance: [0, 0, 10, 100][rng.below(4)],
     quiet_ticks: rng.below(40),
     regions_at_once: 1 + rng.below(4),
@@ -133,6 +137,17 @@ fn Game.measure(edit self) {
   @model.measure((x, y) => covers(area, x, y))
 }
 
+fn Game.set_play_tolerance(edit self) {
+  tolerance = any_play_tolerance(edit @rng)
+  @panel.set_play_tolerance(tolerance)
+  @model.cleaning.play_tolerance = tolerance
+}
+
+fn Game.change_an_option(edit self) {
+  @set_play_tolerance()
+  @compare()
+}
+
 fn Game.step(edit self) {
   @panel.step()
   @model.step()
@@ -168,6 +183,7 @@ fn Game.compare_reports(self) {
 fn Game.compare(self) {
   @compare_reports()
   agree("the totals", @panel.totals, @model.totals)
+  agree("the play tolerance", @panel.play_tolerance(), @model.cleaning.play_tolerance)
   agree("being settled", @panel.is_settled(), @model.is_settled())
 
   (frame, grays, ghosts) = (@panel.frame(), @model.grays(), @model.ghosts_by_region())
@@ -186,10 +202,11 @@ fn Game.compare(self) {
   }
 }
 
-pub fn Game.play(edit self, moves: Int) {
+pub fn Game.play(edit self, moves: Int, changes_options: Bool = false) {
   if @rng.below(4) > 0 { @measure() }
   for _ in 0..moves {
     if @rng.below(50) == 0 { @measure() }
+    if changes_options and @rng.below(4) == 0 { @change_an_option() }
     match @rng.below(20) {
       0..=2 => @fill()
       3 | 4 => @draw_sprite()

@@ -20,3 +20,8 @@ test "so does one with a wide limit, from the very ends of it" (seed: Int) {
   var game = Game.charged(seed, 40, 4)
   expect game.play(100) succeeds
 }
+
+test "so does one whose options change as it runs" (seed: Int) {
+  var game = Game.new(seed, 50, 18)
+  expect game.play(80, changes_options: true) succeeds
+}

@@ -102,3 +102,14 @@ test "every region of a blinking panel gets its turns" {
   expect panel.totals.regions_cleaned == 536
   expect panel.totals.ghosts_made == 2_827_008 and panel.totals.excess_ghosts == 12_622_336
 }
+
+test "regions keep their turns when the tolerance is set" {
+  var panel = Panel.new(48, 16, cleaning: one_at_once)
+  dot(edit panel, [0])
+  _ = panel.settle()
+
+  dot(edit panel, [1, 16, 32])
+  panel.advance(11)
+  panel.set_play_tolerance(0)
+  expect order_to_settle(edit panel) == "BCA"
+}
