@@ -87,6 +87,20 @@ pub table press(goal: Shade) -> Voltage {
 // The part of the imbalance that came from pulses against a wall, which moved nothing.
 pub fn Pixel.trapped_charge(self, ink: Ink) -> Int { @imbalance + ink.span() - @position }
 
+// The tightest limit that it can be held to from now on, whatever is asked of it. That has to allow
+// for its imbalance now, for the rest of its sequence, and for its next cleaning's black flash.
+internal fn Pixel.least_limit(self, ink: Ink) -> Int {
+  (pulses_left, trapped_by_then) = match @phase {
+    :lightening | :darkening =>
+      (ink.position_of(@goal) - @position + press(@goal), @trapped_charge(ink) + press(@goal))
+    :idle | :pressed | :flashing_black => (0, @trapped_charge(ink))
+    :flashing_white | :landing => (0, 0)
+  }
+
+  in_this_sequence = max(@imbalance.abs(), (@imbalance + pulses_left).abs())
+  max(in_this_sequence, ink.span() - min(trapped_by_then, 0))
+}
+
 // Leaves each phase whose work is done, and returns the voltage for this tick.
 fn Pixel.advance_phase(edit self, ink: Ink) -> Voltage {
   if @phase == :flashing_black and @position == 0 and @trapped_charge(ink) <= 0 {
