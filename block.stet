@@ -303,10 +303,8 @@ inline fn start_sequences(
   starting = changing.plus(due(state, block).minus(running))
   counts.shade_changes.add(changing)
 
-  // Black and white take a press, for which there has to be room under the limit.
   is_gray = wanted[0].xor(wanted[1])
-  quick =
-    changing.minus(due(state, block)).minus(at_limit(state, block, wanted[0], ink).minus(is_gray))
+  quick = changing.minus(due(state, block)).minus(out_of_room(state, block, wanted, ink))
   counts.quick_sequences.add(quick)
   state.store(planes.goal, block, select(running, goal, wanted))
   state.add_charge(block, quick.minus(is_gray), wanted[0])
@@ -338,16 +336,29 @@ spec fn Phases.has_all_cleaning(self, state: Planes, block: u32) -> Bool {
   }
 }
 
-// The pixels that can trap no more charge, upward for those in `up` and downward for the rest.
-inline fn at_limit(state: Planes, block: u32, up: Tile, ink: SlicedInk) -> Tile {
+// The pixels that a quick sequence to the wanted shade would take past the limit.
+inline fn out_of_room(state: Planes, block: u32, wanted: [Tile; 2], ink: SlicedInk) -> Tile {
   require block < state.stride
-  proved require state.can_hold(ink.plain.imbalance_limit)
-  claim every spot: Spot {
-    limit = if up.holds(spot) { ink.most_charge.amount } else { ink.least_charge.amount }
-    result.holds(spot) == (state.cell(block, spot).charge == limit)
-  }
 
-  up.choose(state.charged_to(ink.most_charge, block), state.charged_to(ink.least_charge, block))
+  // Black and white take a press, for which there has to be room under the limit.
+  is_gray = wanted[0].xor(wanted[1])
+  high = state.charged_above(ink.most_charge, block, or_at: wanted[0].among(wanted[1]))
+  at_walls = wanted[0].choose(high, state.charged_to(ink.least_charge, block)).minus(is_gray)
+  if high.among(is_gray).is_empty() { return at_walls }
+
+  // Only a pixel that was charged under a wider limit can lack the room for a gray.
+  for_dark = too_charged_for(:dark, state, block, ink.plain)
+  for_light = too_charged_for(:light, state, block, ink.plain)
+  at_walls.plus(wanted[0].choose(for_dark, for_light).among(is_gray))
+}
+
+// The pixels whose imbalance would be above the limit if their particles lay at a shade.
+inline fn too_charged_for(shade: Shade, state: Planes, block: u32, ink: Ink) -> Tile {
+  require block < state.stride
+
+  most = ink.imbalance_limit + ink.span() - ink.position_of(shade)
+  if most >= 1 << (state.charge_bits - 1) { return Tile.empty() }  // No plane holds so much.
+  state.charged_above(SlicedCharge.new(i8(most)), block, or_at: Tile.empty())
 }
 
 // Leaves a ghost on those of the pixels that can hold another, and returns whether there were any.

@@ -62,9 +62,10 @@ fn reachable(ink: Ink, most_ghosts: Int) -> List<Pixel> {
   seen.keys()
 }
 
-fn expect_same_step(before: [Pixel], ink: Ink) {
+// The planes are made for the ink's rating.
+fn expect_same_step(before: [Pixel], ink: Ink, rated: Ink) {
   after = before.map(it => it.stepped(ink))
-  var state = block_of(before, ink), counts = Counts {}
+  var state = block_of(before, rated), counts = Counts {}
   outcome = step(edit state, 0, SlicedInk.new(ink), edit counts)
   for at, next in after {
     expect pixel_at(state, 0, at % block_width, at / block_width, ink) == next
@@ -87,18 +88,22 @@ fn expect_same_step(before: [Pixel], ink: Ink) {
   expect outcome.have_ghosts_changed or ticks.all(((last, next)) => next.ghosts == last.ghosts)
 }
 
-fn expect_same_blocks(states: [Pixel], ink: Ink) {
+fn expect_same_blocks(states: [Pixel], ink: Ink, rated: Ink) {
   for first in 0..states.size by pixel_count {
-    expect_same_step(List.filled_by(pixel_count, at => states[(first + at) % states.size]), ink)
+    expect_same_step(
+      List.filled_by(pixel_count, at => states[(first + at) % states.size]),
+      ink,
+      rated,
+    )
   }
 }
 
 // A step leaves out the work that no pixel of a block needs, so the states are tried once mixed,
 // and once among others that need the same work.
-fn expect_same_steps(states: [Pixel], ink: Ink) {
-  expect_same_blocks(states, ink)
+fn expect_same_steps(states: [Pixel], ink: Ink, rated: Ink? = none) {
+  expect_same_blocks(states, ink, rated else ink)
   for _, alike in states.group_by(it => (it.phase, it.is_settled())) {
-    expect_same_blocks(alike, ink)
+    expect_same_blocks(alike, ink, rated else ink)
   }
 }
 
@@ -115,6 +120,19 @@ test "so they do at each speed of ink, with the tightest limit and the widest" {
 test "so they do with the limits on either side of each that needs another plane" {
   ink = Ink { ticks_per_shade: 1, imbalance_limit: (1 << each(2..=6)) - each(0, 1) }
   expect_same_steps(reachable(ink, 0), ink)
+}
+
+test "so they do under a limit that was lowered, with the charge that a wider one let in" {
+  (ticks_per_shade, rating) = (each(1, 3, 5), each(31, 32, 127))
+  rated = Ink { ticks_per_shade, imbalance_limit: rating }
+  states = reachable(rated, 0)
+  for limit in [3 * ticks_per_shade, rating - 2 * ticks_per_shade - 1, rating - 1] {
+    ink = Ink { ticks_per_shade, imbalance_limit: limit }
+    held = states.filter(it => it.least_limit(ink) <= limit)
+    expect held.any(it => it.trapped_charge(ink) > limit)
+    expect held.all(it => it.stepped(ink).least_limit(ink) <= limit)
+    expect_same_steps(held, ink, rated)
+  }
 }
 
 test "one pixel with work to do keeps its region from being settled" {

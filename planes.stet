@@ -268,6 +268,25 @@ proof fn bits_decide_charge(state: Planes, amount: i8, block: Int, spot: Int) {
   claim state.has_bits_of(amount, block, spot) == (state.charge_at(block, spot) == amount)
 }
 
+// The pixels that have more charge than this, and those in `or_at` that have just so much.
+internal inline fn Planes.charged_above(
+  self,
+  charge: SlicedCharge,
+  block: u32,
+  or_at: Tile,
+) -> Tile {
+  require block < @stride
+
+  // The highest bit that differs decides, unless it's the sign, which decides the other way.
+  var above = copy or_at
+  each_bit(@charge_bits, bit => {
+    bits = @get(first_charge_plane + bit, block)
+    above = bits.xor(charge.bits[bit]).choose(bits, above)
+  })
+
+  above.xor(@negative(block)).xor(charge.bits[7])
+}
+
 // Adds 1 to the charge of those of the pixels that are in `up`, and subtracts 1 for the rest of
 // them.
 pub inline fn Planes.add_charge(edit self, block: u32, pixels: Tile, up: Tile) {
