@@ -637,6 +637,27 @@ pub inline fn is_settled(state: Planes, block: u32) -> Bool {
   phases(state, block).running().plus(waiting(state, block)).plus(due(state, block)).is_empty()
 }
 
+// Whether all of a block's pixels can be held to an ink's limit, which may be tighter than theirs.
+pub inline fn can_keep_to(state: Planes, block: u32, ink: SlicedInk) -> Bool {
+  require block < state.stride
+
+  // Any pixel can if that limit would have let its charge in, so few blocks need a closer look.
+  enough = state.charged_above(ink.least_charge, block, or_at: Tile.full())
+  too_much = state.charged_above(ink.most_charge, block, or_at: Tile.empty())
+  doubtful = Tile.full().minus(enough).plus(too_much)
+  if doubtful.is_empty() { return true }
+
+  for y in 0..tile.side {
+    for x in 0..tile.block_width {
+      if not doubtful.has(x, y) { continue }
+      least = pixel_at(state, block, x, y, ink.plain).least_limit(ink.plain)
+      if least > ink.plain.imbalance_limit { return false }
+    }
+  }
+
+  true
+}
+
 pub fn pixel_at(state: Planes, block: u32, x: Column, y: Row, ink: Ink) -> Pixel {
   require block < state.stride
   claim result == state.cell(block, spot_at(x, y)).pixel(ink)

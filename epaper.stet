@@ -89,7 +89,7 @@ pub type Panel {
   claim every pub method {
     if (old self).turns_are_past() { @turns_are_past() }
   }
-  claim every method { @sheet.is_like(old @sheet) }
+  claim every method except [set_imbalance_limit] { @sheet.is_like(old @sheet) }
   claim every method except [set_play_tolerance] { @cleaner.policy == old @cleaner.policy }
 
 spec fn Panel.turns_are_past(self) -> Bool {
@@ -101,6 +101,24 @@ pub data LimitTooTight { least: Int }
 
 LimitTooTight is Shown {
   fn text(self) -> Text { "this ink needs an imbalance_limit of at least {@least}" }
+}
+
+// The limit is above the one that the panel was made with, which is all that its ink is rated for.
+pub data LimitAboveRating { rating: Int }
+
+LimitAboveRating is Shown {
+  fn text(self) -> Text {
+    "this ink is rated for an imbalance_limit of at most {@rating}"
+  }
+}
+
+// A pixel is past the limit already, or its sequence or its next cleaning would take it past.
+pub data TooMuchCharge {}
+
+TooMuchCharge is Shown {
+  fn text(self) -> Text {
+    "a pixel has too much charge for this imbalance_limit until it's cleaned"
+  }
 }
 
 // A new panel is white, with no ghosts and no imbalance.
@@ -144,6 +162,19 @@ pub fn Panel.new(
 
 pub fn Panel.bounds(self) -> Rect {
   Rect { x: 0, y: 0, width: @sheet.grid.width, height: @sheet.grid.height }
+}
+
+pub fn Panel.imbalance_limit(self) -> ImbalanceLimit { @sheet.ink.plain.imbalance_limit }
+
+// Sequences are chosen by this limit from the next tick on, and those that have begun go on. If
+// it's refused, nothing changes. No pixel has too much charge once the panel has settled with a
+// play tolerance of 0.
+pub fn Panel.set_imbalance_limit(edit self, limit: ImbalanceLimit)
+    fails LimitTooTight | LimitAboveRating | TooMuchCharge {
+  ink = Ink { ..@sheet.ink.plain, imbalance_limit: limit }
+  if not ink.is_usable() { fail LimitTooTight { least: ink.span() } }
+  if limit > @sheet.rating { fail LimitAboveRating { rating: @sheet.rating } }
+  if not @sheet.set_limit(limit) { fail TooMuchCharge {} }
 }
 
 pub fn Panel.play_tolerance(self) -> Tolerance { @cleaner.policy.play_tolerance }

@@ -8,7 +8,7 @@ import ./cell { Cell }
 import ./drawing { Drawing }
 import ./gray
 import ./grid { Grid }
-import ./pixel { Ink, Pixel }
+import ./pixel { ImbalanceLimit, Ink, Pixel }
 import ./planes { Planes }
 import ./region as regions { ghosts_in, is_due, region_of }
 import ./sliced
@@ -20,7 +20,9 @@ import ./work_list { WorkList }
 pub type Sheet {
   pub readonly grid: Grid,
   pub readonly block_count: BlockCount,
+  // The ink has the limit that's in force, and the planes were made for the rating.
   pub readonly ink: SlicedInk,
+  pub readonly rating: ImbalanceLimit,
   pub readonly planes: Planes,
   pub readonly unsettled: WorkList,
 }
@@ -82,9 +84,24 @@ pub fn Sheet.new(grid: Grid, ink: Ink) -> Sheet {
     grid,
     block_count,
     ink: SlicedInk.new(ink),
+    rating: ink.imbalance_limit,
     planes: block.blank_planes(block_count, ink),
     unsettled: WorkList.new(block_count),
   }
+}
+
+// Returns false, and changes nothing, if some pixel can't be held to the limit.
+internal simd fn Sheet.set_limit(edit self, limit: ImbalanceLimit) -> Bool {
+  simd512.enable()
+  ink = SlicedInk.new(Ink { ..@ink.plain, imbalance_limit: limit })
+  if limit < @ink.plain.imbalance_limit {
+    for number in 0..@block_count {
+      if not block.can_keep_to(@planes, u32(number), ink) { return false }
+    }
+  }
+
+  @ink = ink
+  true
 }
 
 // Asks for a drawing's shades in an area, and returns how many earlier requests that replaced.
