@@ -1,7 +1,7 @@
 // Plays random games on a panel and on the model, and compares them after every move.
 import epaper { Cleaning, Ink, Panel, Picture, Rect, Shade, Updates }
 import random
-import ./model { Model }
+import ./model { Answer, Model }
 import ./updates
 
 // The panel and the model disagree.
@@ -22,6 +22,25 @@ pub fn Game.new(seed: Int, most_width: Int, most_height: Int) -> Game {
 // Chance would never take a pixel to a wide limit, so this game begins with some at each end of
 // it. A limit over 31 takes a seventh plane of charge, and one over 63 an eighth.
 pub fn Game.charged(seed: Int, most_width: Int, most_height: Int) -> Game {
+  var game = Game.with_a_wide_limit(seed, most_width, most_height)
+  game.charge(has_dark_pixels: true)
+  game
+}
+
+// This one begins with more charge than its limit would let in. It's charged at the white wall and
+// then darkened, and its limit is lowered as far as it can be.
+pub fn Game.overcharged(seed: Int, most_width: Int, most_height: Int) -> Game {
+  var game = Game.with_a_wide_limit(seed, most_width, most_height)
+  game.charge(has_dark_pixels: false)
+  (area, darkest) = (game.panel.bounds(), 1 + game.rng.below(3))
+  shades = game.model.cells.map(_ => some(Shade.all[game.rng.below(darkest)]))
+  game.draw_shades(area, shades)
+  game.wait(1 + game.rng.below(20))
+  game.set_imbalance_limit(game.model.worst_imbalance_ahead())
+  game
+}
+
+fn Game.with_a_wide_limit(seed: Int, most_width: Int, most_height: Int) -> Game {
   var rng = random.new(seed)
   imbalance_limit = [31, 32, 63, 64, 127, 32 + rng.below(96)][rng.below(6)]
   ink = Ink { ticks_per_shade: 1 + rng.below(5), imbalance_limit }
@@ -33,9 +52,7 @@ pub fn Game.charged(seed: Int, most_width: Int, most_height: Int) -> Game {
     quiet_ticks: 20 + rng.below(40),
   }
 
-  var game = Game.on_any_panel(rng, most_width, most_height, ink, cleaning)
-  game.charge()
-  game
+  Game.on_any_panel(rng, most_width, most_height, ink, cleaning)
 }
 
 fn any_play_tolerance(edit rng: random.Rng) -> Int {
@@ -68,9 +85,9 @@ fn Game.on_any_panel(
 
 // Blinks each pixel between a wall and the gray next to it, until it reaches the limit. Those at
 // the black wall start late, since getting there takes them part of the way.
-fn Game.charge(edit self) {
+fn Game.charge(edit self, has_dark_pixels: Bool) {
   (area, ink) = (@panel.bounds(), @model.ink)
-  is_dark = List.filled_by(area.width * area.height, _ => @rng.below(2) == 0)
+  is_dark = List.filled_by(area.width * area.height, _ => has_dark_pixels and @rng.below(2) == 0)
   for blink in 0..ink.imbalance_limit {
     darkest: Shade = if blink < 3 * ink.ticks_per_shade { :dark } else { :black }
     for (lighter, darker) in [(Shade.light, Shade.dark), (Shade.white, darkest)] {
@@ -143,8 +160,37 @@ fn Game.set_play_tolerance(edit self) {
   @model.cleaning.play_tolerance = tolerance
 }
 
+fn answer_to_limit(edit panel: Panel, limit: Int) -> Answer {
+  panel.set_imbalance_limit(limit) catch refusal {
+    return match refusal {
+      epaper.LimitTooTight(_) => :too_tight
+      epaper.LimitAboveRating(_) => :above_rating
+      epaper.TooMuchCharge(_) => :too_much_charge
+    }
+  }
+
+  :taken
+}
+
+fn Game.set_imbalance_limit(edit self, limit: Int) {
+  agree(
+    "a limit of {limit}",
+    answer_to_limit(edit @panel, limit),
+    @model.set_imbalance_limit(limit),
+  )
+}
+
+// It's mostly the tightest that can be taken or the widest, or just past one of them.
+fn Game.any_limit(edit self) -> Int {
+  match @rng.below(5) {
+    0..=2 => max(@model.worst_imbalance_ahead() - @rng.below(2), 3)
+    3 => min(@model.rating + @rng.below(2), 127)
+    else => 3 + @rng.below(@model.rating - 2)
+  }
+}
+
 fn Game.change_an_option(edit self) {
-  @set_play_tolerance()
+  if @rng.below(3) == 0 { @set_play_tolerance() } else { @set_imbalance_limit(@any_limit()) }
   @compare()
 }
 
@@ -183,6 +229,7 @@ fn Game.compare_reports(self) {
 fn Game.compare(self) {
   @compare_reports()
   agree("the totals", @panel.totals, @model.totals)
+  agree("the limit", @panel.imbalance_limit(), @model.ink.imbalance_limit)
   agree("the play tolerance", @panel.play_tolerance(), @model.cleaning.play_tolerance)
   agree("being settled", @panel.is_settled(), @model.is_settled())
 
@@ -200,6 +247,22 @@ fn Game.compare(self) {
     agree("a pixel's ghosts", found.ghosts, cell.ghosts)
     agree("a region's ghosts", @panel.region_ghosts(cell.x, cell.y) else -1, ghosts[cell.region])
   }
+}
+
+// Swaps the panel for one that's made with other options, and is only given its own after drawing.
+// The model only learns its rating, so the game shows whether that panel runs like the first.
+pub fn Game.set_options_late(edit self) {
+  (area, ink, cleaning) = (@panel.bounds(), @model.ink, @model.cleaning)
+  @model.rating += @rng.below(128 - @model.rating)
+  @panel = Panel.new(
+    area.width,
+    area.height,
+    Ink { ..ink, imbalance_limit: @model.rating },
+    Cleaning { ..cleaning, play_tolerance: any_play_tolerance(edit @rng) },
+  )
+  @draw_sprite()
+  @panel.set_imbalance_limit(ink.imbalance_limit)
+  @panel.set_play_tolerance(cleaning.play_tolerance)
 }
 
 pub fn Game.play(edit self, moves: Int, changes_options: Bool = false) {

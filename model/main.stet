@@ -14,6 +14,13 @@ fn play(seed: Int) {
 
   var charged = Game.charged(seed, 50, 20)
   charged.play(100)
+
+  var changing = Game.new(seed, 50, 35)
+  changing.set_options_late()
+  changing.play(100, changes_options: true)
+
+  var overcharged = Game.overcharged(seed, 50, 20)
+  overcharged.play(100, changes_options: seed % 2 == 0)
 }
 
 fn main() -> u8 {

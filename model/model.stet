@@ -22,6 +22,8 @@ pub data Measured { at: Int, shade: Shade, pending_since: Int? = none }
 
 pub data Model {
   ink: Ink,
+  // The limit that it was made with.
+  rating: Int,
   cleaning: Cleaning,
   cells: List<Cell>,
   being_cleaned: List<Int> = [],
@@ -41,7 +43,31 @@ pub fn Model.new(width: Int, height: Int, ink: Ink, cleaning: Cleaning) -> Model
     Cell { x, y, region: y / 16 * width.ceil_div(16) + x / 16, position: 3 * ink.ticks_per_shade }
   })
 
-  Model { ink, cleaning, cells }
+  Model { ink, rating: ink.imbalance_limit, cleaning, cells }
+}
+
+pub type Answer = taken | too_tight | above_rating | too_much_charge
+
+pub fn Model.set_imbalance_limit(edit self, limit: Int) -> Answer {
+  if limit < 3 * @ink.ticks_per_shade { return :too_tight }
+  if limit > @rating { return :above_rating }
+  if limit < @worst_imbalance_ahead() { return :too_much_charge }
+  @ink.imbalance_limit = limit
+  :taken
+}
+
+// The furthest that any imbalance goes if each cell finishes its sequence, and is then cleaned.
+pub fn Model.worst_imbalance_ahead(self) -> Int {
+  var worst = 0, unused = Totals {}
+  for cell in @cells {
+    var future = Cell { ..cell, is_due: false }
+    worst = max(worst, future.finish(@ink, edit unused))
+    future.is_due = true
+    future.start(@ink, edit unused)
+    worst = max(worst, future.finish(@ink, edit unused))
+  }
+
+  worst
 }
 
 pub fn Model.draw(edit self, shade_at: fn(Int, Int) -> Shade?) {
@@ -204,4 +230,15 @@ fn Cell.play(edit self, ink: Ink, edit totals: Totals) {
   } else {
     totals.drawing_pulses += voltage.abs()
   }
+}
+
+// Plays the voltages that are left, and returns the furthest that the imbalance is or goes.
+fn Cell.finish(edit self, ink: Ink, edit totals: Totals) -> Int {
+  var worst = @imbalance.abs()
+  while not @voltages.is_empty() {
+    @play(ink, edit totals)
+    worst = max(worst, @imbalance.abs())
+  }
+
+  worst
 }

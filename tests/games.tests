@@ -25,3 +25,16 @@ test "so does one whose options change as it runs" (seed: Int) {
   var game = Game.new(seed, 50, 18)
   expect game.play(80, changes_options: true) succeeds
 }
+
+test "a panel that's given its options before its first tick runs as if made with them" (
+  seed: Int,
+) {
+  var game = Game.new(seed, 40, 18)
+  game.set_options_late()
+  expect game.play(80) succeeds
+}
+
+test "limits are taken and kept as on the model, from the very ends of a wide one" (seed: Int) {
+  var game = if seed % 3 == 0 { Game.charged(seed, 40, 2) } else { Game.overcharged(seed, 40, 2) }
+  expect game.play(100, changes_options: seed % 3 == 0 or seed % 2 == 0) succeeds
+}
