@@ -177,7 +177,9 @@ pub spec fn keeps_grays(state: Planes, block: Int, ink: Ink) -> Bool {
 }
 
 pub spec fn is_sound(state: Planes, block: u32, ink: Ink) -> Bool {
-  state.can_hold(ink.imbalance_limit) and every spot: Spot { state.cell(block, spot).is_sound(ink) }
+  state.can_hold(ink.imbalance_limit) and every spot: Spot {
+    state.cell(block, spot).is_sound(ink) and state.cell(block, spot).has_set_off(ink)
+  }
 }
 
 internal inline fn step(
@@ -339,6 +341,10 @@ spec fn Phases.has_all_cleaning(self, state: Planes, block: u32) -> Bool {
 // The pixels that a quick sequence to the wanted shade would take past the limit.
 inline fn out_of_room(state: Planes, block: u32, wanted: [Tile; 2], ink: SlicedInk) -> Tile {
   require block < state.stride
+  proved require state.can_hold(ink.plain.imbalance_limit)
+  claim every spot: Spot {
+    result.holds(spot) == state.cell(block, spot).is_out_of_room(value_at(wanted, spot), ink.plain)
+  }
 
   // Black and white take a press, for which there has to be room under the limit.
   is_gray = wanted[0].xor(wanted[1])
@@ -355,6 +361,10 @@ inline fn out_of_room(state: Planes, block: u32, wanted: [Tile; 2], ink: SlicedI
 // The pixels whose imbalance would be above the limit if their particles lay at a shade.
 inline fn too_charged_for(shade: Shade, state: Planes, block: u32, ink: Ink) -> Tile {
   require block < state.stride
+  claim every spot: Spot {
+    imbalance = state.cell(block, spot).charge + ink.position_of(shade) - ink.span()
+    result.holds(spot) == (imbalance > ink.imbalance_limit)
+  }
 
   most = ink.imbalance_limit + ink.span() - ink.position_of(shade)
   if most >= 1 << (state.charge_bits - 1) { return Tile.empty() }  // No plane holds so much.
@@ -638,8 +648,16 @@ pub inline fn is_settled(state: Planes, block: u32) -> Bool {
 }
 
 // Whether all of a block's pixels can be held to an ink's limit, which may be tighter than theirs.
-pub inline fn can_keep_to(state: Planes, block: u32, ink: SlicedInk) -> Bool {
+internal inline fn can_keep_to(state: Planes, block: u32, ink: SlicedInk) -> Bool {
   require block < state.stride
+  proved require state.can_hold(ink.plain.imbalance_limit)
+  proved require every spot: Spot {
+    now = state.cell(block, spot)
+    now.can_keep_to(ink.plain)
+      or not (ink.least_charge.amount <= now.charge <= ink.most_charge.amount)
+  }
+
+  claim result == every spot: Spot { state.cell(block, spot).can_keep_to(ink.plain) }
 
   // Any pixel can if that limit would have let its charge in, so few blocks need a closer look.
   enough = state.charged_above(ink.least_charge, block, or_at: Tile.full())
@@ -648,7 +666,16 @@ pub inline fn can_keep_to(state: Planes, block: u32, ink: SlicedInk) -> Bool {
   if doubtful.is_empty() { return true }
 
   for y in 0..tile.side {
+    invariant every spot: Spot {
+      tile.row_of(spot) >= y or state.cell(block, spot).can_keep_to(ink.plain)
+    }
+
     for x in 0..tile.block_width {
+      invariant every spot: Spot {
+        is_done = tile.row_of(spot) < y or (tile.row_of(spot) == y and tile.column_of(spot) < x)
+        not is_done or state.cell(block, spot).can_keep_to(ink.plain)
+      }
+
       if not doubtful.has(x, y) { continue }
       least = pixel_at(state, block, x, y, ink.plain).least_limit(ink.plain)
       if least > ink.plain.imbalance_limit { return false }

@@ -1,7 +1,7 @@
 // One pixel's state bits, and what a step does to them. This file is only here for proofs, as the
 // link between the two statements of the ink: block.stet is proved to step each Cell as this says,
 // and that's proved to be the step of the plain pixel.
-import ./pixel { Ink, Phase, Pixel, Shade }
+import ./pixel { ImbalanceLimit, Ink, Phase, Pixel, Shade }
 import ./totals { Count }
 
 // The fields are those of planes.stet.
@@ -73,6 +73,27 @@ pub spec fn Cell.is_sound(self, ink: Ink) -> Bool {
   @fits() and not (@cleaning and @up and @down) and pixel.is_sound(@pixel(ink), ink)
 }
 
+// Between ticks a quick sequence has had a pulse, so it's off the wall that's behind it.
+pub spec fn Cell.has_set_off(self, ink: Ink) -> Bool {
+  @cleaning or @up == @down or @position != if @up { 0 } else { ink.span() }
+}
+
+pub spec fn Cell.can_keep_to(self, ink: Ink) -> Bool {
+  opaque
+  @pixel(ink).least_limit(ink) <= ink.imbalance_limit
+}
+
+// It can keep to any wider limit, and to any that would have let its charge in.
+pub proof fn takes_a_limit(now: Cell, ink: Ink, limit: ImbalanceLimit) {
+  require now.is_sound(ink), now.has_set_off(ink), limit >= ink.span()
+
+  spec next = ink.with_limit(limit)
+  claim now.is_sound(next) == now.can_keep_to(next)
+  claim if limit >= ink.imbalance_limit or ink.span() - limit <= now.charge <= limit {
+    now.can_keep_to(next)
+  }
+}
+
 pub spec fn Cell.asked(self, wanted: Int) -> Cell {
   claim every ink: Ink {
     if @is_sound(ink) and 0 <= wanted < 4 { result.is_sound(ink) }
@@ -95,7 +116,7 @@ pub spec fn Cell.stepped(self, ink: Ink) -> Cell {
 
   claim if @is_settled() { result == self }
   claim result.wanted == @wanted and (@due or not result.due)
-  claim if @is_sound(ink) { result.is_sound(ink) }
+  claim if @is_sound(ink) { result.is_sound(ink) and result.has_set_off(ink) }
 
   @started(ink).driven(ink)
 }
@@ -109,13 +130,21 @@ pub spec fn Cell.driven(self, ink: Ink) -> Cell {
   @steered(ink).cleaned(ink).moved(@will_move(ink))
 }
 
+// Whether a quick sequence to a shade would take it past the limit.
+pub spec fn Cell.is_out_of_room(self, shade: Int, ink: Ink) -> Bool {
+  match shade {
+    0 => @charge == ink.span() - ink.imbalance_limit
+    1 => @charge > ink.imbalance_limit + 2 * ink.ticks_per_shade
+    2 => @charge > ink.imbalance_limit + ink.ticks_per_shade
+    else => @charge >= ink.imbalance_limit
+  }
+}
+
 pub spec fn Cell.started(self, ink: Ink) -> Cell {
   claim if @is_sound(ink) { result.is_sound(ink) }
 
   if @is_running() or @is_settled() { return self }
-  is_full = (@wanted == 3 and @charge == ink.imbalance_limit)
-    or (@wanted == 0 and @charge == ink.span() - ink.imbalance_limit)
-  if @due or is_full {
+  if @due or @is_out_of_room(@wanted, ink) {
     return Cell { ..self, goal: @wanted, cleaning: true, down: true }
   }
 
@@ -170,7 +199,7 @@ pub spec fn Cell.landed(self, is_at_goal: Bool) -> Cell {
 }
 
 pub spec fn Cell.cleaned(self, ink: Ink) -> Cell {
-  claim if @is_sound(ink) { result.charge.abs() <= ink.imbalance_limit }
+  claim if @is_sound(ink) { min(@charge, 0) <= result.charge <= max(@charge, 0) }
 
   next = @flashed(ink).landed(@is_at_goal(ink))
   is_trapped = next.cleaning and next.is_at_wall(ink)

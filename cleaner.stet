@@ -123,6 +123,15 @@ inline fn Cleaner.rank(edit self, state: Planes, number: u32) {
   @ranking.set(number, ghosts)
 }
 
+// Whether nothing but the play tolerance has changed: not the turns, the wait for quiet or the
+// regions that are being cleaned.
+pub spec fn Cleaner.has_taken(self, tolerance: Tolerance, earlier: Cleaner) -> Bool {
+  identical(self, Cleaner {
+    ..earlier,
+    policy: Cleaning { ..earlier.policy, play_tolerance: tolerance },
+  })
+}
+
 // The ranking is by ghosts and turns alone, so it holds for any tolerance.
 pub fn Cleaner.set_play_tolerance(edit self, tolerance: Tolerance) {
   @policy.play_tolerance = tolerance

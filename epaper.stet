@@ -89,6 +89,8 @@ pub type Panel {
   claim every pub method {
     if (old self).turns_are_past() { @turns_are_past() }
   }
+  // Only their own setters change the limit and the play tolerance, and the rest is fixed.
+  claim every method { @sheet.rating == old @sheet.rating }
   claim every method except [set_imbalance_limit] { @sheet.is_like(old @sheet) }
   claim every method except [set_play_tolerance] { @cleaner.policy == old @cleaner.policy }
 
@@ -133,6 +135,7 @@ pub fn Panel.new(
   claim if succeeds {
     result.sheet.grid == Grid { width, height }
       and result.sheet.ink.plain == ink
+      and result.sheet.rating == ink.imbalance_limit
       and result.cleaner.policy == cleaning
   }
 
@@ -164,17 +167,46 @@ pub fn Panel.bounds(self) -> Rect {
   Rect { x: 0, y: 0, width: @sheet.grid.width, height: @sheet.grid.height }
 }
 
-pub fn Panel.imbalance_limit(self) -> ImbalanceLimit { @sheet.ink.plain.imbalance_limit }
+pub fn Panel.imbalance_limit(self) -> ImbalanceLimit {
+  claim result == @sheet.ink.plain.imbalance_limit and result <= @sheet.rating
+
+  @sheet.ink.plain.imbalance_limit
+}
 
 // Sequences are chosen by this limit from the next tick on, and those that have begun go on. If
 // it's refused, nothing changes. No pixel has too much charge once the panel has settled with a
 // play tolerance of 0.
 pub fn Panel.set_imbalance_limit(edit self, limit: ImbalanceLimit)
     fails LimitTooTight | LimitAboveRating | TooMuchCharge {
-  ink = Ink { ..@sheet.ink.plain, imbalance_limit: limit }
+  claim never panics
+  claim terminates
+
+  // It's refused for just these reasons.
+  spec was = old @sheet
+  spec is_in_range = 3 * was.ink.plain.ticks_per_shade <= limit <= was.rating
+  claim (fails LimitTooTight) == (limit < 3 * was.ink.plain.ticks_per_shade)
+  claim (fails LimitAboveRating) == (limit > was.rating)
+  claim (fails TooMuchCharge) == (is_in_range and (old self).has_a_pixel_that_needs_more(limit))
+
+  // Only the limit changes, if anything does.
+  claim @imbalance_limit() == if succeeds { limit } else { (old self).imbalance_limit() }
+  claim if succeeds { @sheet.has_taken(limit, was) } else { identical(@sheet, was) }
+  claim identical(self, Panel { ..old self, sheet: @sheet })
+  claim every x: Int, y: Int { @pixel(x, y) == (old self).pixel(x, y) }
+
+  ink = @sheet.ink.plain.with_limit(limit)
   if not ink.is_usable() { fail LimitTooTight { least: ink.span() } }
   if limit > @sheet.rating { fail LimitAboveRating { rating: @sheet.rating } }
   if not @sheet.set_limit(limit) { fail TooMuchCharge {} }
+  proof if @meter is some(it) {
+    meter.follows_through_a_new_limit(it.value, @sheet, old @sheet)
+  }
+}
+
+spec fn Panel.has_a_pixel_that_needs_more(self, limit: Int) -> Bool {
+  any number in 0..@sheet.block_count, spot: Spot {
+    @sheet.planes.cell(number, spot).pixel(@sheet.ink.plain).least_limit(@sheet.ink.plain) > limit
+  }
 }
 
 pub fn Panel.play_tolerance(self) -> Tolerance { @cleaner.policy.play_tolerance }
@@ -182,6 +214,10 @@ pub fn Panel.play_tolerance(self) -> Tolerance { @cleaner.policy.play_tolerance 
 // Regions are chosen by this tolerance from the next tick on, and `is_settled` goes by it at once.
 // A cleaning that has begun goes on.
 pub fn Panel.set_play_tolerance(edit self, tolerance: Tolerance) {
+  claim never panics
+  claim @play_tolerance() == tolerance and @cleaner.has_taken(tolerance, old @cleaner)
+  claim identical(self, Panel { ..old self, cleaner: @cleaner })
+
   @cleaner.set_play_tolerance(tolerance)
 }
 

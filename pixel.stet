@@ -19,6 +19,10 @@ pub fn Ink.position_of(self, shade: Shade) -> Int { Int(shade) * @ticks_per_shad
 // How many pulses lie between the black wall and the white one.
 pub fn Ink.span(self) -> Int { @position_of(:white) }
 
+internal fn Ink.with_limit(self, limit: ImbalanceLimit) -> Ink {
+  Ink { ..self, imbalance_limit: limit }
+}
+
 // Under a limit that's less than the span, no pixel could ever turn black.
 pub fn Ink.is_usable(self) -> Bool { @imbalance_limit >= @span() }
 
@@ -137,23 +141,26 @@ fn Pixel.apply(edit self, voltage: Voltage, ink: Ink) {
   @position = (@position + voltage).clamp(0, ink.span())  // The walls stop the particles.
 }
 
-// What's true of a pixel at every tick.
+// What's true of a pixel at every tick. If the limit has been lowered, it may have trapped more
+// charge than this limit would have let in.
 pub spec fn is_sound(now: Pixel, ink: Ink) -> Bool {
   goal = ink.position_of(now.goal)
   trapped = now.imbalance + ink.span() - now.position
   (least, most) = (ink.span() - ink.imbalance_limit, ink.imbalance_limit)
+  can_end = trapped + press(now.goal) >= least
+    and now.imbalance + goal - now.position + press(now.goal) <= most
   fits_phase = match now.phase {
-    :idle | :pressed => now.position == goal
-    :lightening => now.position <= goal and goal > 0 and (now.goal != :white or trapped < most)
-    :darkening => goal <= now.position and goal < ink.span() and (goal > 0 or trapped > least)
-    :flashing_black => true
+    :idle | :pressed => now.position == goal and trapped >= least
+    :lightening => now.position <= goal and goal > 0 and can_end
+    :darkening => goal <= now.position and goal < ink.span() and can_end
+    :flashing_black => trapped >= least
     :flashing_white => trapped <= 0
     :landing => now.position >= goal and trapped == 0 and now.ghosts == 0
   }
 
   ink.is_usable()
     and fits_phase
-    and least <= trapped <= most
+    and -most <= now.imbalance <= most
     and 0 <= now.position <= ink.span()
     and 0 <= now.ghosts <= max_ghosts
 }

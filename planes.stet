@@ -276,6 +276,11 @@ internal inline fn Planes.charged_above(
   or_at: Tile,
 ) -> Tile {
   require block < @stride
+  proved require @can_hold(charge.amount)
+  claim every spot: Spot {
+    held = @cell(block, spot).charge
+    result.holds(spot) == (held > charge.amount or (held == charge.amount and or_at.holds(spot)))
+  }
 
   // The highest bit that differs decides, unless it's the sign, which decides the other way.
   var above = copy or_at
@@ -284,7 +289,58 @@ internal inline fn Planes.charged_above(
     above = bits.xor(charge.bits[bit]).choose(bits, above)
   })
 
+  prove every spot: Spot {
+    above.holds(spot) == @has_higher_bits(charge.amount, block, spot, or_at.holds(spot))
+  }
+
+  prove every spot: Spot {
+    held = @charge_at(block, spot)
+    (above.holds(spot) != ((held < 0) != charge.bits[7].holds(spot)))
+      == (held > charge.amount or (held == charge.amount and or_at.holds(spot)))
+  } by {
+    bits_order_charge(self, charge.amount, block, spot, or_at.holds(spot))
+  }
+
   above.xor(@negative(block)).xor(charge.bits[7])
+}
+
+// Compares a pixel's charge with an amount as if neither had a sign.
+spec fn Planes.has_higher_bits(self, amount: i8, block: Int, spot: Int, if_equal: Bool) -> Bool {
+  opaque
+  low = @decide_two_bits(0, amount, block, spot, if_equal)
+  middle = @decide_two_bits(2, amount, block, spot, low)
+  high = @decide_two_bits(4, amount, block, spot, middle)
+  @decide_two_bits(6, amount, block, spot, high)
+}
+
+spec fn Planes.decide_two_bits(
+  self,
+  bit: Int,
+  amount: i8,
+  block: Int,
+  spot: Int,
+  lower: Bool,
+) -> Bool {
+  require 0 <= bit < 7
+
+  @decide_bit(bit + 1, amount, block, spot, @decide_bit(bit, amount, block, spot, lower))
+}
+
+// A bit overrules the lower ones if it differs from the amount's.
+spec fn Planes.decide_bit(self, bit: Int, amount: i8, block: Int, spot: Int, lower: Bool) -> Bool {
+  require 0 <= bit < 8
+
+  is_set = @bit(first_charge_plane + bit, block, spot)
+  if bit < @charge_bits and is_set != ((Int(amount) >> bit) & 1 == 1) { is_set } else { lower }
+}
+
+proof fn bits_order_charge(state: Planes, amount: i8, block: Int, spot: Int, if_equal: Bool) {
+  require state.can_hold(amount)
+
+  spec held = state.charge_at(block, spot)
+  spec signs_differ = (held < 0) != ((Int(amount) >> 7) & 1 == 1)
+  claim (state.has_higher_bits(amount, block, spot, if_equal) != signs_differ)
+    == (held > amount or (held == amount and if_equal))
 }
 
 // Adds 1 to the charge of those of the pixels that are in `up`, and subtracts 1 for the rest of

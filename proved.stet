@@ -1,39 +1,50 @@
 // Laws about the life of one pixel. This file is only here for its proofs.
-import ./pixel { Ink, Pixel, Shade, is_showing, is_sound, work_left }
+import ./pixel { ImbalanceLimit, Ink, Pixel, Shade, is_showing, is_sound, work_left }
 import ./totals { Count }
 
 // Everything that a panel can do to a pixel.
-pub type Event = draw(Shade) | choose_for_cleaning | tick
+pub type Event = draw(Shade) | choose_for_cleaning | set_limit(ImbalanceLimit) | tick
 
-// Whatever happens to a new pixel, its imbalance is within the limit.
-pub fn after_events(ink: Ink, events: [Event]) -> Pixel {
-  require ink.is_usable()
-  claim result.imbalance.abs() <= ink.imbalance_limit
-  claim is_sound(result, ink)
+// Whatever happens to a new pixel, its imbalance is within the limit that's then in force. Returns
+// the pixel, and the ink with that limit.
+pub fn after_events(rated: Ink, events: [Event]) -> (Pixel, Ink) {
+  require rated.is_usable()
+  claim result.0.imbalance.abs() <= result.1.imbalance_limit <= rated.imbalance_limit
+  claim is_sound(result.0, result.1) and result.1.ticks_per_shade == rated.ticks_per_shade
 
-  var now = Pixel.blank(ink)
+  // One with no ghosts stands in the way of no limit.
+  claim if result.0.ghosts == 0 { result.0.least_limit(result.1) == rated.span() }
+
+  var now = Pixel.blank(rated), ink = rated
   for event in events {
-    invariant is_sound(now, ink)
+    invariant is_sound(now, ink) and ink == rated.with_limit(ink.imbalance_limit)
+    invariant ink.imbalance_limit <= rated.imbalance_limit
+    invariant now.ghosts > 0
+      or (now.trapped_charge(ink) == 0 and now.phase is not :lightening | :darkening)
 
     match event {
       :draw(shade) => now.wanted = shade
       :choose_for_cleaning => now.is_due = true
+      :set_limit(limit) => {
+        if now.least_limit(ink) <= limit <= rated.imbalance_limit { ink.imbalance_limit = limit }
+      }
       :tick => now = tick(now, ink)
     }
   }
 
-  now
+  (now, ink)
 }
 
 // Once it's left alone, a pixel settles with its particles at the shade that was drawn last.
-pub fn after_settling(ink: Ink, events: [Event], last_drawn: Shade) -> Pixel {
-  require ink.is_usable()
+pub fn after_settling(rated: Ink, events: [Event], last_drawn: Shade) -> Pixel {
+  require rated.is_usable()
   claim terminates
   claim never panics
-  claim result.phase == :idle and result.position == Int(last_drawn) * ink.ticks_per_shade
+  claim result.phase == :idle and result.position == Int(last_drawn) * rated.ticks_per_shade
   claim not result.is_due
 
-  var now = Pixel { ..after_events(ink, events), wanted: last_drawn }
+  (start, ink) = after_events(rated, events)
+  var now = Pixel { ..start, wanted: last_drawn }
   while not now.is_settled() {
     invariant is_sound(now, ink) and now.wanted == last_drawn
     decreases work_left(now, ink)
@@ -46,12 +57,12 @@ pub fn after_settling(ink: Ink, events: [Event], last_drawn: Shade) -> Pixel {
 
 // Plays a pixel's sequence to its end, to see whether the ink stays at the wanted shade all along.
 // That's just when a report takes the pixel to be showing it.
-pub fn stays_on_its_shade(ink: Ink, events: [Event]) -> Bool {
-  require ink.is_usable()
+pub fn stays_on_its_shade(rated: Ink, events: [Event]) -> Bool {
+  require rated.is_usable()
   claim terminates
-  claim result == is_showing(after_events(ink, events), ink)
+  claim result == is_showing(after_events(rated, events).0, rated)
 
-  start = after_events(ink, events)
+  (start, ink) = after_events(rated, events)
   if start.position != ink.position_of(start.wanted) { return false }
 
   var now = start
@@ -65,6 +76,35 @@ pub fn stays_on_its_shade(ink: Ink, events: [Event]) -> Bool {
   }
 
   true
+}
+
+// Lets a pixel finish its sequence and be cleaned, and returns the furthest that its imbalance
+// goes, or the span if that's more. So any limit that's refused for its charge would be passed.
+pub fn worst_until_cleaned(rated: Ink, events: [Event]) -> Int {
+  require rated.is_usable()
+  claim terminates
+  claim result == after_events(rated, events).0.least_limit(rated)
+
+  (start, ink) = after_events(rated, events)
+  var now = Pixel { ..start, is_due: true }, worst = max(start.imbalance.abs(), ink.span())
+  while now.is_due {
+    invariant is_sound(now, ink) and (now.is_due or now.least_limit(ink) == ink.span())
+    invariant worst >= max(now.imbalance.abs(), ink.span())
+    invariant max(worst, now.least_limit(ink)) == start.least_limit(ink)
+    decreases work_left(now, ink)
+
+    now = tick(now, ink)
+    worst = max(worst, now.imbalance.abs())
+  }
+
+  worst
+}
+
+// The limit only makes a difference to a pixel that's about to begin a sequence of its own.
+pub proof fn limits_wait(ink: Ink, now: Pixel, limit: ImbalanceLimit) {
+  require now.phase != :idle or now.is_due
+
+  claim now.stepped(ink.with_limit(limit)) == now.stepped(ink)
 }
 
 // Nothing that's asked of a pixel during a sequence makes any difference to that sequence.

@@ -31,6 +31,7 @@ pub type Sheet {
     block_count == grid.block_count()
   // Every pixel is in a state that the plain rules allow, and so is within the imbalance limit.
   claim every number in 0..@block_count { block.is_sound(@planes, number, @ink.plain) }
+  claim @ink.plain.imbalance_limit <= @rating and @planes.can_hold(@rating)
   // Nothing ever happens past the panel's edges.
   claim every number in 0..@block_count, spot: Spot {
     @grid.shows(number, spot) or @planes.cell(number, spot) == Cell.blank(@ink.plain)
@@ -66,7 +67,7 @@ pub spec fn Sheet.wants_the_same(self, other: Sheet) -> Bool {
 pub fn Sheet.new(grid: Grid, ink: Ink) -> Sheet {
   require ink.is_usable()
   claim result.block_count == grid.block_count()
-  claim result.grid == grid and result.ink.plain == ink
+  claim result.grid == grid and result.ink.plain == ink and result.rating == ink.imbalance_limit
   claim every number in 0..result.block_count, spot: Spot {
     result.planes.cell(number, spot) == Cell.blank(ink)
   }
@@ -90,12 +91,43 @@ pub fn Sheet.new(grid: Grid, ink: Ink) -> Sheet {
   }
 }
 
+pub spec fn Sheet.can_keep_to(self, ink: Ink) -> Bool {
+  every number in 0..@block_count, spot: Spot { @planes.cell(number, spot).can_keep_to(ink) }
+}
+
+// Whether nothing but the limit has changed.
+pub spec fn Sheet.has_taken(self, limit: ImbalanceLimit, earlier: Sheet) -> Bool {
+  @ink.plain == earlier.ink.plain.with_limit(limit)
+    and @grid == earlier.grid
+    and @block_count == earlier.block_count
+    and @rating == earlier.rating
+    and identical(@planes, earlier.planes)
+    and identical(@unsettled, earlier.unsettled)
+}
+
 // Returns false, and changes nothing, if some pixel can't be held to the limit.
 internal simd fn Sheet.set_limit(edit self, limit: ImbalanceLimit) -> Bool {
+  proved require @ink.plain.span() <= limit <= @rating
+  claim result == (old self).can_keep_to((old @ink.plain).with_limit(limit))
+  claim if result { @has_taken(limit, old self) } else { identical(self, old self) }
+
   simd512.enable()
-  ink = SlicedInk.new(Ink { ..@ink.plain, imbalance_limit: limit })
+  ink = SlicedInk.new(@ink.plain.with_limit(limit))
+  prove every number in 0..@block_count, spot: Spot {
+    now = @planes.cell(number, spot)
+    is_let_in = ink.plain.span() - limit <= now.charge <= limit
+    now.is_sound(ink.plain) == now.can_keep_to(ink.plain)
+      and (now.can_keep_to(ink.plain) or (limit < @ink.plain.imbalance_limit and not is_let_in))
+  } by {
+    cell.takes_a_limit(@planes.cell(number, spot), @ink.plain, limit)
+  }
+
   if limit < @ink.plain.imbalance_limit {
     for number in 0..@block_count {
+      invariant every done in 0..number, spot: Spot {
+        @planes.cell(done, spot).can_keep_to(ink.plain)
+      }
+
       if not block.can_keep_to(@planes, u32(number), ink) { return false }
     }
   }

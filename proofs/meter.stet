@@ -59,6 +59,14 @@ pub proof fn follows_through_choosing(meter: Meter, chosen: SpecSet<Int>, now: S
   prove meter.lists_its_work(now)
 }
 
+pub proof fn follows_through_a_new_limit(meter: Meter, now: Sheet, was: Sheet) {
+  require meter.follows(was), now.has_taken(now.ink.plain.imbalance_limit, was)
+  claim meter.follows(now)
+
+  prove meter.can_keep_waiting(now)
+  prove meter.lists_its_work(now)
+}
+
 proof fn is_ready_to_tick(meter: Meter, now: Sheet, was: Sheet) {
   require meter.follows(was), now.is_like(was), now.has_stepped(was)
   claim meter.lists_its_work(now)
