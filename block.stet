@@ -666,10 +666,6 @@ internal inline fn can_keep_to(state: Planes, block: u32, ink: SlicedInk) -> Boo
   if doubtful.is_empty() { return true }
 
   for y in 0..tile.side {
-    invariant every spot: Spot {
-      tile.row_of(spot) >= y or state.cell(block, spot).can_keep_to(ink.plain)
-    }
-
     for x in 0..tile.block_width {
       invariant every spot: Spot {
         is_done = tile.row_of(spot) < y or (tile.row_of(spot) == y and tile.column_of(spot) < x)

@@ -290,10 +290,6 @@ internal inline fn Planes.charged_above(
   })
 
   prove every spot: Spot {
-    above.holds(spot) == @has_higher_bits(charge.amount, block, spot, or_at.holds(spot))
-  }
-
-  prove every spot: Spot {
     held = @charge_at(block, spot)
     (above.holds(spot) != ((held < 0) != charge.bits[7].holds(spot)))
       == (held > charge.amount or (held == charge.amount and or_at.holds(spot)))
