@@ -29,6 +29,7 @@ fn main() {
 | `Picture.parse(text)`, `Picture.new(width, height, shade_at)`, `Picture.from_grays(width, height, bytes)` | Make a sprite or a whole screen. |
 | `fill(rect, shade)`, `draw(picture, x, y)` | Ask for new shades. A later request replaces one that's still waiting. |
 | `step()`, `advance(ticks)`, `settle()` | Let one tick pass, or many, or as many as it takes until `is_settled()`. |
+| `set_imbalance_limit(limit)`, `set_play_tolerance(tolerance)` | Change these two options as it runs. `imbalance_limit()` and `play_tolerance()` read them. |
 | `frame()` | Returns a gray for each pixel, with moving ink and ghosts. |
 | `totals` | Counts pulses, time awake, merged requests, ghosts and more (totals.stet). |
 | `energy(prices)` | Returns exact picojoules by their cause. The prices are optional (energy.stet). |
@@ -90,6 +91,61 @@ Judge by the shade of your sprite, with `report.of(shade)`. `report.all()` has t
 
 A new panel measures nothing. `measure` clips its rectangle to the panel and throws away the old report, and an empty rectangle stops measuring. After that only ticks change the report, and one that you've kept stays as it was.
 
+## From a face to a game, and back
+A watch's face wants a tight limit and a low tolerance, to stay crisp. A game wants both high, so that it doesn't flash.
+
+```stet
+import watch/epaper { Ink, Panel, Rect, max_region_ghosts }
+
+fn main() {
+  // The limit that it's made with is the ink's rating, and the most that can be set.
+  var panel = Panel.new(128, 128, Ink { imbalance_limit: 127 })
+  show_face(edit panel)
+  play_game(edit panel)
+  panel.set_imbalance_limit(24) catch refusal { Console.print("refused: {refusal}") }
+  show_face(edit panel)
+}
+
+fn show_face(edit panel: Panel) {
+  panel.fill(panel.bounds(), :white)
+  panel.fill(Rect { x: 62, y: 20, width: 4, height: 44 }, :black)
+  panel.set_play_tolerance(0)
+  ticks = panel.settle()  // This cleans away every ghost, and the charge that came with it.
+  panel.set_imbalance_limit(24)
+  panel.set_play_tolerance(256)
+  Console.print("face: clean after {ticks} ticks, with a limit of {panel.imbalance_limit()}")
+}
+
+fn play_game(edit panel: Panel) {
+  panel.set_imbalance_limit(127)
+  panel.set_play_tolerance(max_region_ghosts)
+  earlier = panel.totals.cleaning_pulses
+  for move in 0..200 {
+    panel.fill(panel.bounds(), if move % 2 == 0 { :light } else { :white })
+    panel.advance(5)
+  }
+
+  Console.print("game: {panel.totals.cleaning_pulses - earlier} cleaning pulses")
+}
+```
+
+    face: clean after 51 ticks, with a limit of 24
+    game: 0 cleaning pulses
+    refused: a pixel has too much charge for this imbalance_limit until it's cleaned
+    face: clean after 1904 ticks, with a limit of 24
+
+A new value applies from the next tick, and a sequence or a region's cleaning that has begun goes on as it would have. `is_settled()` follows the tolerance at once. Setting takes no tick, and leaves the pixels, the totals, the report, the turns and the wait for quiet as they were. The other options are fixed.
+
+A limit can be refused, and then nothing changes:
+
+| Failure | Why |
+|-|-|
+| `LimitTooTight { least }` | It's too tight for a new panel too. |
+| `LimitAboveRating { rating }` | It's above the one that the panel was made with. |
+| `TooMuchCharge` | Some pixel is past it, or would pass it in its running sequence or in the black flash of its next cleaning. |
+
+So **clean before you tighten the limit,** as `show_face` does. No pixel has too much charge once the panel has settled with a tolerance of 0, and none ever has too much for a wider limit.
+
 ## The demo
     stet build demo/main.stet -o tmp/demo && tmp/demo tmp/sheet.pgm
 
@@ -102,7 +158,7 @@ It plays four games for a minute each at 50 ticks a second, lets them settle, an
     runner      10.0   86.7 mJ       97%       59%     1,922   377,128       96%        12
 
 ## Speed
-A pixel has 22 state bits (up to 24 with an imbalance limit over 31), each in its own bitplane. Two regions side by side make a *block*, whose part of a plane is one 512-bit vector. A step only visits the blocks that aren't settled, and repaints those that changed in a frame that the panel keeps. So in an optimized build, `frame()` costs nothing unless you keep or change its result, or it's your last use of the panel, and then it's one copy. `advance` and `settle` only paint their last frame.
+A pixel has 22 state bits (up to 24 on a panel that's made with an imbalance limit over 31), each in its own bitplane. Two regions side by side make a *block*, whose part of a plane is one 512-bit vector. A step only visits the blocks that aren't settled, and repaints those that changed in a frame that the panel keeps. So in an optimized build, `frame()` costs nothing unless you keep or change its result, or it's your last use of the panel, and then it's one copy. `advance` and `settle` only paint their last frame.
 
 The power study plays four games for 20 minutes each on a 240 by 240 panel, once for their totals and once with a frame after every step. It takes 0.9 s and 0.7 MB, or 1.8 s without AVX-512. It reads one gray of each frame, and keeping each would add about 0.45 s.
 
@@ -124,10 +180,14 @@ These times are for one core with AVX-512. With only AVX2, drawing and stepping 
 
     tmp/study --measure && tmp/bench 256 --measure
 
+**Lowering the limit** reads every block's charge once, which takes 2 µs for 256 by 256 pixels, and 1.5 ms for 4,096 by 4,096. A pixel that has trapped more than the new limit would have let in takes about 20 ns more, so the worst case for those sizes is 2 ms and 0.3 s. Raising the limit and setting the tolerance look at no pixels.
+
 ## What's proved, and what's tested
-These are **proved of the panel itself**, for every size, ink and cleaning that it accepts, and any order of calls, measured or not. The claims are on its methods, in epaper.stet. What's said of `step` is only tested of `advance` and `settle`.
+These are **proved of the panel itself**, for every size, ink and cleaning that it accepts, and any order of calls, measured or not, and whatever limits and tolerances are set. The claims are on its methods, in epaper.stet. What's said of `step` is only tested of `advance` and `settle`.
 - **A pixel finishes its sequence.** `fill` and `draw` only change which shade is wanted, in just the pixels that they cover. `step` does to every pixel what the plain rules of pixel.stet say, and under those no request changes a running sequence, which only ends at rest, on its shade (proved.stet).
-- **The imbalance never passes the limit.**
+- **The imbalance never passes the limit** that's in force, which is never above the one that the panel was made with.
+- **Setting the limit or the tolerance changes nothing else,** and a refused limit changes nothing at all. `step` goes by the ones in force, and so does `is_settled`. No limit changes a running sequence (proved.stet).
+- **A limit is refused just for the three reasons above.** Under the plain rules, a pixel that has too much charge for a limit really would pass it if it were cleaned next, and one with no ghosts has too much for none (proved.stet).
 - **The panel settles.** `settle` ends, with every pixel on the shade that was last asked of it, and no region over either tolerance.
 - **The most ghosted regions are cleaned first.** Each `step` chooses the worst of those over the tolerance, until there are no more or `regions_at_once` are being cleaned. Of equally ghosted ones, it takes those that have had no turn, and then those whose last turn was earliest, with what still ties in reading order. It gives a turn to just the regions that it chooses, however long the panel has run. The quiet tolerance applies just when no shade has begun to change for `quiet_ticks`. Each pixel of a chosen region comes out with no ghosts, and with its presses paid back.
 - **A settled block is never stepped,** and a tick doesn't list it to be painted. No call leaves a block listed for painting.
@@ -139,22 +199,23 @@ These are **proved of the panel itself**, for every size, ink and cleaning that 
 - **A report's answers follow from its counts.** That covers `of`, `all`, `shown_with`, `longest_delay` and `delay_for`.
 - **The frame is up to date.** Each gray is the one that the formula in gray.stet gives for its pixel, with AVX-512 or without.
 - **`Picture.from_grays` gives each pixel its gray's shade,** and only fails if the number of grays is wrong (picture.stet).
-- **Making, drawing on, measuring or stepping a panel can't panic,** unless memory runs out, or a total or a report's count reaches 2^63.
+- **Making, drawing on, measuring or stepping a panel can't panic,** and nor can setting an option within its range, unless memory runs out, or a total or a report's count reaches 2^63.
 
 These are **only tested**, mostly by random games against a slow model (model/):
 - That the plain rules give the voltages that are described above, and the formula the grays.
 - That `Picture.new` and `Picture.parse` store the right shades. The proof of `draw` starts from those that a picture has stored.
 - That `advance` and `settle` give the same panel, totals and report as so many steps. They share a step's proved tick, and are proved not to sleep through work.
 - That measuring changes no frame, total or energy. The code that measures is only given the pixels to read, and the claims above hold either way, but none compares two panels.
+- That a panel that's given a limit and a tolerance before its first tick runs just as one that was made with them. No claim compares the two.
 - The totals of merged requests and of regions cleaned, and the pricing of totals as energy, in which excess ghosts are free. Working out its parts is proved not to overflow.
 
 The scripts in test/ check built programs:
 - A small game is about as fast on a huge panel as on a tiny one, even after all of the huge one has worked and settled. In an optimized build, so is one that looks at every frame, or measures the whole panel. No proof is about time.
-- Optimized builds, with AVX-512 and without, agree with the model on 800 random games, and give the power study's known answers, measured or not. The games have every speed of ink, limits up to 127, wide pictures, measured rectangles and regions that an edge cuts. On a machine without AVX-512, only the other version is run.
-- A new project can add the package, and run the two examples above.
+- Optimized builds, with AVX-512 and without, agree with the model on 1,200 random games, and give the power study's known answers, measured or not. The games have every speed of ink, limits up to 127, limits and tolerances that change, wide pictures, measured rectangles and regions that an edge cuts. On a machine without AVX-512, only the other version is run.
+- A new project can add the package, and run the three examples above.
 
 The study's known answers and the demo's figures come from the slow model. `slow/on_the_model.sh` works them out again, in about a minute.
 
 The ranges of sizes and options are **checked at run time**. A number outside its range panics, such as a panel's width of 0, a `Rect`'s of -1 or a percent of 101.
 
-`stet add` reports 38 unproved guards and 2 loops, since it doesn't look at the claims. `stet prove deps` proves those, in a minute or two. The loops are `settle`'s and the one that counts a block's shown updates, and the only guards that can fail are overflows: of a total or a report's count, of the size of a picture that no memory could hold, or in a `Pixel`, `Totals` or `Energy` that you fill with enormous numbers yourself.
+`stet add` reports 44 unproved guards and 2 loops, since it doesn't look at the claims. `stet prove deps` proves those, in about two minutes. The loops are `settle`'s and the one that counts a block's shown updates, and the only guards that can fail are overflows: of a total or a report's count, of the size of a picture that no memory could hold, or in a `Pixel`, `Totals` or `Energy` that you fill with enormous numbers yourself.

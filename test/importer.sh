@@ -29,3 +29,7 @@ tmp/main | grep -x 'clean after 145 more ticks'
 build_example 2
 tmp/main > verdicts.txt
 sed -n 's/^    \([0-9]: \)/\1/p' "$package/README.md" | diff - verdicts.txt
+
+build_example 3
+tmp/main > day.txt
+sed -n -E 's/^    ((face|game|refused): )/\1/p' "$package/README.md" | diff - day.txt
