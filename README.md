@@ -183,31 +183,31 @@ These times are for one core with AVX-512. With only AVX2, drawing and stepping 
 **Lowering the limit** reads every block's charge once, which takes 2 µs for 256 by 256 pixels, and 1.5 ms for 4,096 by 4,096. A pixel that has trapped more than the new limit would have let in takes about 20 ns more, so the worst case for those sizes is 2 ms and 0.3 s. Raising the limit and setting the tolerance look at no pixels.
 
 ## What's proved, and what's tested
-These are **proved of the panel itself**, for every size, ink and cleaning that it accepts, and any order of calls, measured or not, and whatever limits and tolerances are set. The claims are on its methods, in epaper.stet. What's said of `step` is only tested of `advance` and `settle`.
-- **A pixel finishes its sequence.** `fill` and `draw` only change which shade is wanted, in just the pixels that they cover. `step` does to every pixel what the plain rules of pixel.stet say, and under those no request changes a running sequence, which only ends at rest, on its shade (proved.stet).
+These are **proved of the panel itself**, for every size and option that it accepts and any order of calls, measured or not. The claims are in epaper.stet and proved.stet. **What's said of `step` is only tested of `advance` and `settle`.**
+- **Every pixel follows the ink's rules.** `step` does to each just what pixel.stet says for one. `fill` and `draw` only change which shade is wanted, in just the pixels that they cover.
+- **A pixel finishes its sequence.** No request and no new limit changes a running sequence, which only ends at rest, on its shade.
 - **The imbalance never passes the limit** that's in force, which is never above the one that the panel was made with.
-- **Setting the limit or the tolerance changes nothing else,** and a refused limit changes nothing at all. `step` goes by the ones in force, and so does `is_settled`. No limit changes a running sequence (proved.stet).
-- **A limit is refused just for the three reasons above.** Under the plain rules, a pixel that has too much charge for a limit really would pass it if it were cleaned next, and one with no ghosts has too much for none (proved.stet).
+- **Setting the limit or the tolerance changes nothing else,** and a refused limit changes nothing at all. `step` and `is_settled` go by the values in force.
+- **A limit is refused just for the three reasons above.** A pixel that has too much charge for a limit really would pass it if it were cleaned next. A pixel with no ghosts never has too much.
 - **The panel settles.** `settle` ends, with every pixel on the shade that was last asked of it, and no region over either tolerance.
-- **The most ghosted regions are cleaned first.** Each `step` chooses the worst of those over the tolerance, until there are no more or `regions_at_once` are being cleaned. Of equally ghosted ones, it takes those that have had no turn, and then those whose last turn was earliest, with what still ties in reading order. It gives a turn to just the regions that it chooses, however long the panel has run. The quiet tolerance applies just when no shade has begun to change for `quiet_ticks`. Each pixel of a chosen region comes out with no ghosts, and with its presses paid back.
-- **A settled block is never stepped,** and a tick doesn't list it to be painted. No call leaves a block listed for painting.
+- **The most ghosted regions are cleaned first.** Of the regions that are over the tolerance and not yet being cleaned, `step` chooses the worst, until none is left or `regions_at_once` are being cleaned. Equally ghosted ones take turns as described above, however long the panel has run. The quiet tolerance applies just when no shade has begun to change for `quiet_ticks`. Each pixel of a chosen region comes out with no ghosts, and with its presses paid back.
+- **What's settled is skipped.** A tick doesn't step a settled block (two regions side by side), or mark it to be repainted. Measuring skips every block that has no new or pending update.
 - **A settled region adds nothing to the energy totals.** `step` counts a region, a tick awake or a wakeup just when some pixel has work to do.
-- **Every pulse and every ghost is counted once.** `step` adds to the totals just the pulses, shade changes and ghosts that its pixels had, even on the largest panel. Each quick sequence is counted as it starts, in `excess_ghosts` if its pixel has 15 ghosts, and otherwise in `ghosts_made`.
-- **Every update is counted once.** `measure` starts an empty report on just the pixels that its rectangle covers, and changes nothing else. Drawing leaves the report as it is. `step` adds to it just the updates that those pixels made, missed and showed, each under its shade and with its exact delay (mark.stet). A pixel is taken to show a shade just when its ink lies there for the rest of its sequence (proved.stet). The count is always the shown, the missed and the pending together.
+- **Every pulse and every ghost is counted once.** `step` adds to the totals just the pulses, shade changes and ghosts that its pixels had. Each quick sequence is counted as it starts, in `excess_ghosts` if its pixel has 15 ghosts, and otherwise in `ghosts_made`.
+- **Every update is counted once.** `measure` starts an empty report on just the pixels that its rectangle covers, and changes nothing else. Drawing leaves the report as it is. `step` adds just the updates that those pixels made, missed and showed, each under its shade and with its exact delay. An update counts as shown just when the ink lies at its shade for the rest of the sequence. The count is always the shown, the missed and the pending together.
 - **No update is pending after a tick that leaves the panel settled.** This is proved of `advance` and `settle` too.
-- **A tick only looks at a measured block** that has an update to count, or one that's pending.
 - **A report's answers follow from its counts.** That covers `of`, `all`, `shown_with`, `longest_delay` and `delay_for`.
-- **The frame is up to date.** Each gray is the one that the formula in gray.stet gives for its pixel, with AVX-512 or without.
+- **The frame is up to date** after every call. Each gray is the one that the formula in gray.stet gives for its pixel, with AVX-512 or without.
 - **`Picture.from_grays` gives each pixel its gray's shade,** and only fails if the number of grays is wrong (picture.stet).
 - **Making, drawing on, measuring or stepping a panel can't panic,** and nor can setting an option within its range, unless memory runs out, or a total or a report's count reaches 2^63.
 
 These are **only tested**, mostly by random games against a slow model (model/):
-- That the plain rules give the voltages that are described above, and the formula the grays.
-- That `Picture.new` and `Picture.parse` store the right shades. The proof of `draw` starts from those that a picture has stored.
-- That `advance` and `settle` give the same panel, totals and report as so many steps. They share a step's proved tick, and are proved not to sleep through work.
-- That measuring changes no frame, total or energy. The code that measures is only given the pixels to read, and the claims above hold either way, but none compares two panels.
-- That a panel that's given a limit and a tolerance before its first tick runs just as one that was made with them. No claim compares the two.
-- The totals of merged requests and of regions cleaned, and the pricing of totals as energy, in which excess ghosts are free. Working out its parts is proved not to overflow.
+- That pixel.stet gives the voltages that are described above, and gray.stet the right grays.
+- That `Picture.new` and `Picture.parse` store the right shades. `draw` is proved to draw whichever a picture has stored.
+- That `advance` and `settle` give the same panel, totals and report as so many steps. They skip idle ticks in one go, and no proof says that they wake in time for a quiet panel's cleaning, or that `settle` returns the right number of ticks.
+- That measuring changes no frame, total or energy.
+- That a panel that's given a limit and a tolerance before its first tick runs just as one that was made with them.
+- The totals of merged requests and of regions cleaned, and the pricing of totals as energy, in which excess ghosts are free. Each part of the energy is proved not to overflow.
 
 The scripts in test/ check built programs:
 - A small game is about as fast on a huge panel as on a tiny one, even after all of the huge one has worked and settled. In an optimized build, so is one that looks at every frame, or measures the whole panel. No proof is about time.
