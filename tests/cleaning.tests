@@ -1,4 +1,5 @@
-import epaper { Cleaning, Panel, Rect, max_region_ghosts }
+import epaper { Cleaning, Panel, Rect }
+import ./helpers { alternate, being_cleaned, no_cleaning }
 
 // A row of regions, each with a black line that will leave so many ghosts.
 fn stained(ghosts: [Size], cleaning: Cleaning) -> Panel {
@@ -8,12 +9,6 @@ fn stained(ghosts: [Size], cleaning: Cleaning) -> Panel {
   }
 
   panel
-}
-
-fn being_cleaned(panel: Panel) -> List<Int> {
-  List
-    .filled_by(panel.bounds().width / 16, at => at)
-    .filter(at => panel.pixel(16 * at, 15)?.is_due == true)
 }
 
 test "the most ghosted region is cleaned first, and first turns go in reading order" {
@@ -40,6 +35,7 @@ test "light ghosting waits for quiet, which drawing the same picture doesn't put
 
   panel.step()
   expect being_cleaned(panel) == [0]
+  expect panel.pixel(0, 15)?.is_due == true  // So is a pixel that was never drawn on.
 }
 
 test "each tolerance is the most that a region may keep" {
@@ -51,13 +47,8 @@ test "each tolerance is the most that a region may keep" {
 }
 
 test "with cleaning off, even a fully ghosted region is left alone" {
-  off = Cleaning { play_tolerance: max_region_ghosts, quiet_tolerance: max_region_ghosts }
-  var panel = Panel.new(16, 16, cleaning: off)
-  for turn in 0..20 {
-    panel.fill(panel.bounds(), if turn % 2 == 0 { :black } else { :white })
-    panel.advance(11)
-  }
-
+  var panel = Panel.new(16, 16, cleaning: no_cleaning)
+  alternate(edit panel, 20, ticks: 11)
   expect panel.is_settled() and panel.region_ghosts(0, 0) == 3840
   expect panel.totals.cleaning_pulses == 0
 }
@@ -80,10 +71,6 @@ test "ages of sleep pass at once, and the cleaning still comes on time" {
 test "a tolerance doesn't shrink for a region that an edge cuts" {
   (width, height) = each((5, 10), (4, 13))
   var panel = Panel.new(width, height)
-  for change in 0..20 {
-    panel.fill(panel.bounds(), if change % 2 == 0 { :black } else { :white })
-    panel.advance(11)
-  }
-
+  alternate(edit panel, 20, ticks: 11)
   expect (panel.totals.regions_cleaned > 0) == (width * height > 51)
 }

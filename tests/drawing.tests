@@ -1,4 +1,5 @@
-import epaper { Cleaning, Ink, LimitTooTight, Panel, Rect, Shade, Totals, max_region_ghosts }
+import epaper { Ink, LimitTooTight, Panel, Rect, Shade, Totals }
+import ./helpers { no_cleaning }
 
 const dot = Rect { x: 0, y: 0, width: 1, height: 1 }
 
@@ -57,8 +58,7 @@ test "an ink that could never turn black is refused" {
 test "a blinking gray drifts to the very limit, and is then balanced though cleaning is off" {
   limit = each(9, 24, 127)
   (gray, wall, sign) = each((Shade.light, Shade.white, 1), (Shade.dark, Shade.black, -1))
-  off = Cleaning { play_tolerance: max_region_ghosts, quiet_tolerance: max_region_ghosts }
-  var panel = Panel.new(1, 1, Ink { imbalance_limit: limit }, off), furthest = 0
+  var panel = Panel.new(1, 1, Ink { imbalance_limit: limit }, no_cleaning), furthest = 0
   for tick in 0..3000 {
     panel.fill(dot, if tick / 5 % 2 == 0 { gray } else { wall })
     panel.step()

@@ -1,25 +1,17 @@
-import epaper { Cleaning, Energy, Panel, Totals, max_region_ghosts }
-
-const off = Cleaning { play_tolerance: max_region_ghosts, quiet_tolerance: max_region_ghosts }
-
-fn blinked(width: Int, height: Int, changes: Int) -> Panel {
-  var panel = Panel.new(width, height, cleaning: off)
-  for change in 0..changes {
-    panel.fill(panel.bounds(), if change % 2 == 0 { :black } else { :white })
-    panel.advance(11)
-  }
-
-  panel
-}
+import epaper { Energy, Panel, Totals }
+import ./helpers { alternate, alternate_with, no_cleaning, until_settled }
 
 test "the ghosts past a pixel's 15 are counted as excess" {
-  totals = blinked(1, 1, 20).totals
+  var panel = Panel.new(1, 1, cleaning: no_cleaning)
+  alternate(edit panel, 20, ticks: 11)
+  totals = panel.totals
   expect totals.shade_changes == 20 and totals.ghosts_made == 15
   expect totals.excess_ghosts == 5 and totals.ghosts() == 15
 }
 
 test "an excess ghost is counted as its sequence starts, and only then" {
-  var panel = blinked(33, 17, 15)
+  var panel = Panel.new(33, 17, cleaning: no_cleaning)
+  alternate(edit panel, 15, ticks: 11)
   panel.fill(panel.bounds(), :white)
   expect panel.totals.excess_ghosts == 0
   for _ in 0..12 {
@@ -29,21 +21,19 @@ test "an excess ghost is counted as its sequence starts, and only then" {
 }
 
 test "a cleaning sequence neither adds to the excess nor takes from it" {
-  var panel = Panel.new(1, 1, cleaning: off)
+  var panel = Panel.new(1, 1, cleaning: no_cleaning)
 
   // The 50th change is a cleaning sequence, at the imbalance limit.
-  for change in 0..60 {
-    panel.fill(panel.bounds(), if change % 2 == 0 { :light } else { :white })
-    _ = panel.settle()
-  }
-
+  alternate_with(edit panel, 60, until_settled, [:light, :white])
   totals = panel.totals
   expect totals.shade_changes == 60 and totals.ghosts_made == 25 and totals.excess_ghosts == 34
   expect totals.ghosts_wiped == 15 and totals.ghosts() == 10
 }
 
 test "excess ghosts don't show in a frame or a region, and have no price" {
-  (full, past_full) = (blinked(2, 2, 16), blinked(2, 2, 20))
+  var full = Panel.new(2, 2, cleaning: no_cleaning), past_full = copy full
+  alternate(edit full, 16, ticks: 11)
+  alternate(edit past_full, 20, ticks: 11)
   expect past_full.frame() == full.frame() and past_full.region_ghosts(0, 0) == 4 * 15
   expect past_full.energy() == Energy.of(Totals { ..past_full.totals, excess_ghosts: 0 })
 }

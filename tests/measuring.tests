@@ -1,14 +1,10 @@
-import epaper { Cleaning, Ink, Panel, Picture, Rect, Report, Shade, Updates, max_region_ghosts }
+import epaper { Ink, Panel, Picture, Rect, Report, Shade, Updates }
+import ./helpers { alternate_with, ask, no_cleaning, until_settled }
 
 fn measured(width: Int = 1, height: Int = 1, ink: Ink = Ink {}) -> Panel {
   var panel = Panel.new(width, height, ink)
   panel.measure(panel.bounds())
   panel
-}
-
-fn ask(edit panel: Panel, shade: Shade, ticks: Size = 0) {
-  panel.fill(panel.bounds(), shade)
-  panel.advance(ticks)
 }
 
 // Spells out some updates, as in "3 = 2 shown (9 9), 1 missed, 0 pending".
@@ -92,19 +88,10 @@ test "if that settles the panel, the report waits for a tick" {
   expect panel.totals.awake_ticks == 0 and spelled(panel.report().of(:white)) == one_shown(1)
 }
 
-fn charged_slow_pixel(blinks: Int) -> Panel {
-  off = Cleaning { play_tolerance: max_region_ghosts, quiet_tolerance: max_region_ghosts }
-  var panel = Panel.new(1, 1, Ink { ticks_per_shade: 5, imbalance_limit: 127 }, off)
-  for blink in 0..blinks {
-    ask(edit panel, if blink % 2 == 0 { :light } else { :white })
-    _ = panel.settle()
-  }
-
-  panel
-}
-
 test "a long delay is exact" {
-  var panel = charged_slow_pixel(255)
+  // The slowest ink takes longest to clean itself when it's charged to the widest limit.
+  var panel = Panel.new(1, 1, Ink { ticks_per_shade: 5, imbalance_limit: 127 }, no_cleaning)
+  alternate_with(edit panel, 255, until_settled, [:light, :white])
   panel.measure(panel.bounds())
   ask(edit panel, :white, 1)
   ask(edit panel, :black)

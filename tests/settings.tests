@@ -1,18 +1,8 @@
 // Changes the options of a running panel.
-import epaper { Cleaning, Ink, Panel, Rect, Shade, max_region_ghosts }
+import epaper { Cleaning, Ink, Panel, Rect, Shade }
 import sim
 import tasks
-
-const no_cleaning = Cleaning {
-  play_tolerance: max_region_ghosts,
-  quiet_tolerance: max_region_ghosts,
-}
-
-// Asks for one shade all over, and returns how long the panel takes to settle.
-fn settle_on(edit panel: Panel, shade: Shade) -> Int {
-  panel.fill(panel.bounds(), shade)
-  panel.settle()
-}
+import ./helpers { alternate, no_cleaning, settle_on }
 
 // Its left region has 256 ghosts, and its right one 512.
 fn ghosted_pair(cleaning: Cleaning) -> Panel {
@@ -66,14 +56,9 @@ fn rated_pixel(rating: Int, cleaning: Cleaning = no_cleaning) -> Panel {
 
 fn imbalance(panel: Panel) -> Int? { panel.pixel(0, 0)?.imbalance }
 
-// Each blink traps one more press.
-fn blink(edit panel: Panel, times: Int, shades: [Shade; 2] = [:light, :white]) {
-  for _ in 0..times {
-    for shade in shades {
-      panel.fill(panel.bounds(), shade)
-      panel.advance(5)
-    }
-  }
+// Goes to light and back so many times, each of which traps one more press toward white.
+fn trap_presses(edit panel: Panel, presses: Int, area: Rect? = none) {
+  alternate(edit panel, 2 * presses, 5, [:light, :white], area)
 }
 
 test "a limit that's set before the first tick is like one that the panel was made with" {
@@ -87,7 +72,7 @@ test "a limit that's set before the first tick is like one that the panel was ma
 test "a pixel goes by the limit that's in force as its sequence begins" {
   var panel = rated_pixel(127)
   panel.set_imbalance_limit(24)
-  blink(edit panel, 24)
+  trap_presses(edit panel, 24)
   expect imbalance(panel) == 24
   _ = settle_on(edit panel, :light)
   panel.fill(panel.bounds(), :white)
@@ -103,13 +88,13 @@ test "a pixel goes by the limit that's in force as its sequence begins" {
 
 test "a pixel that has been cleaned takes a tight limit, and keeps to it" {
   var panel = rated_pixel(127, Cleaning {})
-  blink(edit panel, 100)
+  trap_presses(edit panel, 100)
   expect imbalance(panel) == 100
   expect panel.settle() == 215 and panel.totals.cleaning_pulses == 118 and imbalance(panel) == 0
   panel.set_imbalance_limit(12)
-  blink(edit panel, 12)
+  trap_presses(edit panel, 12)
   expect imbalance(panel) == 12 and panel.totals.cleaning_pulses == 118
-  blink(edit panel, 1)
+  trap_presses(edit panel, 1)
   expect panel.totals.cleaning_pulses == 123
 }
 
@@ -163,13 +148,7 @@ fn expect_least_limit(edit panel: Panel, least: Int) {
 test "a limit that a pixel is past is refused until it's cleaned, wherever that pixel is" {
   var panel = Panel.new(70, 40, Ink { imbalance_limit: 127 }, no_cleaning)
   (x, y) = each((0, 0), (47, 25), (69, 39))
-  for _ in 0..100 {
-    for shade in [Shade.light, Shade.white] {
-      panel.fill(Rect { x, y, width: 1, height: 1 }, shade)
-      panel.advance(5)
-    }
-  }
-
+  trap_presses(edit panel, 100, Rect { x, y, width: 1, height: 1 })
   expect_least_limit(edit panel, 100)
   panel.set_play_tolerance(0)
   _ = panel.settle()
@@ -178,7 +157,7 @@ test "a limit that a pixel is past is refused until it's cleaned, wherever that 
 
 test "so is one that a running sequence will pass" {
   var panel = rated_pixel(127)
-  blink(edit panel, 24)
+  trap_presses(edit panel, 24)
   _ = settle_on(edit panel, :light)
   panel.fill(panel.bounds(), :white)
   panel.step()
@@ -190,7 +169,7 @@ test "so is one that a running sequence will pass" {
 test "so is one that the black flash of its next cleaning would pass" {
   var panel = rated_pixel(127)
   _ = settle_on(edit panel, :dark)
-  blink(edit panel, 11, [:black, :dark])
+  alternate(edit panel, 22, 5, [:black, :dark])
   _ = settle_on(edit panel, :white)
   expect imbalance(panel) == -10
   expect_least_limit(edit panel, 19)
@@ -201,7 +180,7 @@ test "so is one that the black flash of its next cleaning would pass" {
 
 test "a black pixel within a new limit cleans itself on the way to a shade that would pass it" {
   var panel = rated_pixel(127)
-  blink(edit panel, 20)
+  trap_presses(edit panel, 20)
   _ = settle_on(edit panel, :black)
   expect imbalance(panel) == 10
   expect_least_limit(edit panel, 10)

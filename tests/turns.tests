@@ -1,4 +1,5 @@
 import epaper { Cleaning, Ink, Panel, Rect, Shade }
+import ./helpers { alternate_with, being_cleaned }
 
 const one_at_once = Cleaning { regions_at_once: 1 }
 
@@ -7,19 +8,11 @@ fn dot(edit panel: Panel, columns: [Int], shade: Shade = :black) {
   for x in columns { panel.fill(Rect { x, y: 0, width: 1, height: 1 }, shade) }
 }
 
-// The regions that are being cleaned, by their places in reading order.
-fn due_regions(panel: Panel) -> List<Int> {
-  (columns, rows) = (panel.bounds().width / 16, panel.bounds().height / 16)
-  List.filled_by(columns * rows, at => at).filter(at => {
-    panel.pixel(16 * (at % columns), 16 * (at / columns))?.is_due == true
-  })
-}
-
 // Lets a tick pass, and returns the regions that had a turn in it.
 fn turns_in_a_step(edit panel: Panel) -> List<Int> {
-  earlier = due_regions(panel)
+  earlier = being_cleaned(panel)
   panel.step()
-  due_regions(panel).filter(region => not earlier.has(region))
+  being_cleaned(panel).filter(region => not earlier.has(region))
 }
 
 // Steps until it's settled, and returns each turn's region, from A on, with its tick.
@@ -87,17 +80,22 @@ test "a pixel that cleans itself doesn't use its region's turn" {
   expect order_to_settle(edit panel) == "AB"
 }
 
+// Alternates the whole panel every 11 ticks up to some tick, and counts each region's turns.
+fn count_turns(edit panel: Panel, ticks: Int) -> Map<Int, Int> {
+  var turns = Map<Int, Int>()
+  alternate_with(edit panel, ticks.ceil_div(11), (edit it) => {
+    for _ in 0..min(11, ticks - it.totals.ticks) {
+      for region in turns_in_a_step(edit it) { turns.increment(region) }
+    }
+  })
+
+  turns
+}
+
 test "every region of a blinking panel gets its turns" {
   set_time_limit(120s)
-  var panel = Panel.new(240, 240), turns = List.filled(225, 0)
-  for tick in 0..3000 {
-    if tick % 11 == 0 {
-      panel.fill(panel.bounds(), if tick % 22 == 0 { :black } else { :white })
-    }
-
-    for region in turns_in_a_step(edit panel) { turns[region] += 1 }
-  }
-
+  var panel = Panel.new(240, 240)
+  turns = count_turns(edit panel, 3000).values()
   expect turns.count(it => it == 2) == 135 and turns.count(it => it == 3) == 90
   expect panel.totals.regions_cleaned == 536
   expect panel.totals.ghosts_made == 2_827_008 and panel.totals.excess_ghosts == 12_622_336
