@@ -2,8 +2,8 @@
 // one's other regions did before they settled. It has 65,536 regions, so even a glance at each
 // would make it hundreds of times slower.
 //
-// With --frames, the game looks at every frame too. test/frames_are_free.sh runs it that way.
-// With --measure, the whole panel is measured, as test/measured_is_free.sh has it.
+// With --frames, the game looks at every frame too, and with --measure, the whole panel is
+// measured. test/looking_is_free.sh runs it both ways.
 import epaper { Cleaning, Extent, Panel, Rect }
 
 type Past = untouched | taken_back | left_ghosted | cleaned
