@@ -35,6 +35,15 @@ test "a panel that's given its options before its first tick runs as if made wit
 }
 
 test "limits are taken and kept as on the model, from the very ends of a wide one" (seed: Int) {
-  var game = if seed % 3 == 0 { Game.charged(seed, 40, 2) } else { Game.overcharged(seed, 40, 2) }
-  expect game.play(100, changes_options: seed % 3 == 0 or seed % 2 == 0) succeeds
+  var game = Game.charged(seed, 40, 2)
+  expect game.play(100, changes_options: true) succeeds
+}
+
+// Changing the options soon widens the limit again, so the game is also played without that.
+test "a limit that's lowered onto charged pixels is kept as on the model" (
+  seed: Int,
+  changes_options: Bool,
+) {
+  var game = Game.overcharged(seed, 40, 2)
+  expect game.play(100, changes_options) succeeds
 }
