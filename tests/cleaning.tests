@@ -74,3 +74,25 @@ test "a tolerance doesn't shrink for a region that an edge cuts" {
   alternate(edit panel, 20, ticks: 11)
   expect (panel.totals.regions_cleaned > 0) == (width * height > 51)
 }
+
+// Its right half is left with 768 ghosts, and then one pixel changes every 50 ticks.
+fn ticking_face(cleaning: Cleaning) -> Panel {
+  var panel = Panel.new(32, 16, cleaning: cleaning)
+  alternate(edit panel, 3, ticks: 11, area: Rect { x: 16, y: 0, width: 16, height: 16 })
+  alternate(edit panel, 60, ticks: 50, area: Rect { x: 0, y: 0, width: 1, height: 1 })
+  panel
+}
+
+fn grays_of_face(panel: Panel) -> (u8, u8) { (panel.frame().grays[0], panel.frame().grays[16]) }
+
+test "a face that changes more often than quiet_ticks isn't cleaned until it stops" {
+  var panel = ticking_face(Cleaning {})
+  expect panel.totals.cleaning_pulses == 0
+  expect grays_of_face(panel) == (195, 12) and panel.region_ghosts(16, 0) == 768
+  expect panel.settle() == 71 and panel.totals.regions_cleaned == 2
+}
+
+test "with a shorter wait for quiet, it's cleaned between its changes" {
+  panel = ticking_face(Cleaning { quiet_ticks: 40 })
+  expect panel.totals.regions_cleaned == 31 and grays_of_face(panel) == (251, 0)
+}

@@ -1,5 +1,5 @@
-import epaper { Ink, Panel, Picture, Rect, Report, Shade, Updates }
-import ./helpers { alternate_with, ask, no_cleaning, until_settled }
+import epaper { Cleaning, Ink, Panel, Picture, Rect, Report, Shade, Updates }
+import ./helpers { alternate, alternate_with, ask, no_cleaning, until_settled }
 
 fn measured(width: Int = 1, height: Int = 1, ink: Ink = Ink {}) -> Panel {
   var panel = Panel.new(width, height, ink)
@@ -86,6 +86,74 @@ test "if that settles the panel, the report waits for a tick" {
   expect panel.settle() == 0 and panel.report() == Report.empty()
   panel.step()
   expect panel.totals.awake_ticks == 0 and spelled(panel.report().of(:white)) == one_shown(1)
+}
+
+test "so a game that ends by taking a request back is only judged in full after one more step" {
+  var panel = Panel.new(1, 1, cleaning: Cleaning { quiet_tolerance: 3840 })
+  panel.measure(panel.bounds())
+  ask(edit panel, :black, 10)
+  ask(edit panel, :white)
+  panel.step()
+  ask(edit panel, :black)
+  expect panel.settle() == 0
+  expect spelled(panel.report().of(:white)) == one_pending
+  expect panel.report().all().delay_for(90) == 9
+
+  panel.step()
+  expect spelled(panel.report().of(:white)) == one_missed
+  expect spelled(panel.report().of(:black)) == "2 = 2 shown (1 9), 0 missed, 0 pending"
+  expect panel.report().all().delay_for(90) is none
+}
+
+test "a report doesn't count a still sprite's flashes while its region is cleaned" {
+  (cleaning, ticks_off_black) = each((Cleaning {}, 289), (Cleaning { play_tolerance: 0 }, 1530))
+  square = Rect { x: 0, y: 0, width: 4, height: 4 }
+  var panel = Panel.new(16, 16, cleaning: cleaning), found = 0
+  panel.measure(square)
+  panel.fill(square, :black)
+  _ = panel.settle()
+
+  right_half = Rect { x: 8, y: 0, width: 8, height: 16 }
+  alternate_with(edit panel, 120, area: right_half, wait: (edit it) => {
+    for _ in 0..25 {
+      it.step()
+      found += Int(it.pixel(0, 0)?.position != 0)
+    }
+  })
+
+  expect found == ticks_off_black
+  expect panel.report().all().count == 16 and panel.report().all().shown_with(9) == 16
+}
+
+// How many of a blinking square's black updates are shown, and the delay for 90% of them.
+fn verdict_at(corner: Int) -> (Int, Int?) {
+  var panel = measured(64, 64)
+  alternate(edit panel, 250, ticks: 12, area: Rect { x: corner, y: corner, width: 12, height: 12 })
+  _ = panel.settle()
+  black = panel.report().of(:black)
+  expect black.count == 18_000
+  (black.shown, black.delay_for(90))
+}
+
+test "a verdict depends on where the sprite lies among the regions" {
+  expect verdict_at(16) == (13_536, none)
+  expect verdict_at(24) == (17_488, 9)
+}
+
+test "a copy of a panel goes its own way, with its own limit and report" {
+  var panel = measured()
+  ask(edit panel, :black, 4)
+
+  var other = copy panel
+  ask(edit other, :white)
+  other.set_imbalance_limit(12)
+  expect other.settle() == 127
+  expect spelled(other.report().of(:black)) == one_missed
+  expect spelled(other.report().of(:white)) == one_shown(16)
+
+  expect panel.totals.ticks == 4 and panel.imbalance_limit() == 24
+  expect spelled(panel.report().all()) == one_pending
+  expect panel.settle() == 117 and spelled(panel.report().of(:black)) == one_shown(9)
 }
 
 test "a long delay is exact" {

@@ -101,6 +101,14 @@ test "every region of a blinking panel gets its turns" {
   expect panel.totals.ghosts_made == 2_827_008 and panel.totals.excess_ghosts == 12_622_336
 }
 
+test "a region that an edge cuts waits for as long as the game goes on" {
+  var panel = Panel.new(16, 120, cleaning: one_at_once)
+  turns = count_turns(edit panel, 100 * 11)
+  for region in 0..7 { expect turns.get(region) == 7 }
+  expect not turns.has(7) and panel.region_ghosts(0, 119) == 1920
+  expect panel.settle() == 136 and panel.totals.ghosts() == 0
+}
+
 test "regions keep their turns when the tolerance is set" {
   var panel = Panel.new(48, 16, cleaning: one_at_once)
   dot(edit panel, [0])
