@@ -13,7 +13,6 @@ part ticking, proofs/epaper
 
 import cpu/simd512
 import ./block
-import ./cell
 import ./cleaner { Cleaner }
 import ./drawing as drawings { Drawing }
 import ./energy
@@ -255,30 +254,10 @@ pub fn Panel.settle(edit self) -> Int {
     }
   }
 
-  start = @totals.ticks
-  while @ticks_until_work() is some(wait) {
-    invariant @sheet.wants_the_same(old @sheet)
-    invariant if (old self).turns_are_past() { @turns_are_past() }
-    invariant if @totals.ticks > start { @has_none_pending_at_rest() }
-    decreases (
-      progress.left(@sheet, :sequences),
-      progress.left(@sheet, :ticks),
-      @cleaner.ticks_until_quiet,
-    )
-
-    if wait > 0 { @sleep(wait) } else { @tick() }
-  }
-
+  ticks = @pass_until_settled()
   @repaint()
-  prove every number in 0..@sheet.block_count, spot: Spot {
-    now = @sheet.planes.cell(number, spot)
-    now.position == now.wanted * @sheet.ink.plain.ticks_per_shade
-  } by {
-    prove not @sheet.unsettled.has(number)
-    cell.rests_on_its_shade(@sheet.planes.cell(number, spot), @sheet.ink.plain)
-  }
-
-  @totals.ticks - start
+  proof sheet.rests_on_its_shades(@sheet)
+  ticks
 }
 
 // Whether nothing more will happen until something is drawn, not even a cleaning.

@@ -21,6 +21,29 @@ fn Panel.pass(edit self, ticks: Size) {
   }
 }
 
+// Lets ticks pass until there's no more work to come, and returns how many that took.
+inline fn Panel.pass_until_settled(edit self) -> Int {
+  claim @ticks_until_work() is none and @sheet.wants_the_same(old @sheet)
+  claim if (old self).turns_are_past() { @turns_are_past() }
+  claim if result > 0 { @has_none_pending_at_rest() }
+
+  start = @totals.ticks
+  while @ticks_until_work() is some(wait) {
+    invariant @sheet.wants_the_same(old @sheet)
+    invariant if (old self).turns_are_past() { @turns_are_past() }
+    invariant if @totals.ticks > start { @has_none_pending_at_rest() }
+    decreases (
+      progress.left(@sheet, :sequences),
+      progress.left(@sheet, :ticks),
+      @cleaner.ticks_until_quiet,
+    )
+
+    if wait > 0 { @sleep(wait) } else { @tick() }
+  }
+
+  @totals.ticks - start
+}
+
 // None means that there will be no work until something is drawn.
 fn Panel.ticks_until_work(self) -> Size? {
   if @sheet.unsettled.is_empty() { @cleaner.ticks_until_needed() } else { 0 }
@@ -31,10 +54,10 @@ fn Panel.tick(edit self) {
   claim (old @cleaner).should_choose(@cleaner.just_chosen, old @sheet.planes)
   claim @cleaner.has_given_turns(@cleaner.just_chosen, old @totals.ticks, old @cleaner)
   claim @sheet.has_ticked(@cleaner.just_chosen, old @sheet)
-  claim @has_counted_a_tick(old self)
-  claim @has_powered_a_tick(old self)
-  claim @has_timed_the_quiet(old self)
-  claim @has_measured_a_tick(old self) and @has_none_pending_at_rest()
+  claim @has_counted_a_tick(old self) and @has_powered_a_tick(old self)
+  claim @has_recorded_a_tick(old self)
+
+  // These two show that a panel that's left alone settles on what was asked of it.
   claim @sheet.wants_the_same(old @sheet)
   claim if (old self).ticks_until_work() == 0 { progress.has_less_left(@sheet, old @sheet) }
 
@@ -54,25 +77,6 @@ fn Panel.tick(edit self) {
     meter.follows_through_choosing(it.value, @cleaner.just_chosen, middle, old @sheet)
   }
 
-  @sleep_or_work()
-  proof sheet.counts_by_pixel(old @sheet, @cleaner.just_chosen, middle, @sheet)
-}
-
-// The rest of a tick, once its regions are chosen.
-inline fn Panel.sleep_or_work(edit self) {
-  proved require not @cleaner.is_ready()
-  claim @totals.ticks == old @totals.ticks + 1 and @sheet.has_stepped(old @sheet)
-  claim (old @sheet).accounts_for(old @totals, @totals)
-  claim @unpainted.has_only_gained(old @sheet.unsettled, old @unpainted)
-  claim @is_awake != (old @sheet).unsettled.is_empty() and @has_counted_the_supply(old self)
-  claim @has_timed_the_quiet(old self)
-  claim @has_measured_a_tick(old self) and @has_none_pending_at_rest()
-  claim if (old @sheet).unsettled.is_empty() {
-    identical(@sheet, old @sheet)
-  } else {
-    progress.has_less_left(@sheet, old @sheet)
-  }
-
   if @sheet.unsettled.is_empty() {
     proof sweep.nothing_is_counted_at_rest(@sheet.planes, @sheet.block_count, @sheet.ink.plain)
     proof cleaner.is_free_at_rest(@cleaner, @sheet, @unranked)
@@ -80,19 +84,20 @@ inline fn Panel.sleep_or_work(edit self) {
   } else {
     @work()
   }
+
+  // Either way the pixels have had one step. Without this, the proof takes far longer.
+  prove @sheet.has_stepped(middle) and middle.accounts_for(old @totals, @totals)
+  proof sheet.counts_by_pixel(old @sheet, @cleaner.just_chosen, middle, @sheet)
 }
 
 // A tick with the supply on. It steps the blocks that aren't settled, and then brings the cleaner
 // and the meter up to date.
 fn Panel.work(edit self) {
   proved require not @sheet.unsettled.is_empty()
-  claim @totals.ticks == old @totals.ticks + 1
+  claim @is_awake and @has_recorded_a_tick(old self)
   claim (old @sheet).accounts_for(old @totals, @totals)
   claim @sheet.has_stepped(old @sheet) and progress.has_less_left(@sheet, old @sheet)
   claim @unpainted.has_only_gained(old @sheet.unsettled, old @unpainted)
-  claim @is_awake and @has_counted_the_supply(old self)
-  claim @has_timed_the_quiet(old self)
-  claim @has_measured_a_tick(old self) and @has_none_pending_at_rest()
 
   if not @is_awake { increase(edit @totals.wakeups, 1) }
   @is_awake = true

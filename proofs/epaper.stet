@@ -70,3 +70,12 @@ spec fn Panel.has_timed_the_quiet(self, earlier: Panel) -> Bool {
       max(earlier.cleaner.ticks_until_quiet - 1, 0)
     }
 }
+
+// What every tick has to record, whether it works or sleeps.
+spec fn Panel.has_recorded_a_tick(self, earlier: Panel) -> Bool {
+  @totals.ticks == earlier.totals.ticks + 1
+    and @has_counted_the_supply(earlier)
+    and @has_timed_the_quiet(earlier)
+    and @has_measured_a_tick(earlier)
+    and @has_none_pending_at_rest()
+}

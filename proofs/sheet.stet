@@ -54,3 +54,14 @@ pub proof fn counts_by_pixel(first: Sheet, chosen: SpecSet<Int>, middle: Sheet, 
     }
   }
 }
+
+pub proof fn rests_on_its_shades(settled: Sheet) {
+  require settled.unsettled.is_empty()
+  claim every number in 0..settled.block_count, spot: Spot {
+    now = settled.planes.cell(number, spot)
+    now.position == now.wanted * settled.ink.plain.ticks_per_shade
+  } by {
+    prove not settled.unsettled.has(number)
+    cell.rests_on_its_shade(settled.planes.cell(number, spot), settled.ink.plain)
+  }
+}
