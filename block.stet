@@ -8,9 +8,9 @@
 // starts.
 part proofs/block
 
-import ./cell { Cell }
 import ./pixel { Ink, Phase, Pixel, Shade }
 import ./planes { Planes, SlicedCharge }
+import ./proofs/cell { Cell }
 import ./sliced { equal, holding, nudge, number_at, repeated, select }
 import ./tile { Column, Row, Spot, Tally, Tile, spot_at, value_at }
 import ./totals { Count }

@@ -3,7 +3,7 @@ import cpu/simd512
 import ./grid { region_in }
 import ./pixel
 import ./planes { Planes }
-import ./progress
+import ./proofs/progress
 import ./ranking { Ranking, Turn }
 import ./region as regions { ghosts_in, is_due }
 import ./sheet { Sheet }

@@ -22,7 +22,7 @@ import ./grid { Grid }
 import ./meter { Meter }
 import ./picture
 import ./pixel
-import ./progress
+import ./proofs/progress
 import ./ranking
 import ./region
 import ./report

@@ -4,12 +4,12 @@ part proofs/meter
 
 import cpu/simd512
 import ./block
-import ./cell { Cell }
 import ./drawing { Drawing }
 import ./grid { Clip, Grid, Rect }
-import ./mark { Mark }
 import ./pixel { Shade }
 import ./planes
+import ./proofs/cell { Cell }
+import ./proofs/mark { Mark }
 import ./report { Entry, Report }
 import ./sheet { Sheet }
 import ./tile { Spot, block_width, side }
@@ -119,7 +119,7 @@ pub spec fn Meter.is_unchanged(self, earlier: Meter) -> Bool {
     and identical(@report, earlier.report)
 }
 
-// Whether it has done just what mark.stet says, for the tick that a sheet has just had.
+// Whether it has done just what proofs/mark.stet says, for the tick that a sheet has just had.
 pub spec fn Meter.has_ticked(self, earlier: Meter, sheet: Sheet) -> Bool {
   opaque
   @window == earlier.window

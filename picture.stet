@@ -2,8 +2,8 @@
 part proofs/picture
 
 import cpu/simd512
-import ./cell { shade_of }
 import ./pixel { Shade }
+import ./proofs/cell { shade_of }
 import ./tile {
   Spot, Tile, band_height, block_width, column_of, interleave, row_of, side, value_at,
 }

@@ -1,6 +1,6 @@
 // The panel's memory: one packed array, a bitplane, for each of a pixel's state bits. A plane has a
 // tile for each block.
-import ./cell { Cell }
+import ./proofs/cell { Cell }
 import ./sliced { repeated }
 import ./tile { Spot, Tile, value_at }
 

@@ -4,12 +4,12 @@ part proofs/sheet
 
 import cpu/simd512
 import ./block { SlicedInk }
-import ./cell { Cell }
 import ./drawing { Drawing }
 import ./gray
 import ./grid { Grid }
 import ./pixel { ImbalanceLimit, Ink, Pixel }
 import ./planes { Planes }
+import ./proofs/cell { Cell }
 import ./region as regions { ghosts_in, is_due, region_of }
 import ./sliced
 import ./sweep { Sweep }

@@ -1,7 +1,7 @@
 // Follows the updates of one block's measured pixels.
 part proofs/watch
 
-import ./mark { Mark }
+import ./proofs/mark { Mark }
 import ./report { ByShade, Entry, Report, max_delay }
 import ./sliced { equal, holding, nudge, number_at, repeated, select }
 import ./tile { Column, Row, Spot, Tile, spot_at, spot_count, value_at }

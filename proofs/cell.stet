@@ -1,8 +1,8 @@
 // One pixel's state bits, and what a step does to them. This file is only here for proofs, as the
 // link between the two statements of the ink: block.stet is proved to step each Cell as this says,
 // and that's proved to be the step of the plain pixel.
-import ./pixel { ImbalanceLimit, Ink, Phase, Pixel, Shade }
-import ./totals { Count }
+import ../pixel { ImbalanceLimit, Ink, Phase, Pixel, Shade }
+import ../totals { Count }
 
 // The fields are those of planes.stet.
 pub spec data Cell {

@@ -1,6 +1,6 @@
 // The rules of measuring, stated for one pixel. This file is only here for proofs: watch.stet is
 // proved to do just this for each of a block's pixels.
-import ./report { Entry }
+import ../report { Entry }
 
 // What's remembered of a pixel between ticks.
 pub spec data Mark {

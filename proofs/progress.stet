@@ -1,8 +1,8 @@
 // Why a panel that's left alone settles. This file is only here for proofs.
+import ../region as regions { ghosts_in, is_due }
+import ../sheet { Sheet }
+import ../tile { Spot, spot_count }
 import ./cell { Measure }
-import ./region as regions { ghosts_in, is_due }
-import ./sheet { Sheet }
-import ./tile { Spot, spot_count }
 
 spec fn left_in_block(sheet: Sheet, number: Int, measure: Measure) -> Int {
   opaque
