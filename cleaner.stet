@@ -1,4 +1,6 @@
 // Decides which regions are cleaned, and when.
+part proofs/cleaner
+
 import cpu/simd512
 import ./grid { region_in }
 import ./pixel
@@ -152,20 +154,6 @@ pub fn Cleaner.ticks_until_needed(self) -> Size? {
 
 // Whether it would choose a region now.
 pub inline fn Cleaner.is_ready(self) -> Bool { @has_room() and @ticks_until_needed() == 0 }
-
-// Once every pixel is settled, nothing stands in the way of any cleaning that's needed.
-pub proof fn is_free_at_rest(cleaner: Cleaner, sheet: Sheet, unranked: WorkList) {
-  require cleaner.block_count == sheet.block_count, cleaner.follows(sheet.planes, unranked)
-  require sheet.unsettled.is_empty()
-  claim cleaner.is_ready() == (cleaner.ticks_until_needed() == 0)
-  claim (cleaner.ticks_until_needed() is none) == every region in 0..2 * sheet.block_count {
-    ghosts_in(sheet.planes, region) <= cleaner.policy.lasting_tolerance()
-  }
-
-  prove every region in 0..2 * sheet.block_count { not is_due(sheet.planes, region) }
-
-  prove cleaner.being_cleaned.is_empty()
-}
 
 // Whether each of some regions needs cleaning, and has more ghosts than any that's passed over, or
 // as many and an earlier last turn, or the same turn too and an earlier place in reading order.

@@ -1,4 +1,6 @@
 // What a player would see on the panel.
+part proofs/frame
+
 import ./gray
 import ./grid { Grid }
 import ./pixel { TicksPerShade }
@@ -171,13 +173,4 @@ inline fn nibbles(bits: [Tile; 4]) -> Nibbles {
   (first, third) = interleave<2>(even_low, even_high)
   (second, fourth) = interleave<2>(odd_low, odd_high)
   [first, second, third, fourth]
-}
-
-proof fn nibble_is_four_spots(pixels: Tile, k: tile.Lane, which: gray.NibbleIndex) {
-  spec first = 8 * k + 4 * which
-  claim gray.nibble_of(pixels.bytes[k], which)
-    == Int(pixels.holds(first))
-      + 2 * Int(pixels.holds(first + 1))
-      + 4 * Int(pixels.holds(first + 2))
-      + 8 * Int(pixels.holds(first + 3))
 }

@@ -1,4 +1,6 @@
 // The gray that a pixel shows, for the position of its particles and its ghosts.
+part proofs/gray
+
 import ./pixel { TicksPerShade }
 import ./tile { Tile }
 
@@ -107,19 +109,6 @@ inline fn joined(position: u8, ghosts: u8, which: NibbleIndex) -> u8 {
   if which == 0 { (position & 15) | (ghosts <<% 4) } else { (position >> 4) | (ghosts & 0xf0) }
 }
 
-spec fn table_entry(both: u8, speed: TicksPerShade) -> u8 {
-  if both < 128 {
-    few_ghosts[speed - 1][Int(both & 127)]
-  } else {
-    many_ghosts[speed - 1][Int(both & 127)]
-  }
-}
-
-proof fn tables_are_right(position: u8, ghosts: u8, which: NibbleIndex, speed: TicksPerShade) {
-  claim table_entry(joined(position, ghosts, which), speed)
-    == gray_of(position, ghosts, which, speed)
-}
-
 // For each speed of ink, how far each position is from the middle gray, as a signed byte.
 const contrasts: [[u8; 16]; 5] = all_contrasts()
 
@@ -132,10 +121,6 @@ fn all_contrasts() -> [[u8; 16]; 5] {
   }
 
   found
-}
-
-proof fn contrasts_are_right(position: Nibble, speed: TicksPerShade) {
-  claim contrasts[speed - 1][Int(position)] == clean_gray(position, speed) ^ 128
 }
 
 inline fn multiplied(

@@ -1,4 +1,6 @@
 // Keeps track of which region is next to be cleaned, so that no tick has to search for it.
+part proofs/ranking
+
 import ./grid { region_in }
 import ./tile { BlockCount }
 
@@ -123,24 +125,6 @@ spec fn Ranking.wins_a_tie(self, region: Int, other: Int) -> Bool {
   require 0 <= region < @turns.size, 0 <= other < @turns.size
 
   @turns[region] < @turns[other] or (@turns[region] == @turns[other] and region < other)
-}
-
-// Where the entrant is that won a match.
-spec fn champion_of(keys: [i128], at: Int) -> Int {
-  require 1 <= at < keys.size, every other in 1..keys.size / 2 { has_winner(keys, other) }
-  decreases keys.size - at
-  claim keys.size / 2 <= result < keys.size and keys[result] == keys[at]
-
-  if at >= keys.size / 2 { return at }
-  champion_of(keys, if keys[2 * at] == keys[at] { 2 * at } else { 2 * at + 1 })
-}
-
-proof fn none_beats_the_champion(keys: [i128], at: Int) {
-  require keys.size % 2 == 0, 1 <= at < keys.size
-  require every other in 1..keys.size / 2 { has_winner(keys, other) }
-  claim keys[at] <= keys[1]
-
-  if at > 1 { none_beats_the_champion(keys, at / 2) }
 }
 
 inline fn block_key(block: u32, ghosts: [u16], turns: [Turn]) -> i128 {

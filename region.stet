@@ -1,4 +1,6 @@
 // What the planes say of a whole region, which is what cleaning goes by.
+part proofs/region
+
 import ./block
 import ./planes { Planes }
 import ./tile { Spot, half_of, spot_count, value_at }
@@ -8,10 +10,6 @@ pub spec fn region_of(number: Int, spot: Int) -> Int { 2 * number + half_of(spot
 
 spec fn ghosts_at(state: Planes, region: Int, spot: Int) -> Int {
   if half_of(spot) == region % 2 { state.cell(region / 2, spot).ghosts } else { 0 }
-}
-
-pub spec fn has_ghost(state: Planes, region: Int) -> Bool {
-  any spot: Spot { ghosts_at(state, region, spot) > 0 }
 }
 
 pub spec fn ghosts_in(state: Planes, region: Int) -> Int {
@@ -49,17 +47,4 @@ pub inline fn has_due_pixels(state: Planes, region: u32) -> Bool {
   claim result == is_due(state, region)
 
   block.due(state, region / 2).touches(Int(region % 2))
-}
-
-pub proof fn some_pixel_has_a_ghost(state: Planes, region: Int) {
-  require ghosts_in(state, region) != 0
-  claim has_ghost(state, region)
-}
-
-pub proof fn same_ghosts(first: Planes, second: Planes, region: Int) {
-  require every spot: Spot {
-    first.cell(region / 2, spot).ghosts == second.cell(region / 2, spot).ghosts
-  }
-
-  claim ghosts_in(first, region) == ghosts_in(second, region)
 }
