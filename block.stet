@@ -11,6 +11,7 @@ part proofs/block
 import ./pixel { Ink, Phase, Pixel, Shade }
 import ./planes { Planes, SlicedCharge }
 import ./proofs/cell { Cell }
+import ./proofs/sums { over_spots }
 import ./sliced { equal, holding, nudge, number_at, repeated, select }
 import ./tile { Column, Row, Spot, Tally, Tile, spot_at, value_at }
 import ./totals { Count }
@@ -117,7 +118,7 @@ pub spec fn Counts.tally(self, count: Count) -> Tally {
 // What a block's next tick adds to a total.
 pub spec fn adds_to(count: Count, state: Planes, block: Int, ink: Ink) -> Int {
   opaque
-  range_list(0, tile.spot_count).sum(spot => state.cell(block, spot).adds_to(count, ink))
+  over_spots(spot => state.cell(block, spot).adds_to(count, ink))
 }
 
 spec fn ghosts_lost(from: Planes, to: Planes, block: Int, spot: Int) -> Int {
@@ -447,7 +448,7 @@ inline fn run_sequences(
   nudge(edit position, moving, phase.up)
   state.store(planes.position, block, position)
   state.store(planes.heading, block, [phase.up, phase.down])
-  proof tile.same_amounts(
+  proof sums.same_amounts(
     spot => ghosts_lost(old state, wiped, block, spot),
     spot => ghosts_lost(old state, state, block, spot),
   )
@@ -549,7 +550,7 @@ inline fn clean(
 
   // A pulse is trapped if a wall is in the particles' way.
   state.add_charge(block, phase.cleaning.among(places.at_wall(phase)), phase.up)
-  proof tile.same_amounts(
+  proof sums.same_amounts(
     spot => ghosts_lost(old state, wiped, block, spot),
     spot => ghosts_lost(old state, state, block, spot),
   )

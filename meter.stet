@@ -10,10 +10,11 @@ import ./pixel { Shade }
 import ./planes
 import ./proofs/cell { Cell }
 import ./proofs/mark { Mark }
+import ./proofs/sums { over_spots }
 import ./report { Entry, Report }
 import ./sheet { Sheet }
 import ./tile { Spot, block_width, side }
-import ./watch { Watch, over_spots }
+import ./watch { Watch }
 import ./window { Window }
 import ./work_list { WorkList }
 

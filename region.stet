@@ -3,6 +3,7 @@ part proofs/region
 
 import ./block
 import ./planes { Planes }
+import ./proofs/sums { over_spots }
 import ./tile { Spot, half_of, spot_count, value_at }
 
 // The region that one of a block's pixels is in.
@@ -14,7 +15,7 @@ spec fn ghosts_at(state: Planes, region: Int, spot: Int) -> Int {
 
 pub spec fn ghosts_in(state: Planes, region: Int) -> Int {
   opaque
-  range_list(0, spot_count).sum(spot => ghosts_at(state, region, spot))
+  over_spots(spot => ghosts_at(state, region, spot))
 }
 
 // Whether it was chosen for cleaning, and some pixel hasn't finished.
@@ -33,7 +34,7 @@ pub inline fn count_ghosts(state: Planes, number: u32) -> [u16; 2] {
   prove every half in 0..2 {
     tile.sum_in_half(ghosts, half, spot_count) == ghosts_in(state, 2 * number + half)
   } by {
-    tile.same_amounts(
+    sums.same_amounts(
       spot => if half_of(spot) == half { value_at(ghosts, spot) } else { 0 },
       spot => ghosts_at(state, 2 * number + half, spot),
     )

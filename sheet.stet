@@ -10,6 +10,7 @@ import ./grid { Grid }
 import ./pixel { ImbalanceLimit, Ink, Pixel }
 import ./planes { Planes }
 import ./proofs/cell { Cell }
+import ./proofs/sums { over_spots }
 import ./region as regions { ghosts_in, is_due, region_of }
 import ./sliced
 import ./sweep { Sweep }
@@ -379,7 +380,7 @@ pub spec fn Sheet.count_since(self, earlier: Sheet, count: Count) -> Int {
 }
 
 spec fn Sheet.count_in_block(self, earlier: Sheet, count: Count, number: Int) -> Int {
-  range_list(0, tile.spot_count).sum(spot => @count_at(earlier, count, number, spot))
+  over_spots(spot => @count_at(earlier, count, number, spot))
 }
 
 spec fn Sheet.count_at(self, earlier: Sheet, count: Count, number: Int, spot: Int) -> Int {

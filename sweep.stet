@@ -4,6 +4,7 @@ part proofs/sweep
 import ./block { Counts, Outcome, SlicedInk }
 import ./pixel { Ink }
 import ./planes { Planes }
+import ./proofs/sums { over_done }
 import ./tile { BlockCount, Spot }
 import ./totals { Count, Totals, increase }
 import ./work_list { Word, is_among }
@@ -15,18 +16,14 @@ pub type Sweep {
   pub readonly done: ProofOnly<List<Bool>>,
   pub readonly ink: ProofOnly<Ink>,
 }
-  claim @counts.region_steps == sum_over(@done, number => block.busy_regions(@start, number))
+  claim @counts.region_steps == over_done(@done, number => block.busy_regions(@start, number))
   claim every count: Count {
     @counts.tally(count).sum()
-      == sum_over(@done, number => block.adds_to(count, @start, number, @ink))
+      == over_done(@done, number => block.adds_to(count, @start, number, @ink))
   }
   // Nothing can wrap or overflow, even if all the other blocks are stepped too.
   claim every count: Count { @counts.tally(count).room() >= @done.count_of(false) }
   claim 0 <= @counts.region_steps <= 2 * @done.count_of(true) and @done.size <= tile.max_blocks
-
-spec fn sum_over(done: [Bool], amount: fn(Int) -> Int) -> Int {
-  range_list(0, done.size).sum(number => if done.get(number) == true { amount(number) } else { 0 })
-}
 
 pub inline fn Sweep.new(state: Planes, block_count: BlockCount, ink: Ink) -> Sweep {
   claim identical(result.start, state) and result.ink == ink
@@ -145,12 +142,13 @@ inline fn Sweep.step(edit self, edit state: Planes, number: u32, ink: SlicedInk)
 
   outcome = block.step(edit state, number, ink, edit @counts)
   proof block.same_cells_count_alike(old state, @start, number, @ink)
-  proof one_more(@done, number, other => block.busy_regions(@start, other))
+  proof sums.one_more(@done, number, other => block.busy_regions(@start, other))
   spec more = @done.with_item_at(number, true)
   prove every count: Count {
-    @counts.tally(count).sum() == sum_over(more, other => block.adds_to(count, @start, other, @ink))
+    @counts.tally(count).sum()
+      == over_done(more, other => block.adds_to(count, @start, other, @ink))
   } by {
-    one_more(@done, number, other => block.adds_to(count, @start, other, @ink))
+    sums.one_more(@done, number, other => block.adds_to(count, @start, other, @ink))
   }
 
   @done = proof_only(more)

@@ -3,6 +3,7 @@
 part proofs/tile
 
 import masks
+import ./proofs/sums { over_spots }
 
 // A region is this many pixels wide and high.
 pub const side = 16
@@ -222,7 +223,7 @@ pub spec fn Tally.has_gained(self, earlier: Tally, amount: Int) -> Bool {
 
 // The same, of an amount for each of a block's pixels.
 pub spec fn Tally.has_counted(self, earlier: Tally, amount: fn(Int) -> Int) -> Bool {
-  @has_gained(earlier, range_list(0, spot_count).sum(amount))
+  @has_gained(earlier, over_spots(amount))
 }
 
 pub inline fn Tally.add(edit self, pixels: Tile) {

@@ -2,6 +2,7 @@
 part proofs/watch
 
 import ./proofs/mark { Mark }
+import ./proofs/sums { over, over_spots }
 import ./report { ByShade, Entry, Report, max_delay }
 import ./sliced { equal, holding, nudge, number_at, repeated, select }
 import ./tile { Column, Row, Spot, Tile, spot_at, spot_count, value_at }
@@ -129,7 +130,7 @@ internal inline fn Watch.tick(
         spot => (old self).mark(spot).adds_to(entry, value_at(wanted, spot), showing.holds(spot))
       )
   } by {
-    three_parts(
+    sums.three_parts(
       spot => (old self).mark(spot).adds_to(entry, value_at(wanted, spot), showing.holds(spot)),
       updated,
       spot => entry.gain_by_update(value_at(wanted, spot)),
@@ -142,13 +143,6 @@ internal inline fn Watch.tick(
 
   @ages.clear(showing)
   not pending.minus(showing).is_empty()
-}
-
-pub spec fn over_spots(amount: fn(Int) -> Int) -> Int { range_list(0, spot_count).sum(amount) }
-
-// The sum of an amount over some pixels.
-spec fn over(pixels: Tile, amount: fn(Int) -> Int) -> Int {
-  range_list(0, spot_count).sum(spot => if pixels.holds(spot) { amount(spot) } else { 0 })
 }
 
 inline fn count_updates(pixels: Tile, shades: [Tile; 2], edit report: Report) {
@@ -224,10 +218,10 @@ inline fn Watch.count_shown(self, pixels: Tile, edit report: Report) {
         entry.gain_by_showing(Int(entry.shade), delay),
         spot => @gain_by_showing(entry, spot),
       )
-      two_parts(left, alike, rest, spot => @gain_by_showing(entry, spot))
+      sums.two_parts(left, alike, rest, spot => @gain_by_showing(entry, spot))
     }
 
-    proof has_fewer(rest, left, spot_at(x, y))
+    proof tile.has_fewer(rest, left, spot_at(x, y))
     left = rest
   }
 }

@@ -3,7 +3,7 @@ part of block
 
 pub proof fn adds_up(count: Count, state: Planes, block: u32, ink: Ink, amount: fn(Int) -> Int) {
   require every spot: Spot { amount(spot) == state.cell(block, spot).adds_to(count, ink) }
-  claim adds_to(count, state, block, ink) == range_list(0, tile.spot_count).sum(amount)
+  claim adds_to(count, state, block, ink) == over_spots(amount)
 }
 
 pub proof fn adds_nothing_at_rest(count: Count, state: Planes, block: u32, ink: Ink) {

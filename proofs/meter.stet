@@ -137,7 +137,7 @@ proof fn pending_changes_at(last: Meter, first: Meter, sheet: Sheet, number: Int
   claim pending_at(last.watches, number, Int(shade))
     == pending_at(first.watches, number, Int(shade)) + first.adds_to(entry, sheet, number)
 
-  sums_add(
+  sums.sums_add(
     spot => Int(last.mark(number, spot).is_pending(Int(shade))),
     spot => Int(first.mark(number, spot).is_pending(Int(shade))),
     spot => {
@@ -145,11 +145,6 @@ proof fn pending_changes_at(last: Meter, first: Meter, sheet: Sheet, number: Int
       first.mark(number, spot).adds_to(entry, now.wanted, now.is_showing(sheet.ink.plain))
     },
   )
-}
-
-proof fn sums_add(whole: fn(Int) -> Int, first: fn(Int) -> Int, second: fn(Int) -> Int) {
-  require every spot: Spot { whole(spot) == first(spot) + second(spot) }
-  claim over_spots(whole) == over_spots(first) + over_spots(second)
 }
 
 proof fn still_counts_the_pending(last: Meter, first: Meter, sheet: Sheet) {

@@ -3,10 +3,11 @@ import ../region as regions { ghosts_in, is_due }
 import ../sheet { Sheet }
 import ../tile { Spot, spot_count }
 import ./cell { Measure }
+import ./sums { over_spots }
 
 spec fn left_in_block(sheet: Sheet, number: Int, measure: Measure) -> Int {
   opaque
-  range_list(0, spot_count).sum(spot => left_at(sheet, number, spot, measure))
+  over_spots(spot => left_at(sheet, number, spot, measure))
 }
 
 spec fn left_at(sheet: Sheet, number: Int, spot: Int, measure: Measure) -> Int {
@@ -68,13 +69,13 @@ pub proof fn falls(now: Sheet, was: Sheet, measure: Measure) {
     left(was, measure) - left(now, measure)
       >= left_at(was, number, spot, measure) - left_at(now, number, spot, measure)
   } by {
-    sum_falls(
+    sums.sum_falls(
       spot_count,
       spot,
       it => left_at(now, number, it, measure),
       it => left_at(was, number, it, measure),
     )
-    sum_falls(
+    sums.sum_falls(
       was.block_count,
       number,
       it => left_in_block(now, it, measure),
@@ -85,13 +86,4 @@ pub proof fn falls(now: Sheet, was: Sheet, measure: Measure) {
   prove every number in 0..was.block_count {
     left_in_block(now, number, measure) <= left_in_block(was, number, measure)
   }
-}
-
-proof fn sum_falls(count: Int, at: Int, now: fn(Int) -> Int, was: fn(Int) -> Int) {
-  require 0 <= at < count, every other in 0..count { now(other) <= was(other) }
-  claim range_list(0, count).sum(was) - range_list(0, count).sum(now) >= was(at) - now(at)
-
-  // These go by way of a sum that has only fallen at `at`. The prover seldom finds that itself.
-  sum_differs_at(range_list(0, count), at, was, it => if it == at { now(it) } else { was(it) })
-  sum_le(range_list(0, count), now, it => if it == at { now(it) } else { was(it) })
 }

@@ -1,24 +1,11 @@
 // The lemmas of sweep.stet, most of which are about sums.
 part of sweep
 
-proof fn one_more(done: [Bool], number: Int, amount: fn(Int) -> Int) {
-  require 0 <= number < done.size and not done[number]
-  claim sum_over(done.with_item_at(number, true), amount) == sum_over(done, amount) + amount(number)
-
-  // The prover seldom finds this step itself.
-  sum_differs_at(
-    range_list(0, done.size),
-    number,
-    it => if done.with_item_at(number, true).get(it) == true { amount(it) } else { 0 },
-    it => if done.get(it) == true { amount(it) } else { 0 },
-  )
-}
-
 proof fn settled_blocks_add_nothing(sweep: Sweep) {
   require every number, is_done in sweep.done { is_done or block.is_at_rest(sweep.start, number) }
   claim counts_all(sweep.counts, sweep.start, sweep.done.size, sweep.ink)
 
-  others_are_zero(sweep.done, number => block.busy_regions(sweep.start, number))
+  sums.others_are_zero(sweep.done, number => block.busy_regions(sweep.start, number))
   prove every count: Count {
     sweep.counts.tally(count).sum() == adds_to(count, sweep.start, sweep.done.size, sweep.ink)
   } by {
@@ -28,11 +15,6 @@ proof fn settled_blocks_add_nothing(sweep: Sweep) {
       block.adds_nothing_at_rest(count, sweep.start, u32(number), sweep.ink)
     }
   }
-}
-
-proof fn others_are_zero(done: [Bool], amount: fn(Int) -> Int) {
-  require every number, is_done in done { is_done or amount(number) == 0 }
-  claim sum_over(done, amount) == range_list(0, done.size).sum(amount)
 }
 
 pub proof fn nothing_is_counted_at_rest(state: Planes, block_count: BlockCount, ink: Ink) {

@@ -1,11 +1,6 @@
 // The lemmas of tile.stet, most of which are about sums.
 part of tile
 
-pub proof fn same_amounts(first: fn(Int) -> Int, second: fn(Int) -> Int) {
-  require every spot: Spot { first(spot) == second(spot) }
-  claim range_list(0, spot_count).sum(first) == range_list(0, spot_count).sum(second)
-}
-
 proof fn sum_by_bits<n>(numbers: [Tile; n], from: Int, to: Int) {
   require n == 4
 
@@ -44,4 +39,10 @@ proof fn lane_is_in_one_half(numbers: [Tile; 4], k: Int, half: Half) {
       + (if k / 4 % 2 == half { sum_between(numbers, 32 * k, 32 * k + 32) } else { 0 })
 
   prove every spot in 32 * k..32 * k + 32 { half_of(spot) == k / 4 % 2 }
+}
+
+pub proof fn has_fewer(now: Tile, was: Tile, gone: Spot) {
+  require was.holds(gone) and not now.holds(gone)
+  require every spot: Spot { was.holds(spot) or not now.holds(spot) }
+  claim 0 <= now.count_between(0, spot_count) < was.count_between(0, spot_count)
 }
