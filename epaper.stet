@@ -254,10 +254,11 @@ pub fn Panel.settle(edit self) -> Int {
     }
   }
 
-  ticks = @pass_until_settled()
+  start = @totals.ticks
+  @pass_until_settled()
   @repaint()
   proof sheet.rests_on_its_shades(@sheet)
-  ticks
+  @totals.ticks - start
 }
 
 // Whether nothing more will happen until something is drawn, not even a cleaning.

@@ -21,17 +21,16 @@ fn Panel.pass(edit self, ticks: Size) {
   }
 }
 
-// Lets ticks pass until there's no more work to come, and returns how many that took.
-inline fn Panel.pass_until_settled(edit self) -> Int {
+// Lets ticks pass until there's no more work to come.
+inline fn Panel.pass_until_settled(edit self) {
   claim @ticks_until_work() is none and @sheet.wants_the_same(old @sheet)
   claim if (old self).turns_are_past() { @turns_are_past() }
-  claim if result > 0 { @has_none_pending_at_rest() }
+  claim if @totals.ticks > old @totals.ticks { @has_none_pending_at_rest() }
 
-  start = @totals.ticks
   while @ticks_until_work() is some(wait) {
     invariant @sheet.wants_the_same(old @sheet)
     invariant if (old self).turns_are_past() { @turns_are_past() }
-    invariant if @totals.ticks > start { @has_none_pending_at_rest() }
+    invariant if @totals.ticks > old @totals.ticks { @has_none_pending_at_rest() }
     decreases (
       progress.left(@sheet, :sequences),
       progress.left(@sheet, :ticks),
@@ -40,8 +39,6 @@ inline fn Panel.pass_until_settled(edit self) -> Int {
 
     if wait > 0 { @sleep(wait) } else { @tick() }
   }
-
-  @totals.ticks - start
 }
 
 // None means that there will be no work until something is drawn.
