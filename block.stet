@@ -49,17 +49,18 @@ inline fn phases(state: Planes, block: u32) -> Phases {
   Phases { cleaning: state.load(planes.cleaning, block)[0], up, down }
 }
 
-// Every pixel is white, and at rest.
-pub fn blank_planes(block_count: u32, ink: Ink) -> Planes {
-  claim result.stride >= block_count and result.can_hold(ink.imbalance_limit)
-  claim every block in 0..block_count, spot: Spot { result.cell(block, spot) == Cell.blank(ink) }
+// Every pixel is white, and at rest. The planes are made for the ink's rating, which is the limit
+// that the panel starts with, so they have room for the charge under any limit that's set later.
+pub fn blank_planes(block_count: u32, rated: Ink) -> Planes {
+  claim result.stride >= block_count and result.can_hold(rated.imbalance_limit)
+  claim every block in 0..block_count, spot: Spot { result.cell(block, spot) == Cell.blank(rated) }
 
-  // The limit is the most charge that can be trapped either way, and one more bit has the sign.
-  charge_bits = max(ink.imbalance_limit.bit_width() + 1, planes.least_charge_bits)
+  // The rating is the most charge that can be trapped either way, and one more bit has the sign.
+  charge_bits = max(rated.imbalance_limit.bit_width() + 1, planes.least_charge_bits)
   var state = Planes.new(block_count, charge_bits)
   state.fill(planes.wanted, Int(Shade.white))
   state.fill(planes.goal, Int(Shade.white))
-  state.fill(planes.position, ink.span())
+  state.fill(planes.position, rated.span())
   state
 }
 
@@ -68,15 +69,17 @@ pub type SlicedInk {
   dark: [Tile; 4],
   light: [Tile; 4],
   white: [Tile; 4],
-  least_charge: SlicedCharge,
-  most_charge: SlicedCharge,
+  // A press may take a pixel's charge down to the floor, or up to the ceiling. They don't bound the
+  // charge itself, since a pixel keeps what it trapped under a wider limit until it's cleaned.
+  press_floor: SlicedCharge,
+  press_ceiling: SlicedCharge,
   pub readonly plain: Ink,
 }
   claim every spot: Spot { value_at(@dark, spot) == @plain.position_of(:dark) }
   claim every spot: Spot { value_at(@light, spot) == @plain.position_of(:light) }
   claim every spot: Spot { value_at(@white, spot) == @plain.position_of(:white) }
-  claim @least_charge.amount == @plain.span() - @plain.imbalance_limit
-  claim @most_charge.amount == @plain.imbalance_limit
+  claim @press_floor.amount == @plain.span() - @plain.imbalance_limit
+  claim @press_ceiling.amount == @plain.imbalance_limit
 
 pub fn SlicedInk.new(ink: Ink) -> SlicedInk {
   claim result.plain == ink
@@ -86,8 +89,8 @@ pub fn SlicedInk.new(ink: Ink) -> SlicedInk {
     dark: repeated<4>(ink.position_of(:dark)),
     light: repeated<4>(ink.position_of(:light)),
     white: repeated<4>(ink.position_of(:white)),
-    least_charge: SlicedCharge.new(i8(ink.span() - ink.imbalance_limit)),
-    most_charge: SlicedCharge.new(i8(ink.imbalance_limit)),
+    press_floor: SlicedCharge.new(i8(ink.span() - ink.imbalance_limit)),
+    press_ceiling: SlicedCharge.new(i8(ink.imbalance_limit)),
   }
 }
 
@@ -347,29 +350,32 @@ inline fn out_of_room(state: Planes, block: u32, wanted: [Tile; 2], ink: SlicedI
     result.holds(spot) == state.cell(block, spot).is_out_of_room(value_at(wanted, spot), ink.plain)
   }
 
-  // Black and white take a press, for which there has to be room under the limit.
-  is_gray = wanted[0].xor(wanted[1])
-  high = state.charged_above(ink.most_charge, block, or_at: wanted[0].among(wanted[1]))
-  at_walls = wanted[0].choose(high, state.charged_to(ink.least_charge, block)).minus(is_gray)
-  if high.among(is_gray).is_empty() { return at_walls }
+  // These are the pixels whose charge would be past the floor or the ceiling, once any press is
+  // added. A sequence to black can only pass the floor, and any other only the ceiling.
+  (to_white, to_gray) = (wanted[0].among(wanted[1]), wanted[0].xor(wanted[1]))
+  over_ceiling = state.charged_above(ink.press_ceiling, block, or_at: to_white)
+  under_floor = state.charged_to(ink.press_floor, block)
+  overcharged = wanted[0].plus(wanted[1]).choose(over_ceiling, under_floor)
+  if over_ceiling.among(to_gray).is_empty() { return overcharged }
 
-  // Only a pixel that was charged under a wider limit can lack the room for a gray.
-  for_dark = too_charged_for(:dark, state, block, ink.plain)
-  for_light = too_charged_for(:light, state, block, ink.plain)
-  at_walls.plus(wanted[0].choose(for_dark, for_light).among(is_gray))
+  // A gray stops short of the white wall, so a pixel that's over the ceiling may still have room
+  // for it. There are only such pixels after the limit has been lowered.
+  for_dark = with_room_at(:dark, state, block, ink.plain)
+  for_light = with_room_at(:light, state, block, ink.plain)
+  overcharged.minus(wanted[0].choose(for_dark, for_light).among(to_gray))
 }
 
-// The pixels whose imbalance would be above the limit if their particles lay at a shade.
-inline fn too_charged_for(shade: Shade, state: Planes, block: u32, ink: Ink) -> Tile {
+// The pixels whose imbalance would be no more than the limit if their particles lay at a shade.
+inline fn with_room_at(shade: Shade, state: Planes, block: u32, ink: Ink) -> Tile {
   require block < state.stride
   claim every spot: Spot {
     imbalance = state.cell(block, spot).charge + ink.position_of(shade) - ink.span()
-    result.holds(spot) == (imbalance > ink.imbalance_limit)
+    result.holds(spot) == (imbalance <= ink.imbalance_limit)
   }
 
   most = ink.imbalance_limit + ink.span() - ink.position_of(shade)
-  if most >= 1 << (state.charge_bits - 1) { return Tile.empty() }  // No plane holds so much.
-  state.charged_above(SlicedCharge.new(i8(most)), block, or_at: Tile.empty())
+  if most >= 1 << (state.charge_bits - 1) { return Tile.full() }  // No plane holds so much.
+  Tile.full().minus(state.charged_above(SlicedCharge.new(i8(most)), block, or_at: Tile.empty()))
 }
 
 // Leaves a ghost on those of the pixels that can hold another, and returns whether there were any.
@@ -655,14 +661,14 @@ internal inline fn can_keep_to(state: Planes, block: u32, ink: SlicedInk) -> Boo
   proved require every spot: Spot {
     now = state.cell(block, spot)
     now.can_keep_to(ink.plain)
-      or not (ink.least_charge.amount <= now.charge <= ink.most_charge.amount)
+      or not (ink.press_floor.amount <= now.charge <= ink.press_ceiling.amount)
   }
 
   claim result == every spot: Spot { state.cell(block, spot).can_keep_to(ink.plain) }
 
   // Any pixel can if that limit would have let its charge in, so few blocks need a closer look.
-  enough = state.charged_above(ink.least_charge, block, or_at: Tile.full())
-  too_much = state.charged_above(ink.most_charge, block, or_at: Tile.empty())
+  enough = state.charged_above(ink.press_floor, block, or_at: Tile.full())
+  too_much = state.charged_above(ink.press_ceiling, block, or_at: Tile.empty())
   doubtful = Tile.full().minus(enough).plus(too_much)
   if doubtful.is_empty() { return true }
 

@@ -20,7 +20,7 @@ pub const due = Field<1> { first_plane: 7 }
 pub const position = Field<4> { first_plane: 8 }
 pub const ghosts = Field<4> { first_plane: 12 }
 
-// The charge comes last, since it only gets its last two planes if the ink's limit calls for them.
+// The charge comes last, since it only gets its last two planes if the ink's rating calls for them.
 const first_charge_plane = 16
 
 pub const least_charge_bits = 6

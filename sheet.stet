@@ -1,5 +1,5 @@
-// All of a panel's pixels, and the three things that can happen to them: drawing, being chosen for
-// cleaning, and a tick.
+// All of a panel's pixels, and the four things that can happen to them: a new limit, a drawing,
+// being chosen for cleaning, and a tick.
 part proofs/sheet
 
 import cpu/simd512

@@ -74,6 +74,10 @@ pub spec fn Cell.is_sound(self, ink: Ink) -> Bool {
 }
 
 // Between ticks a quick sequence has had a pulse, so it's off the wall that's behind it.
+//
+// `takes_a_limit` needs this. The charge has the sequence's press in it already, so a cell that was
+// still at that wall could be one past a new limit with a charge that the limit lets in. It can't
+// be part of `is_sound`, which also has to hold within a tick, between a start and its first pulse.
 pub spec fn Cell.has_set_off(self, ink: Ink) -> Bool {
   @cleaning or @up == @down or @position != if @up { 0 } else { ink.span() }
 }
