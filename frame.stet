@@ -56,7 +56,7 @@ pub inline fn paint(edit grays: [u8], sheet: Sheet, block: u32) {
     top,
     positions: nibbles(sheet.planes.load(planes.position, block)),
     ghosts: nibbles(sheet.planes.load(planes.ghosts, block)),
-    speed: sheet.ink.plain.ticks_per_shade,
+    ticks_per_shade: sheet.ink.plain.ticks_per_shade,
   }
 
   (columns, rows) = (min(block_width, sheet.grid.width - left), min(side, sheet.grid.height - top))
@@ -83,11 +83,11 @@ data Patch {
   top: u16,
   positions: Nibbles,
   ghosts: Nibbles,
-  speed: TicksPerShade,
+  ticks_per_shade: TicksPerShade,
 }
 
 spec fn Patch.gray_at(self, x: Column, y: Row) -> u8 {
-  gray.of_pixel(nibble_at(@positions, x, y), nibble_at(@ghosts, x, y), @speed)
+  gray.of_pixel(nibble_at(@positions, x, y), nibble_at(@ghosts, x, y), @ticks_per_shade)
 }
 
 // Paints its first few columns and rows.
@@ -98,7 +98,7 @@ inline fn Patch.paint(self, edit grays: [u8], columns: Size, rows: Size) {
   claim @has_painted(grays, old grays, columns, rows, band_height)
 
   for y in 0..band_height {
-    both = gray.of_rows(@positions[y % 4], @ghosts[y % 4], y / 4, @speed).bytes
+    both = gray.of_rows(@positions[y % 4], @ghosts[y % 4], y / 4, @ticks_per_shade).bytes
 
     if y < rows {
       put_row<0>(edit grays, @grid, @left, @top + y, both, columns)

@@ -16,8 +16,8 @@ pub inline fn nibble_of(byte: u8, which: NibbleIndex) -> Nibble {
 const middle_gray = 128
 
 // No position is past the white wall, but the tables below need an entry for each.
-fn clean_gray(position: Nibble, speed: TicksPerShade) -> u8 {
-  u8(255 * min(Int(position), 3 * speed) / (3 * speed))
+fn clean_gray(position: Nibble, ticks_per_shade: TicksPerShade) -> u8 {
+  u8(255 * min(Int(position), 3 * ticks_per_shade) / (3 * ticks_per_shade))
 }
 
 // Each ghost takes a pixel a 32nd of the way to the middle gray.
@@ -25,18 +25,18 @@ fn faded(clean: u8, ghosts: Nibble) -> u8 {
   u8((Int(clean) * (32 - ghosts) + middle_gray * Int(ghosts)) / 32)
 }
 
-fn gray_of(position: u8, ghosts: u8, which: NibbleIndex, speed: TicksPerShade) -> u8 {
-  faded(clean_gray(nibble_of(position, which), speed), nibble_of(ghosts, which))
+fn gray_of(position: u8, ghosts: u8, which: NibbleIndex, ticks_per_shade: TicksPerShade) -> u8 {
+  faded(clean_gray(nibble_of(position, which), ticks_per_shade), nibble_of(ghosts, which))
 }
 
-pub spec fn of_pixel(position: Int, ghosts: Int, speed: TicksPerShade) -> u8 {
+pub spec fn of_pixel(position: Int, ghosts: Int, ticks_per_shade: TicksPerShade) -> u8 {
   opaque
 
   // Clean ink is fully black at one wall, and fully white at the other.
   claim if ghosts == 0 and position == 0 { result == 0 }
-  claim if ghosts == 0 and position == 3 * speed { result == 255 }
+  claim if ghosts == 0 and position == 3 * ticks_per_shade { result == 255 }
 
-  faded(clean_gray(u8(position.clamp(0, 15)), speed), u8(ghosts.clamp(0, 15)))
+  faded(clean_gray(u8(position.clamp(0, 15)), ticks_per_shade), u8(ghosts.clamp(0, 15)))
 }
 
 // Returns a gray for each byte, from the same nibble of its position and of its ghosts.
@@ -44,12 +44,15 @@ pub inline fn of_rows(
   positions: Tile,
   ghosts: Tile,
   which: NibbleIndex,
-  speed: TicksPerShade,
+  ticks_per_shade: TicksPerShade,
 ) -> Tile {
-  claim result == Tile.of(k => gray_of(positions.bytes[k], ghosts.bytes[k], which, speed))
+  claim result == Tile.of(k => gray_of(positions.bytes[k], ghosts.bytes[k], which, ticks_per_shade))
   claim every k in 0..64 {
-    result.bytes[k]
-      == of_pixel(nibble_of(positions.bytes[k], which), nibble_of(ghosts.bytes[k], which), speed)
+    result.bytes[k] == of_pixel(
+      nibble_of(positions.bytes[k], which),
+      nibble_of(ghosts.bytes[k], which),
+      ticks_per_shade,
+    )
   }
 
   claim never panics
@@ -57,22 +60,23 @@ pub inline fn of_rows(
 
   // Without AVX-512, a lookup in a table this large is five times slower than the arithmetic.
   if has_avx512() {
-    looked_up(positions, ghosts, which, speed)
+    looked_up(positions, ghosts, which, ticks_per_shade)
   } else {
-    multiplied(positions, ghosts, which, speed)
+    multiplied(positions, ghosts, which, ticks_per_shade)
   }
 }
 
-// For each speed of ink, a gray by 16 * ghosts + position. Each half is as much as a lookup can
-// take.
+// For each `ticks_per_shade`, a gray by 16 * ghosts + position. Each half is as much as a lookup
+// can take.
 const few_ghosts: [[u8; 128]; 5] = grays_from(0)
 const many_ghosts: [[u8; 128]; 5] = grays_from(8)
 
 fn grays_from(ghosts: Nibble) -> [[u8; 128]; 5] {
   var grays = [[u8(0); 128]; 5]
-  for speed in 1..=5 {
+  for ticks_per_shade in 1..=5 {
     for at in 0..128 {
-      grays[speed - 1][at] = gray_of(u8(at % 16), ghosts + u8(at / 16), 0, speed)
+      grays[ticks_per_shade - 1][at] =
+        gray_of(u8(at % 16), ghosts + u8(at / 16), 0, ticks_per_shade)
     }
   }
 
@@ -83,20 +87,20 @@ inline fn looked_up(
   positions: Tile,
   ghosts: Tile,
   which: NibbleIndex,
-  speed: TicksPerShade,
+  ticks_per_shade: TicksPerShade,
 ) -> Tile {
   claim every k in 0..64 {
-    result.bytes[k] == gray_of(positions.bytes[k], ghosts.bytes[k], which, speed)
+    result.bytes[k] == gray_of(positions.bytes[k], ghosts.bytes[k], which, ticks_per_shade)
   }
 
   // A lookup is only vectorized if its table is a local array.
-  (few, many) = (copy few_ghosts[speed - 1], copy many_ghosts[speed - 1])
+  (few, many) = (copy few_ghosts[ticks_per_shade - 1], copy many_ghosts[ticks_per_shade - 1])
   (a, b) = (copy positions.bytes, copy ghosts.bytes)
   both = Tile.of(k => joined(a[k], b[k], which))
   prove every k in 0..64 {
-    table_entry(both.bytes[k], speed) == gray_of(a[k], b[k], which, speed)
+    table_entry(both.bytes[k], ticks_per_shade) == gray_of(a[k], b[k], which, ticks_per_shade)
   } by {
-    tables_are_right(a[k], b[k], which, speed)
+    tables_are_right(a[k], b[k], which, ticks_per_shade)
   }
 
   Tile.of(k => {
@@ -109,14 +113,14 @@ inline fn joined(position: u8, ghosts: u8, which: NibbleIndex) -> u8 {
   if which == 0 { (position & 15) | (ghosts <<% 4) } else { (position >> 4) | (ghosts & 0xf0) }
 }
 
-// For each speed of ink, how far each position is from the middle gray, as a signed byte.
+// For each `ticks_per_shade`, how far each position is from the middle gray, as a signed byte.
 const contrasts: [[u8; 16]; 5] = all_contrasts()
 
 fn all_contrasts() -> [[u8; 16]; 5] {
   var found = [[u8(0); 16]; 5]
-  for speed in 1..=5 {
+  for ticks_per_shade in 1..=5 {
     for position in 0..16 {
-      found[speed - 1][position] = clean_gray(u8(position), speed) ^ 128
+      found[ticks_per_shade - 1][position] = clean_gray(u8(position), ticks_per_shade) ^ 128
     }
   }
 
@@ -127,18 +131,18 @@ inline fn multiplied(
   positions: Tile,
   ghosts: Tile,
   which: NibbleIndex,
-  speed: TicksPerShade,
+  ticks_per_shade: TicksPerShade,
 ) -> Tile {
   claim every k in 0..64 {
-    result.bytes[k] == gray_of(positions.bytes[k], ghosts.bytes[k], which, speed)
+    result.bytes[k] == gray_of(positions.bytes[k], ghosts.bytes[k], which, ticks_per_shade)
   }
 
-  by_position = copy contrasts[speed - 1]
+  by_position = copy contrasts[ticks_per_shade - 1]
   found = Tile.of(k => by_position[Int(nibble_of(positions.bytes[k], which))])
   prove every k in 0..64 {
-    found.bytes[k] == clean_gray(nibble_of(positions.bytes[k], which), speed) ^ 128
+    found.bytes[k] == clean_gray(nibble_of(positions.bytes[k], which), ticks_per_shade) ^ 128
   } by {
-    contrasts_are_right(nibble_of(positions.bytes[k], which), speed)
+    contrasts_are_right(nibble_of(positions.bytes[k], which), ticks_per_shade)
   }
 
   fade(found, ghosts, which)

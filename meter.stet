@@ -58,7 +58,7 @@ pub spec fn Meter.follows(self, sheet: Sheet) -> Bool {
 
   @window.panel == sheet.grid
     and @lists_its_work(sheet)
-    and @can_keep_waiting(sheet)
+    and @can_stay_pending(sheet)
     and @counts_the_pending()
 }
 
@@ -71,16 +71,16 @@ spec fn Meter.lists_its_work(self, sheet: Sheet) -> Bool {
 }
 
 // No pending update has shown yet, and none will be too old for its age to be held.
-spec fn Meter.can_keep_waiting(self, sheet: Sheet) -> Bool {
+spec fn Meter.can_stay_pending(self, sheet: Sheet) -> Bool {
   every number in 0..@watches.size, spot: Spot {
     now = @mark(number, spot)
     now.age == 0
       or (now.is_measured
-        and @cell(sheet, number, spot).can_keep_waiting(now.shade, now.age, sheet.ink.plain))
+        and @cell(sheet, number, spot).can_stay_pending(now.shade, now.age, sheet.ink.plain))
   }
 }
 
-// The updates that the report calls pending are just those that the pixels are waiting for.
+// The updates that the report calls pending are just those that the pixels have yet to show.
 spec fn Meter.counts_the_pending(self) -> Bool {
   every shade: Shade {
     @report.at(Entry { shade, kind: :pending }) == pending_in(@watches, Int(shade))
@@ -193,7 +193,7 @@ internal simd fn Meter.note_drawing(
   claim @follows(sheet) and @is_unchanged(old self)
 
   simd512.enable()
-  proof keeps_waiting_through_a_drawing(self, drawing, sheet, earlier)
+  proof stays_pending_through_a_drawing(self, drawing, sheet, earlier)
   clip = sheet.grid.clip(drawing.area()) else return
   Window { first_row, first_column, grid, .. } = @window
   top = max(clip.rows.from / side - first_row, 0)

@@ -171,7 +171,7 @@ pub spec fn is_showing(now: Pixel, ink: Ink) -> Bool {
   now.wanted == now.goal and now.position == ink.position_of(now.wanted) and not will_leave
 }
 
-// A measure that falls with every tick. Each weight is more than all that can follow it.
+// A countdown that falls with every tick. Each weight is more than all that can follow it.
 pub spec fn work_left(now: Pixel, ink: Ink) -> Int {
   trapped = now.imbalance + ink.span() - now.position
   distance = (now.position - ink.position_of(now.goal)).abs()

@@ -108,15 +108,15 @@ internal inline fn Watch.tick(
       )
   }
 
-  (updated, waiting) = (@updated(wanted), @ages.pending())
+  (updated, was_pending) = (@updated(wanted), @ages.pending())
   if not updated.is_empty() {
     count_updates(updated, wanted, edit report)
-    count_missed(updated.among(waiting), @seen, edit report)
+    count_missed(updated.among(was_pending), @seen, edit report)
     @seen = select(updated, wanted, @seen)
     @ages.clear(updated)
   }
 
-  pending = waiting.plus(updated)
+  pending = was_pending.plus(updated)
   @ages.add_one(pending)
   prove every spot: Spot {
     @mark(spot) == (old self).mark(spot).aged(value_at(wanted, spot))
@@ -134,7 +134,7 @@ internal inline fn Watch.tick(
       spot => (old self).mark(spot).adds_to(entry, value_at(wanted, spot), showing.holds(spot)),
       updated,
       spot => entry.gain_by_update(value_at(wanted, spot)),
-      updated.among(waiting),
+      updated.among(was_pending),
       spot => entry.gain_by_missing(value_at(old @seen, spot)),
       shown,
       spot => @gain_by_showing(entry, spot),

@@ -22,17 +22,18 @@ pub type WorkList {
   claim @word_count == @words.count(bits => bits != 0)
   claim every place, word in @queue {
     word < @words.size
-      and (turn_of(place, @front, @queue.size) >= @word_count
+      and (distance_from_front(place, @front, @queue.size) >= @word_count
         or (@words[word] != 0 and @places[word] == place))
   }
   claim every word, place in @places {
     place < @queue.size
       and (@words[word] == 0
-        or (turn_of(place, @front, @queue.size) < @word_count and @queue[place] == word))
+        or (distance_from_front(place, @front, @queue.size) < @word_count
+          and @queue[place] == word))
   }
 
 // How far a place in the queue is from its front.
-spec fn turn_of(place: Int, front: Int, size: Int) -> Int {
+spec fn distance_from_front(place: Int, front: Int, size: Int) -> Int {
   if place >= front { place - front } else { place + size - front }
 }
 
@@ -60,7 +61,7 @@ pub spec fn WorkList.has_before(self, block: Int, at: Int) -> Bool {
   claim if result { @has(block) and at > 0 }
   claim if @has(block) and at >= @word_count { result }
 
-  @has(block) and turn_of(@places.get(block / 64) else 0, @front, @queue.size) < at
+  @has(block) and distance_from_front(@places.get(block / 64) else 0, @front, @queue.size) < at
 }
 
 // Whether a block is one of those that some bits of a word stand for.

@@ -1,4 +1,4 @@
-// The slow model's report, from the ticket's words. It has the same names as the package's, so that
+// The slow model's report, which shares no code with the package's. It has the same names, so that
 // the demo can run on either.
 import epaper { Shade }
 

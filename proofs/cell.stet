@@ -2,6 +2,7 @@
 // link between the two statements of the ink: block.stet is proved to step each Cell as this says,
 // and that's proved to be the step of the plain pixel.
 import ../pixel { ImbalanceLimit, Ink, Phase, Pixel, Shade }
+import ../report { max_delay }
 import ../totals { Count }
 
 // The fields are those of planes.stet.
@@ -264,12 +265,20 @@ pub spec fn Cell.is_showing(self, ink: Ink) -> Bool {
   not @is_waiting() and @is_at_goal(ink) and not is_leaving
 }
 
+// The slowest ink's span, and the most charge that any ink can trap.
+const widest_span = Ink { ticks_per_shade: 5 }.span()
+const most_charge = 127
+
+// The worst case is two cleaning sequences. Each crosses the span up to three times and is allowed
+// three ticks more, and the first has the charge to pay back. It's well within `max_delay`.
+const longest_delay = 2 * (3 + 3 * widest_span) + most_charge
+
 // It shows what's wanted in fewer ticks than this, even if it's made due meanwhile. At worst, it
 // finishes one sequence and then cleans itself, and only one of the two has charge to pay back.
 pub spec fn Cell.most_delay(self, ink: Ink) -> Int {
   opaque
 
-  claim if @is_sound(ink) { 1 <= result <= 225 }
+  claim if @is_sound(ink) { 1 <= result <= longest_delay }
 
   in_this_sequence = match @phase() {
     :idle => 1
@@ -283,30 +292,30 @@ pub spec fn Cell.most_delay(self, ink: Ink) -> Int {
   in_this_sequence + if @is_waiting() { in_the_next } else { 0 }
 }
 
-// Whether an update to a shade can still be pending at some age, and will show by the age of 255.
-pub spec fn Cell.can_keep_waiting(self, shade: Int, age: Int, ink: Ink) -> Bool {
+// Whether an update to a shade can still be pending at some age, and will show within `max_delay`.
+pub spec fn Cell.can_stay_pending(self, shade: Int, age: Int, ink: Ink) -> Bool {
   opaque
   asked = Cell { ..self, wanted: shade, due: false }
-  not asked.is_showing(ink) and age + asked.most_delay(ink) <= 255
+  not asked.is_showing(ink) and age + asked.most_delay(ink) <= max_delay
 }
 
-pub proof fn a_tick_shortens_the_wait(now: Cell, age: Int, ink: Ink) {
-  require now.is_sound(ink), age == 0 or now.can_keep_waiting(now.wanted, age, ink)
-  claim age < 255
+pub proof fn a_tick_shortens_the_delay(now: Cell, age: Int, ink: Ink) {
+  require now.is_sound(ink), age == 0 or now.can_stay_pending(now.wanted, age, ink)
+  claim age < max_delay
   claim now.stepped(ink).is_showing(ink)
-    or now.stepped(ink).can_keep_waiting(now.wanted, age + 1, ink)
+    or now.stepped(ink).can_stay_pending(now.wanted, age + 1, ink)
 }
 
-// Two measures that show that a panel settles. Choosing a region lowers the first, and a tick
+// Two countdowns that show that a panel settles. Choosing a region lowers the first, and a tick
 // lowers the second without raising the first.
-pub type Measure = sequences | ticks
+pub type Countdown = sequences | ticks
 
-pub spec fn Cell.left(self, measure: Measure, ink: Ink) -> Int {
+pub spec fn Cell.left(self, countdown: Countdown, ink: Ink) -> Int {
   opaque
 
   claim if @is_sound(ink) { result >= 0 }
 
-  match measure {
+  match countdown {
     :sequences => 2 * Int(@is_waiting()) + Int(@ghosts > 0 and not @due)
     :ticks => pixel.work_left(@pixel(ink), ink)
   }

@@ -46,16 +46,16 @@ proof fn none_is_pending(watches: [Watch]) {
   }
 }
 
-proof fn keeps_waiting_through_a_drawing(meter: Meter, drawing: Drawing, now: Sheet, was: Sheet) {
+proof fn stays_pending_through_a_drawing(meter: Meter, drawing: Drawing, now: Sheet, was: Sheet) {
   require meter.follows(was), now.is_like(was), now.has_drawn(drawing, was)
-  claim meter.can_keep_waiting(now)
+  claim meter.can_stay_pending(now)
 }
 
 pub proof fn follows_through_choosing(meter: Meter, chosen: SpecSet<Int>, now: Sheet, was: Sheet) {
   require meter.follows(was), now.is_like(was), now.has_made_due(chosen, was)
   claim meter.follows(now)
 
-  prove meter.can_keep_waiting(now)
+  prove meter.can_stay_pending(now)
   prove meter.lists_its_work(now)
 }
 
@@ -63,7 +63,7 @@ pub proof fn follows_through_a_new_limit(meter: Meter, now: Sheet, was: Sheet) {
   require meter.follows(was), now.has_taken(now.ink.plain.imbalance_limit, was)
   claim meter.follows(now)
 
-  prove meter.can_keep_waiting(now)
+  prove meter.can_stay_pending(now)
   prove meter.lists_its_work(now)
 }
 
@@ -77,20 +77,20 @@ proof fn is_ready_to_tick(meter: Meter, now: Sheet, was: Sheet) {
       meter.cell(now, number, spot).is_showing(now.ink.plain),
     )
     next.age == 0
-      or meter.cell(now, number, spot).can_keep_waiting(next.shade, next.age, now.ink.plain)
+      or meter.cell(now, number, spot).can_stay_pending(next.shade, next.age, now.ink.plain)
   }
 
   prove every number in 0..meter.watches.size, spot: Spot {
     stepped = meter.cell(now, number, spot)
     aged = meter.mark(number, spot).aged(stepped.wanted)
     aged.age == 0
-      or (aged.age <= 255
+      or (aged.age <= report.max_delay
         and (stepped.is_showing(now.ink.plain)
-          or stepped.can_keep_waiting(aged.shade, aged.age, now.ink.plain)))
+          or stepped.can_stay_pending(aged.shade, aged.age, now.ink.plain)))
   } by {
     aged = meter.mark(number, spot).aged(meter.cell(was, number, spot).wanted)
     if aged.age > 0 {
-      cell.a_tick_shortens_the_wait(meter.cell(was, number, spot), aged.age - 1, now.ink.plain)
+      cell.a_tick_shortens_the_delay(meter.cell(was, number, spot), aged.age - 1, now.ink.plain)
     }
   }
 }
@@ -176,7 +176,7 @@ proof fn catches_up(last: Meter, first: Meter, now: Sheet, was: Sheet) {
   has_ticked_all(last, first, now)
   still_counts_the_pending(last, first, now)
   prove every number in 0..last.watches.size { last.has_ticked_at(first, now, number) }
-  prove last.can_keep_waiting(now)
+  prove last.can_stay_pending(now)
   prove last.lists_its_work(now)
   if now.unsettled.is_empty() {
     prove every number in 0..last.watches.size, spot: Spot { last.mark(number, spot).age == 0 } by {

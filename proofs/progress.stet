@@ -2,25 +2,25 @@
 import ../region as regions { ghosts_in, is_due }
 import ../sheet { Sheet }
 import ../tile { Spot, spot_count }
-import ./cell { Measure }
+import ./cell { Countdown }
 import ./sums { over_spots }
 
-spec fn left_in_block(sheet: Sheet, number: Int, measure: Measure) -> Int {
+spec fn left_in_block(sheet: Sheet, number: Int, countdown: Countdown) -> Int {
   opaque
-  over_spots(spot => left_at(sheet, number, spot, measure))
+  over_spots(spot => left_at(sheet, number, spot, countdown))
 }
 
-spec fn left_at(sheet: Sheet, number: Int, spot: Int, measure: Measure) -> Int {
-  max(sheet.planes.cell(number, spot).left(measure, sheet.ink.plain), 0)
+spec fn left_at(sheet: Sheet, number: Int, spot: Int, countdown: Countdown) -> Int {
+  max(sheet.planes.cell(number, spot).left(countdown, sheet.ink.plain), 0)
 }
 
-// The sum of a measure over all the pixels.
-pub spec fn left(sheet: Sheet, measure: Measure) -> Int {
+// The sum of a countdown over all the pixels.
+pub spec fn left(sheet: Sheet, countdown: Countdown) -> Int {
   opaque
 
   claim result >= 0
 
-  range_list(0, sheet.block_count).sum(number => left_in_block(sheet, number, measure))
+  range_list(0, sheet.block_count).sum(number => left_in_block(sheet, number, countdown))
 }
 
 pub spec fn has_less_left(now: Sheet, was: Sheet) -> Bool {
@@ -57,33 +57,33 @@ pub proof fn by_choosing(now: Sheet, was: Sheet, chosen: SpecSet<Int>, region: I
   }
 }
 
-// A measure falls by at least as much as it does at any one pixel, if it rises at none.
-pub proof fn falls(now: Sheet, was: Sheet, measure: Measure) {
+// A countdown falls by at least as much as it does at any one pixel, if it rises at none.
+pub proof fn falls(now: Sheet, was: Sheet, countdown: Countdown) {
   require now.is_like(was)
   require every number in 0..was.block_count, spot: Spot {
-    left_at(now, number, spot, measure) <= left_at(was, number, spot, measure)
+    left_at(now, number, spot, countdown) <= left_at(was, number, spot, countdown)
   }
 
-  claim left(now, measure) <= left(was, measure)
+  claim left(now, countdown) <= left(was, countdown)
   claim every number in 0..was.block_count, spot: Spot {
-    left(was, measure) - left(now, measure)
-      >= left_at(was, number, spot, measure) - left_at(now, number, spot, measure)
+    left(was, countdown) - left(now, countdown)
+      >= left_at(was, number, spot, countdown) - left_at(now, number, spot, countdown)
   } by {
     sums.sum_falls(
       spot_count,
       spot,
-      it => left_at(now, number, it, measure),
-      it => left_at(was, number, it, measure),
+      it => left_at(now, number, it, countdown),
+      it => left_at(was, number, it, countdown),
     )
     sums.sum_falls(
       was.block_count,
       number,
-      it => left_in_block(now, it, measure),
-      it => left_in_block(was, it, measure),
+      it => left_in_block(now, it, countdown),
+      it => left_in_block(was, it, countdown),
     )
   }
 
   prove every number in 0..was.block_count {
-    left_in_block(now, number, measure) <= left_in_block(was, number, measure)
+    left_in_block(now, number, countdown) <= left_in_block(was, number, countdown)
   }
 }
