@@ -20,9 +20,7 @@
 - The supply is on in any tick in which a pixel is in a sequence, including its rest. One tick with none switches it off.
 - A cleaning sequence that ends on white shows white as soon as its white flash reaches the wall. One that ends on black only shows black when it lands.
 - A report counts a missed update under the shade that it asked for, and not under the one that replaced it.
-- Only ticks change a report, including those in which the supply is off. So if taking back a request settles the panel, `settle` lets no tick pass, and that request's update stays pending until one does. That tick counts it as missed, and the taking back as an update with a delay of 1. A tick only looks at a settled region to count such an update.
-- A panel is 1 to 65,535 pixels each way, and takes about 4 bytes a pixel, including its current frame. Drawing off its edges is clipped.
-- `ticks_per_shade` is 1 to 5, and `imbalance_limit` is 3 to 127.
+- A tick with the supply off changes a report too. So if taking back a request settles the panel while its update is pending, the next tick counts that update as missed, and the taking back as an update with a delay of 1. A tick only looks at a settled region to count such an update.
 - A limit's range is checked first, for a new panel or a running one. So a limit under 3 panics, and only one that's 3 or more, but under three times `ticks_per_shade`, is refused as too tight.
 - A total, or a count in a report, that would reach 2^63 panics, and never wraps. Only ticks can get there in practice, by 128 of the longest `advance`.
 - In `Picture.parse`, spaces and the ends of short lines are clear, and an unknown symbol is refused. A picture with no columns has a height of 0.

@@ -15,21 +15,19 @@ cd game
 stet add ../epaper watch/epaper
 rm -f src/main.tests
 
-build_example() {
-  awk -v wanted="$1" '/^```/ { inside = $0 == "```stet" && ++count == wanted; next } inside' \
-    "$package/README.md" > src/main.stet
+# Prints one of README.md's fenced blocks, by its language and its place among those.
+block() {
+  awk -v fence='```'"$1" -v wanted="$2" \
+    '/^```/ { inside = $0 == fence && ++count == wanted; next } inside' "$package/README.md"
+}
+
+# Each example has to print just the text that follows it.
+examples=$(grep -c '^```stet$' "$package/README.md")
+for example in $(seq "$examples"); do
+  block stet "$example" > src/main.stet
   stet needs src/main.stet --fix
   stet prove
   stet build
-}
-
-build_example 1
-tmp/main | grep -x 'clean after 145 more ticks'
-
-build_example 2
-tmp/main > verdicts.txt
-sed -n 's/^    \([0-9]: \)/\1/p' "$package/README.md" | diff - verdicts.txt
-
-build_example 3
-tmp/main > day.txt
-sed -n -E 's/^    ((face|game|refused): )/\1/p' "$package/README.md" | diff - day.txt
+  tmp/main > printed.txt
+  block text "$example" | diff - printed.txt
+done
