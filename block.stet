@@ -546,6 +546,8 @@ inline fn clean(
   white_done = end_flashes(state, block, edit phase, places)
   has_wiped = not white_done.is_empty()
   if has_wiped { wipe_ghosts(edit state, block, white_done, edit counts) }
+
+  // That's the flashes done, and the landing comes next.
   prove every spot: Spot {
     phase.cell(state, block, spot) == (old phase).cell(old state, block, spot).flashed(ink.plain)
   }

@@ -142,6 +142,7 @@ inline fn multiplied(
   prove every k in 0..64 {
     found.bytes[k] == clean_gray(nibble_of(positions.bytes[k], which), ticks_per_shade) ^ 128
   } by {
+    // The table has the clean gray of each position.
     contrasts_are_right(nibble_of(positions.bytes[k], which), ticks_per_shade)
   }
 

@@ -13,6 +13,8 @@ fn Panel.pass(edit self, ticks: Size) {
     invariant @sheet.wants_the_same(old @sheet)
       and @totals.ticks + left == old @totals.ticks + ticks
     invariant if (old self).turns_are_past() { @turns_are_past() }
+
+    // Only a tick decides an update, so this holds once the first has passed.
     invariant if left < ticks { @has_none_pending_at_rest() }
 
     asleep = min(@ticks_until_work() else left, left)

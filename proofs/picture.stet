@@ -12,9 +12,7 @@ proof fn has_another_band(now: Picture, earlier: Picture, grays: [u8], top: Int)
   width = now.width
 
   // The rows above the band are as they were, since their bytes come before its first.
-  prove every y in 0..top, x in 0..width { now.shade_at(x, y) == earlier.shade_at(x, y) } by {
-    prove y / band_height * width + x < top / band_height * width
-  }
+  prove every y in 0..top, x in 0..width { now.shade_at(x, y) == earlier.shade_at(x, y) }
 
   prove every y in top..min(top + band_height, now.height), x in 0..width {
     now.shade_at(x, y) == shade_of(Int(grays.get(y * width + x) else 0) / 64)

@@ -61,7 +61,6 @@ pub proof fn rests_on_its_shades(settled: Sheet) {
     now = settled.planes.cell(number, spot)
     now.position == now.wanted * settled.ink.plain.ticks_per_shade
   } by {
-    prove not settled.unsettled.has(number)
     cell.rests_on_its_shade(settled.planes.cell(number, spot), settled.ink.plain)
   }
 }

@@ -76,7 +76,9 @@ pub proof fn sum_falls(count: Int, at: Int, now: fn(Int) -> Int, was: fn(Int) ->
   require 0 <= at < count, every other in 0..count { now(other) <= was(other) }
   claim range_list(0, count).sum(was) - range_list(0, count).sum(now) >= was(at) - now(at)
 
-  // These go by way of a sum that has only fallen at `at`. The prover seldom finds that itself.
+  // This goes by way of a sum that has only fallen at `at`. The prover seldom finds that itself.
   sum_differs_at(range_list(0, count), at, was, it => if it == at { now(it) } else { was(it) })
+
+  // The new sum is no more than that one.
   sum_le(range_list(0, count), now, it => if it == at { now(it) } else { was(it) })
 }
