@@ -76,6 +76,21 @@ fn Panel.tick(edit self) {
     meter.follows_through_choosing(it.value, @cleaner.just_chosen, middle, old @sheet)
   }
 
+  @sleep_or_work()
+  proof sheet.counts_by_pixel(old @sheet, @cleaner.just_chosen, middle, @sheet)
+}
+
+// The rest of a tick, once its regions are chosen. It's apart from `tick`, whose proof takes
+// several times as long if it has to follow both branches.
+inline fn Panel.sleep_or_work(edit self) {
+  proved require not @cleaner.is_ready()
+  claim @has_stepped_once(old self)
+  claim if @is_awake {
+    progress.has_less_left(@sheet, old @sheet)
+  } else {
+    identical(@sheet, old @sheet)
+  }
+
   if @sheet.unsettled.is_empty() {
     proof sweep.nothing_is_counted_at_rest(@sheet.planes, @sheet.block_count, @sheet.ink.plain)
     proof cleaner.is_free_at_rest(@cleaner, @sheet, @unranked)
@@ -83,20 +98,13 @@ fn Panel.tick(edit self) {
   } else {
     @work()
   }
-
-  // Either way the pixels have had one step. Without this, the proof takes far longer.
-  prove @sheet.has_stepped(middle) and middle.accounts_for(old @totals, @totals)
-  proof sheet.counts_by_pixel(old @sheet, @cleaner.just_chosen, middle, @sheet)
 }
 
 // A tick with the supply on. It steps the blocks that aren't settled, and then brings the cleaner
 // and the meter up to date.
 fn Panel.work(edit self) {
   proved require not @sheet.unsettled.is_empty()
-  claim @is_awake and @has_recorded_a_tick(old self)
-  claim (old @sheet).accounts_for(old @totals, @totals)
-  claim @sheet.has_stepped(old @sheet) and progress.has_less_left(@sheet, old @sheet)
-  claim @unpainted.has_only_gained(old @sheet.unsettled, old @unpainted)
+  claim @has_stepped_once(old self) and progress.has_less_left(@sheet, old @sheet)
 
   if not @is_awake { increase(edit @totals.wakeups, 1) }
   @is_awake = true

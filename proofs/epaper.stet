@@ -79,3 +79,13 @@ spec fn Panel.has_recorded_a_tick(self, earlier: Panel) -> Bool {
     and @has_measured_a_tick(earlier)
     and @has_none_pending_at_rest()
 }
+
+// What the rest of a tick does, once its regions are chosen. Every pixel has one step, which the
+// totals account for, and only a block that wasn't settled keeps the supply on or needs painting.
+spec fn Panel.has_stepped_once(self, earlier: Panel) -> Bool {
+  @sheet.has_stepped(earlier.sheet)
+    and earlier.sheet.accounts_for(earlier.totals, @totals)
+    and @is_awake != earlier.sheet.unsettled.is_empty()
+    and @unpainted.has_only_gained(earlier.sheet.unsettled, earlier.unpainted)
+    and @has_recorded_a_tick(earlier)
+}
